@@ -1,0 +1,79 @@
+// Turns what a page or a redirect says into one spelling of a web address, so that duplicates
+// merge.
+import charset
+import url
+
+// `address` is what gets fetched, and `anchor` is what followed the #, or "" if nothing did.
+pub data Link { address: Text, anchor: Text = "" }
+
+pub type Resolved =
+  | web(Link)
+  | other_scheme  // such as mailto: or javascript:
+  | malformed
+
+pub fn Link.text(self) -> Text {
+  if @anchor.is_empty() { copy @address } else { "{@address}#{@anchor}" }
+}
+
+// The name that requests are paced by. A host's schemes and ports share one pace.
+pub fn host_of(address: Str) -> Text {
+  url.parse(address)?.normalized_host() else panic("a link's address has a host")
+}
+
+// Reads a whole http or https address.
+pub fn parse(written: Str) -> Link? {
+  normalized(try url.resolve("about:blank", try with_ascii_host(tidied(written))))
+}
+
+// Resolves an href or a Location against the address of the document that it came from.
+pub fn resolve(base: Str, written: Str) -> Resolved {
+  reference = tidied(written)
+  if scheme_of(reference) is some(scheme) and not is_web_scheme(scheme) { return :other_scheme }
+  if resolve_web(base, reference) is some(link) { :web(link) } else { :malformed }
+}
+
+fn resolve_web(base: Str, reference: Str) -> Link? {
+  // A host can only be converted to ASCII in an address that has a scheme.
+  whole = if reference.starts_with("//") { "{base.cut(':').0}:{reference}" } else { copy reference }
+  normalized(try url.resolve(base, try with_ascii_host(whole)))
+}
+
+fn with_ascii_host(reference: Str) -> Text? {
+  if scheme_of(reference) is none { copy reference } else { charset.url_with_ascii_host(reference) }
+}
+
+fn is_web_scheme(scheme: Str) -> Bool { scheme == "http" or scheme == "https" }
+
+const scheme_bytes = ascii_set_where(c => c.is_letter() or c.is_digit() or c is '+' | '-' | '.')
+
+fn scheme_of(reference: Str) -> Text? {
+  end = reference.skip(0, scheme_bytes)
+  if end == 0 or not reference[0].is_letter() or reference.get(end) != ':' { return none }
+  reference[..end].lower_ascii()
+}
+
+// Forgives what browsers do: space around an address, line breaks in it, and \ for / in its path.
+fn tidied(written: Str) -> Text {
+  joined = written.trim().replace("\t", "").replace("\n", "").replace("\r", "")
+  path_end = min(joined.find_or_end('?'), joined.find_or_end('#'))
+  joined[..path_end].replace("\\", "/") + joined[path_end..]
+}
+
+// Percent escapes and a host's final dot stay as they are. Some servers redirect from one spelling
+// of those to the other, which would look like a loop if the two were merged.
+fn normalized(absolute: Str) -> Link? {
+  parts = try url.parse(absolute)
+  scheme = try parts.normalized_scheme()
+  if not is_web_scheme(scheme) or parts.normalized_host() is none { return none }
+
+  default_port: u16 = if scheme == "http" { 80 } else { 443 }
+  fetched = url.Parts {
+    ..parts,
+    raw_scheme: scheme,
+    port: if parts.port == default_port { none } else { parts.port },
+    path: if parts.path.is_empty() { "/" } else { parts.path },
+    fragment: none,
+  }
+
+  Link { address: try fetched.text(), anchor: parts.fragment else "" }
+}

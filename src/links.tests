@@ -1,0 +1,62 @@
+const base = "https://shop.example/help/faq.html?lang=en"
+
+fn resolved(written: Str) -> Text {
+  match resolve(base, written) {
+    :web(link) => link.text()
+    :other_scheme => "other scheme"
+    :malformed => "malformed"
+  }
+}
+
+test "relative addresses are resolved against the page" {
+  expect resolved("returns.html") == "https://shop.example/help/returns.html"
+  expect resolved("../../a/./b") == "https://shop.example/a/b"
+  expect resolved("/") == "https://shop.example/"
+  expect resolved("//cdn.example/a.png") == "https://cdn.example/a.png"
+  expect resolved("?lang=de") == "https://shop.example/help/faq.html?lang=de"
+  expect resolved("") == base
+  expect resolve(base, "#fees") == :web(Link { address: base, anchor: "fees" })
+}
+
+test "spellings of one address are merged" {
+  written = each("HTTP://A.Example", "http://a.example:80/", "http://a.example/x/..#")
+  expect resolved(written) == "http://a.example/"
+}
+
+test "addresses that a server can tell apart stay apart" {
+  written = each(
+    "https://a.example:80/",
+    "http://a.example./",
+    "http://a.example/A",
+    "http://a.example/%c3%a9",
+    "http://a.example/?b=1&a=2",
+  )
+  expect resolved(written) == written
+}
+
+test "what browsers forgive is forgiven" {
+  expect resolved(" /My Report.pdf\n") == "https://shop.example/My%20Report.pdf"
+  expect resolved("/a\n/b") == "https://shop.example/a/b"
+  expect resolved("\\a\\b?c\\d") == "https://shop.example/a/b?c%5Cd"
+  expect resolved("http://münchen.de/ü") == "http://xn--mnchen-3ya.de/%C3%BC"
+  expect resolved("//münchen.de") == "https://xn--mnchen-3ya.de/"
+}
+
+test "only web addresses are links" {
+  expect resolved(each("mailto:a b", "JavaScript:go(\"x\")", "file:///etc/passwd"))
+    == "other scheme"
+  expect resolved(each("http://", "http://a b/", "https://a.example:99999/")) == "malformed"
+  expect parse(each("", "#a", "/a", "//a.example/", "ftp://a.example/")) is none
+}
+
+test "a host is paced as one, however it's spelled" {
+  link = parse(each("http://a.example", "https://u:p@A.example.:8443/x")) else panic("it's valid")
+  expect host_of(link.address) == "a.example"
+}
+
+test "any link has a host, and reads back as itself" (written: Text) {
+  if resolve(base, each("", "//", "http://") + written) is :web(link) {
+    expect not host_of(link.address).is_empty()
+    expect parse(link.text()) == link
+  }
+}
