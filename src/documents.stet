@@ -1,0 +1,73 @@
+// Reads the links and the named anchors out of HTML.
+import html
+import ./links { Link }
+
+// What a page links to, each once. `malformed` has the hrefs that aren't addresses, as written.
+pub data Page { links: Set<Link> = Set(), malformed: Set<Text> = Set() }
+
+table link_attribute(tag: Str) -> Str? {
+  "a" or "area" or "link"                   => "href"
+  "img" or "script" or "iframe" or "embed"  => "src"
+  "audio" or "video" or "source" or "track" => "src"
+  else                                      => none
+}
+
+// These name a server to warm up or to call, and often have nothing to show at that address.
+const server_relations: List<Text> = ["preconnect", "dns-prefetch", "pingback"]
+
+fn written_link(tag: html.Tag) -> Str? {
+  relations = (tag.get("rel") else "").lower_ascii()
+  if relations.words().any(relation => server_relations.has(relation)) { return none }
+  tag.get(try link_attribute(tag.name))
+}
+
+pub fn read_page(address: Str, source: Str) -> Page {
+  var written = Set<Text>(), base_href: Text? = none
+  for token in html.tokenizer(source) {
+    :start(tag) = token else continue
+    if written_link(tag) is some(href) { written.add(href) }
+    if tag.name == "base" and base_href is none { base_href = tag.get("href") }
+  }
+
+  // The first <base> applies to the whole page, even to the links above it.
+  base = if links.resolve(address, base_href else "") is :web(link) {
+    link.address
+  } else {
+    address
+  }
+
+  var page = Page {}
+  for href in written {
+    match links.resolve(base, href) {
+      :web(link) => page.links.add(link)
+      :malformed => page.malformed.add(href)
+      :other_scheme => {}
+    }
+  }
+
+  page
+}
+
+pub fn read_anchors(source: Str) -> Set<Text> {
+  var names = Set<Text>()
+  for token in html.tokenizer(source) {
+    :start(tag) = token else continue
+    if tag.get("id") is some(id) { names.add(id) }
+    if tag.name == "a" and tag.get("name") is some(name) { names.add(name) }
+  }
+
+  names
+}
+
+// Whether a link to `anchor` works in a document that has these names.
+pub fn has_anchor(names: Set<Text>, anchor: Str) -> Bool {
+  name = anchor.cut_text(":~:").0  // What follows is text for the browser to highlight.
+  not needs_name(name)
+    or names.has(name)
+    or (name.percent_decode() is some(plain) and names.has(plain))
+}
+
+// A browser knows the top of any page, and #/ or #! begins a route that the page's script reads.
+fn needs_name(anchor: Str) -> Bool {
+  not (anchor.is_empty() or anchor.equals_no_case_ascii("top") or anchor[0] is '/' | '!')
+}

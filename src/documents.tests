@@ -1,0 +1,43 @@
+fn links_in(source: Str) -> Text {
+  read_page("https://a.example/docs/", source).links.map(link => link.text()).join(" ")
+}
+
+test "links, pictures and scripts are found, each once" {
+  source = `<A HREF=x><a href="./x"><img src="/p.png"><a href="x#y"><script src="//b.example">`
+  expect links_in(source)
+    == "https://a.example/docs/x https://a.example/p.png https://a.example/docs/x#y https://b.example/"
+}
+
+test "character references in an address are decoded" {
+  expect links_in(`<a href="/?a=1&amp;b=2&copy=3">`) == "https://a.example/?a=1&b=2&copy=3"
+}
+
+test "what a visitor can't follow isn't a link" {
+  source = each(
+    `<!-- <a href="x"> -->`,
+    `<script>write('<a href="x">')</script>`,
+    `<a name="x">`,
+    `<a href="mailto:ann@a.example">`,
+    `<link rel="DNS-Prefetch preconnect" href="https://fonts.example">`,
+  )
+  expect read_page("https://a.example/", source) == Page {}
+}
+
+test "the first base applies to the whole page" {
+  expect links_in(`<a href=x><base target=_top><base href="/v2/"><base href="/v3/">`)
+    == "https://a.example/v2/x"
+}
+
+test "a malformed address is kept as it was written" {
+  expect read_page("https://a.example/", `<a href="http://a b">`).malformed.keys() == ["http://a b"]
+}
+
+test "an anchor is any element's id, or the name of an <a>" {
+  names = read_anchors(`<h2 id=Fees><a name=old><p id="é"><input name=q><!-- <p id=gone> -->`)
+  expect has_anchor(names, each("Fees", "old", "%C3%A9", "Fees:~:text=ten"))
+  expect not has_anchor(names, each("fees", "q", "gone", "%FF", "gone:~:text=ten"))
+}
+
+test "some anchors need no name" {
+  expect has_anchor(Set(), each("", "top", "TOP", "/cart", "!cart", ":~:text=ten"))
+}
