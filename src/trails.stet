@@ -1,0 +1,70 @@
+// Follows one link through its redirects, a hop at a time. It makes no request itself, so that each
+// hop can wait its turn at its own host.
+import ./documents
+import ./links { Link }
+import ./replies { Answer, Failure }
+
+const max_redirects = 20  // Browsers give up here too.
+
+// What one check of a link found.
+pub type Outcome = works | moved(to: Link) | failed(Failure) | inconclusive
+
+pub type Trail {
+  pub readonly link: Link,     // as it is on the page
+  pub readonly current: Link,  // what to fetch next
+  visited: List<Text> = [],    // the addresses that have redirected
+  moved_to: Link? = none,      // where the permanent redirects at the trail's start have led
+  is_permanent: Bool = true,   // whether every redirect so far was
+}
+  // No address is fetched twice in one check, and no check goes on for ever.
+  claim not @visited.has(@current.address)
+  claim @visited.size <= 20
+
+pub fn Trail.new(link: Link) -> Trail { Trail { link, current: link } }
+
+// Takes the answer for `current`. Returns none if there's another hop to fetch.
+pub fn Trail.advance(edit self, answer: Answer) -> Outcome? {
+  claim @link == old @link
+  claim if result is none { @visited == old @visited + [old @current.address] }
+
+  match answer {
+    :html(anchors, interruption) => {
+      if documents.has_anchor(anchors, @current.anchor) { return @arrived() }
+
+      // If the page was cut off, the anchor may have been in the part that never came.
+      :failed(interruption else :missing_anchor(@current.anchor))
+    }
+    :opaque => @arrived()
+    :redirect(location, is_permanent) => match links.resolve(@current.address, location) {
+      :web(target) => @follow(target, is_permanent)
+      :other_scheme => @arrived()  // It hands over to a mail program or an app.
+      :malformed => :failed(:bad_redirect)
+    }
+    :failed(failure) => :failed(failure)
+    :inconclusive => :inconclusive
+  }
+}
+
+fn Trail.follow(edit self, target: Link, is_permanent: Bool) -> Outcome? {
+  // A redirect is called a loop exactly when it leads back to an address on this trail.
+  claim (result == :failed(:redirect_loop))
+    == old (target.address == @current.address or @visited.has(target.address))
+
+  if target.address == @current.address or @visited.has(target.address) {
+    return :failed(:redirect_loop)
+  }
+
+  if @visited.size >= max_redirects { return :failed(:too_many_redirects) }
+
+  @visited.push(@current.address)
+  @current.address = target.address
+  if not target.anchor.is_empty() { @current.anchor = target.anchor }
+
+  @is_permanent = @is_permanent and is_permanent
+  if @is_permanent { @moved_to = @current }
+  none
+}
+
+fn Trail.arrived(self) -> Outcome {
+  if @moved_to is some(target) { :moved(target) } else { :works }
+}
