@@ -1,0 +1,95 @@
+// Decides from a link's past checks what to say about it, and when to check it again.
+import ./links { Link }
+import ./replies { Failure }
+import ./trails { Outcome }
+
+// After this many inconclusive checks in a row, a link waits for its regular recheck.
+const max_inconclusive = 3
+
+pub type FailureCount = Int where 1 <= it
+pub data Policy { failures_needed: FailureCount, retry_delay: Duration, recheck_delay: Duration }
+
+pub type Finding = broken(Failure) | moved(to: Link)
+
+// A history holds facts and no verdict, so it's still right if the policy changes between runs.
+pub type History {
+  checked_at: Moment? = none,
+  failed_at: List<Moment> = [],  // the latest failures that counted, since the link last worked
+  last_failure: Failure? = none,
+  moved_to: Link? = none,  // as of the last time that it worked
+  inconclusive_in_a_row: Int = 0,
+}
+
+pub fn History.new() -> History {
+  claim result.failed_at.is_empty()
+
+  History {}
+}
+
+pub fn History.record(edit self, outcome: Outcome, now: Moment, policy: Policy) {
+  // Only a failure adds to the count, and by one at most. A link that works starts from nothing.
+  claim match outcome {
+    :failed(_) => @failed_at == old @failed_at
+      or @failed_at == (old @failed_at + [now]).last_items(policy.failures_needed)
+    :works | :moved(_) => @failed_at.is_empty()
+    :inconclusive => @failed_at == old @failed_at
+  }
+
+  // A failure that comes a whole delay after the last one always counts.
+  claim if outcome is :failed(_) and (old @failed_at).all(at => now - at >= policy.retry_delay) {
+    @failed_at == (old @failed_at + [now]).last_items(policy.failures_needed)
+  }
+
+  @checked_at = now
+  @inconclusive_in_a_row = if outcome is :inconclusive { @inconclusive_in_a_row + 1 } else { 0 }
+  match outcome {
+    :works => self = History { checked_at: now }
+    :moved(target) => self = History { checked_at: now, moved_to: target }
+    :inconclusive => {}
+    :failed(failure) => {
+      @last_failure = failure
+      if @failed_at.last() is some(previous) and now - previous < policy.retry_delay { return }
+      @failed_at = copy (@failed_at + [now]).last_items(policy.failures_needed)
+    }
+  }
+}
+
+pub fn History.finding(self, policy: Policy) -> Finding? {
+  // A link is called broken exactly when its latest failures are enough, and far enough apart.
+  claim (result is some(:broken(_)))
+    == (@last_failure is not none
+      and @failed_at.size >= policy.failures_needed
+      and every i in @failed_at.size - policy.failures_needed + 1..@failed_at.size {
+        @failed_at[i] - @failed_at[i - 1] >= policy.retry_delay
+      })
+
+  if @last_failure is some(failure) and @is_confirmed(policy) { return :broken(failure) }
+  :moved(try @moved_to)
+}
+
+fn History.is_confirmed(self, policy: Policy) -> Bool {
+  if @failed_at.size < policy.failures_needed { return false }
+  for i in @failed_at.size - policy.failures_needed + 1..@failed_at.size {
+    if @failed_at[i] - @failed_at[i - 1] < policy.retry_delay { return false }
+  }
+
+  true
+}
+
+// A short outage never gets a link reported, however often it's checked meanwhile.
+pub proof fn outlasts_an_outage(history: History, policy: Policy, from: Moment, to: Moment) {
+  require policy.failures_needed >= 2 and to - from < policy.retry_delay
+  require every at in history.failed_at { from <= at <= to }
+  claim history.finding(policy) is not some(:broken(_))
+}
+
+// Whether the link is waiting for its first check, or for a retry.
+pub fn History.is_undecided(self, policy: Policy) -> Bool {
+  if @inconclusive_in_a_row > 0 { return @inconclusive_in_a_row < max_inconclusive }
+  @checked_at is none or (@last_failure is not none and not @is_confirmed(policy))
+}
+
+pub fn History.next_check(self, now: Moment, policy: Policy) -> Moment {
+  checked_at = @checked_at else return now
+  checked_at + if @is_undecided(policy) { policy.retry_delay } else { policy.recheck_delay }
+}
