@@ -1,0 +1,105 @@
+// Decides when each host may be sent its next request. A host has one request at a time, and its
+// pause runs from the end of one to the start of the next, so a slow host is asked less often.
+
+type Lane { waiting: Deque<Text> = Deque(), ready_at: Moment }
+
+// A finished request, and the time until which its host is owed silence.
+data Visit { host: Text, quiet_until: Moment }
+
+// The request that's next in line, and the time from which it may start.
+pub data Turn { host: Text, address: Text, at: Moment }
+
+pub type Pacer {
+  gap: Duration,
+  max_running: Size,
+  lanes: Map<Text, Lane> = Map(),
+  busy: Set<Text> = Set(),
+  others_ready_at: Moment,  // for the hosts that have no lane
+  visits: ProofOnly<List<Visit>> = proof_only([]),
+}
+  claim @busy.size <= @max_running
+  // Idle hosts are forgotten, but never a pause that's owed.
+  claim every visit in @visits {
+    visit.quiet_until <= (@lanes.get(visit.host)?.ready_at else @others_ready_at)
+  }
+
+// Every host begins with a pause, since an earlier run may have only just visited it.
+pub fn Pacer.new(gap: Duration, max_running: Size, now: Moment) -> Pacer {
+  Pacer { gap, max_running, others_ready_at: now + gap }
+}
+
+pub fn Pacer.is_idle(self) -> Bool {
+  @busy.is_empty() and @lanes.all((_, lane) => lane.waiting.is_empty())
+}
+
+pub fn Pacer.add(edit self, host: Str, address: Str) {
+  claim @busy == old @busy and @visits == old @visits
+
+  @lanes.get_or_insert(host, Lane { ready_at: @others_ready_at }).waiting.push_back(address)
+}
+
+// Proposes the host that has been ready for longest. Returns none if nothing can start until a
+// request ends or is added.
+pub fn Pacer.next_turn(self) -> Turn? {
+  if @busy.size >= @max_running { return none }
+  var best: Turn? = none
+  for host, lane in @lanes {
+    if best is some(turn) and turn.at <= lane.ready_at { continue }
+    if lane.waiting.first() is some(address) and not @busy.has(host) {
+      best = Turn { host, address, at: lane.ready_at }
+    }
+  }
+
+  best
+}
+
+// Drops a host's first request unsent, which costs the host no pause.
+pub fn Pacer.skip(edit self, host: Str) {
+  claim @busy == old @busy and @visits == old @visits
+
+  if edit @lanes.get(host) is some(lane) { _ = lane.waiting.pop_front() }
+}
+
+// Returns the address to fetch from this host, or none if it's not that host's turn.
+pub fn Pacer.start(edit self, host: Str, now: Moment) -> Text? {
+  // The host has no other request running, and every pause that it was ever owed is over.
+  claim if result is not none {
+    not (old @busy).has(host)
+      and every visit in @visits { visit.host != host or visit.quiet_until <= now }
+  }
+
+  claim (result is not none)
+    == old (@busy.size < @max_running
+      and not @busy.has(host)
+      and @lanes.get(host) is some(lane)
+      and lane.ready_at <= now
+      and not lane.waiting.is_empty())
+
+  claim every name: Text {
+    @busy.has(name) == ((old @busy).has(name) or (name == host and result is not none))
+  }
+
+  claim @visits == old @visits
+
+  if @busy.size >= @max_running or @busy.has(host) { return none }
+  edit lane = @lanes.get(host) else return none
+  if now < lane.ready_at { return none }
+  address = try lane.waiting.pop_front()
+  @busy.add(host)
+  address
+}
+
+// Notes that a host's request has ended. `pause` is how long the host asked us to stay away.
+pub fn Pacer.finish(edit self, host: Str, now: Moment, pause: Duration) {
+  claim @visits == old @visits + [Visit { host, quiet_until: now + max(@gap, pause) }]
+  claim every name: Text { @busy.has(name) == ((old @busy).has(name) and name != host) }
+
+  quiet_until = now + max(@gap, pause)
+  edit lane = @lanes.get_or_insert(host, Lane { ready_at: @others_ready_at })
+  lane.ready_at = max(lane.ready_at, quiet_until)
+  @busy.swap_remove(host)
+  @visits = proof_only(@visits + [Visit { host, quiet_until }])
+
+  @lanes.retain((_, other) => now < other.ready_at or not other.waiting.is_empty())
+  @others_ready_at = max(@others_ready_at, now)
+}
