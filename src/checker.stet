@@ -1,0 +1,141 @@
+// Decides what to fetch next, and what each reply means for the links that were waiting on it. It
+// uses no ports: its caller brings the pages, the replies and the time.
+import ./documents { Page }
+import ./histories { Finding, History, Policy }
+import ./links { Link }
+import ./pacing { Pacer }
+import ./replies { Reply }
+import ./sites { Client, Sites }
+import ./trails { Outcome, Trail }
+
+data Appointment { at: Moment, link: Link }
+
+fn is_earlier(a: Appointment, b: Appointment) -> Bool { a.at < b.at }
+
+// A link that has a history is in just one of `schedule`, `queued` and `fetching`. If it leaves the
+// last page that had it, it's forgotten when its turn comes.
+pub type Checker {
+  policy: Policy,
+  pacer: Pacer,
+  pub readonly sites: Sites = Sites.new(),
+  pub readonly histories: Map<Link, History> = Map(),
+  schedule: Heap<Appointment> = Heap(),
+  // The trails that share each address's request. None joins a request that has already been sent,
+  // since that may have begun before its retry delay was over.
+  queued: Map<Text, List<Trail>> = Map(),
+  fetching: Map<Text, List<Trail>> = Map(),
+  is_winding_down: Bool = false,
+}
+
+pub fn Checker.new(policy: Policy, take pacer: Pacer) -> Checker { Checker { policy, pacer } }
+
+// Replaces a page, or removes it if `page` is none.
+pub fn Checker.update_page(edit self, client: Client, address: Str, take page: Page?, now: Moment) {
+  if page is some(current) {
+    for link in current.links {
+      if not @histories.has(link) { @book(link, History.new(), now) }
+    }
+  }
+
+  @sites.update(client, address, page)
+}
+
+fn Checker.book(edit self, link: Link, take history: History, now: Moment) {
+  @schedule.push(Appointment { at: history.next_check(now, @policy), link }, is_earlier)
+  @histories[link] = history
+}
+
+// Returns an address that may be fetched now, if there is one. Pass its reply to `finish_request`.
+pub fn Checker.start_request(edit self, now: Moment) -> Text? {
+  @begin_due_checks(now)
+  while @pacer.next_turn() is some(turn) and turn.at <= now {
+    trails = @queued.swap_remove(turn.address) else panic("a queued address has its trails")
+    wanted = trails.filter(trail => @sites.has_link(trail.link))
+    for trail in trails {
+      if not @sites.has_link(trail.link) { @histories.swap_remove(trail.link) }
+    }
+
+    if wanted.is_empty() {
+      @pacer.skip(turn.host)
+      continue
+    }
+
+    @fetching[turn.address] = wanted
+    return @pacer.start(turn.host, now) else panic("the pacer allows the turn that it proposed")
+  }
+
+  none
+}
+
+fn Checker.begin_due_checks(edit self, now: Moment) {
+  while @schedule.peek() is some(first) and first.at <= now {
+    due = @schedule.pop(is_earlier) else panic("the schedule has a first appointment")
+    @enqueue(Trail.new(due.link))
+  }
+}
+
+// Every hop comes through here, whether it's a link's first or a redirect's.
+fn Checker.enqueue(edit self, take trail: Trail) {
+  address = copy trail.current.address
+  if not @queued.has(address) { @pacer.add(links.host_of(address), address) }
+  @queued.get_or_insert(address, []).push(trail)
+}
+
+pub fn Checker.finish_request(edit self, address: Str, reply: Reply, now: Moment) {
+  @pacer.finish(links.host_of(address), now, reply.pause)
+  trails = @fetching.swap_remove(address) else panic("only a started request is finished")
+  for waiting in take trails {
+    var trail = waiting
+    if trail.advance(reply.answer) is some(outcome) {
+      @conclude(trail.link, outcome, now)
+    } else {
+      @enqueue(trail)
+    }
+  }
+}
+
+fn Checker.conclude(edit self, link: Link, outcome: Outcome, now: Moment) {
+  var history = @histories.swap_remove(link) else panic("a link that's being checked has a history")
+  if not @sites.has_link(link) { return }
+
+  history.record(outcome, now, @policy)
+  if @is_winding_down and not history.is_undecided(@policy) {
+    @histories[link] = history
+  } else {
+    @book(link, history, now)
+  }
+}
+
+// When there may next be a request to start, if no page or reply comes first.
+pub fn Checker.next_wake(self) -> Moment? {
+  [@schedule.peek()?.at, @pacer.next_turn()?.at].filter_map(at => at).min()
+}
+
+// Call this when no more pages will come. The checks that are due and the retries go on, but no
+// regular recheck is booked, so the work ends.
+pub fn Checker.wind_down(edit self, now: Moment) {
+  @is_winding_down = true
+  @begin_due_checks(now)
+  @schedule.retain(
+    due => @sites.has_link(due.link) and @histories[due.link].is_undecided(@policy),
+    is_earlier,
+  )
+}
+
+pub fn Checker.is_finished(self) -> Bool {
+  @is_winding_down and @schedule.is_empty() and @pacer.is_idle()
+}
+
+pub fn Checker.findings(self) -> Map<Link, Finding> {
+  // No verdict comes from anywhere but the link's own history.
+  claim every link, finding in result {
+    @histories.get(link) is some(history) and history.finding(@policy) == finding
+  }
+
+  var found = Map<Link, Finding>()
+  for link, history in @histories {
+    if history.finding(@policy) is some(finding) { found[link] = finding }
+  }
+
+  found
+}

@@ -1,0 +1,169 @@
+import ./replies { Answer }
+
+const policy = Policy { failures_needed: 3, retry_delay: 60s, recheck_delay: 1h }
+
+// Drives a checker against a web whose every answer takes a second. An address such as
+// http://a/1 is written "a/1", and one that `answers` lacks gives a 404.
+type Bench {
+  checker: Checker = Checker.new(policy, Pacer.new(2s, 8, Moment.epoch() - 2s)),
+  answers: Map<Text, Answer> = Map(),
+  seconds: Int = 0,
+  running: List<Text> = [],
+  requests: List<(Text, Int)> = [],
+}
+
+fn link(short: Str) -> Link { links.parse("http://{short}") else panic("it's valid") }
+fn Bench.now(self) -> Moment { Moment.epoch() + 1s * @seconds }
+fn Bench.log(self) -> Text { @requests.map(((short, at)) => "{short}@{at}").join(" ") }
+
+fn Bench.publish(edit self, client: Client, linked: [Str]) {
+  page = Page { links: Set.of(linked.map(short => link(short))) }
+  @checker.update_page(client, "http://site/", page, @now())
+}
+
+fn Bench.run(edit self, seconds: Int) {
+  for _ in 0..seconds {
+    while @checker.start_request(@now()) is some(address) {
+      @requests.push((copy address.trim_prefix("http://"), @seconds))
+      @running.push(address)
+    }
+
+    @seconds += 1
+    for address in replace(edit @running, []) {
+      answer = @answers.get(address.trim_prefix("http://")) else :failed(:status(404))
+      @checker.finish_request(address, Reply { answer }, @now())
+    }
+  }
+}
+
+test "clients and anchors share one request" {
+  var bench = Bench {}
+  bench.answers["a/1"] = :html(Set.of(["x"]), none)
+  bench.publish("ann", ["a/1", "a/1#x"])
+  bench.publish("bob", ["a/1"])
+  bench.run(10)
+  bench.publish("cy", ["a/1#x"])
+  bench.run(10)
+  expect bench.log() == "a/1@0"
+}
+
+test "a redirect waits its turn at the next host, where it shares a request" {
+  var bench = Bench {}
+  bench.answers["a/1"] = :redirect("http://b/2", true)
+  bench.answers["c/1"] = :redirect("http://b/2", false)
+  bench.publish("ann", ["a/1", "b/1", "c/1"])
+  bench.answers["b/2"] = :opaque
+  bench.run(10)
+  expect bench.requests[3..] == [("b/2", 3)]
+  expect bench.checker.findings() == Map.of_pairs([(link("a/1"), Finding.moved(link("b/2")))])
+}
+
+test "a failure is confirmed, and cleared by a later recheck" {
+  var bench = Bench {}
+  bench.publish("ann", ["a/1"])
+  bench.run(122)
+  expect bench.checker.findings().is_empty()
+  bench.run(1)
+  expect bench.checker.findings().get(link("a/1")) == :broken(:status(404))
+  bench.answers["a/1"] = :opaque
+  bench.run(3601)
+  expect bench.log() == "a/1@0 a/1@61 a/1@122 a/1@3723" and bench.checker.findings().is_empty()
+}
+
+test "a link that's removed isn't fetched again, and is forgotten" {
+  var bench = Bench {}
+  bench.publish("ann", ["a/1", "a/2", "a/3"])
+  bench.run(1)
+  bench.publish("ann", [])
+  bench.run(100)
+  expect bench.requests.size == 1 and bench.checker.histories.is_empty()
+}
+
+test "saving a page again and again doesn't hurry its retries" {
+  var bench = Bench {}
+  for _ in 0..10 {
+    bench.publish("ann", [])
+    bench.publish("ann", ["a/1"])
+    bench.run(10)
+  }
+
+  expect bench.log() == "a/1@0 a/1@61"
+}
+
+test "winding down waits for retries, but not for rechecks or a host that's always busy" {
+  var bench = Bench {}
+  bench.answers["b/1"] = :opaque
+  bench.answers["c/1"] = :inconclusive
+  bench.publish("ann", ["a/1", "b/1", "c/1"])
+  bench.run(5)
+  bench.checker.wind_down(bench.now())
+  bench.run(117)
+  expect not bench.checker.is_finished()
+  bench.run(1)
+  expect bench.checker.is_finished() and bench.checker.next_wake() is none
+}
+
+table Spot | short: Str {
+  a1       | "a/1"
+  a2       | "a/2"
+  b1       | "b/1"
+  b2       | "b/2"
+}
+
+type Behavior = works | missing | moved(Spot) | detour(Spot)
+type Step = publish(is_ann: Bool, linked: List<Spot>) | change(Spot, Behavior) | wait(u8)
+
+// What a visitor would find by following the link.
+fn model_finding(web: Map<Spot, Behavior>, start: Spot) -> Finding? {
+  var at = start, moved_to: Spot? = none, has_detoured = false
+  for _ in 0..10 {
+    match web.get(at) else :missing {
+      :works => return moved_to.map(spot => Finding.moved(link(spot.short)))
+      :missing => return :broken(:status(404))
+      :moved(next) => {
+        at = next
+        if not has_detoured { moved_to = next }
+      }
+      :detour(next) => {
+        at = next
+        has_detoured = true
+      }
+    }
+  }
+
+  :broken(:redirect_loop)
+}
+
+test "whatever changes, hosts are paced and the findings catch up" (steps: List<Step>) {
+  var bench = Bench {}, web = Map<Spot, Behavior>(), pages = Map<Bool, List<Spot>>()
+  for step in steps {
+    match step {
+      :publish(is_ann, linked) => {
+        pages[is_ann] = linked
+        bench.publish(if is_ann { "ann" } else { "bob" }, linked.map(spot => spot.short))
+      }
+      :change(spot, behavior) => {
+        web[spot] = behavior
+        bench.answers[spot.short] = match behavior {
+          :works => :opaque
+          :missing => :failed(:status(404))
+          :moved(next) => :redirect("http://{next.short}", true)
+          :detour(next) => :redirect("http://{next.short}", false)
+        }
+      }
+      :wait(seconds) => bench.run(seconds)
+    }
+  }
+
+  bench.run(4500)
+  var expected = Map<Link, Finding>()
+  for spot in pages.values().flat_map(linked => linked) {
+    if model_finding(web, spot) is some(finding) { expected[link(spot.short)] = finding }
+  }
+
+  expect bench.checker.findings() == expected
+  for host in ["a/", "b/"] {
+    starts = bench.requests.filter(((short, _)) => short.starts_with(host)).map(((_, at)) => at)
+    for i in 1..starts.size { expect starts[i] - starts[i - 1] >= 3 }
+  }
+}
