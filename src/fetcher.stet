@@ -1,0 +1,43 @@
+// Runs the operator's fetch command, and tells a link's failures from the command's own.
+import exec
+import system
+import ./replies { Ending, Reply }
+
+pub data Fetcher { program: Setting, timeout: Duration, read_limit: Size }
+
+// The command is missing, or isn't a program, so no link can be checked.
+pub data CannotRun { reason: LogLine }
+
+pub fn Fetcher.fetch(self, address: Str) -> Reply {
+  // The command may be a script. In a tree, whatever it starts ends with it, so no request outlasts
+  // its host's turn. An address begins with http, so it can't be taken for an option.
+  options = exec.Start { error: :inherit, group: :tree(0s) }
+  command: Command = "{@program} {exec.any_argument(address)}"
+  run = exec.run(command, options, @timeout, @read_limit) catch e { e.result }
+
+  ending: Ending = match run.status {
+    :exited(0) => :whole
+    :too_large => :at_read_limit
+    :timed_out => :interrupted(:timed_out)
+    // 75 is EX_TEMPFAIL, and a shell gives the other two for a program that it can't run.
+    :exited(75 | 126 | 127) => return inconclusive(address, "exited with {run.code()}")
+    :exited(code) => :interrupted(:fetch_failed(code))
+    :killed(signal) => return inconclusive(address, "was killed by signal {signal}")
+    :needs_terminal => return inconclusive(address, "needs a terminal")
+    :canceled => return Reply { answer: :inconclusive }
+    :not_runnable => fail CannotRun { reason: "it isn't a program" }
+    :failed(cause) => {
+      if cause is :missing | :denied { fail CannotRun { reason: "{cause}" } }
+      return inconclusive(address, "didn't start: {cause}")
+    }
+  }
+
+  if replies.read(run.unchecked_output, ending, Clock.now()) is some(reply) { return reply }
+  if ending is :interrupted(failure) { return Reply { answer: :failed(failure) } }
+  inconclusive(address, "printed no HTTP response")
+}
+
+fn inconclusive(address: Str, reason: LogLine) -> Reply {
+  Log.line("couldn't check {address}: the fetch command {reason}")
+  Reply { answer: :inconclusive }
+}

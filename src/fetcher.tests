@@ -1,0 +1,40 @@
+import exec { FakeExec, FakeStreams, Script, Scripts }
+import system { FakeLog }
+import ./replies { Answer }
+
+with Exec, Scripts = FakeExec.new(), Net = FakeStreams.new(), Log = FakeLog.new()
+
+const address = "https://a.example/?a=$(b)&c"
+const page = "HTTP/1.1 200 OK\r\ncontent-type: text/html\r\n\r\n<p id=a>"
+
+fn answer_of(script: Script) -> Answer {
+  Exec.register("fetch", script)
+  Fetcher { program: "fetch", timeout: 30s, read_limit: 1000 }.fetch(address).answer
+}
+
+test "the command gets the address as its one argument" {
+  expect answer_of(Script { steps: [:stdout(page)] }) == :html(Set.of(["a"]), none)
+  expect Exec.calls == [["fetch", address]]
+}
+
+test "an error or a hang is the link's failure" {
+  expect answer_of(Script { code: 6 }) == :failed(:fetch_failed(6))
+  expect answer_of(Script { steps: [:sleep(1h)], ignores_signals: true }) == :failed(:timed_out)
+}
+
+test "what came before an error, a hang or the read limit is used" {
+  expect answer_of(Script { steps: [:stdout("HTTP/1.1 404\n\n")], code: 22 })
+    == :failed(:status(404))
+  expect answer_of(Script { steps: [:stdout(page), :sleep(1h)] })
+    == :html(Set.of(["a"]), :timed_out)
+  expect answer_of(Script { steps: [:stdout(page + " ".repeat(1000))] }) == :opaque
+}
+
+test "the command's own trouble is logged, and isn't blamed on the link" {
+  script = each(Script { code: 75 }, Script { code: 127 }, Script { steps: [:stdout("<html>")] })
+  expect answer_of(script) == :inconclusive and Log.lines.size == 1
+}
+
+test "a command that can't be run is an error" {
+  expect answer_of(Script { runnable: false }) fails CannotRun { .. }
+}
