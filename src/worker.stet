@@ -1,0 +1,141 @@
+// Runs the checker. One task owns all the state, and hears through a queue from the task that reads
+// pages and from those that fetch.
+import io
+import queue
+import tasks
+import ./checker { Checker }
+import ./edits { Edit }
+import ./fetcher { CannotRun, Fetcher }
+import ./folders { Folder }
+import ./histories { Policy }
+import ./pacing { Pacer }
+import ./replies { Reply }
+import ./reports
+
+// Changes are gathered for this long, and then written together.
+const save_delay = 2s
+
+pub data Options { fetcher: Fetcher, policy: Policy, gap: Duration, jobs: Size }
+
+type Event =
+  | edited(Edit)
+  | input_skipped
+  | input_ended
+  | fetched(address: Text, Reply)
+  | cannot_fetch(CannotRun)
+
+type Worker {
+  checker: Checker,
+  began_at: Moment,
+  began: MonotonicTime,
+  save_at: Moment? = none,
+  has_skipped_input: Bool = false,
+}
+
+// Works until the input has ended and every link is decided. Returns false if any input was
+// skipped.
+pub fn run(folder: Folder, options: Options) -> Bool {
+  now = Clock.now()
+  var worker = Worker {
+    checker: Checker.new(options.policy, Pacer.new(options.gap, options.jobs, now)),
+    began_at: now,
+    began: Clock.monotonic(),
+  }
+
+  // The pacer allows only `jobs` requests at once, so each finds room and a free task.
+  queue.Queue<Text>.new(options.jobs).with_handle(requests => {
+    queue.Queue<Event>.new(64).with_handle(events => {
+      _ = tasks.cancel_when(
+        () => worker.serve(folder, events, address => { _ = queue.put(requests, address) }),
+        () => {
+          _ = tasks.all(
+            () => read_edits(events),
+            () => tasks.each_index(
+              options.jobs,
+              _ => fetch_each(options.fetcher, requests, events),
+            ),
+          )
+        },
+      )
+    })
+  })
+
+  not worker.has_skipped_input
+}
+
+fn read_edits(events: fn(take queue.Request<Event>) -> queue.Response<Event>) {
+  var line_number = 0
+  io.each_stdin_line(line => {
+    line_number += 1
+    if not line.trim().is_empty() { _ = queue.put(events, event_of(line, line_number)) }
+  }) catch e {
+    if tasks.is_canceled() { return }
+    Log.line("couldn't read the rest of the input: {e}")
+    _ = queue.put(events, :input_skipped)
+  }
+
+  _ = queue.put(events, :input_ended)
+}
+
+fn event_of(line: [u8], line_number: Int) -> Event {
+  Event.edited(edits.parse(line)) catch e {
+    Log.line("skipped line {line_number}: {e.reason}")
+    :input_skipped
+  }
+}
+
+fn fetch_each(
+  fetcher: Fetcher,
+  requests: fn(take queue.Request<Text>) -> queue.Response<Text>,
+  events: fn(take queue.Request<Event>) -> queue.Response<Event>,
+) {
+  while queue.pop(requests) is :ok(address) {
+    event = Event.fetched(address, fetcher.fetch(address)) catch e { :cannot_fetch(e) }
+    if not queue.put(events, event) { return }
+  }
+}
+
+// Setting the system's clock doesn't move this one, so it can't shorten a pause or a delay.
+fn Worker.now(self) -> Moment { @began_at + (Clock.monotonic() - @began) }
+
+fn Worker.serve(
+  edit self,
+  folder: Folder,
+  events: fn(take queue.Request<Event>) -> queue.Response<Event>,
+  send: fn(Str),
+) {
+  while not @checker.is_finished() and not tasks.is_canceled() {
+    if tasks.limit_waits(@time_to_wait(), () => queue.pop(events)) is :ok(event) { @handle(event) }
+    while @checker.start_request(@now()) is some(address) { send(address) }
+    if @save_at is some(at) and at <= @now() { @save(folder) }
+  }
+
+  @save(folder)
+}
+
+fn Worker.time_to_wait(self) -> Duration {
+  wake = [@checker.next_wake(), @save_at].filter_map(at => at).min() else return forever
+  wake - @now()
+}
+
+fn Worker.handle(edit self, take event: Event) {
+  now = @now()
+  match take event {
+    :edited(change) => @checker.update_page(change.client, change.address, change.page, now)
+    :input_skipped => @has_skipped_input = true
+    :input_ended => @checker.wind_down(now)
+    :fetched(address, reply) => @checker.finish_request(address, reply, now)
+    :cannot_fetch(e) => fail e
+  }
+
+  if @save_at is none { @save_at = now + save_delay }
+}
+
+fn Worker.save(edit self, folder: Folder) {
+  findings = @checker.findings()
+  for client, site in @checker.sites.by_client {
+    folder.save_report(client, reports.report(client, site, findings))
+  }
+
+  @save_at = none
+}
