@@ -1,6 +1,7 @@
 // linkcheck --fetch PROGRAM --folder FOLDER [OPTIONS] < PAGES
 import cli
 import io
+import sockets
 import ./fetcher { CannotRun, Fetcher }
 import ./folders { Folder, InUse }
 import ./histories { FailureCount, Policy }
@@ -54,5 +55,9 @@ fn work(arguments: Arguments) -> u8 {
 
 fn main() -> u8 {
   arguments = cli.read<Arguments>("linkcheck") catch e { return cli.report(e) }
-  work(arguments)
+
+  // A signal cancels the work, which then stops its fetch commands and saves.
+  (exit_code, received) = sockets.until_signal([:int, :term, :hup], 30s, () => work(arguments))
+  if received is some(signal) { Signals.exit_with_signal(signal) }
+  exit_code
 }

@@ -157,6 +157,22 @@ test "a missing fetch command stops the worker" with scenarios {
       exit_code: 3,
       stderr: "linkcheck: can't run fetch: no such file or folder\n",
     }
+
+    expect report_of("ann") == all_clear("ann")
+  })
+}
+
+test "a signal stops the worker, with its reports up to date" with scenarios {
+  with_tool(() => {
+    process = start_command("{usual} --failures 1")
+    process.type_text(page("ann", "", ["/gone", "/slow"]))
+    wait(5.5s)  // The second request is under way.
+    process.type_text(page("bob", "", ["//ann.example/gone"]))
+    wait(50ms)
+    process.signal(:term)
+    expect process.wait_for_exit(5s) == 143
+    expect Web.visits_to("http://ann.example/slow").size == 1
+    expect report_of(each("ann", "bob")).contains("Broken (1)")
   })
 }
 

@@ -30,6 +30,7 @@ type Worker {
   began: MonotonicTime,
   save_at: Moment? = none,
   has_skipped_input: Bool = false,
+  stopped_by: CannotRun? = none,
 }
 
 // Works until the input has ended and every link is decided. Returns false if any input was
@@ -91,7 +92,9 @@ fn fetch_each(
 ) {
   while queue.pop(requests) is :ok(address) {
     event = Event.fetched(address, fetcher.fetch(address)) catch e { :cannot_fetch(e) }
-    if not queue.put(events, event) { return }
+
+    // A request that a signal cut short says nothing about its link.
+    if tasks.is_canceled() or not queue.put(events, event) { return }
   }
 }
 
@@ -106,11 +109,15 @@ fn Worker.serve(
 ) {
   while not @checker.is_finished() and not tasks.is_canceled() {
     if tasks.limit_waits(@time_to_wait(), () => queue.pop(events)) is :ok(event) { @handle(event) }
+    if @stopped_by is not none { break }
     while @checker.start_request(@now()) is some(address) { send(address) }
     if @save_at is some(at) and at <= @now() { @save(folder) }
   }
 
+  // However the work ends, the pages that have been read are on the reports.
+  for event in queue.drain(events) { @handle(event) }
   @save(folder)
+  if @stopped_by is some(cause) { fail cause }
 }
 
 fn Worker.time_to_wait(self) -> Duration {
@@ -125,7 +132,7 @@ fn Worker.handle(edit self, take event: Event) {
     :input_skipped => @has_skipped_input = true
     :input_ended => @checker.wind_down(now)
     :fetched(address, reply) => @checker.finish_request(address, reply, now)
-    :cannot_fetch(e) => fail e
+    :cannot_fetch(cause) => @stopped_by = cause
   }
 
   if @save_at is none { @save_at = now + save_delay }
@@ -133,9 +140,13 @@ fn Worker.handle(edit self, take event: Event) {
 
 fn Worker.save(edit self, folder: Folder) {
   findings = @checker.findings()
-  for client, site in @checker.sites.by_client {
-    folder.save_report(client, reports.report(client, site, findings))
-  }
+
+  // A signal mustn't leave the reports half done.
+  tasks.uncanceled(forever, () => {
+    for client, site in @checker.sites.by_client {
+      folder.save_report(client, reports.report(client, site, findings))
+    }
+  })
 
   @save_at = none
 }
