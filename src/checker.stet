@@ -29,6 +29,18 @@ pub type Checker {
 
 pub fn Checker.new(policy: Policy, take pacer: Pacer) -> Checker { Checker { policy, pacer } }
 
+// Goes on from an earlier run.
+pub fn Checker.resume(
+  policy: Policy,
+  take pacer: Pacer,
+  take known: Sites,
+  now: Moment,
+) -> Checker {
+  var checker = Checker { policy, pacer, sites: known }
+  for link in checker.sites.all_links() { checker.book(link, History.new(), now) }
+  checker
+}
+
 // Replaces a page, or removes it if `page` is none.
 pub fn Checker.update_page(edit self, client: Client, address: Str, take page: Page?, now: Moment) {
   if page is some(current) {

@@ -1,6 +1,7 @@
-// The worker's folder, which has a report for each client.
+// The worker's folder, which has a report for each client, and what the next run needs to go on.
+import bytes
 import io
-import ./sites { Client }
+import ./sites { Client, Site }
 
 // The system releases the lock however this process ends.
 pub unique type Folder { top: Path, lock: io.Lock }
@@ -8,8 +9,11 @@ pub unique type Folder { top: Path, lock: io.Lock }
 // Two workers would each keep their own pace, and overwrite each other's reports.
 pub data InUse {}
 
+// Going on without the file would erase it, or drop links from a report.
+pub data Damaged { file: Text }
+
 pub fn Folder.open(top: Path) -> Folder {
-  io.make_folders(top)
+  io.make_folders("{top}/pages")
   lock = io.lock("{top}/lock", 0s) catch io.Error { reason: :busy, .. } { fail InUse {} }
   Folder { top, lock }
 }
@@ -22,4 +26,19 @@ pub fn Folder.save_report(self, client: Client, report: Str) {
 
   io.make_folders("{@top}/reports")
   io.save(path, report)
+}
+
+pub fn Folder.save_site(self, client: Client, site: Site) {
+  io.save("{@top}/pages/{client}", bytes.encode(site))
+}
+
+pub fn Folder.load_sites(self) -> Map<Client, Site> {
+  var loaded = Map<Client, Site>()
+  for name in io.list_names("{@top}/pages") {
+    client = Client.of(name) else continue  // An interrupted save leaves a hidden file.
+    saved = io.read("{@top}/pages/{client}")
+    loaded[client] = bytes.try_decode<Site>(saved) else fail Damaged { file: "pages/{client}" }
+  }
+
+  loaded
 }

@@ -3,14 +3,14 @@ import cli
 import io
 import sockets
 import ./fetcher { CannotRun, Fetcher }
-import ./folders { Folder, InUse }
+import ./folders { Damaged, Folder, InUse }
 import ./histories { FailureCount, Policy }
 import ./worker
 
 // Checks the links on the pages that arrive on standard input, and keeps a report for each client.
 data Arguments {
   fetch: cli.Setting,                // the program that's given an address, and prints the response
-  folder: cli.File,                  // where to keep the reports
+  folder: cli.File,                  // where to keep the reports, and the worker's own files
   gap: Pause = 2s,                   // the pause between two requests to one host
   jobs: Jobs = 8,                    // how many hosts to ask at once
   failures: FailureCount = 3,        // how many failures in a row make a link broken
@@ -46,6 +46,7 @@ fn work(arguments: Arguments) -> u8 {
       InUse(_) => io.report(3, "linkcheck: another worker is using {arguments.folder}")
       CannotRun(cause) =>
         io.report(3, "linkcheck: can't run {arguments.fetch.text()}: {cause.reason}")
+      Damaged(damaged) => io.report(3, "linkcheck: {damaged.file} is damaged in {arguments.folder}")
       io.Error(cause) => io.report(3, "linkcheck: {cause}")
     }
   }

@@ -2,7 +2,9 @@
 import exec
 import json
 import tasks
-import server/scenarios { CommandResult, HostProcess, read_file, run_command, start_command, wait }
+import server/scenarios {
+  CommandResult, HostProcess, read_file, run_command, start_command, wait, write_file,
+}
 import ./links
 
 data Visit { address: Text, began: MonotonicTime, ended: MonotonicTime? = none }
@@ -188,4 +190,21 @@ test "a second worker can't use the same folder" with scenarios {
 test "an option that's out of range is refused" with scenarios {
   option = each("--jobs 0", "--failures 0", "--retry 0s")
   with_tool(() => { expect run_command("{usual} {option}").exit_code == 2 })
+}
+
+test "the next run knows the pages that an earlier one was given" with scenarios {
+  with_tool(() => {
+    _ = run_command(usual, input: page("ann", "a", ["/gone"]) + page("ann", "b", ["/gone"]))
+    expect run_command(usual, input: page("ann", "b", [])) == CommandResult {}
+    expect report_of("ann").ends_with("HTTP 404\n    on http://ann.example/a\n")
+  })
+}
+
+test "a damaged file stops the worker, and is left alone" with scenarios {
+  with_tool(() => {
+    write_file("work/pages/ann", "nonsense")
+    expect run_command(usual, input: page("ann", "", []))
+      == CommandResult { exit_code: 3, stderr: "linkcheck: pages/ann is damaged in work\n" }
+    expect read_file("work/pages/ann") == "nonsense"
+  })
 }

@@ -1,4 +1,5 @@
 // The links that are on each client's pages now.
+import bytes { Bytes }
 import ./documents { Page }
 import ./links { Link }
 
@@ -12,12 +13,25 @@ pub type Client = Text
 // A client's pages, by their addresses.
 pub data Site { pages: Map<Text, Page> = Map() }
 
+pub Site is Bytes { is_saved = true }
+
 pub type Sites {
   pub readonly by_client: Map<Client, Site> = Map(),
   page_counts: Map<Link, Int> = Map(),  // how many pages have each link, among all clients
 }
 
-pub fn Sites.new() -> Sites { Sites {} }
+pub fn Sites.new(take by_client: Map<Client, Site> = Map()) -> Sites {
+  var page_counts = Map<Link, Int>()
+  for _, site in by_client {
+    for _, page in site.pages {
+      for link in page.links { page_counts.increment(link) }
+    }
+  }
+
+  Sites { by_client, page_counts }
+}
+
+pub fn Sites.all_links(self) -> List<Link> { @page_counts.keys() }
 
 pub fn Sites.has_link(self, link: Link) -> Bool { @page_counts.has(link) }
 

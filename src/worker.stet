@@ -11,6 +11,7 @@ import ./histories { Policy }
 import ./pacing { Pacer }
 import ./replies { Reply }
 import ./reports
+import ./sites { Client, Sites }
 
 // Changes are gathered for this long, and then written together.
 const save_delay = 2s
@@ -28,7 +29,8 @@ type Worker {
   checker: Checker,
   began_at: Moment,
   began: MonotonicTime,
-  save_at: Moment? = none,
+  save_at: Moment?,
+  edited_clients: Set<Client> = Set(),
   has_skipped_input: Bool = false,
   stopped_by: CannotRun? = none,
 }
@@ -37,10 +39,13 @@ type Worker {
 // skipped.
 pub fn run(folder: Folder, options: Options) -> Bool {
   now = Clock.now()
+  began = Clock.monotonic()
+  pacer = Pacer.new(options.gap, options.jobs, now)
   var worker = Worker {
-    checker: Checker.new(options.policy, Pacer.new(options.gap, options.jobs, now)),
+    checker: Checker.resume(options.policy, pacer, Sites.new(folder.load_sites()), now),
     began_at: now,
-    began: Clock.monotonic(),
+    began,
+    save_at: now,  // The last run may have been killed before it wrote the reports.
   }
 
   // The pacer allows only `jobs` requests at once, so each finds room and a free task.
@@ -128,7 +133,10 @@ fn Worker.time_to_wait(self) -> Duration {
 fn Worker.handle(edit self, take event: Event) {
   now = @now()
   match take event {
-    :edited(change) => @checker.update_page(change.client, change.address, change.page, now)
+    :edited(change) => {
+      @edited_clients.add(change.client)
+      @checker.update_page(change.client, change.address, change.page, now)
+    }
     :input_skipped => @has_skipped_input = true
     :input_ended => @checker.wind_down(now)
     :fetched(address, reply) => @checker.finish_request(address, reply, now)
@@ -144,9 +152,12 @@ fn Worker.save(edit self, folder: Folder) {
   // A signal mustn't leave the reports half done.
   tasks.uncanceled(forever, () => {
     for client, site in @checker.sites.by_client {
+      // The pages go first, so that a restart can't bring back a link that has left a report.
+      if @edited_clients.has(client) { folder.save_site(client, site) }
       folder.save_report(client, reports.report(client, site, findings))
     }
   })
 
+  @edited_clients.clear()
   @save_at = none
 }
