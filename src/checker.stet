@@ -18,7 +18,7 @@ pub type Checker {
   policy: Policy,
   pacer: Pacer,
   pub readonly sites: Sites = Sites.new(),
-  pub readonly histories: Map<Link, History> = Map(),
+  histories: Map<Link, History> = Map(),
   schedule: Heap<Appointment> = Heap(),
   // The trails that share each address's request. None joins a request that has already been sent,
   // since that may have begun before its retry delay was over.
@@ -29,16 +29,22 @@ pub type Checker {
 
 pub fn Checker.new(policy: Policy, take pacer: Pacer) -> Checker { Checker { policy, pacer } }
 
-// Goes on from an earlier run.
-pub fn Checker.resume(
-  policy: Policy,
-  take pacer: Pacer,
-  take known: Sites,
-  now: Moment,
-) -> Checker {
-  var checker = Checker { policy, pacer, sites: known }
-  for link in checker.sites.all_links() { checker.book(link, History.new(), now) }
-  checker
+// What a checker has learned, for the next run to go on from.
+pub data Progress { histories: Map<Link, History> = Map(), pauses: Map<Text, Moment> = Map() }
+
+pub fn Checker.progress(self, now: Moment) -> Progress {
+  Progress { histories: @histories, pauses: @pacer.long_pauses(now) }
+}
+
+// Gives a new checker what an earlier run saved. The two may have been saved at different times.
+pub fn Checker.resume(edit self, take known: Sites, progress: Progress, now: Moment) {
+  require @histories.is_empty()
+
+  @sites = known
+  for host, until in progress.pauses { @pacer.finish(host, now, until - now) }
+  for link in @sites.all_links() {
+    @book(link, progress.histories.get(link) else History.new(), now)
+  }
 }
 
 // Replaces a page, or removes it if `page` is none.

@@ -1,6 +1,7 @@
 // The worker's folder, which has a report for each client, and what the next run needs to go on.
-import bytes
+import bytes { Bytes }
 import io
+import ./checker { Progress }
 import ./sites { Client, Site }
 
 // The system releases the lock however this process ends.
@@ -41,4 +42,19 @@ pub fn Folder.load_sites(self) -> Map<Client, Site> {
   }
 
   loaded
+}
+
+// `worker_time` is on the worker's own clock, as the times in `progress` are, and `system_time` is
+// the same moment on the system's.
+pub data Checkpoint { progress: Progress, worker_time: Moment, system_time: Moment }
+
+Checkpoint is Bytes { is_saved = true }
+
+pub fn Folder.save_checkpoint(self, checkpoint: Checkpoint) {
+  io.save("{@top}/checks", bytes.encode(checkpoint))
+}
+
+pub fn Folder.load_checkpoint(self) -> Checkpoint? {
+  saved = io.read("{@top}/checks") catch io.Error { reason: :missing, .. } { return none }
+  bytes.try_decode<Checkpoint>(saved) else fail Damaged { file: "checks" }
 }

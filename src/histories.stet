@@ -1,4 +1,5 @@
 // Decides from a link's past checks what to say about it, and when to check it again.
+import bytes { Bytes }
 import ./links { Link }
 import ./replies { Failure }
 import ./trails { Outcome }
@@ -19,6 +20,8 @@ pub type History {
   moved_to: Link? = none,  // as of the last time that it worked
   inconclusive_in_a_row: Int = 0,
 }
+
+pub History is Bytes
 
 pub fn History.new() -> History {
   claim result.failed_at.is_empty()

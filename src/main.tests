@@ -3,7 +3,7 @@ import exec
 import json
 import tasks
 import server/scenarios {
-  CommandResult, HostProcess, read_file, run_command, start_command, wait, write_file,
+  CommandResult, HostProcess, move_clock, read_file, run_command, start_command, wait, write_file,
 }
 import ./links
 
@@ -22,11 +22,12 @@ fn FakeWeb.visits_to(self, address: Str) -> List<Visit> {
   @visits.filter(visit => visit.address == address)
 }
 
-// Every test checks the pacing, as the hosts see it.
+// Every test checks the pacing, as the hosts see it. A request that's killed never reaches `end`.
+// Any other takes a second, so one that overlaps it fails here too.
 fn FakeWeb.begin(edit self, address: Str, now: MonotonicTime) -> Int {
   for visit in @visits {
     if links.host_of(visit.address) == links.host_of(address) {
-      expect visit.ended is some(ended) and now - ended >= 2s
+      expect now - (visit.ended else visit.began) >= 2s
     }
   }
 
@@ -201,10 +202,71 @@ test "the next run knows the pages that an earlier one was given" with scenarios
 }
 
 test "a damaged file stops the worker, and is left alone" with scenarios {
+  file = each("pages/ann", "checks")
   with_tool(() => {
-    write_file("work/pages/ann", "nonsense")
+    write_file("work/{file}", "nonsense")
     expect run_command(usual, input: page("ann", "", []))
-      == CommandResult { exit_code: 3, stderr: "linkcheck: pages/ann is damaged in work\n" }
-    expect read_file("work/pages/ann") == "nonsense"
+      == CommandResult { exit_code: 3, stderr: "linkcheck: {file} is damaged in work\n" }
+    expect read_file("work/{file}") == "nonsense"
+  })
+}
+
+test "a later run checks only what's due" with scenarios {
+  with_tool(() => {
+    _ = run_command(usual, input: page("ann", "", ["/gone"]))
+    Web.serve("http://ann.example/gone", html(""))
+    _ = run_command(usual)
+    expect Web.visits_to("http://ann.example/gone").size == 3
+    expect report_of("ann").contains("Broken (1)")
+    wait(24h)
+    _ = run_command(usual)
+    expect report_of("ann") == all_clear("ann")
+  })
+}
+
+test "failures stay separated across a kill, and when the clock is set" with scenarios {
+  with_tool(() => {
+    process = start_command(usual)
+    process.type_text(page("ann", "", ["/gone"]))
+    wait(10s)
+    move_clock(each(1h, -1h))
+    wait(2m)
+    process.signal(:kill)
+    _ = process.wait_for_exit(1s)
+
+    expect run_command(usual) == CommandResult {}
+    [first, second, third] = Web.visits_to("http://ann.example/gone") else panic("three are needed")
+    expect second.began - first.began > 10m and third.began - second.began > 10m
+    expect report_of("ann").contains("Broken (1)")
+  })
+}
+
+test "a host that asks for a pause gets it, even across a kill" with scenarios {
+  Web.serve("http://ann.example/a", "HTTP/1.1 429 Slow Down\nRetry-After: 1800\n\n")
+  with_tool(() => {
+    process = start_command("{usual} --failures 1")
+    process.type_text(page("ann", "", ["/a"]))
+    wait(10s)
+    process.signal(:kill)
+    _ = process.wait_for_exit(1s)
+
+    expect run_command("{usual} --failures 1") == CommandResult {}
+    [first, second, _] = Web.visits_to("http://ann.example/a") else panic("it's tried three times")
+    expect second.began - first.began > 30m and report_of("ann") == all_clear("ann")
+  })
+}
+
+test "whatever fails, the next run's report matches the pages that were saved" with scenarios {
+  with_tool(() => {
+    arguments = "{usual} --failures 1"
+    _ = run_command(arguments, input: page("ann", "", ["/old"]))
+    edited = simulate(() => run_command(arguments, input: page("ann", "", ["/new"])))
+    has_dropped_old = not report_of("ann").contains("/old")
+
+    wait(24h)
+    expect run_command(arguments) == CommandResult {}
+    report = report_of("ann")
+    expect report.contains("Broken (1)")
+    if edited.exit_code == 0 or has_dropped_old { expect report.contains("/new") }
   })
 }

@@ -103,3 +103,13 @@ pub fn Pacer.finish(edit self, host: Str, now: Moment, pause: Duration) {
   @lanes.retain((_, other) => now < other.ready_at or not other.waiting.is_empty())
   @others_ready_at = max(@others_ready_at, now)
 }
+
+// The hosts that are owed more than the pause that a new Pacer would give them, and until when.
+pub fn Pacer.long_pauses(self, now: Moment) -> Map<Text, Moment> {
+  var pauses = Map<Text, Moment>()
+  for host, lane in @lanes {
+    if lane.ready_at > now + @gap { pauses[host] = lane.ready_at }
+  }
+
+  pauses
+}

@@ -3,10 +3,10 @@
 import io
 import queue
 import tasks
-import ./checker { Checker }
+import ./checker { Checker, Progress }
 import ./edits { Edit }
 import ./fetcher { CannotRun, Fetcher }
-import ./folders { Folder }
+import ./folders { Checkpoint, Folder }
 import ./histories { Policy }
 import ./pacing { Pacer }
 import ./replies { Reply }
@@ -15,6 +15,9 @@ import ./sites { Client, Sites }
 
 // Changes are gathered for this long, and then written together.
 const save_delay = 2s
+
+// A checkpoint is large, and the checks that a crash loses are just made again.
+const checkpoint_delay = 1m
 
 pub data Options { fetcher: Fetcher, policy: Policy, gap: Duration, jobs: Size }
 
@@ -30,6 +33,7 @@ type Worker {
   began_at: Moment,
   began: MonotonicTime,
   save_at: Moment?,
+  checkpoint_at: Moment? = none,
   edited_clients: Set<Client> = Set(),
   has_skipped_input: Bool = false,
   stopped_by: CannotRun? = none,
@@ -38,15 +42,7 @@ type Worker {
 // Works until the input has ended and every link is decided. Returns false if any input was
 // skipped.
 pub fn run(folder: Folder, options: Options) -> Bool {
-  now = Clock.now()
-  began = Clock.monotonic()
-  pacer = Pacer.new(options.gap, options.jobs, now)
-  var worker = Worker {
-    checker: Checker.resume(options.policy, pacer, Sites.new(folder.load_sites()), now),
-    began_at: now,
-    began,
-    save_at: now,  // The last run may have been killed before it wrote the reports.
-  }
+  var worker = Worker.load(folder, options)
 
   // The pacer allows only `jobs` requests at once, so each finds room and a free task.
   queue.Queue<Text>.new(options.jobs).with_handle(requests => {
@@ -103,6 +99,21 @@ fn fetch_each(
   }
 }
 
+fn Worker.load(folder: Folder, options: Options) -> Worker {
+  known = Sites.new(folder.load_sites())
+  last = folder.load_checkpoint()
+    else Checkpoint { progress: Progress {}, worker_time: Clock.now(), system_time: Clock.now() }
+
+  // The worker's clock goes on from where it stopped, and never runs backward.
+  now = last.worker_time + max(Clock.now() - last.system_time, 0s)
+  began = Clock.monotonic()
+  var resumed = Checker.new(options.policy, Pacer.new(options.gap, options.jobs, now))
+  resumed.resume(known, last.progress, now)
+
+  // The last run may have been killed before it wrote the reports.
+  Worker { checker: resumed, began_at: now, began, save_at: now }
+}
+
 // Setting the system's clock doesn't move this one, so it can't shorten a pause or a delay.
 fn Worker.now(self) -> Moment { @began_at + (Clock.monotonic() - @began) }
 
@@ -117,16 +128,19 @@ fn Worker.serve(
     if @stopped_by is not none { break }
     while @checker.start_request(@now()) is some(address) { send(address) }
     if @save_at is some(at) and at <= @now() { @save(folder) }
+    if @checkpoint_at is some(at) and at <= @now() { @save_checkpoint(folder) }
   }
 
   // However the work ends, the pages that have been read are on the reports.
   for event in queue.drain(events) { @handle(event) }
   @save(folder)
+  @save_checkpoint(folder)
   if @stopped_by is some(cause) { fail cause }
 }
 
 fn Worker.time_to_wait(self) -> Duration {
-  wake = [@checker.next_wake(), @save_at].filter_map(at => at).min() else return forever
+  wake =
+    [@checker.next_wake(), @save_at, @checkpoint_at].filter_map(at => at).min() else return forever
   wake - @now()
 }
 
@@ -139,12 +153,22 @@ fn Worker.handle(edit self, take event: Event) {
     }
     :input_skipped => @has_skipped_input = true
     :input_ended => @checker.wind_down(now)
-    :fetched(address, reply) => @checker.finish_request(address, reply, now)
+    :fetched(address, reply) => {
+      @checker.finish_request(address, reply, now)
+
+      // A pause that a host asked for can't be worked out again, so it's saved sooner.
+      bring_forward(
+        edit @checkpoint_at,
+        now + if reply.pause > 0s { save_delay } else { checkpoint_delay },
+      )
+    }
     :cannot_fetch(cause) => @stopped_by = cause
   }
 
-  if @save_at is none { @save_at = now + save_delay }
+  bring_forward(edit @save_at, now + save_delay)
 }
+
+fn bring_forward(edit timer: Moment?, to: Moment) { timer = min(timer else to, to) }
 
 fn Worker.save(edit self, folder: Folder) {
   findings = @checker.findings()
@@ -160,4 +184,11 @@ fn Worker.save(edit self, folder: Folder) {
 
   @edited_clients.clear()
   @save_at = none
+}
+
+fn Worker.save_checkpoint(edit self, folder: Folder) {
+  progress = @checker.progress(@now())
+  checkpoint = Checkpoint { progress, worker_time: @now(), system_time: Clock.now() }
+  tasks.uncanceled(forever, () => folder.save_checkpoint(checkpoint))
+  @checkpoint_at = none
 }
