@@ -1,0 +1,35 @@
+#!/usr/bin/env python3
+"""Runs thirty sites through the built program. PAGES sets how many pages each has."""
+import json, os, pathlib, subprocess
+
+PAGES = int(os.environ.get("PAGES", 100))
+fetch = pathlib.Path("fetch")
+fetch.write_text("""#!/bin/sh
+echo "$1" >> requests
+case $1 in
+  */gone) printf 'HTTP/1.1 404 Not Found\\n\\n' ;;
+  *) printf 'HTTP/1.1 200 OK\\n\\n' ;;
+esac
+""")
+fetch.chmod(0o755)
+
+# Each page has its site's menu, a link that other clients have too, and one dead link.
+with open("pages", "w") as pages:
+    for client in range(30):
+        for page in range(PAGES):
+            hrefs = [f"/menu/{item}" for item in range(48)]
+            hrefs += [f"//host{page}.example/{client % 3}", "//dead.example/gone"]
+            html = "".join(f'<p>{"Some words. " * 30}<a href="{href}">a link</a>' for href in hrefs)
+            address = f"https://site{client}.example/{page}"
+            print(json.dumps({"client": f"c{client}", "page": address, "html": html}), file=pages)
+
+command = [os.environ["PROGRAM"], "--fetch", "./fetch", "--folder", "work", "--gap", "1ms", "--retry", "1s"]
+subprocess.run(command, stdin=open("pages"), check=True)
+subprocess.run(command, stdin=subprocess.DEVNULL, check=True)  # This finds nothing due.
+
+requests = pathlib.Path("requests").read_text().split()
+assert len(requests) == 30 * 48 + 3 * PAGES + 3, len(requests)
+for client in range(30):
+    report = pathlib.Path(f"work/reports/c{client}.txt").read_text()
+    assert "Broken (1)" in report
+    assert report.count("    on ") == report.count(f"    on https://site{client}.example/") == PAGES
