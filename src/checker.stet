@@ -65,6 +65,11 @@ fn Checker.book(edit self, link: Link, take history: History, now: Moment) {
 
 // Returns an address that may be fetched now, if there is one. Pass its reply to `finish_request`.
 pub fn Checker.start_request(edit self, now: Moment) -> Text? {
+  // No address gets out without the pacer's leave.
+  claim if result is some(address) {
+    any Pacer.start(_, _, _) returned allowed { allowed == address }
+  }
+
   @begin_due_checks(now)
   while @pacer.next_turn() is some(turn) and turn.at <= now {
     trails = @queued.swap_remove(turn.address) else panic("a queued address has its trails")
@@ -149,6 +154,9 @@ pub fn Checker.findings(self) -> Map<Link, Finding> {
   claim every link, finding in result {
     @histories.get(link) is some(history) and history.finding(@policy) == finding
   }
+
+  // No verdict is lost.
+  claim every link, history in @histories { result.get(link) == history.finding(@policy) }
 
   var found = Map<Link, Finding>()
   for link, history in @histories {

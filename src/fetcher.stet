@@ -3,7 +3,7 @@ import exec
 import system
 import ./replies { Ending, Reply }
 
-pub data Fetcher { program: Setting, timeout: Duration, read_limit: Size }
+pub data Fetcher { program: Setting, timeout: Duration, read_limit: Int }
 
 // The command is missing, or isn't a program, so no link can be checked.
 pub data CannotRun { reason: LogLine }

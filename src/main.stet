@@ -9,15 +9,15 @@ import ./worker
 
 // Checks the links on the pages that arrive on standard input, and keeps a report for each client.
 data Arguments {
-  fetch: cli.Setting,                // the program that's given an address, and prints the response
-  folder: cli.File,                  // where to keep the reports, and the worker's own files
-  gap: Pause = 2s,                   // the pause between two requests to one host
-  jobs: Jobs = 8,                    // how many hosts to ask at once
-  failures: FailureCount = 3,        // how many failures in a row make a link broken
-  retry: Delay = 10m,                // the time between those failures
-  recheck: Delay = 24h,              // how often to check every link again
-  timeout: Delay = 30s,              // the time limit for one request
-  read_limit: Positive = 8_000_000,  // how much of a response to read
+  fetch: cli.Setting,  // the program that's given an address, and prints the response
+  folder: cli.File,  // where to keep the reports, and the worker's own files
+  gap: Pause = 2s,  // the pause between two requests to one host
+  jobs: Jobs = 8,  // how many hosts to ask at once
+  failures: FailureCount = 3,  // how many failures in a row make a link broken
+  retry: Delay = 10m,  // the time between those failures
+  recheck: Delay = 24h,  // how often to check every link again
+  timeout: Delay = 30s,  // the time limit for one request
+  read_limit: ByteCount = 8_000_000,  // how much of a response to read
 }
 
 Arguments is cli.Cli {
@@ -29,7 +29,7 @@ Arguments is cli.Cli {
 type Pause = Duration where 0s <= it, "can't be negative"
 type Delay = Duration where 0s < it, "must be more than 0s"
 type Jobs = Int where 1 <= it <= 1000  // Each is a process.
-type Positive = Size where 1 <= it
+type ByteCount = Int where 1 <= it
 
 fn Arguments.options(self) -> worker.Options {
   worker.Options {
