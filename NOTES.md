@@ -19,3 +19,38 @@ SPEC.md is a short brief, so these were decided without the owner.
 4. A broken or moved link is on the report of every client who has it, with every page that has it.
 5. Following redirects always ends, and a loop is reported as a loop.
 6. A link that's on many pages, or on many clients' sites, is checked once for all of them.
+
+## Other rules
+- Links are the `href` of a, area and link, and the `src` of img, script, iframe, embed, audio, video,
+  source and track. The first `<base>` applies. `srcset`, CSS and meta refreshes aren't read.
+- Other schemes, such as mailto:, are ignored, as are preconnect, dns-prefetch and pingback links. A
+  redirect to another scheme counts as working, and isn't followed.
+- An href that isn't an address is listed at once, under its own heading, and isn't called broken.
+- Addresses are merged if they differ only in the case of scheme or host, a default port or dot
+  segments. Links that differ in their anchor, or redirect to one place, share any request that's
+  still waiting for its turn.
+- A host is a name, whatever the scheme or port. www.a.example and a.example are two hosts.
+- Each run waits one gap before its first request.
+- A link has moved if it works and its first redirect is 301 or 308. Its new address is where the
+  permanent redirects at the start lead. That needs no confirmation, and stays listed while a later
+  failure is unconfirmed.
+- 2xx and 401 work. 429 is inconclusive. Any other status that isn't a redirect is a failure, as are a
+  loop, a 21st redirect, a missing anchor and a timeout. Once the headers have come, a timeout or an
+  exit code matters only to a link whose anchor hadn't come yet.
+- No cookies are kept, so a page that sets one and redirects to itself is a loop.
+- A check is also inconclusive, and is logged, if the fetch command exits with 75, 126 or 127, is
+  killed, or succeeds without printing a response. An inconclusive check changes no report. It's
+  tried three times, a retry delay apart, and then at each recheck.
+- Retry-After on a 429 or a 503 pauses the whole host, for an hour at most. A 429 without it pauses
+  the host for a minute.
+- An anchor is an `id`, or the `name` of an `<a>`, in the HTML as it's served. Anchors aren't checked
+  in other types of file or in a page over the read limit. `#top`, `#/…`, `#!…` and `#:~:text=…`
+  always work.
+- One success takes a broken link off the reports. Saving a page again doesn't hurry a check.
+- A report's file is rewritten only when its text changes.
+- Only one worker can use a folder. A damaged file there stops the worker, and is left alone.
+- A crash can lose the last two seconds of pages and of hosts' Retry-After pauses, and the last minute
+  of checks, which are made again. A signal loses only input that was still waiting to be taken in.
+  Sending a page twice is harmless.
+- Setting the system's clock doesn't affect a running worker. Between runs, the time that has passed
+  is read from that clock.
