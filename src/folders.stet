@@ -1,5 +1,6 @@
 // The worker's folder, which has a report for each client, and what the next run needs to go on.
 import bytes { Bytes }
+import crc
 import io
 import ./checker { Progress }
 import ./sites { Client, Site }
@@ -30,7 +31,7 @@ pub fn Folder.save_report(self, client: Client, report: Str) {
 }
 
 pub fn Folder.save_site(self, client: Client, site: Site) {
-  io.save("{@top}/pages/{client}", bytes.encode(site))
+  io.save("{@top}/pages/{client}", with_checksum(bytes.encode(site)))
 }
 
 pub fn Folder.load_sites(self) -> Map<Client, Site> {
@@ -38,7 +39,9 @@ pub fn Folder.load_sites(self) -> Map<Client, Site> {
   for name in io.list_names("{@top}/pages") {
     client = Client.of(name) else continue  // An interrupted save leaves a hidden file.
     saved = io.read("{@top}/pages/{client}")
-    loaded[client] = bytes.try_decode<Site>(saved) else fail Damaged { file: "pages/{client}" }
+    damaged = Damaged { file: "pages/{client}" }
+    loaded[client] =
+      bytes.try_decode<Site>(without_checksum(saved) else fail damaged) else fail damaged
   }
 
   loaded
@@ -51,10 +54,21 @@ pub data Checkpoint { progress: Progress, worker_time: Moment, system_time: Mome
 Checkpoint is Bytes { is_saved = true }
 
 pub fn Folder.save_checkpoint(self, checkpoint: Checkpoint) {
-  io.save("{@top}/checks", bytes.encode(checkpoint))
+  io.save("{@top}/checks", with_checksum(bytes.encode(checkpoint)))
 }
 
 pub fn Folder.load_checkpoint(self) -> Checkpoint? {
   saved = io.read("{@top}/checks") catch io.Error { reason: :missing, .. } { return none }
-  bytes.try_decode<Checkpoint>(saved) else fail Damaged { file: "checks" }
+  damaged = Damaged { file: "checks" }
+  bytes.try_decode<Checkpoint>(without_checksum(saved) else fail damaged) else fail damaged
+}
+
+// A damaged address may still decode, and would then be fetched and reported.
+fn with_checksum(contents: [u8]) -> List<u8> {
+  concat([crc.crc32(0, contents).be_bytes(), contents])
+}
+
+fn without_checksum(saved: [u8]) -> [u8]? {
+  checksum = try saved.be32(0)
+  if checksum == crc.crc32(0, saved[4..]) { saved[4..] } else { none }
 }

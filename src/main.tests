@@ -3,9 +3,9 @@ import exec
 import json
 import tasks
 import server/scenarios {
-  CommandResult, HostProcess, move_clock, read_file, run_command, start_command, wait, write_file,
+  CommandResult, HostProcess, move_clock, read_file, read_file_bytes, run_command, start_command,
+  wait, write_file,
 }
-import ./links
 
 data Visit { address: Text, began: MonotonicTime, ended: MonotonicTime? = none }
 
@@ -26,7 +26,7 @@ fn FakeWeb.visits_to(self, address: Str) -> List<Visit> {
 // Any other takes a second, so one that overlaps it fails here too.
 fn FakeWeb.begin(edit self, address: Str, now: MonotonicTime) -> Int {
   for visit in @visits {
-    if links.host_of(visit.address) == links.host_of(address) {
+    if visit.address.split('/').get(2) == address.split('/').get(2) {
       expect now - (visit.ended else visit.began) >= 2s
     }
   }
@@ -208,6 +208,16 @@ test "a damaged file stops the worker, and is left alone" with scenarios {
     expect run_command(usual, input: page("ann", "", []))
       == CommandResult { exit_code: 3, stderr: "linkcheck: {file} is damaged in work\n" }
     expect read_file("work/{file}") == "nonsense"
+  })
+}
+
+test "a saved address that has been damaged is noticed" with scenarios {
+  with_tool(() => {
+    _ = run_command(usual, input: page("ann", "", ["/gone"]))
+    saved = read_file_bytes("work/pages/ann") else panic("the pages were saved")
+    write_file("work/pages/ann", saved.replace("http://ann.example/g", "http:6/ann.example/g"))
+    expect run_command(usual)
+      == CommandResult { exit_code: 3, stderr: "linkcheck: pages/ann is damaged in work\n" }
   })
 }
 
