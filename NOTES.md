@@ -26,9 +26,9 @@ SPEC.md is a short brief, so these were decided without the owner.
 - Other schemes, such as mailto:, are ignored, as are preconnect, dns-prefetch and pingback links. A
   redirect to another scheme counts as working, and isn't followed.
 - An href that isn't an address is listed at once, under its own heading, and isn't called broken.
-- Addresses are merged if they differ only in the case of scheme or host, a default port or dot
-  segments. Links that differ in their anchor, or redirect to one place, share any request that's
-  still waiting for its turn.
+- Addresses are merged if they differ only in the case of scheme or host, an international host's
+  spelling, a default port or dot segments. Links that differ in their anchor, or redirect to one
+  place, share any request that's still waiting for its turn.
 - A host is a name, whatever the scheme or port. www.a.example and a.example are two hosts.
 - Each run waits one gap before its first request.
 - A link has moved if it works and its first redirect is 301 or 308. Its new address is where the

@@ -1,7 +1,7 @@
 // Turns what a page or a redirect says into one spelling of a web address, so that duplicates
 // merge.
-import charset
 import url
+import ./host_names
 
 // `address` is what gets fetched, and `anchor` is what followed the #, or "" if nothing did.
 pub data Link { address: Text, anchor: Text = "" }
@@ -33,13 +33,21 @@ pub fn resolve(base: Str, written: Str) -> Resolved {
 }
 
 fn resolve_web(base: Str, reference: Str) -> Link? {
-  // A host can only be converted to ASCII in an address that has a scheme.
-  whole = if reference.starts_with("//") { "{base.cut(':').0}:{reference}" } else { copy reference }
-  normalized(try url.resolve(base, try with_ascii_host(whole)))
+  normalized(try url.resolve(base, try with_ascii_host(reference)))
 }
 
+const authority_ends = ascii_set("/?#")
+
 fn with_ascii_host(reference: Str) -> Text? {
-  if scheme_of(reference) is none { copy reference } else { charset.url_with_ascii_host(reference) }
+  after_scheme = if scheme_of(reference) is some(scheme) { scheme.size + 1 } else { 0 }
+  rest = reference[after_scheme..].strip_prefix("//") else return copy reference
+  authority = rest[..rest.find_in(authority_ends) else rest.size]
+  user_size = if authority.find_last('@') is some(at) { at + 1 } else { 0 }
+  host = authority[user_size..].cut(':').0
+  if host.is_ascii() { return copy reference }
+
+  start = after_scheme + 2 + user_size
+  "{reference[..start]}{try host_names.to_ascii(host)}{reference[start + host.size..]}"
 }
 
 fn is_web_scheme(scheme: Str) -> Bool { scheme == "http" or scheme == "https" }

@@ -39,6 +39,7 @@ test "what browsers forgive is forgiven" {
   expect resolved("/a\n/b") == "https://shop.example/a/b"
   expect resolved("\\a\\b?c\\d") == "https://shop.example/a/b?c%5Cd"
   expect resolved("http://münchen.de/ü") == "http://xn--mnchen-3ya.de/%C3%BC"
+  expect resolved("//ann@münchen.de:81?a@b") == "https://ann@xn--mnchen-3ya.de:81/?a@b"
   expect resolved("//münchen.de") == "https://xn--mnchen-3ya.de/"
 }
 

@@ -1,0 +1,18 @@
+// The expected names are from Python's encoder.
+test "international names become ASCII" {
+  expect to_ascii("MÜNCHEN.de") == "xn--mnchen-3ya.de"
+  expect to_ascii("münchen.de") == "xn--mnchen-3ya.de"
+  expect to_ascii("пример.рф") == "xn--e1afmkfd.xn--p1ai"
+  expect to_ascii("例え。テスト") == "xn--r8jz45g.xn--zckzah"
+  expect to_ascii("他们为什么不说中文.cn") == "xn--ihqwcrb4cv8a8dqg056pqjye.cn"
+  expect to_ascii("3年b組金八先生.jp") == "xn--3b-ww4c5e180e575a65lsy2b.jp"
+  expect to_ascii("ａ.example") == "a.example"
+}
+
+test "a name that DNS can't hold is refused" {
+  expect to_ascii(each("ü b.de", "℀.de", "ü".repeat(64))) is none
+}
+
+test "any name is refused or ASCII" (name: Text) {
+  if to_ascii(name) is some(ascii) { expect ascii.is_ascii() }
+}
