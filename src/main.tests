@@ -3,8 +3,8 @@ import exec
 import json
 import tasks
 import server/scenarios {
-  CommandResult, HostProcess, move_clock, read_file, read_file_bytes, run_command, start_command,
-  wait, write_file,
+  CommandResult, HostProcess, move_clock, read_file, read_file_bytes, run_command, set_disk_fault,
+  start_command, wait, write_file,
 }
 
 data Visit { address: Text, began: MonotonicTime, ended: MonotonicTime? = none }
@@ -137,6 +137,39 @@ test "a running report waits for confirmation, and follows the edits" with scena
   })
 }
 
+test "a steady stream of edits doesn't put off the reports" with scenarios {
+  with_tool(() => {
+    process = start_command("{usual} --failures 1")
+    process.type_text(page("ann", "", ["/gone"]))
+    wait(10s)
+    expect report_of("ann").contains("Broken (1)")
+
+    process.type_text(page("ann", "", []))
+    for number in 0..6 {
+      wait(500ms)
+      process.type_text(page("bob", "{number}", []))
+    }
+
+    expect report_of("ann") == all_clear("ann")
+  })
+}
+
+test "a steady stream of checks doesn't put off saving them" with scenarios {
+  arguments = "{usual} --failures 1"
+  input = page("ann", "", List.filled_by(30, n => "/{n}").map(href => href[..]))
+  with_tool(() => {
+    process = start_command(arguments)
+    process.type_text(input)
+    wait(70s)
+    process.signal(:kill)
+    _ = process.wait_for_exit(1s)
+
+    expect run_command(arguments) == CommandResult {}
+    expect report_of("ann").contains("Broken (30)")
+    expect Web.visits_to("http://ann.example/0").size == 1
+  })
+}
+
 test "hosts are asked side by side, up to --jobs" with scenarios {
   input = page("ann", "", List.filled_by(20, n => "//h{n % 5}.example/{n}").map(href => href[..]))
   with_tool(() => {
@@ -176,6 +209,24 @@ test "a signal stops the worker, with its reports up to date" with scenarios {
     expect process.wait_for_exit(5s) == 143
     expect Web.visits_to("http://ann.example/slow").size == 1
     expect report_of(each("ann", "bob")).contains("Broken (1)")
+  })
+}
+
+test "pages that are read as a signal comes are on the last report" with scenarios {
+  with_tool(() => {
+    process = start_command("{usual} --failures 1")
+    process.type_text(page("ann", "", ["/gone"]))
+    wait(10s)
+    expect report_of("ann").contains("Broken (1)")
+
+    // The worker is held up in a save, so these pages wait in its queue.
+    set_disk_fault(:slow(1s))
+    process.type_text(page("cy", "", []))
+    wait(2.5s)
+    process.type_text(page("bob", "", ["//ann.example/gone"]) + page("ann", "", []))
+    process.signal(:term)
+    expect process.wait_for_exit(30s) == 143
+    expect report_of("ann") == all_clear("ann") and report_of("bob").contains("Broken (1)")
   })
 }
 
