@@ -9,13 +9,19 @@ import server/scenarios {
 
 data Visit { address: Text, began: MonotonicTime, ended: MonotonicTime? = none }
 
-shared port Web = FakeWeb { serve, begin, end, visits_to, most_at_once }
+shared port Web = FakeWeb { serve, ask_for_gap, begin, end, visits_to, most_at_once }
 
-type FakeWeb { responses: Map<Text, Text> = Map(), visits: List<Visit> = [], peak: Int = 0 }
+type FakeWeb {
+  responses: Map<Text, Text> = Map(),
+  gap: Duration = 2s,
+  visits: List<Visit> = [],
+  peak: Int = 0,
+}
 
 with Web = FakeWeb {}
 
 fn FakeWeb.serve(edit self, address: Str, response: Str) { @responses[address] = response }
+fn FakeWeb.ask_for_gap(edit self, gap: Duration) { @gap = gap }
 fn FakeWeb.most_at_once(self) -> Int { @peak }
 
 fn FakeWeb.visits_to(self, address: Str) -> List<Visit> {
@@ -27,7 +33,7 @@ fn FakeWeb.visits_to(self, address: Str) -> List<Visit> {
 fn FakeWeb.begin(edit self, address: Str, now: MonotonicTime) -> Int {
   for visit in @visits {
     if visit.address.split('/').get(2) == address.split('/').get(2) {
-      expect now - (visit.ended else visit.began) >= 2s
+      expect now - (visit.ended else visit.began) >= @gap
     }
   }
 
@@ -59,6 +65,12 @@ fn html(body: Str) -> Text { "HTTP/1.1 200 OK\ncontent-type: text/html\n\n{body}
 fn redirect(status: Int, to: Str) -> Text { "HTTP/1.1 {status} Moved\nlocation: {to}\n\n" }
 fn report_of(client: Str) -> Text { read_file("work/reports/{client}.txt") else "no report" }
 fn all_clear(client: Str) -> Text { "Link report for {client}\n\nNothing to fix so far.\n" }
+
+fn pause_between(first: Visit, second: Visit) -> Duration {
+  second.began - (first.ended else panic("the first visit has ended"))
+}
+
+fn is_just_over(pause: Duration, least: Duration) -> Bool { least <= pause < least + 100ms }
 
 // A line of input, for a page of the site CLIENT.example.
 fn page(client: Str, name: Str, hrefs: [Str]) -> Text {
@@ -171,10 +183,11 @@ test "a steady stream of checks doesn't put off saving them" with scenarios {
 }
 
 test "hosts are asked side by side, up to --jobs" with scenarios {
-  input = page("ann", "", List.filled_by(20, n => "//h{n % 5}.example/{n}").map(href => href[..]))
+  (option, jobs) = each(("--jobs 3", 3), ("", 8), ("--jobs 9", 9))
+  input = page("ann", "", List.filled_by(20, n => "//h{n % 10}.example/{n}").map(href => href[..]))
   with_tool(() => {
-    expect run_command("{usual} --jobs 3 --failures 1", input: input) == CommandResult {}
-    expect Web.most_at_once() == 3 and report_of("ann").contains("Broken (20)")
+    expect run_command("{usual} {option} --failures 1", input: input) == CommandResult {}
+    expect Web.most_at_once() == jobs and report_of("ann").contains("Broken (20)")
   })
 }
 
@@ -239,8 +252,87 @@ test "a second worker can't use the same folder" with scenarios {
   })
 }
 
+test "--gap is the pause between a host's requests, and before a run's first" with scenarios {
+  gap = each(500ms, 45s)
+  Web.ask_for_gap(gap)
+  Web.serve("http://ann.example/old", redirect(301, "/new"))
+  with_tool(() => {
+    for name in ["old", "other"] {
+      input = page("ann", "", ["/{name}"])
+      expect run_command("{usual} --failures 1 --gap {gap}", input: input) == CommandResult {}
+    }
+
+    [old_visit] = Web.visits_to("http://ann.example/old") else panic("it's checked once")
+    [new_visit] = Web.visits_to("http://ann.example/new") else panic("it's checked once")
+    expect is_just_over(pause_between(old_visit, new_visit), gap)
+  })
+}
+
+test "--failures and --retry say when a link is broken" with scenarios {
+  failures = each(2, 5)
+  retry = each(1m, 1h)
+  with_tool(() => {
+    process = start_command("{usual} --failures {failures} --retry {retry}")
+    process.type_text(page("ann", "", ["/gone"]))
+    wait(retry * (failures - 1))
+    expect report_of("ann") == all_clear("ann")
+    wait(20s)
+    expect report_of("ann").contains("Broken (1)")
+
+    visits = Web.visits_to("http://ann.example/gone")
+    expect visits.size == failures
+    for i in 1..visits.size {
+      expect is_just_over(pause_between(visits[i - 1], visits[i]), retry)
+    }
+  })
+}
+
+test "--recheck is how often a link is checked again, broken or not" with scenarios {
+  (option, recheck) = each(("--recheck 1h", 1h), ("", 24h), ("--recheck 72h", 72h))
+  Web.serve("http://x.example/", html(""))
+  with_tool(() => {
+    process = start_command("{usual} --failures 1 {option}")
+    process.type_text(page("ann", "", ["//x.example", "//y.example"]))
+    wait(recheck + 1m)
+    for address in ["http://x.example/", "http://y.example/"] {
+      [first, second] = Web.visits_to(address) else panic("it's checked twice")
+      expect is_just_over(pause_between(first, second), recheck)
+    }
+  })
+}
+
+test "--timeout is how long a request may take" with scenarios {
+  (option, timeout) = each(("--timeout 5s", 5s), ("", 30s), ("--timeout 2m", 2m))
+  is_late = each(false, true)
+  with_tool(() => {
+    delay = if is_late { timeout + 1s } else { timeout - 1s }
+    Exec.register("slow", exec.Script { steps: [:sleep(delay), :stdout(html(""))] })
+    arguments = "--fetch slow --folder work --failures 1 {option}"
+    expect run_command(arguments, input: page("ann", "", ["/"])) == CommandResult {}
+    expect report_of("ann").contains("took too long to answer") == is_late
+  })
+}
+
+test "anchors are checked in a page that's within --read-limit" with scenarios {
+  Web.serve("http://ann.example/faq", html(" ".repeat(1000)))
+  limit = each(500, 2000)
+  with_tool(() => {
+    arguments = "{usual} --failures 1 --read-limit {limit}"
+    expect run_command(arguments, input: page("ann", "", ["/faq#tax"])) == CommandResult {}
+    expect report_of("ann").contains("no anchor #tax") == (limit == 2000)
+  })
+}
+
 test "an option that's out of range is refused" with scenarios {
-  option = each("--jobs 0", "--failures 0", "--retry 0s")
+  option = each(
+    "--jobs 0",
+    "--failures 0",
+    "--retry 0s",
+    "--gap=-1s",
+    "--recheck 0s",
+    "--timeout 0s",
+    "--read-limit 0",
+  )
   with_tool(() => { expect run_command("{usual} {option}").exit_code == 2 })
 }
 
