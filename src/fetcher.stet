@@ -8,7 +8,22 @@ pub data Fetcher { program: Setting, timeout: Duration, read_limit: Int }
 // The command is missing, or isn't a program, so no link can be checked.
 pub data CannotRun { reason: LogLine }
 
+// The command started, wasn't killed by anyone else, and owned up to no trouble.
+spec fn did_its_job(status: exec.ExitStatus) -> Bool {
+  status is :exited(_) | :timed_out | :too_large and status is not :exited(75 | 126 | 127)
+}
+
 pub fn Fetcher.fetch(self, address: Str) -> Reply {
+  // Trouble on our own side says nothing about a link.
+  claim if succeeds and result.answer is not :inconclusive {
+    (any exec.run returned run { did_its_job(run.status) })
+      or any exec.run failed error { did_its_job(error.result.status) }
+  }
+
+  // A turn runs one command, and nothing that the command starts is left running.
+  claim exec.run.calls.size == 1
+  claim before exec.run(_, options) { options.group == :tree(0s) }
+
   // The command may be a script. In a tree, whatever it starts ends with it, so no request outlasts
   // its host's turn. An address begins with http, so it can't be taken for an option.
   options = exec.Start { error: :inherit, group: :tree(0s) }

@@ -31,10 +31,23 @@ test "what came before an error, a hang or the read limit is used" {
 }
 
 test "the command's own trouble is logged, and isn't blamed on the link" {
-  script = each(Script { code: 75 }, Script { code: 127 }, Script { steps: [:stdout("<html>")] })
+  script = each(Script { code: each(75, 126, 127) }, Script { steps: [:stdout("<html>")] })
   expect answer_of(script) == :inconclusive and Log.lines.size == 1
+}
+
+test "a command that's killed isn't believed, whatever it printed" {
+  Exec.wait.answer_next(:killed(each(9, 11, 15)))
+  output = each("", page, "HTTP/1.1 404\n\n")
+  expect answer_of(Script { steps: [:stdout(output)] }) == :inconclusive and Log.lines.size == 1
+}
+
+test "a command that the system has no room to start isn't blamed on the link" {
+  Exec.spawn.answer_next(:failed(each(:busy, :too_many, :too_large, :other)))
+  expect answer_of(Script {}) == :inconclusive and Log.lines.size == 1
 }
 
 test "a command that can't be run is an error" {
   expect answer_of(Script { runnable: false }) fails CannotRun { .. }
+  Exec.spawn.answer_next(:failed(each(:missing, :denied)))
+  expect answer_of(Script {}) fails CannotRun { .. }
 }
