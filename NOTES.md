@@ -9,6 +9,8 @@ SPEC.md is a short brief, so these were decided without the owner.
   hosts send it only to robots, and their links will be reported. The report gives the status.
 - **May a link lead to a private address?** The worker fetches any http or https address that a
   page or a redirect names. A fetch command that can reach a private network has to refuse those.
+- **How should fetch-with-curl tell that it's offline?** It can't yet, so an outage of over 20 minutes
+  can break rule 2. It would need a host that's always up and may be asked, which is the owner's choice.
 
 ## Rules that must always hold
 1. No host gets two requests at once, or a request before its pause is over. That goes for every

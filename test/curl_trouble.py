@@ -1,0 +1,98 @@
+#!/usr/bin/env python3
+"""Checks that fetch-with-curl blames a link for the link's trouble, and never for its own."""
+import http.server, json, os, pathlib, shutil, socket, ssl, subprocess, sys, tempfile, threading
+
+if not (shutil.which("curl") and shutil.which("openssl")):
+    pathlib.Path(os.environ["SKIP_FILE"]).write_text("curl or openssl isn't installed")
+    sys.exit()
+
+FETCH = pathlib.Path(__file__).resolve().parent.parent / "fetch-with-curl"
+
+
+class Site(http.server.BaseHTTPRequestHandler):
+    def do_GET(self):
+        if self.path != "/hang-up":
+            self.send_response(200)
+            self.send_header("Content-Length", "0")
+            self.end_headers()
+
+    def log_message(self, *_):
+        pass
+
+
+def proxy_that_answers(status):
+    class Proxy(Site):
+        def do_CONNECT(self):
+            self.send_error(status)
+
+        do_GET = do_CONNECT
+
+    return serve(Proxy)
+
+
+def serve(handler, tls=None):
+    server = http.server.ThreadingHTTPServer(("127.0.0.1", 0), handler)
+    if tls:
+        server.socket = tls.wrap_socket(server.socket, server_side=True)
+    threading.Thread(target=server.serve_forever, daemon=True).start()
+    return f"{'https' if tls else 'http'}://127.0.0.1:{server.server_port}"
+
+
+def path_with_curl(script):
+    curl = pathlib.Path(tempfile.mkdtemp(dir="."), "curl").resolve()
+    curl.write_text(f"#!/bin/sh\n{script}\n")
+    curl.chmod(0o755)
+    return f"{curl.parent}:{os.environ['PATH']}"
+
+
+def verdict(link, **variables):
+    """Returns "works", "inconclusive", or the reason that the report gives for a broken link."""
+    folder = tempfile.mkdtemp(dir=".")
+    options = ["--folder", folder, "--gap", "0s", "--retry", "1ms", "--failures", "1"]
+    run = subprocess.run(
+        [os.environ["PROGRAM"], "--fetch", FETCH, *options],
+        input=json.dumps({"client": "ann", "page": link, "html": "<a href=''>"}),
+        env={"PATH": os.environ["PATH"], **variables}, capture_output=True, text=True, check=True,
+    )
+    report = pathlib.Path(folder, "reports/ann.txt").read_text()
+    if "Broken" in report:
+        return report.splitlines()[4].strip()
+    return "inconclusive" if "couldn't check" in run.stderr else "works"
+
+
+def expect(expected, link, **variables):
+    found = verdict(link, **variables)
+    assert found == expected, (found, link, variables)
+
+
+subprocess.run(
+    "openssl req -x509 -newkey rsa:2048 -nodes -keyout key.pem -out site.pem -days 2"
+    " -subj /CN=site -addext subjectAltName=IP:127.0.0.1".split(),
+    capture_output=True, check=True,
+)
+tls = ssl.SSLContext(ssl.PROTOCOL_TLS_SERVER)
+tls.load_cert_chain("site.pem", "key.pem")
+plain, secure = serve(Site), serve(Site, tls)
+unheard = socket.socket()  # It holds a port, and doesn't listen.
+unheard.bind(("127.0.0.1", 0))
+closed = f"http://127.0.0.1:{unheard.getsockname()[1]}"
+
+expect("works", plain)
+expect("works", secure, CURL_CA_BUNDLE="site.pem")
+
+# Our own trouble
+expect("inconclusive", secure, CURL_CA_BUNDLE="missing.pem")
+expect("inconclusive", plain, http_proxy=closed)
+expect("inconclusive", secure, HTTPS_PROXY=closed)
+expect("inconclusive", secure, https_proxy=proxy_that_answers(407))
+for script in ["kill -KILL $$", "exit 2", "exit 5", "exit 27", "exit 120"]:
+    expect("inconclusive", plain, PATH=path_with_curl(script))
+
+# The link's
+expect("couldn't be fetched (error 6)", plain, PATH=path_with_curl("exit 6"))
+expect("couldn't be fetched (error 7)", closed)
+expect("couldn't be fetched (error 7)", closed, http_proxy=proxy_that_answers(502), no_proxy="127.0.0.1")
+expect("couldn't be fetched (error 35)", plain.replace("http", "https"))
+expect("couldn't be fetched (error 52)", f"{plain}/hang-up")
+expect("couldn't be fetched (error 60)", secure)
+assert verdict(secure, https_proxy=proxy_that_answers(502)).startswith("couldn't be fetched")
