@@ -36,9 +36,10 @@ SPEC.md is a short brief, so these were decided without the owner.
 - A link has moved if it works and its first redirect is 301 or 308. Its new address is where the
   permanent redirects at the start lead. That needs no confirmation, and stays listed while a later
   failure is unconfirmed.
-- 2xx and 401 work. 429 is inconclusive. Any other status that isn't a redirect is a failure, as are a
-  loop, a 21st redirect, a missing anchor and a timeout. Once the headers have come, a timeout or an
-  exit code matters only to a link whose anchor hadn't come yet.
+- 2xx and 401 work. 429 is inconclusive. So are 407 and 511, which come from our own proxy or network,
+  and are logged. Any other status that isn't a redirect is a failure, as are a loop, a 21st
+  redirect, a missing anchor and a timeout. Once the headers have come, a timeout or a link's exit
+  code matters only to a link whose anchor hadn't come yet.
 - No cookies are kept, so a page that sets one and redirects to itself is a loop.
 - A check is also inconclusive, and is logged, if the fetch command exits with 75, 126 or 127, is
   killed, or succeeds without printing a response. An inconclusive check changes no report. It's

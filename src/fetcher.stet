@@ -47,7 +47,12 @@ pub fn Fetcher.fetch(self, address: Str) -> Reply {
     }
   }
 
-  if replies.read(run.unchecked_output, ending, Clock.now()) is some(reply) { return reply }
+  if replies.read(run.unchecked_output, ending, Clock.now()) is some(reply) {
+    // These two come from our own proxy or network, and not from the link's host.
+    :failed(:status(407 | 511)) = reply.answer else return reply
+    return inconclusive(address, "was told to sign in to a proxy or a network")
+  }
+
   if ending is :interrupted(failure) { return Reply { answer: :failed(failure) } }
   inconclusive(address, "printed no HTTP response")
 }

@@ -7,10 +7,12 @@ with Exec, Scripts = FakeExec.new(), Net = FakeStreams.new(), Log = FakeLog.new(
 const address = "https://a.example/?a=$(b)&c"
 const page = "HTTP/1.1 200 OK\r\ncontent-type: text/html\r\n\r\n<p id=a>"
 
-fn answer_of(script: Script) -> Answer {
+fn reply_of(script: Script) -> Reply {
   Exec.register("fetch", script)
-  Fetcher { program: "fetch", timeout: 30s, read_limit: 1000 }.fetch(address).answer
+  Fetcher { program: "fetch", timeout: 30s, read_limit: 1000 }.fetch(address)
 }
+
+fn answer_of(script: Script) -> Answer { reply_of(script).answer }
 
 test "the command gets the address as its one argument" {
   expect answer_of(Script { steps: [:stdout(page)] }) == :html(Set.of(["a"]), none)
@@ -44,6 +46,11 @@ test "a command that's killed isn't believed, whatever it printed" {
 test "a command that the system has no room to start isn't blamed on the link" {
   Exec.spawn.answer_next(:failed(each(:busy, :too_many, :too_large, :other)))
   expect answer_of(Script {}) == :inconclusive and Log.lines.size == 1
+}
+
+test "a proxy or a network that wants us to sign in isn't blamed on the link" {
+  output = "HTTP/1.1 {each(407, 511)} Sign In\n\n"
+  expect answer_of(Script { steps: [:stdout(output)] }) == :inconclusive and Log.lines.size == 1
 }
 
 test "a command that can't be run is an error" {
