@@ -35,29 +35,31 @@ pub fn Fetcher.fetch(self, address: Str) -> Reply {
     :too_large => :at_read_limit
     :timed_out => :interrupted(:timed_out)
     // 75 is EX_TEMPFAIL, and a shell gives the other two for a program that it can't run.
-    :exited(75 | 126 | 127) => return inconclusive(address, "exited with {run.code()}")
+    :exited(75 | 126 | 127) => return inconclusive(address, run, "exited with {run.code()}")
     :exited(code) => :interrupted(:fetch_failed(code))
-    :killed(signal) => return inconclusive(address, "was killed by signal {signal}")
-    :needs_terminal => return inconclusive(address, "needs a terminal")
+    :killed(signal) => return inconclusive(address, run, "was killed by signal {signal}")
+    :needs_terminal => return inconclusive(address, run, "needs a terminal")
     :canceled => return Reply { answer: :inconclusive }
     :not_runnable => fail CannotRun { reason: "it isn't a program" }
     :failed(cause) => {
       if cause is :missing | :denied { fail CannotRun { reason: "{cause}" } }
-      return inconclusive(address, "didn't start: {cause}")
+      return inconclusive(address, run, "didn't start: {cause}")
     }
   }
 
   if replies.read(run.unchecked_output, ending, Clock.now()) is some(reply) {
     // These two come from our own proxy or network, and not from the link's host.
     :failed(:status(407 | 511)) = reply.answer else return reply
-    return inconclusive(address, "was told to sign in to a proxy or a network")
+    return inconclusive(address, run, "was told to sign in to a proxy or a network")
   }
 
   if ending is :interrupted(failure) { return Reply { answer: :failed(failure) } }
-  inconclusive(address, "printed no HTTP response")
+  inconclusive(address, run, "printed no HTTP response")
 }
 
-fn inconclusive(address: Str, reason: LogLine) -> Reply {
+// The run says nothing about the link, but a pause that the host asked for is still owed.
+fn inconclusive(address: Str, run: exec.RunResult, reason: LogLine) -> Reply {
   Log.line("couldn't check {address}: the fetch command {reason}")
-  Reply { answer: :inconclusive }
+  pause = replies.read(run.unchecked_output, :whole, Clock.now())?.pause else 0s
+  Reply { answer: :inconclusive, pause }
 }

@@ -53,6 +53,13 @@ test "a proxy or a network that wants us to sign in isn't blamed on the link" {
   expect answer_of(Script { steps: [:stdout(output)] }) == :inconclusive and Log.lines.size == 1
 }
 
+test "a host's pause is kept, however the command ends" {
+  steps: List<exec.ScriptStep> = [:stdout("HTTP/1.1 429\nRetry-After: 300\n\n")]
+  if each(false, true) { Exec.wait.answer_next(:killed(9)) }
+  expect reply_of(Script { steps, code: each(0, 18, 75) })
+    == Reply { answer: :inconclusive, pause: 5m }
+}
+
 test "a command that can't be run is an error" {
   expect answer_of(Script { runnable: false }) fails CannotRun { .. }
   Exec.spawn.answer_next(:failed(each(:missing, :denied)))
