@@ -3,7 +3,7 @@
 import ./documents { Page }
 import ./histories { Finding, History, Policy }
 import ./links { Link }
-import ./pacing { Pacer }
+import ./pacing { Pacer, Visit }
 import ./replies { Reply }
 import ./sites { Client, Sites }
 import ./trails { Outcome, Trail }
@@ -33,12 +33,20 @@ pub fn Checker.new(policy: Policy, take pacer: Pacer) -> Checker { Checker { pol
 pub data Progress { histories: Map<Link, History> = Map(), pauses: Map<Text, Moment> = Map() }
 
 pub fn Checker.progress(self, now: Moment) -> Progress {
-  Progress { histories: @histories, pauses: @pacer.long_pauses(now) }
+  // The next run is told of every pause that a host has asked for and is still owed.
+  claim pacing.covers(result.pauses, @pacer.visits, now)
+
+  Progress { histories: @histories, pauses: @pacer.asked_pauses(now) }
 }
 
 // Gives a new checker what an earlier run saved. The two may have been saved at different times.
 pub fn Checker.resume(edit self, take known: Sites, progress: Progress, now: Moment) {
   require @histories.is_empty()
+
+  // Each saved pause is owed again, as if its host had only just asked for the rest of it.
+  claim every host, until in progress.pauses {
+    @pacer.visits.has(Visit { host, ended_at: now, pause: until - now })
+  }
 
   @sites = known
   for host, until in progress.pauses { @pacer.finish(host, now, until - now) }

@@ -2,6 +2,7 @@
 import exec
 import json
 import tasks
+import unix
 import server/scenarios {
   CommandResult, HostProcess, move_clock, read_file, read_file_bytes, run_command, set_disk_fault,
   start_command, wait, write_file,
@@ -406,6 +407,24 @@ test "a host that asks for a pause gets it, even across a kill" with scenarios {
     expect run_command("{usual} --failures 1") == CommandResult {}
     [first, second, _] = Web.visits_to("http://ann.example/a") else panic("it's tried three times")
     expect second.began - first.began > 30m and report_of("ann") == all_clear("ann")
+  })
+}
+
+test "a short pause outlasts a restart too, whatever the gap was" with scenarios {
+  (header, pause) = each(("", 1m), ("Retry-After: 10\n", 10s))
+  gap = each(2s, 2m)
+  signal = each(unix.SignalKind.term, :kill)
+  Web.serve("http://ann.example/a", "HTTP/1.1 429 Slow Down\n{header}\n")
+  with_tool(() => {
+    process = start_command("{usual} --gap {gap}")
+    process.type_text(page("ann", "", ["/a"]))
+    wait(gap + 3.5s)
+    process.signal(signal)
+    _ = process.wait_for_exit(1s)
+
+    expect run_command(usual, input: page("ann", "", ["/b"])) == CommandResult {}
+    [refused] = Web.visits_to("http://ann.example/a") else panic("it's asked once")
+    expect pause_between(refused, Web.visits_to("http://ann.example/b")[0]) >= pause
   })
 }
 

@@ -3,8 +3,8 @@
 
 type Lane { waiting: Deque<Text> = Deque(), ready_at: Moment }
 
-// A finished request, and the time until which its host is owed silence.
-data Visit { host: Text, quiet_until: Moment }
+// A finished request, and how long its host asked us to stay away.
+pub data Visit { host: Text, ended_at: Moment, pause: Duration }
 
 // The request that's next in line, and the time from which it may start.
 pub data Turn { host: Text, address: Text, at: Moment }
@@ -14,13 +14,20 @@ pub type Pacer {
   max_running: Size,
   lanes: Map<Text, Lane> = Map(),
   busy: Set<Text> = Set(),
-  others_ready_at: Moment,  // for the hosts that have no lane
-  visits: ProofOnly<List<Visit>> = proof_only([]),
+  others_ready_at: Moment,                 // for the hosts that have no lane
+  asked_until: Map<Text, Moment> = Map(),  // for the few hosts that have asked for a pause
+  pub readonly visits: ProofOnly<List<Visit>> = proof_only([]),
 }
   claim @busy.size <= @max_running
   // Idle hosts are forgotten, but never a pause that's owed.
   claim every visit in @visits {
-    visit.quiet_until <= (@lanes.get(visit.host)?.ready_at else @others_ready_at)
+    visit.ended_at + max(@gap, visit.pause)
+      <= (@lanes.get(visit.host)?.ready_at else @others_ready_at)
+  }
+  claim every visit in @visits {
+    if visit.pause > 0s {
+      @asked_until.get(visit.host) is some(until) and visit.ended_at + visit.pause <= until
+    }
   }
 
 // Every host begins with a pause, since an earlier run may have only just visited it.
@@ -64,8 +71,9 @@ pub fn Pacer.skip(edit self, host: Str) {
 pub fn Pacer.start(edit self, host: Str, now: Moment) -> Text? {
   // The host has no other request running, and every pause that it was ever owed is over.
   claim if result is not none {
-    not (old @busy).has(host)
-      and every visit in @visits { visit.host != host or visit.quiet_until <= now }
+    not (old @busy).has(host) and every visit in @visits {
+      visit.host != host or visit.ended_at + max(@gap, visit.pause) <= now
+    }
   }
 
   claim (result is not none)
@@ -91,25 +99,44 @@ pub fn Pacer.start(edit self, host: Str, now: Moment) -> Text? {
 
 // Notes that a host's request has ended. `pause` is how long the host asked us to stay away.
 pub fn Pacer.finish(edit self, host: Str, now: Moment, pause: Duration) {
-  claim @visits == old @visits + [Visit { host, quiet_until: now + max(@gap, pause) }]
+  claim @visits == old @visits + [Visit { host, ended_at: now, pause }]
   claim every name: Text { @busy.has(name) == ((old @busy).has(name) and name != host) }
 
-  quiet_until = now + max(@gap, pause)
   edit lane = @lanes.get_or_insert(host, Lane { ready_at: @others_ready_at })
-  lane.ready_at = max(lane.ready_at, quiet_until)
+  lane.ready_at = max(lane.ready_at, now + max(@gap, pause))
+  if pause > 0s {
+    @asked_until[host] = max(@asked_until.get(host) else now, now + pause)
+  }
+
   @busy.swap_remove(host)
-  @visits = proof_only(@visits + [Visit { host, quiet_until }])
+  @visits = proof_only(@visits + [Visit { host, ended_at: now, pause }])
 
   @lanes.retain((_, other) => now < other.ready_at or not other.waiting.is_empty())
   @others_ready_at = max(@others_ready_at, now)
 }
 
-// The hosts that are owed more than the pause that a new Pacer would give them, and until when.
-pub fn Pacer.long_pauses(self, now: Moment) -> Map<Text, Moment> {
+// The hosts that have asked for a pause that isn't over, and until when. Even one that's shorter
+// than the gap is here, since the next run may have a shorter gap.
+pub fn Pacer.asked_pauses(self, now: Moment) -> Map<Text, Moment> {
+  claim covers(result, @visits, now)
+
   var pauses = Map<Text, Moment>()
-  for host, lane in @lanes {
-    if lane.ready_at > now + @gap { pauses[host] = lane.ready_at }
+  for host, until in @asked_until {
+    invariant every name, end in @asked_until {
+      _rest.has(name) or end <= now or pauses.get(name) == end
+    }
+
+    if until > now { pauses[host] = until }
   }
 
   pauses
+}
+
+// Whether every pause that was asked for in these visits is either over or in `pauses`.
+pub spec fn covers(pauses: Map<Text, Moment>, visits: [Visit], now: Moment) -> Bool {
+  every visit in visits {
+    if visit.pause > 0s {
+      visit.ended_at + visit.pause <= max(pauses.get(visit.host) else now, now)
+    }
+  }
 }

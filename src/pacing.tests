@@ -60,3 +60,13 @@ test "a skipped request costs no pause" {
   pacer.skip("a")
   expect pacer.start_all(0) == "a2"
 }
+
+test "only the pauses that hosts asked for, and that aren't over, are passed on" {
+  var pacer = pacer_with(["a1", "b1", "c1", "d1"])
+  _ = pacer.start_all(0)
+  pacer.finish("a", second(0), 1s)
+  pacer.finish("b", second(0), 1m)
+  pacer.finish("c", second(0), 0s)
+  expect pacer.asked_pauses(second(0)) == Map.of_pairs([("a", second(1)), ("b", second(60))])
+  expect pacer.asked_pauses(second(1)).keys() == ["b"]
+}
