@@ -2,7 +2,7 @@
 // uses no ports: its caller brings the pages, the replies and the time.
 import ./documents { Page }
 import ./histories { Finding, History, Policy }
-import ./links { Link }
+import ./links { Link, host_of }
 import ./pacing { Pacer, Visit }
 import ./replies { Reply }
 import ./sites { Client, Sites }
@@ -26,6 +26,15 @@ pub type Checker {
   fetching: Map<Text, List<Trail>> = Map(),
   is_winding_down: Bool = false,
 }
+  // No host has two requests at once.
+  claim every address, _ in @fetching {
+    @pacer.busy.has(host_of(address))
+      and every other, _ in @fetching { other == address or host_of(other) != host_of(address) }
+  }
+  // No finished request is ever forgotten, and the gap stays as it was set.
+  claim every method {
+    (old @pacer.visits).is_prefix_of(@pacer.visits) and @pacer.gap == old @pacer.gap
+  }
 
 pub fn Checker.new(policy: Policy, take pacer: Pacer) -> Checker { Checker { policy, pacer } }
 
@@ -41,7 +50,7 @@ pub fn Checker.progress(self, now: Moment) -> Progress {
 
 // Gives a new checker what an earlier run saved. The two may have been saved at different times.
 pub fn Checker.resume(edit self, take known: Sites, progress: Progress, now: Moment) {
-  require @histories.is_empty()
+  require @histories.is_empty() and @fetching.is_empty()
 
   // Each saved pause is owed again, as if its host had only just asked for the rest of it.
   claim every host, until in progress.pauses {
@@ -78,6 +87,19 @@ pub fn Checker.start_request(edit self, now: Moment) -> Text? {
     any Pacer.start(_, _, _) returned allowed { allowed == address }
   }
 
+  // The address's own host has no request running, and by now it has had every pause it was owed.
+  claim if result is some(address) {
+    (every running, _ in old @fetching { host_of(running) != host_of(address) })
+      and every visit in @pacer.visits {
+        visit.host != host_of(address) or visit.ended_at + max(@pacer.gap, visit.pause) <= now
+      }
+  }
+
+  // It counts as running from now on.
+  claim every address: Text {
+    @fetching.has(address) == ((old @fetching).has(address) or result == address)
+  }
+
   @begin_due_checks(now)
   while @pacer.next_turn() is some(turn) and turn.at <= now {
     trails = @queued.swap_remove(turn.address) else panic("a queued address has its trails")
@@ -99,6 +121,8 @@ pub fn Checker.start_request(edit self, now: Moment) -> Text? {
 }
 
 fn Checker.begin_due_checks(edit self, now: Moment) {
+  claim identical(@fetching, old @fetching)
+
   while @schedule.peek() is some(first) and first.at <= now {
     due = @schedule.pop(is_earlier) else panic("the schedule has a first appointment")
     @enqueue(Trail.new(due.link))
@@ -108,12 +132,19 @@ fn Checker.begin_due_checks(edit self, now: Moment) {
 // Every hop comes through here, whether it's a link's first or a redirect's.
 fn Checker.enqueue(edit self, take trail: Trail) {
   address = copy trail.current.address
-  if not @queued.has(address) { @pacer.add(links.host_of(address), address) }
+  if not @queued.has(address) { @pacer.add(address) }
   @queued.get_or_insert(address, []).push(trail)
 }
 
 pub fn Checker.finish_request(edit self, address: Str, reply: Reply, now: Moment) {
-  @pacer.finish(links.host_of(address), now, reply.pause)
+  // Each hop is charged to its own host, from the time that it ended, and frees no other request.
+  claim @pacer.visits
+    == old @pacer.visits + [Visit { host: host_of(address), ended_at: now, pause: reply.pause }]
+  claim every other: Text {
+    @fetching.has(other) == ((old @fetching).has(other) and other != address)
+  }
+
+  @pacer.finish(host_of(address), now, reply.pause)
   trails = @fetching.swap_remove(address) else panic("only a started request is finished")
   for waiting in take trails {
     var trail = waiting

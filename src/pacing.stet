@@ -1,5 +1,6 @@
 // Decides when each host may be sent its next request. A host has one request at a time, and its
 // pause runs from the end of one to the start of the next, so a slow host is asked less often.
+import ./links { host_of }
 
 type Lane { waiting: Deque<Text> = Deque(), ready_at: Moment }
 
@@ -10,15 +11,19 @@ pub data Visit { host: Text, ended_at: Moment, pause: Duration }
 pub data Turn { host: Text, address: Text, at: Moment }
 
 pub type Pacer {
-  gap: Duration,
+  pub readonly gap: Duration,
   max_running: Size,
   lanes: Map<Text, Lane> = Map(),
-  busy: Set<Text> = Set(),
+  pub readonly busy: Set<Text> = Set(),
   others_ready_at: Moment,                 // for the hosts that have no lane
   asked_until: Map<Text, Moment> = Map(),  // for the few hosts that have asked for a pause
   pub readonly visits: ProofOnly<List<Visit>> = proof_only([]),
 }
   claim @busy.size <= @max_running
+  // An address waits at its own host.
+  claim every host, lane in @lanes {
+    every address in lane.waiting { host_of(address) == host }
+  }
   // Idle hosts are forgotten, but never a pause that's owed.
   claim every visit in @visits {
     visit.ended_at + max(@gap, visit.pause)
@@ -39,15 +44,18 @@ pub fn Pacer.is_idle(self) -> Bool {
   @busy.is_empty() and @lanes.all((_, lane) => lane.waiting.is_empty())
 }
 
-pub fn Pacer.add(edit self, host: Str, address: Str) {
+pub fn Pacer.add(edit self, address: Str) {
   claim @busy == old @busy and @visits == old @visits
 
-  @lanes.get_or_insert(host, Lane { ready_at: @others_ready_at }).waiting.push_back(address)
+  edit lane = @lanes.get_or_insert(host_of(address), Lane { ready_at: @others_ready_at })
+  lane.waiting.push_back(address)
 }
 
 // Proposes the host that has been ready for longest. Returns none if nothing can start until a
 // request ends or is added.
 pub fn Pacer.next_turn(self) -> Turn? {
+  claim if result is some(turn) { @is_first_in_line(turn.host, turn.address) }
+
   if @busy.size >= @max_running { return none }
   var best: Turn? = none
   for host, lane in @lanes {
@@ -60,6 +68,10 @@ pub fn Pacer.next_turn(self) -> Turn? {
   best
 }
 
+pub spec fn Pacer.is_first_in_line(self, host: Str, address: Str) -> Bool {
+  @lanes.get(host) is some(lane) and lane.waiting.size > 0 and lane.waiting[0] == address
+}
+
 // Drops a host's first request unsent, which costs the host no pause.
 pub fn Pacer.skip(edit self, host: Str) {
   claim @busy == old @busy and @visits == old @visits
@@ -69,6 +81,10 @@ pub fn Pacer.skip(edit self, host: Str) {
 
 // Returns the address to fetch from this host, or none if it's not that host's turn.
 pub fn Pacer.start(edit self, host: Str, now: Moment) -> Text? {
+  claim if result is some(address) {
+    host_of(address) == host and (old self).is_first_in_line(host, address)
+  }
+
   // The host has no other request running, and every pause that it was ever owed is over.
   claim if result is not none {
     not (old @busy).has(host) and every visit in @visits {

@@ -1,16 +1,18 @@
 fn second(count: Int) -> Moment { Moment.epoch() + 1s * count }
 
-// Each address is named for its host, as in "a1".
+// An address such as http://a/1 is written "a1".
+fn Pacer.add_short(edit self, short: Str) { @add("http://{short[..1]}/{short[1..]}") }
+
 fn pacer_with(addresses: [Str], max_running: Size = 8) -> Pacer {
   var pacer = Pacer.new(2s, max_running, second(-2))
-  for address in addresses { pacer.add(address[..1], address) }
+  for address in addresses { pacer.add_short(address) }
   pacer
 }
 
 fn Pacer.start_all(edit self, at: Int) -> Text {
   var started = List<Text>()
   while @next_turn() is some(turn) and @start(turn.host, second(at)) is some(address) {
-    started.push(address)
+    started.push(address.trim_prefix("http://").replace("/", ""))
   }
 
   started.join(" ")
@@ -31,7 +33,7 @@ test "a host that asks for longer gets it, and holds up no other" {
   var pacer = pacer_with(["a1", "a2"])
   expect pacer.start_all(0) == "a1"
   pacer.finish("a", second(0), 1m)
-  pacer.add("b", "b1")
+  pacer.add_short("b1")
   expect pacer.start_all(59) == "b1"
   expect pacer.start_all(60) == "a2"
 }
@@ -50,8 +52,8 @@ test "an idle host is forgotten only after its pause" {
   pacer.finish("b", second(1), 0s)
   pacer.finish("c", second(2), 0s)
   expect pacer.is_idle() and not pacer.lanes.has("a")
-  pacer.add("a", "a2")
-  pacer.add("b", "b2")
+  pacer.add_short("a2")
+  pacer.add_short("b2")
   expect pacer.start_all(2) == "a2"
 }
 
