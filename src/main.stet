@@ -7,6 +7,10 @@ import ./folders { Damaged, Folder, InUse }
 import ./histories { FailureCount, Policy }
 import ./worker
 
+// Every request takes the one route that's paced.
+claim never uses programs except [Fetcher.fetch]
+claim never uses Fetcher.fetch except [worker.fetch_each]
+
 // Checks the links on the pages that arrive on standard input, and keeps a report for each client.
 data Arguments {
   fetch: cli.Setting,  // the program that's given an address, and prints the response

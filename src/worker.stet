@@ -48,7 +48,7 @@ pub fn run(folder: Folder, options: Options) -> Bool {
   queue.Queue<Text>.new(options.jobs).with_handle(requests => {
     queue.Queue<Event>.new(64).with_handle(events => {
       _ = tasks.cancel_when(
-        () => worker.serve(folder, events, address => { _ = queue.put(requests, address) }),
+        () => worker.serve(folder, requests, events),
         () => {
           _ = tasks.all(
             () => read_edits(events),
@@ -91,6 +91,19 @@ fn fetch_each(
   requests: fn(take queue.Request<Text>) -> queue.Response<Text>,
   events: fn(take queue.Request<Event>) -> queue.Response<Event>,
 ) {
+  // Only what the worker sent is fetched, and just once.
+  claim before Fetcher.fetch(_, address) {
+    last queue.pop<Text> returned :ok(address)
+      and Fetcher.fetch.calls.size + 1 == queue.pop<Text>.calls.size
+  }
+
+  // A request is reported as over only when it is.
+  claim before queue.put<Event>(_, event) {
+    if event is :fetched(address, reply) {
+      last Fetcher.fetch(_, address) returned got and identical(got, reply)
+    }
+  }
+
   while queue.pop(requests) is :ok(address) {
     event = Event.fetched(address, fetcher.fetch(address)) catch e { :cannot_fetch(e) }
 
@@ -115,18 +128,26 @@ fn Worker.load(folder: Folder, options: Options) -> Worker {
 }
 
 // Setting the system's clock doesn't move this one, so it can't shorten a pause or a delay.
-fn Worker.now(self) -> Moment { @began_at + (Clock.monotonic() - @began) }
+fn Worker.now(self) -> Moment {
+  claim any Clock.monotonic() returned reading { result == @began_at + (reading - @began) }
+
+  @began_at + (Clock.monotonic() - @began)
+}
 
 fn Worker.serve(
   edit self,
   folder: Folder,
+  requests: fn(take queue.Request<Text>) -> queue.Response<Text>,
   events: fn(take queue.Request<Event>) -> queue.Response<Event>,
-  send: fn(Str),
 ) {
+  // An address is sent only when the checker has just allowed it, given the clock's time.
+  claim before queue.put<Text>(_, address) { last Checker.start_request returned some(address) }
+  claim before Checker.start_request(_, now) { last Worker.now returned now }
+
   while not @checker.is_finished() and not tasks.is_canceled() {
     if tasks.limit_waits(@time_to_wait(), () => queue.pop(events)) is :ok(event) { @handle(event) }
     if @stopped_by is not none { break }
-    while @checker.start_request(@now()) is some(address) { send(address) }
+    while @checker.start_request(@now()) is some(address) { _ = queue.put(requests, address) }
     if @save_at is some(at) and at <= @now() { @save(folder) }
     if @checkpoint_at is some(at) and at <= @now() { @save_checkpoint(folder) }
   }
@@ -145,6 +166,12 @@ fn Worker.time_to_wait(self) -> Duration {
 }
 
 fn Worker.handle(edit self, take event: Event) {
+  // A reply is always passed on, with its own address and the clock's time.
+  claim if old event is :fetched(_, _) { Checker.finish_request called }
+  claim before Checker.finish_request(_, address, reply, now) {
+    identical(old event, :fetched(address, reply)) and last Worker.now returned now
+  }
+
   now = @now()
   match take event {
     :edited(change) => {
