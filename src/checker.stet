@@ -20,8 +20,7 @@ pub type Checker {
   pub readonly sites: Sites = Sites.new(),
   histories: Map<Link, History> = Map(),
   schedule: Heap<Appointment> = Heap(),
-  // The trails that share each address's request. None joins a request that has already been sent,
-  // since that may have begun before its retry delay was over.
+  // The trails that share each address's request.
   queued: Map<Text, List<Trail>> = Map(),
   fetching: Map<Text, List<Trail>> = Map(),
   is_winding_down: Bool = false,
@@ -30,6 +29,13 @@ pub type Checker {
   claim every address, _ in @fetching {
     @pacer.busy.has(host_of(address))
       and every other, _ in @fetching { other == address or host_of(other) != host_of(address) }
+  }
+  // No trail joins a request that has already been sent, since that may have begun before its retry
+  // delay was over.
+  claim every method {
+    every address, trails in old @fetching {
+      not @fetching.has(address) or identical(@fetching[address], trails)
+    }
   }
   // No finished request is ever forgotten, and the gap stays as it was set.
   claim every method {
@@ -142,6 +148,12 @@ pub fn Checker.finish_request(edit self, address: Str, reply: Reply, now: Moment
     == old @pacer.visits + [Visit { host: host_of(address), ended_at: now, pause: reply.pause }]
   claim every other: Text {
     @fetching.has(other) == ((old @fetching).has(other) and other != address)
+  }
+
+  // A link's history is told just what its trail made of this reply, and when.
+  claim before Trail.advance(_, answer) { identical(answer, reply.answer) }
+  claim before History.record(_, outcome, at, policy) {
+    last Trail.advance returned some(outcome) and at == now and policy == old @policy
   }
 
   @pacer.finish(host_of(address), now, reply.pause)

@@ -2,11 +2,12 @@ import ./replies { Answer }
 
 const policy = Policy { failures_needed: 3, retry_delay: 60s, recheck_delay: 1h }
 
-// Drives a checker against a web whose every answer takes a second. An address such as
-// http://a/1 is written "a/1", and one that `answers` lacks gives a 404.
+// Drives a checker against a web whose answers take a second, unless they're held. An address such
+// as http://a/1 is written "a/1", and one that `answers` lacks gives a 404.
 type Bench {
   checker: Checker = Checker.new(policy, Pacer.new(2s, 8, Moment.epoch() - 2s)),
   answers: Map<Text, Answer> = Map(),
+  held: Set<Text> = Set(),
   seconds: Int = 0,
   running: List<Text> = [],
   requests: List<(Text, Int)> = [],
@@ -30,7 +31,13 @@ fn Bench.run(edit self, seconds: Int) {
 
     @seconds += 1
     for address in replace(edit @running, []) {
-      answer = @answers.get(address.trim_prefix("http://")) else :failed(:status(404))
+      short = address.trim_prefix("http://")
+      if @held.has(short) {
+        @running.push(address)
+        continue
+      }
+
+      answer = @answers.get(short) else :failed(:status(404))
       @checker.finish_request(address, Reply { answer }, @now())
     }
   }
@@ -68,6 +75,31 @@ test "a failure is confirmed, and cleared by a later recheck" {
   bench.answers["a/1"] = :opaque
   bench.run(3601)
   expect bench.log() == "a/1@0 a/1@61 a/1@122 a/1@3723" and bench.checker.findings().is_empty()
+}
+
+test "a retry doesn't share a request that was sent before it was due" {
+  var bench = Bench {}
+  bench.publish("ann", ["a/1"])
+  bench.run(50)
+  bench.held.add("a/1")
+  bench.publish("bob", ["a/1#x"])
+  bench.run(20)  // Ann's retry falls due at 61.
+  bench.held.clear()
+  bench.run(10)
+  expect bench.log() == "a/1@0 a/1@50 a/1@73"
+}
+
+test "a redirect doesn't share a request that has already been sent" {
+  var bench = Bench {}
+  bench.answers["b/1"] = :redirect("http://a/1", false)
+  bench.held.add("a/1")
+  bench.publish("ann", ["a/1"])
+  bench.run(5)
+  bench.publish("bob", ["b/1"])
+  bench.run(5)
+  bench.held.clear()
+  bench.run(10)
+  expect bench.log() == "a/1@0 b/1@5 a/1@13"
 }
 
 test "a link that's removed isn't fetched again, and is forgotten" {

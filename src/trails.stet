@@ -27,6 +27,21 @@ pub fn Trail.advance(edit self, answer: Answer) -> Outcome? {
   claim @link == old @link
   claim if result is none { @visited == old @visited + [old @current.address] }
 
+  // An answer that says nothing about the link is never its failure, and no other is dismissed.
+  claim (result == :inconclusive) == (answer is :inconclusive)
+
+  // The next hop is where the redirect leads, unless that's a loop or one redirect too many.
+  claim if answer is :redirect(location, _)
+      and links.resolve(old @current.address, location) is :web(target) {
+    if old (target.address == @current.address or @visited.has(target.address)) {
+      result == :failed(:redirect_loop)
+    } else if old @visited.size < 20 {
+      result is none and @current.address == target.address
+    } else {
+      result == :failed(:too_many_redirects)
+    }
+  }
+
   match answer {
     :html(anchors, interruption) => {
       if documents.has_anchor(anchors, @current.anchor) { return @arrived() }
