@@ -198,6 +198,21 @@ fn Worker.handle(edit self, take event: Event) {
 fn bring_forward(edit timer: Moment?, to: Moment) { timer = min(timer else to, to) }
 
 fn Worker.save(edit self, folder: Folder) {
+  // A client is given only a report that's made from its own pages and the findings, as they are.
+  claim before Folder.save_report(_, client, text) {
+    last reports.report(name, site, found) returned written
+      and written == text
+      and name == client
+      and identical((old @checker.sites.by_client).get(client), site)
+      and last Checker.findings returned latest
+      and identical(latest, found)
+  }
+
+  // No client is left out.
+  claim if succeeds {
+    every client, _ in @checker.sites.by_client { Folder.save_report(_, client) returned _ }
+  }
+
   findings = @checker.findings()
 
   // A signal mustn't leave the reports half done.
