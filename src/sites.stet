@@ -19,21 +19,42 @@ pub type Sites {
   pub readonly by_client: Map<Client, Site> = Map(),
   page_counts: Map<Link, Int> = Map(),  // how many pages have each link, among all clients
 }
+  claim is_positive(@page_counts)
+  claim every link: Link {
+    count_of(link, @page_counts) == all_mentions(link, @by_client.entry_list())
+  }
 
 pub fn Sites.new(take by_client: Map<Client, Site> = Map()) -> Sites {
+  claim identical(result.by_client, old by_client)
+
   var page_counts = Map<Link, Int>()
   for _, site in by_client {
-    for _, page in site.pages {
-      for link in page.links { page_counts.increment(link) }
+    invariant is_positive(page_counts)
+    invariant every link: Link {
+      count_of(link, page_counts) + all_mentions(link, _rest.entry_list())
+        == all_mentions(link, by_client.entry_list())
     }
+
+    add_site(edit page_counts, site)
   }
 
   Sites { by_client, page_counts }
 }
 
-pub fn Sites.all_links(self) -> List<Link> { @page_counts.keys() }
+pub fn Sites.all_links(self) -> List<Link> {
+  claim every link: Link { result.has(link) == @has_link(link) }
 
-pub fn Sites.has_link(self, link: Link) -> Bool { @page_counts.has(link) }
+  @page_counts.keys()
+}
+
+pub fn Sites.has_link(self, link: Link) -> Bool {
+  // A link is wanted for exactly as long as some client's page has it.
+  claim result == any _, site in @by_client {
+    any _, page in site.pages { page.links.has(link) }
+  }
+
+  @page_counts.has(link)
+}
 
 // Replaces a page, or removes it if `page` is none.
 pub fn Sites.update(edit self, client: Client, address: Str, take page: Page?) {
@@ -49,15 +70,78 @@ pub fn Sites.update(edit self, client: Client, address: Str, take page: Page?) {
   }
 
   edit site = @by_client.get_or_insert(client, Site {})
-  if site.pages.swap_remove(address) is some(previous) {
-    for link in previous.links {
-      @page_counts[link] -= 1
-      if @page_counts[link] == 0 { @page_counts.swap_remove(link) }
-    }
+  if site.pages.swap_remove(address) is some(previous) { remove_page(edit @page_counts, previous) }
+  if take page is some(current) {
+    add_page(edit @page_counts, current)
+    site.pages[address] = current
+  }
+}
+
+spec fn is_positive(counts: Map<Link, Int>) -> Bool {
+  every _, count in counts { count > 0 }
+}
+
+spec fn count_of(link: Link, counts: Map<Link, Int>) -> Int { counts.get(link) else 0 }
+
+spec fn mentions(link: Link, pages: [MapEntry<Text, Page>]) -> Int {
+  pages.count(page => page.value.links.has(link))
+}
+
+spec fn all_mentions(link: Link, sites: [MapEntry<Client, Site>]) -> Int {
+  sites.sum(site => mentions(link, site.value.pages.entry_list()))
+}
+
+fn add_site(edit counts: Map<Link, Int>, site: Site) {
+  proved require is_positive(counts)
+  claim is_positive(counts)
+  claim every link: Link {
+    count_of(link, counts) == count_of(link, old counts) + mentions(link, site.pages.entry_list())
   }
 
-  if take page is some(current) {
-    for link in current.links { @page_counts.increment(link) }
-    site.pages[address] = current
+  for _, page in site.pages {
+    invariant is_positive(counts)
+    invariant every link: Link {
+      count_of(link, counts) + mentions(link, _rest.entry_list())
+        == count_of(link, old counts) + mentions(link, site.pages.entry_list())
+    }
+
+    add_page(edit counts, page)
+  }
+}
+
+fn add_page(edit counts: Map<Link, Int>, page: Page) {
+  proved require is_positive(counts)
+  claim is_positive(counts)
+  claim every link: Link {
+    count_of(link, counts) == count_of(link, old counts) + if page.links.has(link) { 1 } else { 0 }
+  }
+
+  for link in page.links {
+    invariant every other: Link {
+      count_of(other, counts)
+        == count_of(other, old counts)
+          + if page.links.has(other) and not _rest.has(other) { 1 } else { 0 }
+    }
+
+    counts.get_or_insert(link, 0) += 1
+  }
+}
+
+fn remove_page(edit counts: Map<Link, Int>, page: Page) {
+  proved require is_positive(counts)
+  claim is_positive(counts)
+  claim every link: Link {
+    count_of(link, counts) == count_of(link, old counts) - if page.links.has(link) { 1 } else { 0 }
+  }
+
+  for link in page.links {
+    invariant every other: Link {
+      count_of(other, counts)
+        == count_of(other, old counts)
+          - if page.links.has(other) and not _rest.has(other) { 1 } else { 0 }
+    }
+
+    counts[link] -= 1
+    if counts[link] == 0 { counts.swap_remove(link) }
   }
 }
