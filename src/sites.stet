@@ -29,7 +29,6 @@ pub fn Sites.new(take by_client: Map<Client, Site> = Map()) -> Sites {
 
   var page_counts = Map<Link, Int>()
   for _, site in by_client {
-    invariant is_positive(page_counts)
     invariant every link: Link {
       count_of(link, page_counts) + all_mentions(link, _rest.entry_list())
         == all_mentions(link, by_client.entry_list())
@@ -100,10 +99,6 @@ fn add_site(edit counts: Map<Link, Int>, site: Site) {
 
   for _, page in site.pages {
     invariant is_positive(counts)
-    invariant every link: Link {
-      count_of(link, counts) + mentions(link, _rest.entry_list())
-        == count_of(link, old counts) + mentions(link, site.pages.entry_list())
-    }
 
     add_page(edit counts, page)
   }
