@@ -43,6 +43,21 @@ fn Bench.run(edit self, seconds: Int) {
   }
 }
 
+fn Bench.restart(edit self) {
+  progress = @checker.progress(@now())
+  known = Sites.new(copy @checker.sites.by_client)
+  @checker = Checker.new(policy, Pacer.new(2s, 8, @now()))
+  @checker.resume(known, progress, @now())
+}
+
+// How many checks of a link are booked or under way. With none it would never be checked again, and
+// with two it would be checked twice.
+fn Checker.checks_of(self, wanted: Link) -> Int {
+  trails = (@queued.values() + @fetching.values()).flat_map(shared => shared)
+  @schedule.unordered().count(due => due.link == wanted)
+    + trails.count(trail => trail.link == wanted)
+}
+
 test "clients and anchors share one request" {
   var bench = Bench {}
   bench.answers["a/1"] = :html(Set.of(["x"]), none)
@@ -111,6 +126,17 @@ test "a link that's removed isn't fetched again, and is forgotten" {
   expect bench.requests.size == 1 and bench.checker.histories.is_empty()
 }
 
+test "a link that's removed while it's being fetched is forgotten" {
+  var bench = Bench {}
+  bench.held.add("a/1")
+  bench.publish("ann", ["a/1"])
+  bench.run(1)
+  bench.publish("ann", [])
+  bench.held.clear()
+  bench.run(1)
+  expect bench.checker.histories.is_empty() and bench.checker.next_wake() is none
+}
+
 test "saving a page again and again doesn't hurry its retries" {
   var bench = Bench {}
   for _ in 0..10 {
@@ -143,7 +169,7 @@ table Spot | short: Str {
 }
 
 type Behavior = works | missing | moved(Spot) | detour(Spot)
-type Step = publish(is_ann: Bool, linked: List<Spot>) | change(Spot, Behavior) | wait(u8)
+type Step = publish(is_ann: Bool, linked: List<Spot>) | change(Spot, Behavior) | wait(u8) | restart
 
 // What a visitor would find by following the link.
 fn model_finding(web: Map<Spot, Behavior>, start: Spot) -> Finding? {
@@ -184,6 +210,11 @@ test "whatever changes, hosts are paced and the findings catch up" (steps: List<
         }
       }
       :wait(seconds) => bench.run(seconds)
+      :restart => bench.restart()
+    }
+
+    for spot in pages.values().flat_map(linked => linked) {
+      expect bench.checker.checks_of(link(spot.short)) == 1
     }
   }
 

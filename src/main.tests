@@ -83,6 +83,15 @@ fn page(client: Str, name: Str, hrefs: [Str]) -> Text {
     + "\n"
 }
 
+fn deletion(client: Str, name: Str) -> Text {
+  json.object()
+      .put("client", client)
+      .put("page", "http://{client}.example/{name}")
+      .put("deleted", true)
+      .finish()
+    + "\n"
+}
+
 test "clients share their checks, and each gets its own report" with scenarios {
   Web.serve("http://x.example/old", redirect(301, "//y.example/new"))
   Web.serve("http://y.example/new", html(""))
@@ -142,7 +151,7 @@ test "a running report waits for confirmation, and follows the edits" with scena
     process.type_text(page("ann", "a", []))
     wait(3s)
     expect report_of("ann").ends_with("HTTP 404\n    on http://ann.example/b\n")
-    process.type_text(`{"client":"ann","page":"http://ann.example/b","deleted":true}` + "\n")
+    process.type_text(deletion("ann", "b"))
     wait(3s)
     expect report_of("ann") == all_clear("ann")
     process.close_input()
@@ -440,5 +449,89 @@ test "whatever fails, the next run's report matches the pages that were saved" w
     report = report_of("ann")
     expect report.contains("Broken (1)")
     if edited.exit_code == 0 or has_dropped_old { expect report.contains("/new") }
+  })
+}
+
+type Owner = ann | bob
+type PageName = home | news
+type Target = good | gone | moved | flaky
+
+type Step =
+  | publish(Owner, PageName, List<Target>)
+  | delete(Owner, PageName)
+  | set_flaky(is_up: Bool)
+  | pass_time
+  | restart(is_killed: Bool)
+
+type Steps = List<Step> where it.size <= 12
+
+// Reads a report as pairs of a link and a page that it's said to be on.
+fn listed_for(owner: Owner) -> Set<(Text, Text)> {
+  var listed = Set<(Text, Text)>(), link = ""
+  for line in report_of(owner.name).lines() {
+    if line.starts_with("  http") { link = line.trim() }
+    if line.strip_prefix("    on ") is some(address) { listed.add((copy link, copy address)) }
+  }
+
+  listed
+}
+
+fn mentions_of(
+  targets: [Target],
+  owner: Owner,
+  pages: Map<(Owner, PageName), List<Target>>,
+) -> Set<(Text, Text)> {
+  var mentions = Set<(Text, Text)>()
+  for name in PageName.all {
+    for target in targets {
+      if pages.get((owner, name)) is some(linked) and linked.has(target) {
+        mentions.add(("http://x.example/{target.name}", "http://{owner.name}.example/{name.name}"))
+      }
+    }
+  }
+
+  mentions
+}
+
+test "reports never list a removed link, and come to list every bad one" (steps: Steps)
+    with scenarios {
+  Web.serve("http://x.example/good", html(""))
+  Web.serve("http://x.example/moved", redirect(301, "good"))
+  arguments = "{usual} --failures 2 --retry 30s --recheck 2m"
+  with_tool(() => {
+    var process = start_command(arguments), is_flaky_up = false
+    var pages = Map<(Owner, PageName), List<Target>>()
+    for step in steps {
+      match step {
+        :publish(owner, name, linked) => {
+          pages[(owner, name)] = linked
+          hrefs = linked.map(target => "//x.example/{target.name}")
+          process.type_text(page(owner.name, name.name, hrefs.map(href => href[..])))
+        }
+        :delete(owner, name) => {
+          pages.swap_remove((owner, name))
+          process.type_text(deletion(owner.name, name.name))
+        }
+        :set_flaky(is_up) => {
+          is_flaky_up = is_up
+          Web.serve("http://x.example/flaky", if is_up { html("") } else { "HTTP/1.1 500\n\n" })
+        }
+        :pass_time => wait(1m)
+        :restart(is_killed) => {
+          process.signal(if is_killed { :kill } else { :term })
+          expect process.wait_for_exit(1s) is not none
+          process = start_command(arguments)
+        }
+      }
+
+      wait(2.5s)
+      for owner in Owner.all {
+        expect mentions_of([:gone, :moved, :flaky], owner, pages).has_all(listed_for(owner))
+      }
+    }
+
+    wait(4m)
+    bad: List<Target> = if is_flaky_up { [:gone, :moved] } else { [:gone, :moved, :flaky] }
+    for owner in Owner.all { expect listed_for(owner) == mentions_of(bad, owner, pages) }
   })
 }
