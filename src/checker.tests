@@ -92,6 +92,24 @@ test "a failure is confirmed, and cleared by a later recheck" {
   expect bench.log() == "a/1@0 a/1@61 a/1@122 a/1@3723" and bench.checker.findings().is_empty()
 }
 
+test "a retry starts when it's due, and no sooner" {
+  var bench = Bench {}
+  bench.publish("ann", ["a/1"])
+  bench.run(1)
+  due = bench.now() + 60s
+  expect bench.checker.start_request(due - 1us) is none
+  expect bench.checker.start_request(due) == "http://a/1"
+}
+
+test "the next wake is for a host's turn or a due check, whichever comes first" {
+  var bench = Bench {}
+  bench.publish("ann", ["a/1", "a/2"])
+  bench.run(1)
+  expect bench.checker.next_wake() == bench.now() + 2s
+  bench.checker.pacer.finish("a", bench.now(), 1h)
+  expect bench.checker.next_wake() == bench.now() + 60s
+}
+
 test "a retry doesn't share a request that was sent before it was due" {
   var bench = Bench {}
   bench.publish("ann", ["a/1"])
@@ -159,6 +177,16 @@ test "winding down waits for retries, but not for rechecks or a host that's alwa
   expect not bench.checker.is_finished()
   bench.run(1)
   expect bench.checker.is_finished() and bench.checker.next_wake() is none
+}
+
+test "winding down keeps a recheck that's already due" {
+  var bench = Bench {}
+  bench.answers["a/1"] = :opaque
+  bench.publish("ann", ["a/1"])
+  bench.run(3601)
+  bench.checker.wind_down(bench.now())
+  bench.run(1)
+  expect bench.log() == "a/1@0 a/1@3601" and bench.checker.is_finished()
 }
 
 table Spot | short: Str {

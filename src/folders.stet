@@ -58,6 +58,9 @@ pub fn Folder.save_checkpoint(self, checkpoint: Checkpoint) {
 }
 
 pub fn Folder.load_checkpoint(self) -> Checkpoint? {
+  // A file that can't be read isn't taken for a first run, which would forget the hosts' pauses.
+  claim if succeeds and result is none { io.read failed io.Error { reason: :missing, .. } }
+
   saved = io.read("{@top}/checks") catch io.Error { reason: :missing, .. } { return none }
   damaged = Damaged { file: "checks" }
   bytes.try_decode<Checkpoint>(without_checksum(saved) else fail damaged) else fail damaged

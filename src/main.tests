@@ -1,5 +1,6 @@
 // These tests run the real main on a simulated machine, whose fetch command asks a fake web.
 import exec
+import io
 import json
 import tasks
 import unix
@@ -222,14 +223,16 @@ test "a missing fetch command stops the worker" with scenarios {
 }
 
 test "a signal stops the worker, with its reports up to date" with scenarios {
+  (signal, exit_code) =
+    each((unix.SignalKind.term, 143), (unix.SignalKind.int, 130), (unix.SignalKind.hup, 129))
   with_tool(() => {
     process = start_command("{usual} --failures 1")
     process.type_text(page("ann", "", ["/gone", "/slow"]))
     wait(5.5s)  // The second request is under way.
     process.type_text(page("bob", "", ["//ann.example/gone"]))
     wait(50ms)
-    process.signal(:term)
-    expect process.wait_for_exit(5s) == 143
+    process.signal(signal)
+    expect process.wait_for_exit(5s) == exit_code
     expect Web.visits_to("http://ann.example/slow").size == 1
     expect report_of(each("ann", "bob")).contains("Broken (1)")
   })
@@ -354,6 +357,28 @@ test "the next run knows the pages that an earlier one was given" with scenarios
   })
 }
 
+test "a run begins by mending what a crash left behind" with scenarios {
+  with_tool(() => {
+    _ = run_command(usual, input: page("ann", "", ["/gone"]))
+    report = report_of("ann")
+    write_file("work/reports/ann.txt", all_clear("ann"))
+    write_file("work/pages/.ann.partial", "nonsense")
+    _ = start_command(usual)
+    wait(1s)
+    expect report_of("ann") == report
+  })
+}
+
+test "a report is rewritten only when its text changes" with scenarios {
+  with_tool(() => {
+    _ = run_command(usual, input: page("ann", "", ["/gone"]))
+    written_at = io.stat("work/reports/ann.txt")?.modified else panic("there's a report")
+    wait(25h)
+    expect run_command(usual, input: page("ann", "", ["/gone"])) == CommandResult {}
+    expect io.stat("work/reports/ann.txt")?.modified == written_at
+  })
+}
+
 test "a damaged file stops the worker, and is left alone" with scenarios {
   file = each("pages/ann", "checks")
   with_tool(() => {
@@ -401,6 +426,21 @@ test "failures stay separated across a kill, and when the clock is set" with sce
     [first, second, third] = Web.visits_to("http://ann.example/gone") else panic("three are needed")
     expect second.began - first.began > 10m and third.began - second.began > 10m
     expect report_of("ann").contains("Broken (1)")
+  })
+}
+
+test "setting the clock back between runs doesn't put off a retry" with scenarios {
+  with_tool(() => {
+    process = start_command(usual)
+    process.type_text(page("ann", "", ["/gone"]))
+    wait(10s)
+    process.signal(:term)
+    _ = process.wait_for_exit(1s)
+    move_clock(-5h)
+
+    expect run_command(usual) == CommandResult {}
+    [first, second, _] = Web.visits_to("http://ann.example/gone") else panic("three are needed")
+    expect is_just_over(pause_between(first, second), 10m)
   })
 }
 
