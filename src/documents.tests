@@ -8,6 +8,13 @@ test "links, pictures and scripts are found, each once" {
     == "https://a.example/docs/x https://a.example/p.png https://a.example/docs/x#y https://b.example/"
 }
 
+test "each kind of tag has its link read" {
+  by_href = "<{each("a", "area", "link")} href=x src=y>"
+  expect links_in(by_href) == "https://a.example/docs/x"
+  tag = each("img", "script", "iframe", "embed", "audio", "video", "source", "track")
+  expect links_in("<{tag} href=x src=y>") == "https://a.example/docs/y"
+}
+
 test "character references in an address are decoded" {
   expect links_in(`<a href="/?a=1&amp;b=2&copy=3">`) == "https://a.example/?a=1&b=2&copy=3"
 }
@@ -19,6 +26,9 @@ test "what a visitor can't follow isn't a link" {
     `<a name="x">`,
     `<a href="mailto:ann@a.example">`,
     `<link rel="DNS-Prefetch preconnect" href="https://fonts.example">`,
+    `<link rel="preconnect" href="https://fonts.example">`,
+    `<link rel="dns-prefetch" href="https://fonts.example">`,
+    `<link rel="pingback" href="/xmlrpc.php">`,
   )
   expect read_page("https://a.example/", source) == Page {}
 }
@@ -26,6 +36,11 @@ test "what a visitor can't follow isn't a link" {
 test "the first base applies to the whole page" {
   expect links_in(`<a href=x><base target=_top><base href="/v2/"><base href="/v3/">`)
     == "https://a.example/v2/x"
+}
+
+test "a base that isn't a web address is ignored" {
+  expect links_in("<base href='{each("mailto:a", "http://a b")}'><a href=x>")
+    == "https://a.example/docs/x"
 }
 
 test "a malformed address is kept as it was written" {

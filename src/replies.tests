@@ -12,6 +12,14 @@ test "an HTML page gives its anchors" {
   expect answer_to(page, :interrupted(:timed_out)) == :html(Set.of(["a"]), :timed_out)
 }
 
+test "an XHTML page gives its anchors too" {
+  expect answer_to(page.replace("Text/HTML", "application/xhtml+xml")) == answer_to(page)
+}
+
+test "every 2xx status works" {
+  for status in 200..300 { expect answer_to("HTTP/1.1 {status}\n\n") == :opaque }
+}
+
 test "anchors are read in the page's own charset" {
   head = "HTTP/1.1 200 OK\ncontent-type: text/html; charset=latin1\n\n"
   expect answer_to(concat([head, "<p id=", [0xe9], ">"])) == :html(Set.of(["é"]), none)

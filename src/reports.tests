@@ -46,6 +46,16 @@ test "a report lists each link once, with its pages, in order" {
     """
 }
 
+test explain {
+  :status(410)           => "HTTP 410"
+  :fetch_failed(6)       => "couldn't be fetched (error 6)"
+  :timed_out             => "took too long to answer"
+  :missing_anchor("tax") => "the page has no anchor #tax"
+  :bad_redirect          => "redirects to an invalid address"
+  :redirect_loop         => "redirects in a loop"
+  :too_many_redirects    => "redirects too many times"
+}
+
 test "a client with nothing wrong is told so" {
   expect report("acme", Site {}, findings()) == "Link report for acme\n\nNothing to fix so far.\n"
 }
