@@ -144,6 +144,11 @@ fn Worker.serve(
   claim before queue.put<Text>(_, address) { last Checker.start_request returned some(address) }
   claim before Checker.start_request(_, now) { last Worker.now returned now }
 
+  // It isn't sent twice on one leave.
+  claim before queue.put<Text>(_, _) {
+    after queue.put<Text>(_, _) returned _ { Checker.start_request called }
+  }
+
   while not @checker.is_finished() and not tasks.is_canceled() {
     if tasks.limit_waits(@time_to_wait(), () => queue.pop(events)) is :ok(event) { @handle(event) }
     if @stopped_by is not none { break }
