@@ -31,7 +31,8 @@ SPEC.md is a short brief, so these were decided without the owner.
 - Addresses are merged if they differ only in the case of scheme or host, an international host's
   spelling, a default port or dot segments. Links that differ in their anchor, or redirect to one
   place, share any request that's still waiting for its turn.
-- A host is a name, whatever the scheme or port. www.a.example and a.example are two hosts.
+- A host is a name, whatever the scheme or port. www.a.example and a.example are two hosts. So are
+  two spellings of an IPv6 address.
 - Each run waits one gap before its first request.
 - A link has moved if it works and its first redirect is 301 or 308. Its new address is where the
   permanent redirects at the start lead. That needs no confirmation, and stays listed while a later
@@ -45,7 +46,7 @@ SPEC.md is a short brief, so these were decided without the owner.
   killed, or succeeds without printing a response. An inconclusive check changes no report. It's
   tried three times, a retry delay apart, and then at each recheck.
 - Retry-After on a 429 or a 503 pauses the whole host, for an hour at most. A 429 without it pauses
-  the host for a minute.
+  the host for a minute. Such a pause carries over a restart, but an earlier run's gap doesn't.
 - An anchor is an `id`, or the `name` of an `<a>`, in the HTML as it's served. Anchors aren't checked
   in other types of file or in a page over the read limit. `#top`, `#/…`, `#!…` and `#:~:text=…`
   always work.
@@ -53,7 +54,7 @@ SPEC.md is a short brief, so these were decided without the owner.
 - A report's file is rewritten only when its text changes.
 - Only one worker can use a folder. A damaged file there stops the worker, and is left alone.
 - A crash can lose the last two seconds of pages and of hosts' Retry-After pauses, and the last minute
-  of checks, which are made again. A signal loses only input that was still waiting to be taken in.
-  Sending a page twice is harmless.
+  of checks, which are made again. A signal loses only input that was still waiting to be taken in,
+  and the answers to requests that were under way. Sending a page twice is harmless.
 - Setting the system's clock doesn't affect a running worker. Between runs, the time that has passed
   is read from that clock.
