@@ -97,11 +97,7 @@ fn add_site(edit counts: Map<Link, Int>, site: Site) {
     count_of(link, counts) == count_of(link, old counts) + mentions(link, site.pages.entry_list())
   }
 
-  for _, page in site.pages {
-    invariant is_positive(counts)
-
-    add_page(edit counts, page)
-  }
+  for _, page in site.pages { add_page(edit counts, page) }
 }
 
 fn add_page(edit counts: Map<Link, Int>, page: Page) {
