@@ -429,6 +429,23 @@ test "failures stay separated across a kill, and when the clock is set" with sce
   })
 }
 
+test "a kill doesn't put a mended link back on the report" with scenarios {
+  with_tool(() => {
+    _ = run_command(usual, input: page("ann", "", ["/menu"]))
+    Web.serve("http://ann.example/menu", html(""))
+    wait(24h)
+    process = start_command(usual)
+    wait(10s)
+    expect report_of("ann") == all_clear("ann")
+    process.signal(:kill)
+    _ = process.wait_for_exit(1s)
+
+    _ = start_command(usual)
+    wait(1s)
+    expect report_of("ann") == all_clear("ann")
+  })
+}
+
 test "setting the clock back between runs doesn't put off a retry" with scenarios {
   with_tool(() => {
     process = start_command(usual)
