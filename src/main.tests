@@ -592,3 +592,27 @@ test "reports never list a removed link, and come to list every bad one" (steps:
     for owner in Owner.all { expect listed_for(owner) == mentions_of(bad, owner, pages) }
   })
 }
+
+data Run { is_up: Bool, seconds: u8 }
+
+type Runs = List<Run> where it.size <= 5
+
+test "a restart leaves a report as it was, or brings it up to date" (runs: Runs) with scenarios {
+  arguments = "{usual} --failures 2 --retry 5s --recheck 20s"
+  with_tool(() => {
+    var process = start_command(arguments)
+    process.type_text(page("ann", "", ["/flaky"]))
+    wait(2.5s)
+    for run in runs {
+      Web.serve("http://ann.example/flaky", if run.is_up { html("") } else { "HTTP/1.1 500\n\n" })
+      wait(1s * Int(run.seconds))
+      process.signal(:kill)
+      expect process.wait_for_exit(1s) is not none
+      told = report_of("ann")
+
+      process = start_command(arguments)
+      wait(1s)  // This is within the first gap, so nothing new has been learned.
+      expect report_of("ann") == told or (report_of("ann") == all_clear("ann")) == run.is_up
+    }
+  })
+}
