@@ -54,7 +54,8 @@ SPEC.md is a short brief, so these were decided without the owner.
 - A report's file is rewritten only when its text changes.
 - Only one worker can use a folder. A damaged file there stops the worker, and is left alone.
 - A crash can lose the last two seconds of pages and of hosts' Retry-After pauses, and the last minute
-  of checks, which are made again. A signal loses only input that was still waiting to be taken in,
-  and the answers to requests that were under way. Sending a page twice is harmless.
+  of checks, which are made again. It loses no check that has changed a report. A success that's lost
+  doesn't clear a link's unconfirmed failures. A signal loses only input that was still waiting to be
+  taken in, and the answers to requests that were under way. Sending a page twice is harmless.
 - Setting the system's clock doesn't affect a running worker. Between runs, the time that has passed
   is read from that clock.

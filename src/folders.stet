@@ -17,6 +17,12 @@ pub data Damaged { file: Text }
 pub fn Folder.open(top: Path) -> Folder {
   io.make_folders("{top}/pages")
   lock = io.lock("{top}/lock", 0s) catch io.Error { reason: :busy, .. } { fail InUse {} }
+
+  // A run that was killed may have left files that a power cut would undo, and this one relies on
+  // them without writing them again.
+  io.sync("{top}/pages")
+  io.sync("{top}/reports") catch io.Error { reason: :missing, .. } {}
+  io.sync(top)
   Folder { top, lock }
 }
 

@@ -7,7 +7,8 @@ import ./checker { Checker, Progress }
 import ./edits { Edit }
 import ./fetcher { CannotRun, Fetcher }
 import ./folders { Checkpoint, Folder }
-import ./histories { Policy }
+import ./histories { Finding, Policy }
+import ./links { Link }
 import ./pacing { Pacer }
 import ./replies { Reply }
 import ./reports
@@ -16,7 +17,8 @@ import ./sites { Client, Sites }
 // Changes are gathered for this long, and then written together.
 const save_delay = 2s
 
-// A checkpoint is large, and the checks that a crash loses are just made again.
+// A checkpoint is large, so checks that change no finding can wait this long. If a crash loses
+// them, they're just made again.
 const checkpoint_delay = 1m
 
 pub data Options { fetcher: Fetcher, policy: Policy, gap: Duration, jobs: Size }
@@ -34,6 +36,7 @@ type Worker {
   began: MonotonicTime,
   save_at: Moment?,
   checkpoint_at: Moment? = none,
+  saved_findings: Map<Link, Finding>? = none,  // as of this run's last checkpoint
   edited_clients: Set<Client> = Set(),
   has_skipped_input: Bool = false,
   stopped_by: CannotRun? = none,
@@ -222,9 +225,11 @@ fn Worker.save(edit self, folder: Folder) {
 
   // A signal mustn't leave the reports half done.
   tasks.uncanceled(forever, () => {
+    // The pages and the findings go first, so that a restart can't take a report back.
+    for client in @edited_clients { folder.save_site(client, @checker.sites.by_client[client]) }
+    if @saved_findings != findings { @save_checkpoint(folder) }
+
     for client, site in @checker.sites.by_client {
-      // The pages go first, so that a restart can't bring back a link that has left a report.
-      if @edited_clients.has(client) { folder.save_site(client, site) }
       folder.save_report(client, reports.report(client, site, findings))
     }
   })
@@ -237,5 +242,6 @@ fn Worker.save_checkpoint(edit self, folder: Folder) {
   progress = @checker.progress(@now())
   checkpoint = Checkpoint { progress, worker_time: @now(), system_time: Clock.now() }
   tasks.uncanceled(forever, () => folder.save_checkpoint(checkpoint))
+  @saved_findings = @checker.findings()
   @checkpoint_at = none
 }
