@@ -16,6 +16,11 @@ test "an XHTML page gives its anchors too" {
   expect answer_to(page.replace("Text/HTML", "application/xhtml+xml")) == answer_to(page)
 }
 
+test "an empty <script/> doesn't hide the rest of an XHTML page" {
+  head = "HTTP/1.1 200 OK\ncontent-type: application/xhtml+xml\n\n"
+  expect answer_to(head + `<script src="a.js"/><p id="fees"/>`) == :html(Set.of(["fees"]), none)
+}
+
 test "every 2xx status works" {
   for status in 200..300 { expect answer_to("HTTP/1.1 {status}\n\n") == :opaque }
 }
