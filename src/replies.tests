@@ -21,6 +21,20 @@ test "an empty <script/> doesn't hide the rest of an XHTML page" {
   expect answer_to(head + `<script src="a.js"/><p id="fees"/>`) == :html(Set.of(["fees"]), none)
 }
 
+// HTML takes what's in most of these for text.
+type Element = p | svg | script | style | title | textarea | iframe | noframes | noembed | xmp
+
+test "an XHTML page has the id of every element in it" (elements: List<(Element, Bool)>) {
+  var output = "HTTP/1.1 200 OK\ncontent-type: application/xhtml+xml\n\n", ids = Set<Text>()
+  for at, (element, is_empty) in elements {
+    ending = if is_empty { "/>" } else { ">text</{element.name}>" }
+    output.add("<{element.name} id='e{at}'{ending}")
+    ids.add("e{at}")
+  }
+
+  expect answer_to(output) == :html(ids, none)
+}
+
 test "every 2xx status works" {
   for status in 200..300 { expect answer_to("HTTP/1.1 {status}\n\n") == :opaque }
 }
