@@ -48,12 +48,18 @@ pub fn read_page(address: Str, source: Str) -> Page {
   page
 }
 
-pub fn read_anchors(source: Str) -> Set<Text> {
-  var names = Set<Text>()
-  for token in html.tokenizer(source) {
+pub fn read_anchors(source: Str, is_xhtml: Bool = false) -> Set<Text> {
+  var names = Set<Text>(), rest = source, tokens = html.tokenizer(source)
+  while tokens.next() is some(token) {
     :start(tag) = token else continue
     if tag.get("id") is some(id) { names.add(id) }
     if tag.name == "a" and tag.get("name") is some(name) { names.add(name) }
+
+    // In XHTML, <script/> is a whole element. The tokenizer would take what follows for its text.
+    if is_xhtml and tag.is_self_closing {
+      rest = rest[tokens.position..]
+      tokens = html.tokenizer(rest)
+    }
   }
 
   names

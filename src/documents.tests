@@ -53,6 +53,10 @@ test "an anchor is any element's id, or the name of an <a>" {
   expect not has_anchor(names, each("fees", "q", "gone", "%FF", "gone:~:text=ten"))
 }
 
+test "in HTML, as in a browser, <script/> runs to the next </script>" {
+  expect read_anchors(`<script/><p id=a></script><p id=b>`) == Set.of(["b"])
+}
+
 test "some anchors need no name" {
   expect has_anchor(Set(), each("", "top", "TOP", "/cart", "!cart", ":~:text=ten"))
 }

@@ -80,7 +80,8 @@ fn Response.redirect(self, is_permanent: Bool) -> Answer {
 fn Response.contents(self, ending: Ending) -> Answer {
   content_type = @headers.get("content-type") else return :opaque
   media_type = content_type.cut(';').0.trim().lower_ascii()
-  if media_type != "text/html" and media_type != "application/xhtml+xml" { return :opaque }
+  is_xhtml = media_type == "application/xhtml+xml"
+  if media_type != "text/html" and not is_xhtml { return :opaque }
 
   interruption: Failure? = match ending {
     :whole => none
@@ -88,7 +89,8 @@ fn Response.contents(self, ending: Ending) -> Answer {
     :interrupted(failure) => failure
   }
 
-  :html(documents.read_anchors(mime.decode_web_page_lossy(@body, content_type)), interruption)
+  source = mime.decode_web_page_lossy(@body, content_type)
+  :html(documents.read_anchors(source, is_xhtml), interruption)
 }
 
 fn Response.pause(self, now: Moment) -> Duration {
