@@ -13,11 +13,20 @@ spec fn did_its_job(status: exec.ExitStatus) -> Bool {
   status is :exited(_) | :timed_out | :too_large and status is not :exited(75 | 126 | 127)
 }
 
+spec fn is_whole(run: exec.RunResult) -> Bool { run.status is :exited(0) and run.complete }
+
 pub fn Fetcher.fetch(self, address: Str) -> Reply {
   // Trouble on our own side says nothing about a link.
   claim if succeeds and result.answer is not :inconclusive {
     (any exec.run returned run { did_its_job(run.status) })
       or any exec.run failed error { did_its_job(error.result.status) }
+  }
+
+  // A page is taken to be all there only if the command succeeded, and all that it printed was
+  // read.
+  claim if succeeds and result.answer is :html(_, none) {
+    (any exec.run returned run { is_whole(run) })
+      or any exec.run failed error { is_whole(error.result) }
   }
 
   // A turn runs one command, and nothing that the command starts is left running.

@@ -32,6 +32,11 @@ test "what came before an error, a hang or the read limit is used" {
   expect answer_of(Script { steps: [:stdout(page + " ".repeat(1000))] }) == :opaque
 }
 
+test "a read limit that cuts off the headers isn't blamed on the link" {
+  output = "HTTP/1.1 404\nx: {"y".repeat(1000)}\n\n"
+  expect answer_of(Script { steps: [:stdout(output)] }) == :inconclusive and Log.lines.size == 1
+}
+
 test "the command's own trouble is logged, and isn't blamed on the link" {
   script = each(Script { code: each(75, 126, 127) }, Script { steps: [:stdout("<html>")] })
   expect answer_of(script) == :inconclusive and Log.lines.size == 1

@@ -33,6 +33,8 @@ type Response { status: Int, headers: Map<Text, Text>, body: [u8] }
 
 // Returns none if the output doesn't begin with a response's status line and all of its headers.
 pub fn read(output: [u8], ending: Ending, now: Moment) -> Reply? {
+  claim if result is some(reply) and reply.answer is :html(_, none) { ending is :whole }
+
   var response = try parse(output)
   while response.status < 200 { response = try parse(response.body) }
   Reply { answer: response.answer(ending), pause: response.pause(now) }
