@@ -48,8 +48,8 @@ SPEC.md is a short brief, so these were decided without the owner.
 - Retry-After on a 429 or a 503 pauses the whole host, for an hour at most. A 429 without it pauses
   the host for a minute. Such a pause carries over a restart, but an earlier run's gap doesn't.
 - An anchor is an `id`, or the `name` of an `<a>`, in the HTML as it's served. Anchors aren't checked
-  in other types of file or in a page over the read limit. `#top`, `#/…`, `#!…` and `#:~:text=…`
-  always work.
+  in other types of file, in a page over the read limit, or if the fetch command exits and leaves a
+  process behind, which is logged. `#top`, `#/…`, `#!…` and `#:~:text=…` always work.
 - One success takes a broken link off the reports. Saving a page again doesn't hurry a check.
 - A report's file is rewritten only when its text changes.
 - Only one worker can use a folder. A damaged file there stops the worker, and is left alone.

@@ -40,8 +40,12 @@ pub fn Fetcher.fetch(self, address: Str) -> Reply {
   run = exec.run(command, options, @timeout, @read_limit) catch e { e.result }
 
   ending: Ending = match run.status {
-    :exited(0) => :whole
-    :too_large => :at_read_limit
+    :exited(0) if run.complete => :whole
+    :exited(0) => {
+      Log.line("can't check anchors in {address}: the fetch command left a process behind")
+      :cut_by_us
+    }
+    :too_large => :cut_by_us
     :timed_out => :interrupted(:timed_out)
     // 75 is EX_TEMPFAIL, and a shell gives the other two for a program that it can't run.
     :exited(75 | 126 | 127) => return inconclusive(address, run, "exited with {run.code()}")

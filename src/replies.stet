@@ -16,8 +16,9 @@ pub type Failure =
   | redirect_loop
   | too_many_redirects
 
-// How the command's output ended.
-pub type Ending = whole | at_read_limit | interrupted(Failure)
+// How the command's output ended. We cut it at the read limit, or by killing what the command left
+// running.
+pub type Ending = whole | cut_by_us | interrupted(Failure)
 
 pub type Answer =
   | html(anchors: Set<Text>, interruption: Failure?)
@@ -87,7 +88,7 @@ fn Response.contents(self, ending: Ending) -> Answer {
 
   interruption: Failure? = match ending {
     :whole => none
-    :at_read_limit => return :opaque
+    :cut_by_us => return :opaque
     :interrupted(failure) => failure
   }
 

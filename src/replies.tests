@@ -46,7 +46,7 @@ test "anchors are read in the page's own charset" {
 
 test "a file, a huge page and a page behind a password are there, with unknown anchors" {
   expect answer_to("HTTP/1.1 200 OK\ncontent-type: application/pdf\n\n%PDF") == :opaque
-  expect answer_to(page, :at_read_limit) == :opaque
+  expect answer_to(page, :cut_by_us) == :opaque
   expect answer_to("HTTP/1.1 401 Unauthorized\n\n") == :opaque
 }
 
