@@ -9,6 +9,16 @@ test "international names become ASCII" {
   expect to_ascii("ａ.example") == "a.example"
 }
 
+// The expected names are from Node's URL.
+test "a name is read as a browser reads it" {
+  expect to_ascii(each("example.com\u{200b}", "exam\u{ad}ple.com")) == "example.com"
+  expect to_ascii("☕\u{fe0f}.example") == "xn--53h.example"
+  expect to_ascii("İ.example") == "xn--i-9bb.example"
+  expect to_ascii("faß.de") == "xn--fa-hia.de"
+  expect to_ascii("βόλος.gr") == "xn--nxasmm1c.gr"
+  expect to_ascii("نامه\u{200c}ای.ir") == "xn--mgba3gch31f060k.ir"
+}
+
 test "a name that DNS can't hold is refused" {
   expect to_ascii(each("ü b.de", "℀.de", "ü".repeat(64))) is none
 }
