@@ -26,3 +26,19 @@ test "a name that DNS can't hold is refused" {
 test "any name is refused or ASCII" (name: Text) {
   if to_ascii(name) is some(ascii) { expect ascii.is_ascii() }
 }
+
+test "however a character is encoded, it names the same host" {
+  for code in 0x80..0x20000 {
+    c = Char.of(u32(code)) else continue
+    expect to_ascii("a{c}b") == to_ascii(unicode.nfkd("a{c}b"))
+  }
+}
+
+test "a character that can't be seen never names another host, unless it's a joiner" {
+  for code in 0x80..0xe1000 {
+    c = Char.of(u32(code)) else continue
+    if unicode.is_default_ignorable(c) and c is not '\u{200c}' | '\u{200d}' {
+      expect (to_ascii("a{c}b") else "ab") == "ab"
+    }
+  }
+}
