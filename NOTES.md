@@ -31,6 +31,7 @@ SPEC.md is a short brief, so these were decided without the owner.
 - Addresses are merged if they differ only in the case of scheme or host, an international host's
   spelling, a default port or dot segments. Links that differ in their anchor, or redirect to one
   place, share any request that's still waiting for its turn.
+- A host's invisible characters are dropped, as a browser drops them.
 - A host is a name, whatever the scheme or port. www.a.example and a.example are two hosts. So are
   two spellings of an IPv6 address.
 - Each run waits one gap before its first request.

@@ -7,7 +7,7 @@ const name_bytes = ascii_set_where(c => c.is_letter() or c.is_digit() or c is '-
 // Returns none if the name can't be a host's.
 pub fn to_ascii(name: Str) -> Text? {
   var labels = List<Text>()
-  for label in unicode.nfkc(unicode.lower_simple(name)).replace("。", ".").split('.') {
+  for label in (try folded(name)).replace("。", ".").split('.') {
     if label.char_count() > max_label_bytes { return none }
     labels.push(if label.is_ascii() { copy label } else { "xn--" + punycode(label) })
   }
@@ -15,6 +15,23 @@ pub fn to_ascii(name: Str) -> Text? {
   // Normalizing can make punctuation, as when ℀ becomes a/c.
   ascii = labels.join(".")
   if ascii.skip(0, name_bytes) == ascii.size { ascii } else { none }
+}
+
+// Maps a name's characters as browsers do (Unicode's UTS #46).
+fn folded(name: Str) -> Text? {
+  var mapped = ""
+  for c in unicode.nfkd(name).chars {
+    match c {
+      // Folding or dropping these would give someone else's name. The last two are joiners.
+      'ß' | 'ς' | '\u{200c}' | '\u{200d}' => mapped.push_char(c)
+      // These are the marks and overrides of a text's direction.
+      '\u{61c}' | '\u{200e}' | '\u{200f}' | '\u{202a}'..='\u{202e}' | '\u{2066}'..='\u{2069}' =>
+        return none
+      else => if not unicode.is_default_ignorable(c) { mapped.add(unicode.fold_full("{c}")) }
+    }
+  }
+
+  unicode.nfkc(mapped)
 }
 
 // The encoder of RFC 3492, section 6.3, with the parameters of its section 5.

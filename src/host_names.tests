@@ -20,7 +20,7 @@ test "a name is read as a browser reads it" {
 }
 
 test "a name that DNS can't hold is refused" {
-  expect to_ascii(each("ü b.de", "℀.de", "ü".repeat(64))) is none
+  expect to_ascii(each("ü b.de", "℀.de", "a.de\u{200e}", "ü".repeat(64))) is none
 }
 
 test "any name is refused or ASCII" (name: Text) {
