@@ -43,6 +43,16 @@ test "what browsers forgive is forgiven" {
   expect resolved("//münchen.de") == "https://xn--mnchen-3ya.de/"
 }
 
+// The expected addresses are from Node's URL.
+test "an address that works in a browser isn't called invalid" {
+  expect resolved("12:30 lunch.pdf") == "https://shop.example/help/12:30%20lunch.pdf"
+  expect resolved("https:/menu") == "https://shop.example/menu"
+  expect resolved("https:menu") == "https://shop.example/help/menu"
+  expect resolved(each("http:/a.example", "http:a.example")) == "http://a.example/"
+  expect resolved(each("https:///a.example", "///a.example")) == "https://a.example/"
+  expect resolved("//m%C3%BCnchen.de") == "https://xn--mnchen-3ya.de/"
+}
+
 test "only web addresses are links" {
   expect resolved(each("mailto:a b", "JavaScript:go(\"x\")", "file:///etc/passwd"))
     == "other scheme"
