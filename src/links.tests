@@ -53,6 +53,18 @@ test "an address that works in a browser isn't called invalid" {
   expect resolved("//m%C3%BCnchen.de") == "https://xn--mnchen-3ya.de/"
 }
 
+test "a file's name needs no ./ before it, unless it looks like a scheme" (rest: Text) {
+  name = each("1", "é", "a b", "_a") + each("", ":") + rest
+  expect resolved(each("", "https:") + name) == resolved("./{name}")
+}
+
+test "a host is found after any run of slashes, however it's escaped" (extra: u8, rest: Text) {
+  slashes = each("/", "\\").repeat(Int(extra) % 4)
+  (start, scheme) = each(("//", "https"), ("https://", "https"), ("http:", "http"))
+  host = each("a.example", "%61%2Eexample")
+  expect resolved("{start}{slashes}{host}/{rest}") == resolved("{scheme}://a.example/{rest}")
+}
+
 test "only web addresses are links" {
   expect resolved(each("mailto:a b", "JavaScript:go(\"x\")", "file:///etc/passwd"))
     == "other scheme"
