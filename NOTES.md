@@ -28,6 +28,8 @@ SPEC.md is a short brief, so these were decided without the owner.
 - Other schemes, such as mailto:, are ignored, as are preconnect, dns-prefetch and pingback links. A
   redirect to another scheme counts as working, and isn't followed.
 - An href that isn't an address is listed at once, under its own heading, and isn't called broken.
+  So are a few that a browser would mend: a shorthand IP address such as 127.1, a control character,
+  and a user's name with a space or an @ in it. A redirect to any of those is a failure.
 - Addresses are merged if they differ only in the case of scheme or host, an international host's
   spelling, a default port or dot segments. Links that differ in their anchor, or redirect to one
   place, share any request that's still waiting for its turn.

@@ -33,7 +33,20 @@ pub fn resolve(base: Str, written: Str) -> Resolved {
 }
 
 fn resolve_web(base: Str, reference: Str) -> Link? {
-  normalized(try url.resolve(base, try with_ascii_host(reference)))
+  normalized(try url.resolve(base, try with_ascii_host(in_strict_form(base, reference))))
+}
+
+// Rewrites what a browser follows but RFC 3986 refuses: too many or too few slashes before a host,
+// the base's own scheme before a path, and a colon in a path's first name.
+fn in_strict_form(base: Str, reference: Str) -> Text {
+  prefix = if scheme_of(reference) is some(scheme) { "{scheme}:" } else { "" }
+  rest = reference[prefix.size..]
+  if rest.starts_with("//") or not base.starts_with(prefix) {
+    return "{prefix}//{rest[rest.skip(0, "/")..]}"
+  }
+
+  first_name = rest[..rest.find_in(authority_ends) else rest.size]
+  if first_name.has(':') { "./{rest}" } else { copy rest }
 }
 
 const authority_ends = ascii_set("/?#")
@@ -44,10 +57,11 @@ fn with_ascii_host(reference: Str) -> Text? {
   authority = rest[..rest.find_in(authority_ends) else rest.size]
   user_size = if authority.find_last('@') is some(at) { at + 1 } else { 0 }
   host = authority[user_size..].cut(':').0
-  if host.is_ascii() { return copy reference }
+  if host.is_ascii() and not host.has('%') { return copy reference }
 
   start = after_scheme + 2 + user_size
-  "{reference[..start]}{try host_names.to_ascii(host)}{reference[start + host.size..]}"
+  ascii = try host_names.to_ascii(try host.percent_decode())
+  "{reference[..start]}{ascii}{reference[start + host.size..]}"
 }
 
 fn is_web_scheme(scheme: Str) -> Bool { scheme == "http" or scheme == "https" }

@@ -80,15 +80,16 @@ test "a host is paced as one, however it's spelled" {
 // The proofs about pacing take host_of on trust.
 test "nothing around a host's name changes its pace" (rest: Text) {
   written = each("http://", "HTTPS://", "http://b.example@", "http://b.example:80@")
-    + each("a.example", "A.Example.", "ａ.example:8080")
+    + each("a.example", "A.Example.", "%61.example", "ａ.example:8080")
     + each("/", "?", "#", "\\", "/@b.example/", "?@b.example/")
     + rest
   if parse(written) is some(link) { expect host_of(link.address) == "a.example" }
 }
 
 test "a spelling that would give a host a second pace isn't fetched" {
-  expect resolved(each("//%61.example/", "//127.1/", "//0x7f.0.0.1/", "//2130706433/"))
-    == "malformed"
+  expect resolved(
+    each("//%31%32%37.1/", "//a.example%2F/", "//127.1/", "//0x7f.0.0.1/", "//2130706433/")
+  ) == "malformed"
 }
 
 test "any link has a host, and reads back as itself" (written: Text) {
