@@ -55,6 +55,10 @@ test "an anchor is carried through redirects, unless one names another" {
   expect outcome("/a#x", [permanent("b"), page_with("y")]) == :failed(:missing_anchor("x"))
 }
 
+test "a redirect that ends in # drops the anchor" {
+  expect outcome("/a#x", [permanent("b#"), page_with("y")]) == :moved(link("/b"))
+}
+
 test "a page that's cut off fails only if its anchor hadn't come" {
   cut_off: Answer = :html(Set.of(["x"]), :timed_out)
   expect outcome(each("/a", "/a#x"), [cut_off]) == :works
