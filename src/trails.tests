@@ -59,6 +59,25 @@ test "a redirect that ends in # drops the anchor" {
   expect outcome("/a#x", [permanent("b#"), page_with("y")]) == :moved(link("/b"))
 }
 
+type Fragment = absent | empty | named
+type Fragments = List<Fragment> where it.size <= 20
+
+test "the anchor that's looked for is what followed the last #" (hops: Fragments) {
+  var trail = Trail.new(link("/start#first")), written = "/start#first"
+  for at, fragment in hops {
+    location = match fragment {
+      :absent => "/{at}"
+      :empty => "/{at}#"
+      :named => "/{at}#n{at}"
+    }
+
+    if fragment is not :absent { written = location }
+    expect trail.advance(temporary(location)) is none
+  }
+
+  expect written.cut('#').1 == trail.current.anchor
+}
+
 test "a page that's cut off fails only if its anchor hadn't come" {
   cut_off: Answer = :html(Set.of(["x"]), :timed_out)
   expect outcome(each("/a", "/a#x"), [cut_off]) == :works
