@@ -53,6 +53,7 @@ SPEC.md is a short brief, so these were decided without the owner.
 - An anchor is an `id`, or the `name` of an `<a>`, in the HTML as it's served. Anchors aren't checked
   in other types of file, in a page over the read limit, or if the fetch command exits and leaves a
   process behind, which is logged. `#top`, `#/…`, `#!…` and `#:~:text=…` always work.
+- A link's anchor is carried through redirects, unless one has a `#` of its own.
 - One success takes a broken link off the reports. Saving a page again doesn't hurry a check.
 - A report's file is rewritten only when its text changes.
 - Only one worker can use a folder. A damaged file there stops the worker, and is left alone.

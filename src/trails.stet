@@ -51,7 +51,7 @@ pub fn Trail.advance(edit self, answer: Answer) -> Outcome? {
     }
     :opaque => @arrived()
     :redirect(location, is_permanent) => match links.resolve(@current.address, location) {
-      :web(target) => @follow(target, is_permanent)
+      :web(target) => @follow(target, is_permanent, keeps_anchor: not location.has('#'))
       :other_scheme => @arrived()  // It hands over to a mail program or an app.
       :malformed => :failed(:bad_redirect)
     }
@@ -60,7 +60,7 @@ pub fn Trail.advance(edit self, answer: Answer) -> Outcome? {
   }
 }
 
-fn Trail.follow(edit self, target: Link, is_permanent: Bool) -> Outcome? {
+fn Trail.follow(edit self, target: Link, is_permanent: Bool, keeps_anchor: Bool) -> Outcome? {
   // A redirect is called a loop exactly when it leads back to an address on this trail.
   claim (result == :failed(:redirect_loop))
     == old (target.address == @current.address or @visited.has(target.address))
@@ -73,7 +73,7 @@ fn Trail.follow(edit self, target: Link, is_permanent: Bool) -> Outcome? {
 
   @visited.push(@current.address)
   @current.address = target.address
-  if not target.anchor.is_empty() { @current.anchor = target.anchor }
+  if not keeps_anchor { @current.anchor = target.anchor }
 
   @is_permanent = @is_permanent and is_permanent
   if @is_permanent { @moved_to = @current }
