@@ -77,6 +77,14 @@ test "a host is paced as one, however it's spelled" {
   expect host_of(link.address) == "a.example"
 }
 
+test "an IP address is paced as one, however it's spelled" {
+  v6 = each("[2001:DB8:0:0:0:0:0:1]", "[2001:0db8::0.0.0.1]")
+  expect host_of("http://{v6}/") == host_of("http://[2001:db8::1]/")
+  v4 = each("[::ffff:192.0.2.1]", "[::ffff:c000:201]")
+  expect host_of("http://{v4}/") == host_of("http://192.0.2.1/")
+  expect host_of("http://[2001:db8::1]/") != host_of("http://[2001:db8::2]/")
+}
+
 // The proofs about pacing take host_of on trust.
 test "nothing around a host's name changes its pace" (rest: Text) {
   written = each("http://", "HTTPS://", "http://b.example@", "http://b.example:80@")
