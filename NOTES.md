@@ -34,8 +34,8 @@ SPEC.md is a short brief, so these were decided without the owner.
   spelling, a default port or dot segments. Links that differ in their anchor, or redirect to one
   place, share any request that's still waiting for its turn.
 - A host's invisible characters are dropped, as a browser drops them.
-- A host is a name, whatever the scheme or port. www.a.example and a.example are two hosts. So are
-  two spellings of an IPv6 address.
+- A host is a name, whatever the scheme or port. www.a.example and a.example are two hosts. All
+  spellings of an IP address are one.
 - Each run waits one gap before its first request.
 - A link has moved if it works and its first redirect is 301 or 308. Its new address is where the
   permanent redirects at the start lead. That needs no confirmation, and stays listed while a later

@@ -1,5 +1,6 @@
 // Turns what a page or a redirect says into one spelling of a web address, so that duplicates
 // merge.
+import addr
 import url
 import ./host_names
 
@@ -17,7 +18,9 @@ pub fn Link.text(self) -> Text {
 
 // The name that requests are paced by. A host's schemes and ports share one pace.
 pub fn host_of(address: Str) -> Text {
-  url.parse(address)?.normalized_host() else panic("a link's address has a host")
+  name = url.parse(address)?.normalized_host() else panic("a link's address has a host")
+  ip = addr.parse(name.trim_prefix("[").trim_suffix("]")) else return name
+  "{ip.unmapped()}"
 }
 
 // Reads a whole http or https address.
