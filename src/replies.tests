@@ -74,6 +74,13 @@ test "a host can ask for a pause, of up to an hour" {
   expect reply_to("HTTP/1.1 200\nRetry-After: 5\n\n")?.pause == 0s
 }
 
+test "a pause that ends at a date is measured by the host's own clock" {
+  output = "HTTP/1.1 {each(429, 503)}\nDate: Thu, 01 Jan 1970 00:00:00 GMT\n"
+    + "Retry-After: Thu, 01 Jan 1970 00:02:00 GMT\n\n"
+  our_time = Moment.epoch() + each(5m, -5m, 0s)
+  expect read(output, :whole, our_time)?.pause == 2m
+}
+
 test "anything else isn't a response" {
   output =
     each("", "<html>\n\n", "HTTP/1.1 ok\n\n", "HTTP/1.1 200 OK\nServer: x\n", "HTTP/2 100\n\n")
