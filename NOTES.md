@@ -61,5 +61,5 @@ SPEC.md is a short brief, so these were decided without the owner.
   of checks, which are made again. It loses no check that has changed a report. A success that's lost
   doesn't clear a link's unconfirmed failures. A signal loses only input that was still waiting to be
   taken in, and the answers to requests that were under way. Sending a page twice is harmless.
-- Setting the system's clock doesn't affect a running worker. Between runs, the time that has passed
-  is read from that clock.
+- The system's clock is used only for the time that has passed between runs, and for a Retry-After
+  date in a response that has no Date header. Setting it has no other effect on a running worker.

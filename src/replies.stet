@@ -98,6 +98,9 @@ fn Response.contents(self, ending: Ending) -> Answer {
 
 fn Response.pause(self, now: Moment) -> Duration {
   if @status is not 429 | 503 { return 0s }
-  asked = time.parse_retry_after(@headers.get("retry-after") else "", now, longest_pause)
+
+  // A date to come back at is on the host's clock, which may differ from ours.
+  sent_at = time.parse_http(@headers.get("date") else "", now) else now
+  asked = time.parse_retry_after(@headers.get("retry-after") else "", sent_at, longest_pause)
   asked else if @status == 429 { usual_pause } else { 0s }
 }
