@@ -86,6 +86,7 @@ expect("inconclusive", plain, http_proxy=closed)
 expect("inconclusive", secure, HTTPS_PROXY=closed)
 expect("inconclusive", plain, http_proxy=proxy_that_answers(407))
 expect("inconclusive", secure, https_proxy=proxy_that_answers(407))
+expect("inconclusive", secure, https_proxy=proxy_that_answers(403))
 for script in ["kill -KILL $$", "exit 2", "exit 5", "exit 27", "exit 120"]:
     expect("inconclusive", plain, PATH=path_with_curl(script))
 
