@@ -20,10 +20,15 @@ class Site(http.server.BaseHTTPRequestHandler):
         pass
 
 
-def proxy_that_answers(status):
+def proxy_that_answers(answer):
+    """The answer is a status, or the bytes to send before hanging up."""
+
     class Proxy(Site):
         def do_CONNECT(self):
-            self.send_error(status)
+            if isinstance(answer, bytes):
+                self.wfile.write(answer)
+            else:
+                self.send_error(answer)
 
         do_GET = do_CONNECT
 
@@ -76,6 +81,7 @@ plain, secure = serve(Site), serve(Site, tls)
 unheard = socket.socket()  # It holds a port, and doesn't listen.
 unheard.bind(("127.0.0.1", 0))
 closed = f"http://127.0.0.1:{unheard.getsockname()[1]}"
+without_dns = path_with_curl(f'case "$*" in *.invalid/) exit 6 ;; esac; exec {shutil.which("curl")} "$@"')
 
 expect("works", plain)
 expect("works", secure, CURL_CA_BUNDLE="site.pem")
@@ -85,8 +91,11 @@ expect("inconclusive", secure, CURL_CA_BUNDLE="missing.pem")
 expect("inconclusive", plain, http_proxy=closed)
 expect("inconclusive", secure, HTTPS_PROXY=closed)
 expect("inconclusive", plain, http_proxy=proxy_that_answers(407))
-expect("inconclusive", secure, https_proxy=proxy_that_answers(407))
-expect("inconclusive", secure, https_proxy=proxy_that_answers(403))
+for status in [400, 401, 402, 403, 405, 407, 408, 429, 451]:
+    expect("inconclusive", secure, https_proxy=proxy_that_answers(status))
+for junk in [b"", b"SSH-2.0-server\r\n"]:
+    for link in [plain, secure]:
+        expect("inconclusive", link, all_proxy=proxy_that_answers(junk))
 for script in ["kill -KILL $$", "exit 2", "exit 5", "exit 27", "exit 120"]:
     expect("inconclusive", plain, PATH=path_with_curl(script))
 
@@ -97,4 +106,6 @@ expect("couldn't be fetched (error 7)", closed, http_proxy=proxy_that_answers(50
 expect("couldn't be fetched (error 35)", plain.replace("http", "https"))
 expect("couldn't be fetched (error 52)", f"{plain}/hang-up")
 expect("couldn't be fetched (error 60)", secure)
-assert verdict(secure, https_proxy=proxy_that_answers(502)).startswith("couldn't be fetched")
+expect("couldn't be fetched (error 7)", closed, http_proxy=closed, no_proxy="*", PATH=without_dns)
+for status in [404, 500, 502, 503, 504]:  # These are how proxies say that there's no such host.
+    assert verdict(secure, https_proxy=proxy_that_answers(status)).startswith("couldn't be fetched")
