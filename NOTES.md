@@ -48,6 +48,8 @@ SPEC.md is a short brief, so these were decided without the owner.
 - A check is also inconclusive, and is logged, if the fetch command exits with 75, 126 or 127, is
   killed, or succeeds without printing a response. An inconclusive check changes no report. It's
   tried three times, a retry delay apart, and then at each recheck.
+- With a proxy, fetch-with-curl passes on an error only if the proxy answers as it should for a host
+  that doesn't exist. So behind one that allows only listed hosts, a dead host is inconclusive.
 - Retry-After on a 429 or a 503 pauses the whole host, for an hour at most. A 429 without it pauses
   the host for a minute. Such a pause carries over a restart, but an earlier run's gap doesn't.
 - An anchor is an `id`, or the `name` of an `<a>`, in the HTML as it's served. Anchors aren't checked

@@ -13,12 +13,16 @@ case $code in
   *) exit $own_trouble ;;
 esac
 
-# A proxy that's down, or that refuses our password, gives those errors too. So ask it for a name
-# that can't exist, which costs no host a request.
+# A proxy that's down, or that refuses us, gives those errors too. So ask it for a name that can't
+# exist, which costs no host a request, and blame the link only if that goes as it should.
 if [ -n "$http_proxy$https_proxy$HTTPS_PROXY$all_proxy$ALL_PROXY" ]; then
-  tunnel_status=$(curl --disable --silent --max-time 5 --output /dev/null \
-    --write-out '%{http_connect}' --url "${1%%:*}://linkcheck.invalid/")
-  if [ $? = 7 ] || [ "$tunnel_status" = 407 ]; then exit $own_trouble; fi
+  statuses=$(curl --disable --silent --max-time 5 --output /dev/null \
+    --write-out '%{http_connect} %{http_code}' --url "${1%%:*}://linkcheck.invalid/")
+  case "$? $statuses" in
+    "6 "* | "97 "*) ;;          # curl itself, or a SOCKS proxy, found no such host.
+    *" "[235]* | *" 404"*) ;;   # An HTTP proxy let us through, or found no such host.
+    *) exit $own_trouble ;;
+  esac
 fi
 
 exit $code
