@@ -30,6 +30,8 @@ pub type Checker {
     @pacer.busy.has(host_of(address))
       and every other, _ in @fetching { other == address or host_of(other) != host_of(address) }
   }
+  // A trail waits for the address that it has got to, and is given only that address's reply.
+  claim are_in_place(@queued) and are_in_place(@fetching)
   // No trail joins a request that has already been sent, since that may have begun before its retry
   // delay was over.
   claim every method {
@@ -41,6 +43,12 @@ pub type Checker {
   claim every method {
     (old @pacer.visits).is_prefix_of(@pacer.visits) and @pacer.gap == old @pacer.gap
   }
+
+spec fn are_in_place(sharing: Map<Text, List<Trail>>) -> Bool {
+  every address, trails in sharing {
+    every trail in trails { trail.current.address == address }
+  }
+}
 
 pub fn Checker.new(policy: Policy, take pacer: Pacer) -> Checker { Checker { policy, pacer } }
 
@@ -154,6 +162,13 @@ pub fn Checker.finish_request(edit self, address: Str, reply: Reply, now: Moment
   claim before Trail.advance(_, answer) { identical(answer, reply.answer) }
   claim before History.record(_, outcome, at, policy) {
     last Trail.advance returned some(outcome) and at == now and policy == old @policy
+  }
+
+  // A check that goes on remembers this hop and every earlier one, so it can't go round for ever.
+  claim before Checker.enqueue(_, next) {
+    any trail in (old @fetching)[address] {
+      next.link == trail.link and next.visited == trail.visited + [trail.current.address]
+    }
   }
 
   @pacer.finish(host_of(address), now, reply.pause)

@@ -10,11 +10,11 @@ const max_redirects = 20  // Browsers give up here too.
 pub type Outcome = works | moved(to: Link) | failed(Failure) | inconclusive
 
 pub type Trail {
-  pub readonly link: Link,     // as it is on the page
+  pub readonly link: Link,  // as it is on the page
   pub readonly current: Link,  // what to fetch next
-  visited: List<Text> = [],    // the addresses that have redirected
-  moved_to: Link? = none,      // where the permanent redirects at the trail's start have led
-  is_permanent: Bool = true,   // whether every redirect so far was
+  pub readonly visited: List<Text> = [],  // the addresses that have redirected
+  moved_to: Link? = none,  // where the permanent redirects at the trail's start have led
+  is_permanent: Bool = true,  // whether every redirect so far was
 }
   // No address is fetched twice in one check, and no check goes on for ever.
   claim not @visited.has(@current.address)
