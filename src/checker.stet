@@ -80,6 +80,10 @@ pub fn Checker.resume(edit self, take known: Sites, progress: Progress, now: Mom
 
 // Replaces a page, or removes it if `page` is none.
 pub fn Checker.update_page(edit self, client: Client, address: Str, take page: Page?, now: Moment) {
+  // The edit always takes effect, and is the only one.
+  claim Sites.update.calls.size == 1
+  claim @sites.by_client.has(client) and @sites.by_client[client].pages.get(address) == old page
+
   if page is some(current) {
     for link in current.links {
       if not @histories.has(link) { @book(link, History.new(), now) }

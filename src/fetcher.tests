@@ -4,7 +4,7 @@ import ./replies { Answer }
 
 with Exec, Scripts = FakeExec.new(), Net = FakeStreams.new(), Log = FakeLog.new()
 
-const address = "https://a.example/?a=$(b)&c"
+const address = "https://a.example/Caf%C3%a9?a=$(b)&c"
 const page = "HTTP/1.1 200 OK\r\ncontent-type: text/html\r\n\r\n<p id=a>"
 
 fn reply_of(script: Script) -> Reply {

@@ -116,6 +116,10 @@ fn fetch_each(
 }
 
 fn Worker.load(folder: Folder, options: Options) -> Worker {
+  // The rules are kept with the gap and the policy that the operator asked for.
+  claim before Pacer.new(gap, _, _) { gap == options.gap }
+  claim before Checker.new(policy, _) { policy == options.policy }
+
   known = Sites.new(folder.load_sites())
   last = folder.load_checkpoint()
     else Checkpoint { progress: Progress {}, worker_time: Clock.now(), system_time: Clock.now() }
@@ -178,6 +182,12 @@ fn Worker.handle(edit self, take event: Event) {
   claim if old event is :fetched(_, _) { Checker.finish_request called }
   claim before Checker.finish_request(_, address, reply, now) {
     identical(old event, :fetched(address, reply)) and last Worker.now returned now
+  }
+
+  // So is an edit, after which that client's page is as the edit says.
+  claim if old event is :edited(change) {
+    @checker.sites.by_client.has(change.client)
+      and @checker.sites.by_client[change.client].pages.get(change.address) == change.page
   }
 
   now = @now()
