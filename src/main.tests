@@ -446,6 +446,24 @@ test "a kill doesn't put a mended link back on the report" with scenarios {
   })
 }
 
+test "a kill doesn't join up the failures on either side of a success" with scenarios {
+  with_tool(() => {
+    process = start_command(usual)
+    process.type_text(page("ann", "", ["/flaky"]))
+    wait(15m)
+    Web.serve("http://ann.example/flaky", html(""))
+    wait(5m + 10s)
+    expect Web.visits_to("http://ann.example/flaky").size == 3
+    process.signal(:kill)
+    _ = process.wait_for_exit(1s)
+
+    Web.serve("http://ann.example/flaky", "HTTP/1.1 500\n\n")
+    _ = start_command(usual)
+    wait(1m)
+    expect report_of("ann") == all_clear("ann")
+  })
+}
+
 test "setting the clock back between runs doesn't put off a retry" with scenarios {
   with_tool(() => {
     process = start_command(usual)
