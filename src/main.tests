@@ -634,3 +634,30 @@ test "a restart leaves a report as it was, or brings it up to date" (runs: Runs)
     }
   })
 }
+
+data Check { is_up: Bool, is_then_killed: Bool }
+
+type Checks = List<Check> where it.size <= 8
+
+test "kills never get a link called broken before it has failed enough in a row" (checks: Checks)
+    with scenarios {
+  address = "http://ann.example/flaky"
+  arguments = "{usual} --failures 2 --retry 80s --recheck 80s"
+  with_tool(() => {
+    var process = start_command(arguments), failures_in_a_row = 0
+    process.type_text(page("ann", "", ["/flaky"]))
+    for done, check in checks {
+      Web.serve(address, if check.is_up { html("") } else { "HTTP/1.1 500\n\n" })
+      while Web.visits_to(address).size == done { wait(2s) }
+      wait(3.5s)  // The request takes a second, and a crash may lose the two after that.
+      failures_in_a_row = if check.is_up { 0 } else { failures_in_a_row + 1 }
+      expect failures_in_a_row >= 2 or report_of("ann") == all_clear("ann")
+
+      if check.is_then_killed {
+        process.signal(:kill)
+        expect process.wait_for_exit(1s) is not none
+        process = start_command(arguments)
+      }
+    }
+  })
+}
