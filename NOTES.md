@@ -59,9 +59,9 @@ SPEC.md is a short brief, so these were decided without the owner.
 - One success takes a broken link off the reports. Saving a page again doesn't hurry a check.
 - A report's file is rewritten only when its text changes.
 - Only one worker can use a folder. A damaged file there stops the worker, and is left alone.
-- A crash can lose the last two seconds of pages and of hosts' Retry-After pauses, and the last minute
-  of checks, which are made again. It loses no check that has changed a report. A success that's lost
-  doesn't clear a link's unconfirmed failures. A signal loses only input that was still waiting to be
-  taken in, and the answers to requests that were under way. Sending a page twice is harmless.
+- A crash can lose the last two seconds of pages, of hosts' Retry-After pauses and of successes that
+  clear a link's failures. It can lose the last minute of other checks, which are made again, but none
+  that has changed a report. A signal loses only input that was still waiting to be taken in, and the
+  answers to requests that were under way. Sending a page twice is harmless.
 - The system's clock is used only for the time that has passed between runs, and for a Retry-After
   date in a response that has no Date header. Setting it has no other effect on a running worker.

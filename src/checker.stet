@@ -24,6 +24,7 @@ pub type Checker {
   queued: Map<Text, List<Trail>> = Map(),
   fetching: Map<Text, List<Trail>> = Map(),
   is_winding_down: Bool = false,
+  pub readonly recoveries: Int = 0,  // how many times a failing link has worked again
 }
   // No host has two requests at once.
   claim every address, _ in @fetching {
@@ -191,6 +192,7 @@ fn Checker.conclude(edit self, link: Link, outcome: Outcome, now: Moment) {
   var history = @histories.swap_remove(link) else panic("a link that's being checked has a history")
   if not @sites.has_link(link) { return }
 
+  if history.is_failing() and outcome is :works | :moved(_) { @recoveries += 1 }
   history.record(outcome, now, @policy)
   if @is_winding_down and not history.is_undecided(@policy) {
     @histories[link] = history

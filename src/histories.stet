@@ -70,6 +70,8 @@ pub fn History.finding(self, policy: Policy) -> Finding? {
   :moved(try @moved_to)
 }
 
+pub fn History.is_failing(self) -> Bool { not @failed_at.is_empty() }
+
 fn History.is_confirmed(self, policy: Policy) -> Bool {
   if @failed_at.size < policy.failures_needed { return false }
   for i in @failed_at.size - policy.failures_needed + 1..@failed_at.size {

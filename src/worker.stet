@@ -199,12 +199,14 @@ fn Worker.handle(edit self, take event: Event) {
     :input_skipped => @has_skipped_input = true
     :input_ended => @checker.wind_down(now)
     :fetched(address, reply) => {
+      recoveries = @checker.recoveries
       @checker.finish_request(address, reply, now)
 
-      // A pause that a host asked for can't be worked out again, so it's saved sooner.
+      // Checking again wouldn't bring back a host's pause, or a success between two failures.
+      is_urgent = reply.pause > 0s or @checker.recoveries > recoveries
       bring_forward(
         edit @checkpoint_at,
-        now + if reply.pause > 0s { save_delay } else { checkpoint_delay },
+        now + if is_urgent { save_delay } else { checkpoint_delay },
       )
     }
     :cannot_fetch(cause) => @stopped_by = cause
