@@ -10,7 +10,16 @@ SPEC.md is a short brief, so these were decided without the owner.
 - **May a link lead to a private address?** The worker fetches any http or https address that a
   page or a redirect names. A fetch command that can reach a private network has to refuse those.
 - **How should fetch-with-curl tell that it's offline?** It can't yet, so an outage of over 20 minutes
-  can break rule 2. It would need a host that's always up and may be asked, which is the owner's choice.
+  can break rule 2: every link that's due is then listed as broken until its next recheck. A proxy
+  that never answers does the same. It would need a host that's always up and may be asked, which is
+  the owner's choice. Or the worker could count an unanswered request only while other hosts are
+  answering, which would never confirm a dead host when it's the only one that's due.
+- **Is a link broken if its page loads, but the anchor is for a script?** It's reported, as with a
+  video's `#t=30`, or a `#_=_` that a redirect adds. Such anchors could have a heading of their own.
+- **Is a redirect that sets a cookie and comes back a loop?** It's reported as one, though it works in
+  a browser. The fetch command could keep cookies, and a check could visit an address twice.
+- **Should a client hear of a link that can't be checked?** One that always answers 429, or has a
+  misspelled scheme such as htp:, is on no report. It could be listed under a heading of its own.
 
 ## Rules that must always hold
 1. No host gets two requests at once, or a request before its pause is over. That goes for every
@@ -24,7 +33,8 @@ SPEC.md is a short brief, so these were decided without the owner.
 
 ## Other rules
 - Links are the `href` of a, area and link, and the `src` of img, script, iframe, embed, audio, video,
-  source and track. The first `<base>` applies. `srcset`, CSS and meta refreshes aren't read.
+  source and track. The first `<base>` applies. `srcset`, CSS and meta refreshes aren't read. Links in
+  a `<template>` count. An edited page is always read as HTML, and a fetched one may be XHTML.
 - Other schemes, such as mailto:, are ignored, as are preconnect, dns-prefetch and pingback links. A
   redirect to another scheme counts as working, and isn't followed.
 - An href that isn't an address is listed at once, under its own heading, and isn't called broken.
@@ -44,7 +54,6 @@ SPEC.md is a short brief, so these were decided without the owner.
   and are logged. Any other status that isn't a redirect is a failure, as are a loop, a 21st
   redirect, a missing anchor and a timeout. Once the headers have come, a timeout or a link's exit
   code matters only to a link whose anchor hadn't come yet.
-- No cookies are kept, so a page that sets one and redirects to itself is a loop.
 - A check is also inconclusive, and is logged, if the fetch command exits with 75, 126 or 127, is
   killed, or succeeds without printing a response. An inconclusive check changes no report. It's
   tried three times, a retry delay apart, and then at each recheck.
