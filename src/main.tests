@@ -464,6 +464,39 @@ test "a kill doesn't join up the failures on either side of a success" with scen
   })
 }
 
+test "a kill doesn't join up the failures on either side of a redirect that works" with scenarios {
+  (address, moved) = ("http://ann.example/old", redirect(301, "/new"))
+  Web.serve(address, moved)
+  Web.serve("http://ann.example/new", html(""))
+  with_tool(() => {
+    _ = run_command(usual, input: page("ann", "", ["/old"]))
+    report = report_of("ann")
+    expect report.contains("Moved permanently (1)")
+
+    Web.serve(address, "HTTP/1.1 500\n\n")
+    wait(24h)
+    var process = start_command(usual)
+    wait(15m)
+    process.signal(:term)
+    _ = process.wait_for_exit(1s)
+
+    // This success changes no report, so nothing else would have it saved.
+    Web.serve(address, moved)
+    wait(10m)
+    process = start_command(usual)
+    wait(6s + 3s)  // Each of the two hops takes a gap and a second.
+    expect Web.visits_to("http://ann.example/new").size == 2
+    process.signal(:kill)
+    _ = process.wait_for_exit(1s)
+
+    Web.serve(address, "HTTP/1.1 500\n\n")
+    wait(24h)
+    _ = start_command(usual)
+    wait(1m)
+    expect Web.visits_to(address).size == 5 and report_of("ann") == report
+  })
+}
+
 test "setting the clock back between runs doesn't put off a retry" with scenarios {
   with_tool(() => {
     process = start_command(usual)
