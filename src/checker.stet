@@ -51,6 +51,13 @@ spec fn are_in_place(sharing: Map<Text, List<Trail>>) -> Bool {
   }
 }
 
+// Whether some link that had failures in `earlier` has none now.
+pub spec fn Checker.has_cleared(self, earlier: Checker) -> Bool {
+  any link, history in @histories {
+    earlier.histories.get(link) is some(past) and past.is_failing() and not history.is_failing()
+  }
+}
+
 pub fn Checker.new(policy: Policy, take pacer: Pacer) -> Checker { Checker { policy, pacer } }
 
 // What a checker has learned, for the next run to go on from.
@@ -168,6 +175,9 @@ pub fn Checker.finish_request(edit self, address: Str, reply: Reply, now: Moment
   claim before History.record(_, outcome, at, policy) {
     last Trail.advance returned some(outcome) and at == now and policy == old @policy
   }
+
+  // However a link's failures come to be cleared, the caller can tell.
+  claim if @has_cleared(old self) { @recoveries > old @recoveries }
 
   // A check that goes on remembers this hop and every earlier one, so it can't go round for ever.
   claim before Checker.enqueue(_, next) {

@@ -190,6 +190,11 @@ fn Worker.handle(edit self, take event: Event) {
       and @checker.sites.by_client[change.client].pages.get(change.address) == change.page
   }
 
+  // A reply that clears a link's failures is due on disk within two seconds.
+  claim if old event is :fetched(_, _) and @checker.has_cleared(old @checker) {
+    last Worker.now returned now and @checkpoint_at is some(at) and at <= now + 2s
+  }
+
   now = @now()
   match take event {
     :edited(change) => {
