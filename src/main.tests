@@ -139,6 +139,60 @@ test "clients share their checks, and each gets its own report" with scenarios {
   })
 }
 
+test "a host that turns robots away is for a person to check" with scenarios {
+  Web.serve("http://b.example/guarded", "HTTP/1.1 403 Forbidden\n\n")
+  Web.serve("http://b.example/profile", "HTTP/1.1 999 Denied\n\n")
+  input = page("ann", "", ["//b.example/guarded", "//b.example/profile", "//a b", "/gone"])
+  with_tool(() => {
+    expect run_command(usual, input: input) == CommandResult {}
+    expect report_of("ann") == """
+      Link report for ann
+
+      Broken (1)
+        http://ann.example/gone
+          HTTP 404
+          on http://ann.example/
+
+      Not valid addresses (1)
+        //a b
+          on http://ann.example/
+
+      Check by hand (2)
+        http://b.example/guarded
+          HTTP 403
+          on http://ann.example/
+        http://b.example/profile
+          HTTP 999
+          on http://ann.example/
+
+      """
+  })
+}
+
+test "a redirect that sets a cookie and comes back is for a person to check" with scenarios {
+  Web.serve("http://b.example/gate", redirect(302, "/stamp"))
+  Web.serve("http://b.example/stamp", "HTTP/1.1 302 Found\nset-cookie: seen=1\nLocation: /gate\n\n")
+  Web.serve("http://b.example/loop", redirect(302, "/loop"))
+  input = page("ann", "", ["//b.example/gate", "//b.example/loop"])
+  with_tool(() => {
+    expect run_command(usual, input: input) == CommandResult {}
+    expect report_of("ann") == """
+      Link report for ann
+
+      Broken (1)
+        http://b.example/loop
+          redirects in a loop
+          on http://ann.example/
+
+      Check by hand (1)
+        http://b.example/gate
+          redirects in a loop, and sets a cookie
+          on http://ann.example/
+
+      """
+  })
+}
+
 test "a running report waits for confirmation, and follows the edits" with scenarios {
   with_tool(() => {
     process = start_command(usual)
