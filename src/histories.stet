@@ -66,6 +66,9 @@ pub fn History.finding(self, policy: Policy) -> Finding? {
         @failed_at[i] - @failed_at[i - 1] >= policy.retry_delay
       })
 
+  // A link isn't called broken on an answer that hosts give to robots.
+  claim result is not some(:broken(:status(403 | 999)))
+
   if @last_failure is some(failure) and @is_confirmed(policy) { return :broken(failure) }
   :moved(try @moved_to)
 }

@@ -748,3 +748,37 @@ test "kills never get a link called broken before it has failed enough in a row"
     }
   })
 }
+
+// A chain of redirects leads to an error, or back to one of its own hops.
+type ChainEnd = error(ErrorStatus) | back_to(hop: u8)
+type ErrorStatus = Int where 402 <= it <= 999 and it is not 407 | 429 | 511
+type Cookies = List<Bool> where 1 <= it.size <= 5  // whether each hop sets one
+
+test "a failure's heading depends on whether a visitor would meet it too" (
+  cookies: Cookies,
+  end: ChainEnd,
+) with scenarios {
+  for hop, sets_cookie in cookies {
+    (status, next) = match end {
+      :error(status) if hop == cookies.size - 1 => (status, 0)
+      :back_to(earlier) if hop == cookies.size - 1 => (302, Int(earlier) % cookies.size)
+      else => (302, hop + 1)
+    }
+
+    header = if sets_cookie { "Set-Cookie: seen=1\n" } else { "" }
+    Web.serve("http://b.example/{hop}", "HTTP/1.1 {status}\n{header}Location: /{next}\n\n")
+  }
+
+  (heading, detail) = match end {
+    :error(status) if status is 403 | 999 => ("Check by hand", "HTTP {status}")
+    :error(status) => ("Broken", "HTTP {status}")
+    :back_to(_) if cookies.has(true) => ("Check by hand", "redirects in a loop, and sets a cookie")
+    :back_to(_) => ("Broken", "redirects in a loop")
+  }
+
+  with_tool(() => {
+    _ = run_command("{usual} --failures 1", input: page("ann", "", ["//b.example/0"]))
+    expect report_of("ann").lines()[2..]
+      == ["{heading} (1)", "  http://b.example/0", "    {detail}", "    on http://ann.example/"]
+  })
+}
