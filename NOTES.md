@@ -5,8 +5,6 @@ SPEC.md is a short brief, so these were decided without the owner.
 
 - **How do pages arrive?** As JSON lines on standard input, each with a page's whole HTML.
 - **How many failures, and how far apart?** Three in a row, ten minutes apart. Both are options.
-- **Is HTTP 403 a broken link?** It counts as a failure, since a visitor may get it too. But some
-  hosts send it only to robots, and their links will be reported. The report gives the status.
 - **May a link lead to a private address?** The worker fetches any http or https address that a
   page or a redirect names. A fetch command that can reach a private network has to refuse those.
 - **How should fetch-with-curl tell that it's offline?** It can't yet, so an outage of over 20 minutes
@@ -16,8 +14,6 @@ SPEC.md is a short brief, so these were decided without the owner.
   answering, which would never confirm a dead host when it's the only one that's due.
 - **Is a link broken if its page loads, but the anchor is for a script?** It's reported, as with a
   video's `#t=30`, or a `#_=_` that a redirect adds. Such anchors could have a heading of their own.
-- **Is a redirect that sets a cookie and comes back a loop?** It's reported as one, though it works in
-  a browser. The fetch command could keep cookies, and a check could visit an address twice.
 - **Should a client hear of a link that can't be checked?** One that always answers 429, or has a
   misspelled scheme such as htp:, is on no report. It could be listed under a heading of its own.
 
@@ -27,7 +23,8 @@ SPEC.md is a short brief, so these were decided without the owner.
 2. A link is called broken only after the required number of failures in a row, each at least the
    retry delay after the one before. Trouble on our own side is never a link's failure.
 3. A client's report lists only links that are still on that client's pages, and only those pages.
-4. A broken or moved link is on the report of every client who has it, with every page that has it.
+4. A link that's broken, moved or to be checked by hand is on the report of every client who has it,
+   under just one heading, with every page that has it.
 5. Following redirects always ends, and a loop is reported as a loop.
 6. A link that's on many pages, or on many clients' sites, is checked once for all of them.
 
@@ -54,6 +51,8 @@ SPEC.md is a short brief, so these were decided without the owner.
   and are logged. Any other status that isn't a redirect is a failure, as are a loop, a 21st
   redirect, a missing anchor and a timeout. Once the headers have come, a timeout or a link's exit
   code matters only to a link whose anchor hadn't come yet.
+- A loop sets a cookie if any redirect in that check had Set-Cookie, even one on the way into the loop.
+  No cookie is ever sent back.
 - A check is also inconclusive, and is logged, if the fetch command exits with 75, 126 or 127, is
   killed, or succeeds without printing a response. An inconclusive check changes no report. It's
   tried three times, a retry delay apart, and then at each recheck.

@@ -71,8 +71,8 @@ test "clients and anchors share one request" {
 
 test "a redirect waits its turn at the next host, where it shares a request" {
   var bench = Bench {}
-  bench.answers["a/1"] = :redirect("http://b/2", true)
-  bench.answers["c/1"] = :redirect("http://b/2", false)
+  bench.answers["a/1"] = :redirect("http://b/2", true, false)
+  bench.answers["c/1"] = :redirect("http://b/2", false, false)
   bench.publish("ann", ["a/1", "b/1", "c/1"])
   bench.answers["b/2"] = :opaque
   bench.run(10)
@@ -124,7 +124,7 @@ test "a retry doesn't share a request that was sent before it was due" {
 
 test "a redirect doesn't share a request that has already been sent" {
   var bench = Bench {}
-  bench.answers["b/1"] = :redirect("http://a/1", false)
+  bench.answers["b/1"] = :redirect("http://a/1", false, false)
   bench.held.add("a/1")
   bench.publish("ann", ["a/1"])
   bench.run(5)
@@ -233,8 +233,8 @@ test "whatever changes, hosts are paced and the findings catch up" (steps: List<
         bench.answers[spot.short] = match behavior {
           :works => :opaque
           :missing => :failed(:status(404))
-          :moved(next) => :redirect("http://{next.short}", true)
-          :detour(next) => :redirect("http://{next.short}", false)
+          :moved(next) => :redirect("http://{next.short}", true, false)
+          :detour(next) => :redirect("http://{next.short}", false, false)
         }
       }
       :wait(seconds) => bench.run(seconds)

@@ -10,7 +10,10 @@ const max_inconclusive = 3
 pub type FailureCount = Int where 1 <= it
 pub data Policy { failures_needed: FailureCount, retry_delay: Duration, recheck_delay: Duration }
 
-pub type Finding = broken(Failure) | moved(to: Link)
+pub type Finding =
+  | broken(Failure)
+  | moved(to: Link)
+  | doubtful(Failure)  // It keeps failing for us, but only a person can tell whether it's broken.
 
 // A history holds facts and no verdict, so it's still right if the policy changes between runs.
 pub type History {
@@ -58,18 +61,24 @@ pub fn History.record(edit self, outcome: Outcome, now: Moment, policy: Policy) 
 }
 
 pub fn History.finding(self, policy: Policy) -> Finding? {
-  // A link is called broken exactly when its latest failures are enough, and far enough apart.
-  claim (result is some(:broken(_)))
+  // A link is broken or doubtful exactly when its latest failures are enough, and far enough apart.
+  claim (result is some(:broken(_) | :doubtful(_)))
     == (@last_failure is not none
       and @failed_at.size >= policy.failures_needed
       and every i in @failed_at.size - policy.failures_needed + 1..@failed_at.size {
         @failed_at[i] - @failed_at[i - 1] >= policy.retry_delay
       })
 
-  // A link isn't called broken on an answer that hosts give to robots.
-  claim result is not some(:broken(:status(403 | 999)))
+  // The latest of them decides which. What hosts do only to robots doesn't make a link broken.
+  claim if result is some(:broken(failure) | :doubtful(failure)) {
+    @last_failure == failure
+      and (result is some(:doubtful(_))) == (failure is :status(403 | 999) | :cookie_loop)
+  }
 
-  if @last_failure is some(failure) and @is_confirmed(policy) { return :broken(failure) }
+  if @last_failure is some(failure) and @is_confirmed(policy) {
+    return if failure.may_spare_visitors() { :doubtful(failure) } else { :broken(failure) }
+  }
+
   :moved(try @moved_to)
 }
 
@@ -88,7 +97,7 @@ fn History.is_confirmed(self, policy: Policy) -> Bool {
 pub proof fn outlasts_an_outage(history: History, policy: Policy, from: Moment, to: Moment) {
   require policy.failures_needed >= 2 and to - from < policy.retry_delay
   require every at in history.failed_at { from <= at <= to }
-  claim history.finding(policy) is not some(:broken(_))
+  claim history.finding(policy) is not some(:broken(_) | :doubtful(_))
 }
 
 // Whether the link is waiting for its first check, or for a retry.

@@ -42,6 +42,15 @@ test "a moved link stays moved until it's broken, or works where it is" {
   expect after([(0, :moved(target)), (10, :works)]).finding(policy) is none
 }
 
+test "the latest failure says whether a link is broken, or is for a person to check" {
+  refused: Outcome = :failed(:status(403))
+  expect after([(0, refused), (10, refused)]).finding(policy) is none
+  expect after([(0, not_found), (10, not_found), (20, refused)]).finding(policy)
+    == :doubtful(:status(403))
+  expect after([(0, refused), (10, refused), (20, not_found)]).finding(policy)
+    == :broken(:status(404))
+}
+
 test "a stricter policy takes a verdict back" {
   stricter = each(Policy { ..policy, failures_needed: 4 }, Policy { ..policy, retry_delay: 11m })
   history = failing_at([0, 10, 20])

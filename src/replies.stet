@@ -15,6 +15,10 @@ pub type Failure =
   | bad_redirect
   | redirect_loop
   | too_many_redirects
+  | cookie_loop  // A browser sends the cookie back, which may end the loop.
+
+// Whether a visitor with a browser may well get the page all the same.
+pub fn Failure.may_spare_visitors(self) -> Bool { self is :status(403 | 999) | :cookie_loop }
 
 // How the command's output ended. We cut it at the read limit, or by killing what the command left
 // running.
@@ -23,7 +27,7 @@ pub type Ending = whole | cut_by_us | interrupted(Failure)
 pub type Answer =
   | html(anchors: Set<Text>, interruption: Failure?)
   | opaque  // It's there, but its anchors can't be known.
-  | redirect(location: Text, is_permanent: Bool)
+  | redirect(location: Text, is_permanent: Bool, sets_cookie: Bool)
   | failed(Failure)
   | inconclusive  // It says nothing about the link, for better or worse.
 
@@ -77,7 +81,7 @@ fn Response.answer(self, ending: Ending) -> Answer {
 
 fn Response.redirect(self, is_permanent: Bool) -> Answer {
   location = @headers.get("location") else return :failed(:bad_redirect)
-  :redirect(location, is_permanent)
+  :redirect(location, is_permanent, sets_cookie: @headers.has("set-cookie"))
 }
 
 fn Response.contents(self, ending: Ending) -> Answer {

@@ -53,13 +53,13 @@ test "a file, a huge page and a page behind a password are there, with unknown a
 test "only 301 and 308 are permanent" {
   status = each(301, 302, 303, 307, 308)
   expect answer_to("HTTP/1.1 {status} Moved\r\nLOCATION:  /a:b \r\n\r\n")
-    == :redirect("/a:b", status == 301 or status == 308)
+    == :redirect("/a:b", status == 301 or status == 308, false)
   expect answer_to("HTTP/1.1 {status} Moved\n\n") == :failed(:bad_redirect)
 }
 
 test "a Location that isn't UTF-8 keeps its bytes" {
   expect answer_to(concat(["HTTP/1.1 302 \nlocation: /", [0xe9], "\n\n"]))
-    == :redirect("/%e9", false)
+    == :redirect("/%e9", false, false)
 }
 
 test "other statuses are failures" {

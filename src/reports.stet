@@ -18,7 +18,7 @@ fn mentions(site: Site, findings: Map<Link, Finding>) -> List<Mention> {
       and findings.get(mention.link) == mention.finding
   }
 
-  // No page that has a broken or moved link is left out.
+  // No page that has a link with a finding is left out.
   claim every address, page in site.pages {
     every link in page.links {
       if findings.get(link) is some(finding) {
@@ -41,11 +41,13 @@ fn mentions(site: Site, findings: Map<Link, Finding>) -> List<Mention> {
 
 pub fn report(client: Str, site: Site, findings: Map<Link, Finding>) -> Text {
   var broken = List<Entry>(), moved = List<Entry>(), malformed = List<Entry>()
+  var by_hand = List<Entry>()
   for mention in mentions(site, findings) {
     entry = Entry { link: mention.link.text(), page: mention.page }
     match mention.finding {
       :broken(failure) => broken.push(Entry { ..entry, detail: explain(failure) })
       :moved(target) => moved.push(Entry { ..entry, detail: "now at {target.text()}" })
+      :doubtful(failure) => by_hand.push(Entry { ..entry, detail: explain(failure) })
     }
   }
 
@@ -58,6 +60,7 @@ pub fn report(client: Str, site: Site, findings: Map<Link, Finding>) -> Text {
   body = section("Broken", broken)
     + section("Moved permanently", moved)
     + section("Not valid addresses", malformed)
+    + section("Check by hand", by_hand)
   "Link report for {client}\n" + if body.is_empty() { "\nNothing to fix so far.\n" } else { body }
 }
 
@@ -88,4 +91,5 @@ table explain(failure: Failure) -> Text {
   :bad_redirect            => "redirects to an invalid address"
   :redirect_loop           => "redirects in a loop"
   :too_many_redirects      => "redirects too many times"
+  :cookie_loop             => "redirects in a loop, and sets a cookie"
 }

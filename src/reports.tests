@@ -54,6 +54,7 @@ test explain {
   :bad_redirect          => "redirects to an invalid address"
   :redirect_loop         => "redirects in a loop"
   :too_many_redirects    => "redirects too many times"
+  :cookie_loop           => "redirects in a loop, and sets a cookie"
 }
 
 test "a client with nothing wrong is told so" {

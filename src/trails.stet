@@ -15,6 +15,7 @@ pub type Trail {
   pub readonly visited: List<Text> = [],  // the addresses that have redirected
   moved_to: Link? = none,  // where the permanent redirects at the trail's start have led
   is_permanent: Bool = true,  // whether every redirect so far was
+  has_cookie: Bool = false,  // whether any of them set one
 }
   // No address is fetched twice in one check, and no check goes on for ever.
   claim not @visited.has(@current.address)
@@ -26,15 +27,16 @@ pub fn Trail.new(link: Link) -> Trail { Trail { link, current: link } }
 pub fn Trail.advance(edit self, answer: Answer) -> Outcome? {
   claim @link == old @link
   claim if result is none { @visited == old @visited + [old @current.address] }
+  claim @has_cookie == (old @has_cookie or answer is :redirect(_, _, true))
 
   // An answer that says nothing about the link is never its failure, and no other is dismissed.
   claim (result == :inconclusive) == (answer is :inconclusive)
 
   // The next hop is where the redirect leads, unless that's a loop or one redirect too many.
-  claim if answer is :redirect(location, _)
+  claim if answer is :redirect(location, _, _)
       and links.resolve(old @current.address, location) is :web(target) {
     if old (target.address == @current.address or @visited.has(target.address)) {
-      result == :failed(:redirect_loop)
+      result == :failed(if @has_cookie { :cookie_loop } else { :redirect_loop })
     } else if old @visited.size < 20 {
       result is none and @current.address == target.address
     } else {
@@ -50,10 +52,13 @@ pub fn Trail.advance(edit self, answer: Answer) -> Outcome? {
       :failed(interruption else :missing_anchor(@current.anchor))
     }
     :opaque => @arrived()
-    :redirect(location, is_permanent) => match links.resolve(@current.address, location) {
-      :web(target) => @follow(target, is_permanent, keeps_anchor: not location.has('#'))
-      :other_scheme => @arrived()  // It hands over to a mail program or an app.
-      :malformed => :failed(:bad_redirect)
+    :redirect(location, is_permanent, sets_cookie) => {
+      @has_cookie = @has_cookie or sets_cookie
+      match links.resolve(@current.address, location) {
+        :web(target) => @follow(target, is_permanent, keeps_anchor: not location.has('#'))
+        :other_scheme => @arrived()  // It hands over to a mail program or an app.
+        :malformed => :failed(:bad_redirect)
+      }
     }
     :failed(failure) => :failed(failure)
     :inconclusive => :inconclusive
@@ -62,11 +67,11 @@ pub fn Trail.advance(edit self, answer: Answer) -> Outcome? {
 
 fn Trail.follow(edit self, target: Link, is_permanent: Bool, keeps_anchor: Bool) -> Outcome? {
   // A redirect is called a loop exactly when it leads back to an address on this trail.
-  claim (result == :failed(:redirect_loop))
+  claim (result is some(:failed(:redirect_loop | :cookie_loop)))
     == old (target.address == @current.address or @visited.has(target.address))
 
   if target.address == @current.address or @visited.has(target.address) {
-    return :failed(:redirect_loop)
+    return :failed(if @has_cookie { :cookie_loop } else { :redirect_loop })
   }
 
   if @visited.size >= max_redirects { return :failed(:too_many_redirects) }

@@ -2,8 +2,8 @@ fn link(path: Str) -> Link {
   links.parse("https://a.example{path}") else panic("it's valid")
 }
 
-fn permanent(location: Str) -> Answer { :redirect(location, true) }
-fn temporary(location: Str) -> Answer { :redirect(location, false) }
+fn permanent(location: Str) -> Answer { :redirect(location, true, false) }
+fn temporary(location: Str) -> Answer { :redirect(location, false, false) }
 fn page_with(anchor: Str) -> Answer { :html(Set.of([copy anchor]), none) }
 
 // Gives the answers in turn. Only the last may end the check.
