@@ -193,6 +193,25 @@ test "a redirect that sets a cookie and comes back is for a person to check" wit
   })
 }
 
+test "an anchor that gives a script a setting isn't looked for" with scenarios {
+  Web.serve("http://b.example/v", html("<p id=here>"))
+  Web.serve("http://b.example/in", redirect(302, "/v#_=_"))
+  hrefs = ["v#t=30", "in", "v#here:~:text=a", "v#gone:~:text=a"].map(path => "//b.example/{path}")
+  with_tool(() => {
+    expect run_command(usual, input: page("ann", "", hrefs.map(href => href[..])))
+      == CommandResult {}
+    expect report_of("ann") == """
+      Link report for ann
+
+      Broken (1)
+        http://b.example/v#gone:~:text=a
+          the page has no anchor #gone:~:text=a
+          on http://ann.example/
+
+      """
+  })
+}
+
 test "a running report waits for confirmation, and follows the edits" with scenarios {
   with_tool(() => {
     process = start_command(usual)
