@@ -60,3 +60,19 @@ test "in HTML, as in a browser, <script/> runs to the next </script>" {
 test "some anchors need no name" {
   expect has_anchor(Set(), each("", "top", "TOP", "/cart", "!cart", ":~:text=ten"))
 }
+
+type Piece = word | equals | escaped_equals | directive
+
+test "an anchor works in any page if its first = comes before any :~:" (pieces: List<Piece>) {
+  anchor = "a"
+    + pieces
+      .map(piece => match piece {
+        :word => "t"
+        :equals => "="
+        :escaped_equals => "%3D"
+        :directive => ":~:"
+      })
+      .join("")
+  expect has_anchor(Set(), anchor)
+    == (pieces.first_where(piece => piece is :equals | :directive) == :equals)
+}
