@@ -12,8 +12,6 @@ SPEC.md is a short brief, so these were decided without the owner.
   that never answers does the same. It would need a host that's always up and may be asked, which is
   the owner's choice. Or the worker could count an unanswered request only while other hosts are
   answering, which would never confirm a dead host when it's the only one that's due.
-- **Is a link broken if its page loads, but the anchor is for a script?** It's reported, as with a
-  video's `#t=30`, or a `#_=_` that a redirect adds. Such anchors could have a heading of their own.
 - **Should a client hear of a link that can't be checked?** One that always answers 429, or has a
   misspelled scheme such as htp:, is on no report. It could be listed under a heading of its own.
 
@@ -62,7 +60,8 @@ SPEC.md is a short brief, so these were decided without the owner.
   the host for a minute. Such a pause carries over a restart, but an earlier run's gap doesn't.
 - An anchor is an `id`, or the `name` of an `<a>`, in the HTML as it's served. Anchors aren't checked
   in other types of file, in a page over the read limit, or if the fetch command exits and leaves a
-  process behind, which is logged. `#top`, `#/…`, `#!…` and `#:~:text=…` always work.
+  process behind, which is logged. `#top`, `#/…`, `#!…` and `#:~:text=…` always work. So does an
+  anchor with `=` before any `:~:`, but `%3D` isn't taken for `=`.
 - A link's anchor is carried through redirects, unless one has a `#` of its own.
 - One success takes a broken link off the reports. Saving a page again doesn't hurry a check.
 - A report's file is rewritten only when its text changes.

@@ -73,7 +73,9 @@ pub fn has_anchor(names: Set<Text>, anchor: Str) -> Bool {
     or (name.percent_decode() is some(plain) and names.has(plain))
 }
 
-// A browser knows the top of any page, and #/ or #! begins a route that the page's script reads.
+// A browser knows the top of any page. The page's script reads a route, which begins with #/ or #!,
+// and a setting such as #t=30.
 fn needs_name(anchor: Str) -> Bool {
-  not (anchor.is_empty() or anchor.equals_no_case_ascii("top") or anchor[0] is '/' | '!')
+  if anchor.is_empty() or anchor.equals_no_case_ascii("top") { return false }
+  not (anchor[0] is '/' | '!' or anchor.has('='))
 }
