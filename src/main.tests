@@ -193,6 +193,23 @@ test "a redirect that sets a cookie and comes back is for a person to check" wit
   })
 }
 
+test "a link that always answers 429 is for a person to check" with scenarios {
+  Web.serve("http://b.example/busy", "HTTP/1.1 429 Too Many Requests\nRetry-After: 0\n\n")
+  with_tool(() => {
+    expect run_command(usual, input: page("ann", "", ["//b.example/busy"])) == CommandResult {}
+    expect Web.visits_to("http://b.example/busy").size == 3
+    expect report_of("ann") == """
+      Link report for ann
+
+      Check by hand (1)
+        http://b.example/busy
+          HTTP 429
+          on http://ann.example/
+
+      """
+  })
+}
+
 test "an anchor that gives a script a setting isn't looked for" with scenarios {
   Web.serve("http://b.example/v", html("<p id=here>"))
   Web.serve("http://b.example/in", redirect(302, "/v#_=_"))
