@@ -818,3 +818,57 @@ test "a failure's heading depends on whether a visitor would meet it too" (
       == ["{heading} (1)", "  http://b.example/0", "    {detail}", "    on http://ann.example/"]
   })
 }
+
+table Response | text: Str {
+  success      | "HTTP/1.1 200\n\n"
+  failure      | "HTTP/1.1 500\n\n"
+  too_many     | "HTTP/1.1 429\nRetry-After: 0\n\n"
+  own_trouble  | "HTTP/1.1 511\n\n"
+}
+
+// The same response comes up to three times, and then the worker may be stopped and started again.
+data Spell { response: Response, length: SpellLength, stop: Stop? }
+
+type SpellLength = Int where 1 <= it <= 3
+type Stop = term | kill
+type Spells = List<Spell> where it.size <= 5
+
+test "three 429s get a link listed, until its next success or failure" (spells: Spells)
+    with scenarios {
+  address = "http://ann.example/busy"
+  arguments = "{usual} --failures 2 --retry 80s --recheck 80s"
+  with_tool(() => {
+    var process = start_command(arguments), failures = 0, refusals = 0, was_killed = false
+    process.type_text(page("ann", "", ["/busy"]))
+    for spell in spells {
+      Web.serve(address, spell.response.text)
+      for _ in 0..spell.length {
+        done = Web.visits_to(address).size
+        while Web.visits_to(address).size == done { wait(2s) }
+        wait(3.5s)  // The request takes a second, and a crash may lose the two after that.
+        (failures, refusals) = match spell.response {
+          :success => (0, 0)
+          :failure => (failures + 1, 0)
+          :too_many => (failures, refusals + 1)
+          :own_trouble => (failures, refusals)
+        }
+
+        // A kill may lose a check that adds to a count, but never one that clears it.
+        report = report_of("ann")
+        is_listed = report.contains("Check by hand (1)\n  {address}\n    HTTP 429\n")
+        expect refusals >= 3 or not is_listed
+        if not was_killed {
+          expect is_listed == (refusals >= 3 and failures < 2)
+          expect report.contains("Broken") == (failures >= 2)
+        }
+      }
+
+      if spell.stop is some(stop) {
+        was_killed = was_killed or stop is :kill
+        process.signal(if stop is :kill { :kill } else { :term })
+        expect process.wait_for_exit(1s) is not none
+        process = start_command(arguments)
+      }
+    }
+  })
+}
