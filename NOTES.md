@@ -12,8 +12,8 @@ SPEC.md is a short brief, so these were decided without the owner.
   that never answers does the same. It would need a host that's always up and may be asked, which is
   the owner's choice. Or the worker could count an unanswered request only while other hosts are
   answering, which would never confirm a dead host when it's the only one that's due.
-- **Should a client hear of a link that can't be checked?** One that always answers 429, or has a
-  misspelled scheme such as htp:, is on no report. It could be listed under a heading of its own.
+- **Should a client hear of a link that can't be checked?** One that has a
+  misspelled scheme such as htp: is on no report. It could be listed under a heading of its own.
 
 ## Rules that must always hold
 1. No host gets two requests at once, or a request before its pause is over. That goes for every
@@ -52,8 +52,10 @@ SPEC.md is a short brief, so these were decided without the owner.
 - A loop sets a cookie if any redirect in that check had Set-Cookie, even one on the way into the loop.
   No cookie is ever sent back.
 - A check is also inconclusive, and is logged, if the fetch command exits with 75, 126 or 127, is
-  killed, or succeeds without printing a response. An inconclusive check changes no report. It's
-  tried three times, a retry delay apart, and then at each recheck.
+  killed, or succeeds without printing a response. An inconclusive check changes no report, unless
+  it's a link's third 429. It's tried three times, a retry delay apart, and then at each recheck.
+- The three 429s that get a link listed don't depend on `--failures`, and may come from any hop of a
+  redirect. A 429 from a fetch command that was killed, or owned up to trouble, isn't one of them.
 - With a proxy, fetch-with-curl passes on an error only if the proxy answers as it should for a host
   that doesn't exist. So behind one that allows only listed hosts, a dead host is inconclusive.
 - Retry-After on a 429 or a 503 pauses the whole host, for an hour at most. A 429 without it pauses
@@ -66,9 +68,9 @@ SPEC.md is a short brief, so these were decided without the owner.
 - One success takes a broken link off the reports. Saving a page again doesn't hurry a check.
 - A report's file is rewritten only when its text changes.
 - Only one worker can use a folder. A damaged file there stops the worker, and is left alone.
-- A crash can lose the last two seconds of pages, of hosts' Retry-After pauses and of successes that
-  clear a link's failures. It can lose the last minute of other checks, which are made again, but none
-  that has changed a report. A signal loses only input that was still waiting to be taken in, and the
+- A crash can lose the last two seconds of pages, of hosts' Retry-After pauses and of checks that
+  clear a link's failures or 429s. It can lose the last minute of other checks, which are made again,
+  but none that has changed a report. A signal loses only input that was still waiting to be taken in, and the
   answers to requests that were under way. Sending a page twice is harmless.
 - The system's clock is used only for the time that has passed between runs, and for a Retry-After
   date in a response that has no Date header. Setting it has no other effect on a running worker.

@@ -24,7 +24,7 @@ pub type Checker {
   queued: Map<Text, List<Trail>> = Map(),
   fetching: Map<Text, List<Trail>> = Map(),
   is_winding_down: Bool = false,
-  pub readonly recoveries: Int = 0,  // how many times a failing link has worked again
+  pub readonly resets: Int = 0,  // how many times a link's failures or its 429s have been cleared
 }
   // No host has two requests at once.
   claim every address, _ in @fetching {
@@ -51,10 +51,10 @@ spec fn are_in_place(sharing: Map<Text, List<Trail>>) -> Bool {
   }
 }
 
-// Whether some link that had failures in `earlier` has none now.
+// Whether some link has lost the failures or the 429s that it had in `earlier`.
 pub spec fn Checker.has_cleared(self, earlier: Checker) -> Bool {
   any link, history in @histories {
-    earlier.histories.get(link) is some(past) and past.is_failing() and not history.is_failing()
+    earlier.histories.get(link) is some(past) and history.has_cleared(past)
   }
 }
 
@@ -176,8 +176,8 @@ pub fn Checker.finish_request(edit self, address: Str, reply: Reply, now: Moment
     last Trail.advance returned some(outcome) and at == now and policy == old @policy
   }
 
-  // However a link's failures come to be cleared, the caller can tell.
-  claim if @has_cleared(old self) { @recoveries > old @recoveries }
+  // However a link's failures or 429s come to be cleared, the caller can tell.
+  claim if @has_cleared(old self) { @resets > old @resets }
 
   // A check that goes on remembers this hop and every earlier one, so it can't go round for ever.
   claim before Checker.enqueue(_, next) {
@@ -202,7 +202,8 @@ fn Checker.conclude(edit self, link: Link, outcome: Outcome, now: Moment) {
   var history = @histories.swap_remove(link) else panic("a link that's being checked has a history")
   if not @sites.has_link(link) { return }
 
-  if history.is_failing() and outcome is :works | :moved(_) { @recoveries += 1 }
+  if history.is_failing() and outcome is :works | :moved(_) { @resets += 1 }
+  if history.is_throttled() and outcome is :works | :moved(_) | :failed(_) { @resets += 1 }
   history.record(outcome, now, @policy)
   if @is_winding_down and not history.is_undecided(@policy) {
     @histories[link] = history

@@ -169,7 +169,7 @@ test "saving a page again and again doesn't hurry its retries" {
 test "winding down waits for retries, but not for rechecks or a host that's always busy" {
   var bench = Bench {}
   bench.answers["b/1"] = :opaque
-  bench.answers["c/1"] = :inconclusive
+  bench.answers["c/1"] = each(Answer.inconclusive, :throttled)
   bench.publish("ann", ["a/1", "b/1", "c/1"])
   bench.run(5)
   bench.checker.wind_down(bench.now())

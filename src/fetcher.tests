@@ -60,9 +60,10 @@ test "a proxy or a network that wants us to sign in isn't blamed on the link" {
 
 test "a host's pause is kept, however the command ends" {
   steps: List<exec.ScriptStep> = [:stdout("HTTP/1.1 429\nRetry-After: 300\n\n")]
-  if each(false, true) { Exec.wait.answer_next(:killed(9)) }
-  expect reply_of(Script { steps, code: each(0, 18, 75) })
-    == Reply { answer: :inconclusive, pause: 5m }
+  (is_killed, code) = (each(false, true), each(0, 18, 75))
+  if is_killed { Exec.wait.answer_next(:killed(9)) }
+  answer: Answer = if is_killed or code == 75 { :inconclusive } else { :throttled }
+  expect reply_of(Script { steps, code }) == Reply { answer, pause: 5m }
 }
 
 test "a command that can't be run is an error" {

@@ -4,8 +4,11 @@ import ./links { Link }
 import ./replies { Failure }
 import ./trails { Outcome }
 
-// After this many inconclusive checks in a row, a link waits for its regular recheck.
+// After this many inconclusive or throttled checks in a row, a link waits for its regular recheck.
 const max_inconclusive = 3
+
+// After this many throttled checks with no success or failure among them, a person has to look.
+const max_throttled = 3
 
 pub type FailureCount = Int where 1 <= it
 pub data Policy { failures_needed: FailureCount, retry_delay: Duration, recheck_delay: Duration }
@@ -14,14 +17,16 @@ pub type Finding =
   | broken(Failure)
   | moved(to: Link)
   | doubtful(Failure)  // It keeps failing for us, but only a person can tell whether it's broken.
+  | throttled          // Its host keeps answering 429.
 
 // A history holds facts and no verdict, so it's still right if the policy changes between runs.
 pub type History {
   checked_at: Moment? = none,
   failed_at: List<Moment> = [],  // the latest failures that counted, since the link last worked
   last_failure: Failure? = none,
-  moved_to: Link? = none,  // as of the last time that it worked
-  inconclusive_in_a_row: Int = 0,
+  moved_to: Link? = none,          // as of the last time that it worked
+  inconclusive_in_a_row: Int = 0,  // counting the throttled ones
+  times_throttled: Int = 0,        // since the last success or failure
 }
 
 pub History is Bytes
@@ -38,7 +43,14 @@ pub fn History.record(edit self, outcome: Outcome, now: Moment, policy: Policy) 
     :failed(_) => @failed_at == old @failed_at
       or @failed_at == (old @failed_at + [now]).last_items(policy.failures_needed)
     :works | :moved(_) => @failed_at.is_empty()
-    :inconclusive => @failed_at == old @failed_at
+    :throttled | :inconclusive => @failed_at == old @failed_at
+  }
+
+  // Any success or failure clears the 429s. Our own trouble neither adds to them nor clears them.
+  claim @times_throttled == match outcome {
+    :works | :moved(_) | :failed(_) => 0
+    :throttled => old @times_throttled + 1
+    :inconclusive => old @times_throttled
   }
 
   // A failure that comes a whole delay after the last one always counts.
@@ -47,12 +59,19 @@ pub fn History.record(edit self, outcome: Outcome, now: Moment, policy: Policy) 
   }
 
   @checked_at = now
-  @inconclusive_in_a_row = if outcome is :inconclusive { @inconclusive_in_a_row + 1 } else { 0 }
+  @inconclusive_in_a_row = if outcome is :throttled | :inconclusive {
+    @inconclusive_in_a_row + 1
+  } else {
+    0
+  }
+
   match outcome {
     :works => self = History { checked_at: now }
     :moved(target) => self = History { checked_at: now, moved_to: target }
+    :throttled => @times_throttled += 1
     :inconclusive => {}
     :failed(failure) => {
+      @times_throttled = 0
       @last_failure = failure
       if @failed_at.last() is some(previous) and now - previous < policy.retry_delay { return }
       @failed_at = copy (@failed_at + [now]).last_items(policy.failures_needed)
@@ -75,14 +94,26 @@ pub fn History.finding(self, policy: Policy) -> Finding? {
       and (result is some(:doubtful(_))) == (failure is :status(403 | 999) | :cookie_loop)
   }
 
+  // Three 429s get a link listed, but only as a last resort.
+  claim if @times_throttled >= 3 { result is not none }
+  claim if result is some(:throttled) { @times_throttled >= 3 and @moved_to is none }
+
   if @last_failure is some(failure) and @is_confirmed(policy) {
     return if failure.may_spare_visitors() { :doubtful(failure) } else { :broken(failure) }
   }
 
-  :moved(try @moved_to)
+  if @moved_to is some(target) { return :moved(target) }
+  if @times_throttled >= max_throttled { :throttled } else { none }
 }
 
 pub fn History.is_failing(self) -> Bool { not @failed_at.is_empty() }
+pub fn History.is_throttled(self) -> Bool { @times_throttled > 0 }
+
+// Whether the failures or the 429s that `past` had are gone.
+pub spec fn History.has_cleared(self, past: History) -> Bool {
+  (past.failed_at.size > 0 and @failed_at.size == 0)
+    or (past.times_throttled > 0 and @times_throttled <= 0)
+}
 
 fn History.is_confirmed(self, policy: Policy) -> Bool {
   if @failed_at.size < policy.failures_needed { return false }

@@ -28,11 +28,12 @@ test "one success starts the count again" {
   expect history.finding(policy) is none
 }
 
-test "an inconclusive check neither counts nor clears" {
-  var history = after([(0, not_found), (10, not_found), (20, :inconclusive)])
+test "an inconclusive or throttled check neither counts nor clears" {
+  unknown = each(Outcome.inconclusive, :throttled)
+  var history = after([(0, not_found), (10, not_found), (20, unknown)])
   expect history.finding(policy) is none
   history.record(not_found, minute(30), policy)
-  history.record(:inconclusive, minute(40), policy)
+  history.record(unknown, minute(40), policy)
   expect history.finding(policy) == :broken(:status(404))
 }
 
@@ -51,6 +52,24 @@ test "the latest failure says whether a link is broken, or is for a person to ch
     == :broken(:status(404))
 }
 
+test "a link that's listed for another reason isn't listed for its 429s" {
+  target = Link { address: "https://b.example/" }
+  (earlier, finding) = each(
+    (Outcome.works, Finding.throttled),
+    (:moved(target), :moved(target)),
+    (not_found, Finding.broken(:status(404))),
+    (:failed(:status(403)), :doubtful(:status(403))),
+  )
+  checks = List.filled_by(6, n => (10 * n, if n < 3 { earlier } else { :throttled }))
+  expect after(checks).finding(policy) == finding
+}
+
+test "even a failure that's too soon to count clears the 429s" {
+  history =
+    after([(0, not_found), (1, :throttled), (2, :throttled), (3, :throttled), (4, not_found)])
+  expect history.finding(policy) is none
+}
+
 test "a stricter policy takes a verdict back" {
   stricter = each(Policy { ..policy, failures_needed: 4 }, Policy { ..policy, retry_delay: 11m })
   history = failing_at([0, 10, 20])
@@ -59,7 +78,7 @@ test "a stricter policy takes a verdict back" {
 
 test "an undecided link is retried soon, and any other waits for its recheck" {
   now = minute(25)
-  unknown: Outcome = :inconclusive
+  unknown = each(Outcome.inconclusive, :throttled)
   expect History.new().next_check(now, policy) == now
   expect failing_at([0, 10]).next_check(now, policy) == minute(20)
   expect after([(0, unknown), (10, unknown)]).next_check(now, policy) == minute(20)

@@ -613,7 +613,16 @@ test "a host that asks for a pause gets it, even across a kill" with scenarios {
 
     expect run_command("{usual} --failures 1") == CommandResult {}
     [first, second, _] = Web.visits_to("http://ann.example/a") else panic("it's tried three times")
-    expect second.began - first.began > 30m and report_of("ann") == all_clear("ann")
+    expect second.began - first.began > 30m
+    expect report_of("ann") == """
+      Link report for ann
+
+      Check by hand (1)
+        http://ann.example/a
+          HTTP 429
+          on http://ann.example/
+
+      """
   })
 }
 

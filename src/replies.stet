@@ -29,6 +29,7 @@ pub type Answer =
   | opaque  // It's there, but its anchors can't be known.
   | redirect(location: Text, is_permanent: Bool, sets_cookie: Bool)
   | failed(Failure)
+  | throttled     // It's HTTP 429, so the host is there but won't say whether the page is.
   | inconclusive  // It says nothing about the link, for better or worse.
 
 // `pause` is how long the host asked us to stay away.
@@ -74,7 +75,7 @@ fn Response.answer(self, ending: Ending) -> Answer {
     301 | 308 => @redirect(is_permanent: true)
     302 | 303 | 307 => @redirect(is_permanent: false)
     401 => :opaque  // The page asks its visitors to sign in.
-    429 => :inconclusive
+    429 => :throttled
     else => :failed(:status(@status))
   }
 }

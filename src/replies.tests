@@ -68,7 +68,7 @@ test "other statuses are failures" {
 }
 
 test "a host can ask for a pause, of up to an hour" {
-  expect reply_to("HTTP/1.1 429\n\n") == Reply { answer: :inconclusive, pause: 1m }
+  expect reply_to("HTTP/1.1 429\n\n") == Reply { answer: :throttled, pause: 1m }
   expect reply_to("HTTP/1.1 429\nRetry-After: 99999999\n\n")?.pause == 1h
   expect reply_to("HTTP/1.1 503\nRetry-After: Thu, 01 Jan 1970 00:02:00 GMT\n\n")?.pause == 2m
   expect reply_to("HTTP/1.1 200\nRetry-After: 5\n\n")?.pause == 0s

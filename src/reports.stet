@@ -48,6 +48,7 @@ pub fn report(client: Str, site: Site, findings: Map<Link, Finding>) -> Text {
       :broken(failure) => broken.push(Entry { ..entry, detail: explain(failure) })
       :moved(target) => moved.push(Entry { ..entry, detail: "now at {target.text()}" })
       :doubtful(failure) => by_hand.push(Entry { ..entry, detail: explain(failure) })
+      :throttled => by_hand.push(Entry { ..entry, detail: "HTTP 429" })
     }
   }
 

@@ -7,7 +7,7 @@ import ./replies { Answer, Failure }
 const max_redirects = 20  // Browsers give up here too.
 
 // What one check of a link found.
-pub type Outcome = works | moved(to: Link) | failed(Failure) | inconclusive
+pub type Outcome = works | moved(to: Link) | failed(Failure) | throttled | inconclusive
 
 pub type Trail {
   pub readonly link: Link,  // as it is on the page
@@ -31,6 +31,7 @@ pub fn Trail.advance(edit self, answer: Answer) -> Outcome? {
 
   // An answer that says nothing about the link is never its failure, and no other is dismissed.
   claim (result == :inconclusive) == (answer is :inconclusive)
+  claim (result == :throttled) == (answer is :throttled)
 
   // The next hop is where the redirect leads, unless that's a loop or one redirect too many.
   claim if answer is :redirect(location, _, _)
@@ -61,6 +62,7 @@ pub fn Trail.advance(edit self, answer: Answer) -> Outcome? {
       }
     }
     :failed(failure) => :failed(failure)
+    :throttled => :throttled
     :inconclusive => :inconclusive
   }
 }

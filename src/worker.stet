@@ -190,7 +190,7 @@ fn Worker.handle(edit self, take event: Event) {
       and @checker.sites.by_client[change.client].pages.get(change.address) == change.page
   }
 
-  // A reply that clears a link's failures is due on disk within two seconds.
+  // A reply that clears a link's failures or 429s is due on disk within two seconds.
   claim if old event is :fetched(_, _) and @checker.has_cleared(old @checker) {
     last Worker.now returned now and @checkpoint_at is some(at) and at <= now + 2s
   }
@@ -204,11 +204,11 @@ fn Worker.handle(edit self, take event: Event) {
     :input_skipped => @has_skipped_input = true
     :input_ended => @checker.wind_down(now)
     :fetched(address, reply) => {
-      recoveries = @checker.recoveries
+      resets = @checker.resets
       @checker.finish_request(address, reply, now)
 
-      // Checking again wouldn't bring back a host's pause, or a success between two failures.
-      is_urgent = reply.pause > 0s or @checker.recoveries > recoveries
+      // Checking again wouldn't bring back a host's pause, or a check that ended a run of bad ones.
+      is_urgent = reply.pause > 0s or @checker.resets > resets
       bring_forward(
         edit @checkpoint_at,
         now + if is_urgent { save_delay } else { checkpoint_delay },
