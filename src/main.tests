@@ -210,6 +210,39 @@ test "a link that always answers 429 is for a person to check" with scenarios {
   })
 }
 
+test "a misspelled scheme or a local file isn't a valid address" with scenarios {
+  Web.serve("http://b.example/out", redirect(302, "htps://b.example/"))
+  input = page("ann", "", [
+    "htp://b.example/",
+    "TTPS://b.example/",
+    "file:///C:/menu.pdf",
+    "ftp://b.example/",
+    "sftp://b.example/",
+    "mailto:ann@b.example",
+    "http://b.example/out",
+  ])
+  with_tool(() => {
+    expect run_command(usual, input: input) == CommandResult {}
+    expect report_of("ann") == """
+      Link report for ann
+
+      Broken (1)
+        http://b.example/out
+          redirects to an invalid address
+          on http://ann.example/
+
+      Not valid addresses (3)
+        TTPS://b.example/
+          on http://ann.example/
+        file:///C:/menu.pdf
+          on http://ann.example/
+        htp://b.example/
+          on http://ann.example/
+
+      """
+  })
+}
+
 test "an anchor that gives a script a setting isn't looked for" with scenarios {
   Web.serve("http://b.example/v", html("<p id=here>"))
   Web.serve("http://b.example/in", redirect(302, "/v#_=_"))
