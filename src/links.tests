@@ -72,6 +72,40 @@ test "only web addresses are links" {
   expect parse(each("", "#a", "/a", "//a.example/", "ftp://a.example/")) is none
 }
 
+const letters: List<Text> = ["h", "t", "p", "s", "x"]
+
+fn one_slip_from(word: Str) -> List<Text> {
+  var slips = List<Text>()
+  for at in 0..=word.size {
+    for letter in letters + [""] {
+      slips.push(word[..at] + letter + word[at..])
+      if at < word.size { slips.push(word[..at] + letter + word[at + 1..]) }
+    }
+  }
+
+  slips
+}
+
+test "a scheme is a mistake exactly if it's one slip from http or https" {
+  slips = Set.of(one_slip_from("http") + one_slip_from("https"))
+  var schemes: List<Text> = [""]
+  for _ in 0..6 {
+    schemes = schemes.flat_map(start => letters.map(letter => start + letter))
+    for scheme in schemes {
+      expected = if scheme is "http" | "https" {
+        "{scheme}://a.example/"
+      } else if slips.has(scheme) {
+        "malformed"
+      } else {
+        "other scheme"
+      }
+
+      expect (scheme, resolved("{scheme}://a.example/")) == (scheme, expected)
+      expect resolved("{scheme.upper_ascii()}://a.example/") == expected
+    }
+  }
+}
+
 test "a host is paced as one, however it's spelled" {
   link = parse(each("http://a.example", "https://u:p@A.example.:8443/x")) else panic("it's valid")
   expect host_of(link.address) == "a.example"
