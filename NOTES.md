@@ -12,8 +12,6 @@ SPEC.md is a short brief, so these were decided without the owner.
   that never answers does the same. It would need a host that's always up and may be asked, which is
   the owner's choice. Or the worker could count an unanswered request only while other hosts are
   answering, which would never confirm a dead host when it's the only one that's due.
-- **Should a client hear of a link that can't be checked?** One that has a
-  misspelled scheme such as htp: is on no report. It could be listed under a heading of its own.
 
 ## Rules that must always hold
 1. No host gets two requests at once, or a request before its pause is over. That goes for every
@@ -32,6 +30,9 @@ SPEC.md is a short brief, so these were decided without the owner.
   a `<template>` count. An edited page is always read as HTML, and a fetched one may be XHTML.
 - Other schemes, such as mailto:, are ignored, as are preconnect, dns-prefetch and pingback links. A
   redirect to another scheme counts as working, and isn't followed.
+- But `file:` isn't a valid address, and nor is a scheme that's one added, dropped or changed letter
+  from http or https, in any case. A digit, `+`, `-` or `.` counts as a letter there. Two letters that
+  are swapped, as in htpt:, are two changes. A redirect to an address that isn't valid is a failure.
 - An href that isn't an address is listed at once, under its own heading, and isn't called broken.
   So are a few that a browser would mend: a shorthand IP address such as 127.1, a control character,
   and a user's name with a space or an @ in it. A redirect to any of those is a failure.

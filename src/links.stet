@@ -31,7 +31,10 @@ pub fn parse(written: Str) -> Link? {
 // Resolves an href or a Location against the address of the document that it came from.
 pub fn resolve(base: Str, written: Str) -> Resolved {
   reference = tidied(written)
-  if scheme_of(reference) is some(scheme) and not is_web_scheme(scheme) { return :other_scheme }
+  if scheme_of(reference) is some(scheme) and not is_web_scheme(scheme) {
+    return if is_mistake(scheme) { :malformed } else { :other_scheme }
+  }
+
   if resolve_web(base, reference) is some(link) { :web(link) } else { :malformed }
 }
 
@@ -68,6 +71,19 @@ fn with_ascii_host(reference: Str) -> Text? {
 }
 
 fn is_web_scheme(scheme: Str) -> Bool { scheme == "http" or scheme == "https" }
+
+// No visitor can open a file on the author's disk, or an address whose http is misspelled.
+fn is_mistake(scheme: Str) -> Bool {
+  scheme == "file" or is_within_a_letter(scheme, "http") or is_within_a_letter(scheme, "https")
+}
+
+// Whether adding, dropping or changing one letter at most turns `a` into `b`.
+fn is_within_a_letter(a: [u8], b: [u8]) -> Bool {
+  var at = 0
+  while at < a.size and a[at] == b.get(at) { at += 1 }
+  if at == a.size or at == b.size { return (a.size - b.size).abs() <= 1 }
+  a[at..] == b[at + 1..] or a[at + 1..] == b[at..] or a[at + 1..] == b[at + 1..]
+}
 
 const scheme_bytes = ascii_set_where(c => c.is_letter() or c.is_digit() or c is '+' | '-' | '.')
 

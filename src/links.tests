@@ -66,8 +66,8 @@ test "a host is found after any run of slashes, however it's escaped" (extra: u8
 }
 
 test "only web addresses are links" {
-  expect resolved(each("mailto:a b", "JavaScript:go(\"x\")", "file:///etc/passwd"))
-    == "other scheme"
+  expect resolved(each("mailto:a b", "JavaScript:go(\"x\")", "ftp://a.example/")) == "other scheme"
+  expect resolved(each("file:///etc/passwd", " FILE:menu.pdf", "htt0://a.example/")) == "malformed"
   expect resolved(each("http://", "http://a b/", "https://a.example:99999/")) == "malformed"
   expect parse(each("", "#a", "/a", "//a.example/", "ftp://a.example/")) is none
 }

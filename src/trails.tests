@@ -34,7 +34,8 @@ test "a Location is relative to the hop that gave it" {
 }
 
 test "a redirect out of the web isn't followed" {
-  expect outcome("/a", [permanent("file:///etc/passwd")]) == :works
+  expect outcome("/a", [permanent("ftp://a.example/")]) == :works
+  expect outcome("/a", [permanent("file:///etc/passwd")]) == :failed(:bad_redirect)
 }
 
 test "loops are detected" {
