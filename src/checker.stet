@@ -17,6 +17,7 @@ fn is_earlier(a: Appointment, b: Appointment) -> Bool { a.at < b.at }
 pub type Checker {
   policy: Policy,
   pacer: Pacer,
+  probe: Text?,  // an address that's always up
   pub readonly sites: Sites = Sites.new(),
   histories: Map<Link, History> = Map(),
   schedule: Heap<Appointment> = Heap(),
@@ -58,7 +59,9 @@ pub spec fn Checker.has_cleared(self, earlier: Checker) -> Bool {
   }
 }
 
-pub fn Checker.new(policy: Policy, take pacer: Pacer) -> Checker { Checker { policy, pacer } }
+pub fn Checker.new(policy: Policy, take pacer: Pacer, take probe: Text? = none) -> Checker {
+  Checker { policy, pacer, probe }
+}
 
 // What a checker has learned, for the next run to go on from.
 pub data Progress { histories: Map<Link, History> = Map(), pauses: Map<Text, Moment> = Map() }

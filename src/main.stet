@@ -5,6 +5,7 @@ import sockets
 import ./fetcher { CannotRun, Fetcher }
 import ./folders { Damaged, Folder, InUse }
 import ./histories { FailureCount, Policy }
+import ./links
 import ./worker
 
 // Every request takes the one route that's paced.
@@ -22,18 +23,21 @@ data Arguments {
   recheck: Delay = 24h,  // how often to check every link again
   timeout: Delay = 30s,  // the time limit for one request
   read_limit: ByteCount = 8_000_000,  // how much of a response to read
+  probe: WebAddress?,  // an address that's always up, which tells being offline from a dead host
 }
 
 Arguments is cli.Cli {
   fetch as "--fetch PROGRAM"
   folder as "--folder FOLDER"
   read_limit as "--read-limit BYTES"
+  probe as "--probe ADDRESS"
 }
 
 type Pause = Duration where 0s <= it, "can't be negative"
 type Delay = Duration where 0s < it, "must be more than 0s"
 type Jobs = Int where 1 <= it <= 1000  // Each is a process.
 type ByteCount = Int where 1 <= it
+type WebAddress = Text where links.parse(it) is not none, "must be an http or https address"
 
 fn Arguments.options(self) -> worker.Options {
   worker.Options {
@@ -41,6 +45,7 @@ fn Arguments.options(self) -> worker.Options {
     policy: Policy { failures_needed: @failures, retry_delay: @retry, recheck_delay: @recheck },
     gap: @gap,
     jobs: @jobs,
+    probe: @probe.map(written => links.parse(written)?.address else panic("it's a web address")),
   }
 }
 

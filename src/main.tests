@@ -472,6 +472,15 @@ test "an option that's out of range is refused" with scenarios {
   with_tool(() => { expect run_command("{usual} {option}").exit_code == 2 })
 }
 
+test "--probe takes only an http or https address" with scenarios {
+  wrong = each("ftp://up.example/ok", "up.example", "htp://up.example/", "http://", "")
+  with_tool(() => {
+    result = run_command("{usual} --probe={wrong}")
+    expect result.exit_code == 2 and result.stdout == "" and result.stderr.contains("probe")
+    expect run_command("{usual} --probe HTTPS://up.example") == CommandResult {}
+  })
+}
+
 test "the next run knows the pages that an earlier one was given" with scenarios {
   with_tool(() => {
     _ = run_command(usual, input: page("ann", "a", ["/gone"]) + page("ann", "b", ["/gone"]))

@@ -21,7 +21,7 @@ const save_delay = 2s
 // them, they're just made again.
 const checkpoint_delay = 1m
 
-pub data Options { fetcher: Fetcher, policy: Policy, gap: Duration, jobs: Size }
+pub data Options { fetcher: Fetcher, policy: Policy, gap: Duration, jobs: Size, probe: Text? }
 
 type Event =
   | edited(Edit)
@@ -116,9 +116,9 @@ fn fetch_each(
 }
 
 fn Worker.load(folder: Folder, options: Options) -> Worker {
-  // The rules are kept with the gap and the policy that the operator asked for.
+  // The rules are kept with the gap, the policy and the probe that the operator asked for.
   claim before Pacer.new(gap, _, _) { gap == options.gap }
-  claim before Checker.new(policy, _) { policy == options.policy }
+  claim before Checker.new(policy, _, probe) { policy == options.policy and probe == options.probe }
 
   known = Sites.new(folder.load_sites())
   last = folder.load_checkpoint()
@@ -127,7 +127,8 @@ fn Worker.load(folder: Folder, options: Options) -> Worker {
   // The worker's clock goes on from where it stopped, and never runs backward.
   now = last.worker_time + max(Clock.now() - last.system_time, 0s)
   began = Clock.monotonic()
-  var resumed = Checker.new(options.policy, Pacer.new(options.gap, options.jobs, now))
+  var resumed =
+    Checker.new(options.policy, Pacer.new(options.gap, options.jobs, now), options.probe)
   resumed.resume(known, last.progress, now)
 
   // The last run may have been killed before it wrote the reports.
