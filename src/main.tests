@@ -49,11 +49,16 @@ fn FakeWeb.end(edit self, visit: Int, now: MonotonicTime) -> Text {
   @responses.get(@visits[visit].address) else "HTTP/1.1 404 Not Found\n\n"
 }
 
+// In place of a response, this makes the command exit with 6, as curl does for an unknown host.
+const unreachable = ""
+
 fn fake_fetch(_name: Str) -> u8 {
   [address] = Env.args() else panic("the command gets one argument")
   visit = Web.begin(address, Clock.monotonic())
   _ = tasks.sleep(1s)
-  Console.print(Web.end(visit, Clock.monotonic()))
+  response = Web.end(visit, Clock.monotonic())
+  if response == unreachable { return 6 }
+  Console.print(response)
   0
 }
 
@@ -62,6 +67,7 @@ fn with_tool(scene: fn()) {
 }
 
 const usual = "--fetch fetch --folder work"
+const probe = "http://up.example/ok"
 
 fn html(body: Str) -> Text { "HTTP/1.1 200 OK\ncontent-type: text/html\n\n{body}" }
 fn redirect(status: Int, to: Str) -> Text { "HTTP/1.1 {status} Moved\nlocation: {to}\n\n" }
@@ -259,6 +265,24 @@ test "an anchor that gives a script a setting isn't looked for" with scenarios {
           on http://ann.example/
 
       """
+  })
+}
+
+test "being offline gets no link reported" with scenarios {
+  addresses = List.filled_by(20, n => "http://h{n}.example/")
+  for address in addresses + [probe] { Web.serve(address, html("")) }
+  arguments = "{usual} --probe {probe}"
+  with_tool(() => {
+    input = page("ann", "", addresses.map(address => address[..]))
+    expect run_command(arguments, input: input) == CommandResult {}
+    expect Web.visits_to(probe).is_empty()
+
+    for address in addresses + [probe] { Web.serve(address, unreachable) }
+    wait(24h)
+    result = run_command(arguments)
+    expect report_of("ann") == all_clear("ann")
+    expect result.exit_code == 0 and result.stdout == "" and result.stderr.count("offline") == 60
+    expect addresses.all(address => Web.visits_to(address).size == 1 + 3)
   })
 }
 
