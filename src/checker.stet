@@ -179,6 +179,14 @@ pub fn Checker.finish_request(edit self, address: Str, reply: Reply, now: Moment
     last Trail.advance returned some(outcome) and at == now and policy == old @policy
   }
 
+  // With a probe, a fetch error or a timeout counts only when the probe has just been answered.
+  claim before History.record(_, outcome) {
+    if old @probe is some(probe) and outcome is :failed(:fetch_failed(_) | :timed_out) {
+      address == probe
+        and reply.answer is not :inconclusive | :failed(:fetch_failed(_) | :timed_out)
+    }
+  }
+
   // However a link's failures or 429s come to be cleared, the caller can tell.
   claim if @has_cleared(old self) { @resets > old @resets }
 

@@ -2,6 +2,8 @@ import ./replies { Answer }
 
 const policy = Policy { failures_needed: 3, retry_delay: 60s, recheck_delay: 1h }
 
+data Exchange { short: Text, began: Int, ended: Int, answer: Answer }
+
 // Drives a checker against a web whose answers take a second, unless they're held. An address such
 // as http://a/1 is written "a/1", and one that `answers` lacks gives a 404.
 type Bench {
@@ -9,11 +11,17 @@ type Bench {
   answers: Map<Text, Answer> = Map(),
   held: Set<Text> = Set(),
   seconds: Int = 0,
-  running: List<Text> = [],
+  running: List<(Text, Int)> = [],
   requests: List<(Text, Int)> = [],
+  finished: List<Exchange> = [],
 }
 
 fn link(short: Str) -> Link { links.parse("http://{short}") else panic("it's valid") }
+
+fn bench_with_probe(short: Str) -> Bench {
+  Bench { checker: Checker.new(policy, Pacer.new(2s, 8, Moment.epoch() - 2s), link(short).address) }
+}
+
 fn Bench.now(self) -> Moment { Moment.epoch() + 1s * @seconds }
 fn Bench.log(self) -> Text { @requests.map(((short, at)) => "{short}@{at}").join(" ") }
 
@@ -26,19 +34,20 @@ fn Bench.run(edit self, seconds: Int) {
   for _ in 0..seconds {
     while @checker.start_request(@now()) is some(address) {
       @requests.push((copy address.trim_prefix("http://"), @seconds))
-      @running.push(address)
+      @running.push((address, @seconds))
     }
 
     @seconds += 1
-    for address in replace(edit @running, []) {
+    for (address, began) in replace(edit @running, []) {
       short = address.trim_prefix("http://")
       if @held.has(short) {
-        @running.push(address)
+        @running.push((address, began))
         continue
       }
 
       answer = @answers.get(short) else :failed(:status(404))
       @checker.finish_request(address, Reply { answer }, @now())
+      @finished.push(Exchange { short, began, ended: @seconds, answer })
     }
   }
 }
@@ -257,4 +266,80 @@ test "whatever changes, hosts are paced and the findings catch up" (steps: List<
     starts = bench.requests.filter(((short, _)) => short.starts_with(host)).map(((_, at)) => at)
     for i in 1..starts.size { expect starts[i] - starts[i - 1] >= 3 }
   }
+}
+
+table Weather | answer: Answer {
+  fine        | :opaque
+  missing     | :failed(:status(404))
+  busy        | :throttled
+  error       | :failed(:fetch_failed(6))
+  hang        | :failed(:timed_out)
+  own_trouble | :inconclusive
+}
+
+type ProbeStep = link_gives(Spot, Weather) | probe_gives(Weather) | hold_probe(Bool) | wait(u8)
+type ProbeSteps = List<ProbeStep> where it.size <= 20
+
+fn Exchange.is_one_of(self, kinds: [Weather]) -> Bool { kinds.any(kind => kind.answer == @answer) }
+
+// How many failures in a row count against a link, going only by what the web saw.
+fn model_failures(short: Str, finished: [Exchange]) -> Int {
+  var count = 0
+  for exchange in finished {
+    if exchange.short != short { continue }
+    if exchange.is_one_of([:fine]) { count = 0 }
+    if exchange.is_one_of([:missing]) { count += 1 }
+    if exchange.is_one_of([:error, :hang])
+        and finished.first_where(next => next.short == "a/up" and next.began >= exchange.ended)
+          is some(probe)
+        and probe.is_one_of([:fine, :missing, :busy]) {
+      count += 1
+    }
+  }
+
+  count
+}
+
+test "an error counts exactly if the next probe is answered" (steps: ProbeSteps) {
+  var bench = bench_with_probe("a/up")
+  for spot in Spot.all { bench.answers[spot.short] = Weather.error.answer }
+  bench.publish("ann", Spot.all.map(spot => spot.short))
+  for step in steps + [:hold_probe(false), :wait(200)] {
+    match step {
+      :link_gives(spot, weather) => bench.answers[spot.short] = weather.answer
+      :probe_gives(weather) => bench.answers["a/up"] = weather.answer
+      :hold_probe(is_held) => bench.held = if is_held { Set.of(["a/up"]) } else { Set() }
+      :wait(seconds) => bench.run(seconds)
+    }
+
+    for spot in Spot.all {
+      failures = model_failures(spot.short, bench.finished)
+      expect bench.checker.histories[link(spot.short)].is_failing() == (failures > 0)
+      expect (bench.checker.findings().get(link(spot.short)) is some(:broken(_))) == (failures >= 3)
+      expect bench.checker.checks_of(link(spot.short)) == 1
+    }
+  }
+
+  // No error waits for long.
+  last_probe = bench.finished.last_where(exchange => exchange.short == "a/up")?.began else 0
+  for exchange in bench.finished {
+    if exchange.short != "a/up" and exchange.is_one_of([:error, :hang]) {
+      expect exchange.ended <= max(last_probe, bench.seconds - 15)
+    }
+  }
+
+  // Each probe serves an error that no earlier one could, and it keeps the pace of its host.
+  var previous = -1
+  for (short, at) in bench.requests {
+    if short != "a/up" { continue }
+    expect bench.finished.any(
+      exchange => exchange.short != "a/up"
+        and exchange.is_one_of([:error, :hang])
+        and previous < exchange.ended <= at
+    )
+    previous = at
+  }
+
+  at_host = bench.finished.filter(exchange => exchange.short.starts_with("a/"))
+  for i in 1..at_host.size { expect at_host[i].began >= at_host[i - 1].ended + 2 }
 }
