@@ -7,17 +7,13 @@ SPEC.md is a short brief, so these were decided without the owner.
 - **How many failures, and how far apart?** Three in a row, ten minutes apart. Both are options.
 - **May a link lead to a private address?** The worker fetches any http or https address that a
   page or a redirect names. A fetch command that can reach a private network has to refuse those.
-- **How should fetch-with-curl tell that it's offline?** It can't yet, so an outage of over 20 minutes
-  can break rule 2: every link that's due is then listed as broken until its next recheck. A proxy
-  that never answers does the same. It would need a host that's always up and may be asked, which is
-  the owner's choice. Or the worker could count an unanswered request only while other hosts are
-  answering, which would never confirm a dead host when it's the only one that's due.
 
 ## Rules that must always hold
 1. No host gets two requests at once, or a request before its pause is over. That goes for every
-   hop of a redirect too.
+   hop of a redirect too, and for the probe.
 2. A link is called broken only after the required number of failures in a row, each at least the
-   retry delay after the one before. Trouble on our own side is never a link's failure.
+   retry delay after the one before. Trouble on our own side is never a link's failure. With a probe,
+   no fetch error or timeout counts against a link unless the probe answered afterward.
 3. A client's report lists only links that are still on that client's pages, and only those pages.
 4. A link that's broken, moved or to be checked by hand is on the report of every client who has it,
    under just one heading, with every page that has it.
@@ -57,6 +53,9 @@ SPEC.md is a short brief, so these were decided without the owner.
   it's a link's third 429. It's tried three times, a retry delay apart, and then at each recheck.
 - The three 429s that get a link listed don't depend on `--failures`, and may come from any hop of a
   redirect. A 429 from a fetch command that was killed, or owned up to trouble, isn't one of them.
+- With a probe, a failure's time is that of the error, and not of the probe's answer. The probe waits
+  in line behind its host's other requests, and shares one with any link to the same address. It
+  counts as unanswered if its command is killed or exits with 75, 126 or 127, whatever it printed.
 - With a proxy, fetch-with-curl passes on an error only if the proxy answers as it should for a host
   that doesn't exist. So behind one that allows only listed hosts, a dead host is inconclusive.
 - Retry-After on a 429 or a 503 pauses the whole host, for an hour at most. A 429 without it pauses
@@ -71,7 +70,8 @@ SPEC.md is a short brief, so these were decided without the owner.
 - Only one worker can use a folder. A damaged file there stops the worker, and is left alone.
 - A crash can lose the last two seconds of pages, of hosts' Retry-After pauses and of checks that
   clear a link's failures or 429s. It can lose the last minute of other checks, which are made again,
-  but none that has changed a report. A signal loses only input that was still waiting to be taken in, and the
-  answers to requests that were under way. Sending a page twice is harmless.
+  but none that has changed a report. A signal loses only input that was still waiting to be taken in,
+  the answers to requests that were under way, and errors that were waiting for the probe. Sending a
+  page twice is harmless.
 - The system's clock is used only for the time that has passed between runs, and for a Retry-After
   date in a response that has no Date header. Setting it has no other effect on a running worker.

@@ -4,7 +4,7 @@ import ./documents { Page }
 import ./histories { Finding, History, Policy }
 import ./links { Link, host_of }
 import ./pacing { Pacer, Visit }
-import ./replies { Reply }
+import ./replies { Failure, Reply }
 import ./sites { Client, Sites }
 import ./trails { Outcome, Trail }
 
@@ -12,8 +12,11 @@ data Appointment { at: Moment, link: Link }
 
 fn is_earlier(a: Appointment, b: Appointment) -> Bool { a.at < b.at }
 
-// A link that has a history is in just one of `schedule`, `queued` and `fetching`. If it leaves the
-// last page that had it, it's forgotten when its turn comes.
+// A fetch error or a timeout, which is held until the probe shows whether we were offline.
+data HeldError { link: Link, failure: Failure, at: Moment }
+
+// A link that has a history is in just one of `schedule`, `queued`, `fetching`, `unprobed` and
+// `probing`. If it leaves the last page that had it, it's forgotten when its turn comes.
 pub type Checker {
   policy: Policy,
   pacer: Pacer,
@@ -24,6 +27,9 @@ pub type Checker {
   // The trails that share each address's request.
   queued: Map<Text, List<Trail>> = Map(),
   fetching: Map<Text, List<Trail>> = Map(),
+  // The errors that wait for the probe's next request, and for the one that's under way.
+  unprobed: List<HeldError> = [],
+  probing: List<HeldError> = [],
   is_winding_down: Bool = false,
   pub readonly resets: Int = 0,  // how many times a link's failures or its 429s have been cleared
 }
@@ -50,6 +56,10 @@ spec fn are_in_place(sharing: Map<Text, List<Trail>>) -> Bool {
   every address, trails in sharing {
     every trail in trails { trail.current.address == address }
   }
+}
+
+spec fn is_answered(reply: Reply) -> Bool {
+  reply.answer is not :inconclusive | :failed(:fetch_failed(_) | :timed_out)
 }
 
 // Whether some link has lost the failures or the 429s that it had in `earlier`.
@@ -137,7 +147,18 @@ pub fn Checker.start_request(edit self, now: Moment) -> Text? {
       if not @sites.has_link(trail.link) { @histories.swap_remove(trail.link) }
     }
 
-    if wanted.is_empty() {
+    is_probe = turn.address == @probe
+    if is_probe {
+      for error in replace(edit @unprobed, []) {
+        if @sites.has_link(error.link) {
+          @probing.push(error)
+        } else {
+          @histories.swap_remove(error.link)
+        }
+      }
+    }
+
+    if wanted.is_empty() and (not is_probe or @probing.is_empty()) {
       @pacer.skip(turn.host)
       continue
     }
@@ -165,7 +186,18 @@ fn Checker.enqueue(edit self, take trail: Trail) {
   @queued.get_or_insert(address, []).push(trail)
 }
 
-pub fn Checker.finish_request(edit self, address: Str, reply: Reply, now: Moment) {
+// The probe waits its turn like any other address. It has no trail, so no redirect is followed.
+fn Checker.hold(edit self, take error: HeldError, probe: Str) {
+  if not @queued.has(probe) {
+    @pacer.add(probe)
+    @queued[probe] = []
+  }
+
+  @unprobed.push(error)
+}
+
+// Returns the links whose checks turned out to be inconclusive, since the probe wasn't answered.
+pub fn Checker.finish_request(edit self, address: Str, reply: Reply, now: Moment) -> List<Link> {
   // Each hop is charged to its own host, from the time that it ended, and frees no other request.
   claim @pacer.visits
     == old @pacer.visits + [Visit { host: host_of(address), ended_at: now, pause: reply.pause }]
@@ -173,17 +205,24 @@ pub fn Checker.finish_request(edit self, address: Str, reply: Reply, now: Moment
     @fetching.has(other) == ((old @fetching).has(other) and other != address)
   }
 
-  // A link's history is told just what its trail made of this reply, and when.
+  // A link's history is told just what its trail made of this reply, and when. Or else this is the
+  // probe's reply, and it settles an error that was already waiting when that request began.
   claim before Trail.advance(_, answer) { identical(answer, reply.answer) }
   claim before History.record(_, outcome, at, policy) {
-    last Trail.advance returned some(outcome) and at == now and policy == old @policy
+    policy == old @policy
+      and ((last Trail.advance returned some(outcome) and at == now)
+        or (address == old @probe and any error in old @probing {
+          at == error.at
+            and outcome == if is_answered(reply) { :failed(error.failure) } else { :inconclusive }
+        }))
   }
 
   // With a probe, a fetch error or a timeout counts only when the probe has just been answered.
-  claim before History.record(_, outcome) {
+  claim before History.record(_, outcome, at) {
     if old @probe is some(probe) and outcome is :failed(:fetch_failed(_) | :timed_out) {
       address == probe
-        and reply.answer is not :inconclusive | :failed(:fetch_failed(_) | :timed_out)
+        and is_answered(reply)
+        and any error in old @probing { at == error.at and outcome == :failed(error.failure) }
     }
   }
 
@@ -199,14 +238,23 @@ pub fn Checker.finish_request(edit self, address: Str, reply: Reply, now: Moment
 
   @pacer.finish(host_of(address), now, reply.pause)
   trails = @fetching.swap_remove(address) else panic("only a started request is finished")
+  probed = if address == @probe { replace(edit @probing, []) } else { [] }
+  is_online = reply.answer.is_from_a_host()
+  for error in probed {
+    @conclude(error.link, if is_online { :failed(error.failure) } else { :inconclusive }, error.at)
+  }
+
   for waiting in take trails {
     var trail = waiting
-    if trail.advance(reply.answer) is some(outcome) {
-      @conclude(trail.link, outcome, now)
-    } else {
-      @enqueue(trail)
+    match trail.advance(reply.answer) {
+      some(:failed(failure)) if failure.may_be_ours() and @probe is some(probe) =>
+        @hold(HeldError { link: trail.link, failure, at: now }, probe)
+      some(outcome) => @conclude(trail.link, outcome, now)
+      none => @enqueue(trail)
     }
   }
+
+  if is_online { [] } else { probed.map(error => error.link) }
 }
 
 fn Checker.conclude(edit self, link: Link, outcome: Outcome, now: Moment) {

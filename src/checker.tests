@@ -46,7 +46,7 @@ fn Bench.run(edit self, seconds: Int) {
       }
 
       answer = @answers.get(short) else :failed(:status(404))
-      @checker.finish_request(address, Reply { answer }, @now())
+      _ = @checker.finish_request(address, Reply { answer }, @now())
       @finished.push(Exchange { short, began, ended: @seconds, answer })
     }
   }
@@ -65,6 +65,7 @@ fn Checker.checks_of(self, wanted: Link) -> Int {
   trails = (@queued.values() + @fetching.values()).flat_map(shared => shared)
   @schedule.unordered().count(due => due.link == wanted)
     + trails.count(trail => trail.link == wanted)
+    + (@unprobed + @probing).count(error => error.link == wanted)
 }
 
 test "clients and anchors share one request" {
@@ -196,6 +197,56 @@ test "winding down keeps a recheck that's already due" {
   bench.checker.wind_down(bench.now())
   bench.run(1)
   expect bench.log() == "a/1@0 a/1@3601" and bench.checker.is_finished()
+}
+
+const no_host: Answer = :failed(:fetch_failed(6))
+
+test "one probe serves all the errors that are waiting, but none that comes after it has begun" {
+  var bench = bench_with_probe("up/")
+  for short in ["a/1", "a/2", "b/1"] { bench.answers[short] = no_host }
+  bench.held.add("up/")
+  bench.publish("ann", ["a/1", "a/2", "b/1"])
+  bench.run(10)
+  bench.held.clear()
+  bench.run(1)
+  expect bench.checker.histories.filter((_, history) => history.is_failing()).size == 2
+  bench.run(10)
+  expect bench.checker.histories.all((_, history) => history.is_failing())
+  expect bench.log() == "a/1@0 b/1@0 up/@1 a/2@3 up/@13"
+}
+
+test "a page that's cut off before its anchor waits for the probe, as does a later hop's error" {
+  var bench = bench_with_probe("up/")
+  bench.answers["a/1"] = each(Answer.html(Set(), :timed_out), :redirect("//b/1", false, false))
+  bench.answers["b/1"] = no_host
+  is_online = each(false, true)
+  bench.answers["up/"] = if is_online { :opaque } else { no_host }
+  bench.publish("ann", ["a/1#x"])
+  bench.run(200)
+  expect bench.checker.findings().has(link("a/1#x")) == is_online
+}
+
+test "a link to the probe shares its request, but can't vouch for its own error" {
+  var bench = bench_with_probe("up/")
+  bench.answers["a/1"] = no_host
+  bench.answers["up/"] = no_host
+  bench.publish("ann", ["a/1", "up/1", "up/"])
+  bench.run(4)
+  bench.answers["up/"] = :opaque
+  bench.run(10)
+  expect bench.log() == "a/1@0 up/1@0 up/@3 up/@6"
+  expect not bench.checker.histories[link("a/1")].is_failing()
+  expect bench.checker.histories[link("up/")].is_failing()
+}
+
+test "the probe isn't asked for a link that has been removed" {
+  var bench = bench_with_probe("up/")
+  bench.answers["a/1"] = no_host
+  bench.publish("ann", ["a/1"])
+  bench.run(1)
+  bench.publish("ann", [])
+  bench.run(100)
+  expect bench.log() == "a/1@0" and bench.checker.histories.is_empty()
 }
 
 table Spot | short: Str {

@@ -74,6 +74,10 @@ fn redirect(status: Int, to: Str) -> Text { "HTTP/1.1 {status} Moved\nlocation: 
 fn report_of(client: Str) -> Text { read_file("work/reports/{client}.txt") else "no report" }
 fn all_clear(client: Str) -> Text { "Link report for {client}\n\nNothing to fix so far.\n" }
 
+fn only_broken(link: Str, reason: Str) -> Text {
+  "Link report for ann\n\nBroken (1)\n  {link}\n    {reason}\n    on http://ann.example/\n"
+}
+
 fn pause_between(first: Visit, second: Visit) -> Duration {
   second.began - (first.ended else panic("the first visit has ended"))
 }
@@ -283,6 +287,62 @@ test "being offline gets no link reported" with scenarios {
     expect report_of("ann") == all_clear("ann")
     expect result.exit_code == 0 and result.stdout == "" and result.stderr.count("offline") == 60
     expect addresses.all(address => Web.visits_to(address).size == 1 + 3)
+  })
+}
+
+test "an error counts if the probe gets any response but 407 or 511" with scenarios {
+  status = each(200, 301, 401, 403, 404, 407, 429, 503, 511, 999)
+  Web.serve(probe, redirect(status, "/next"))
+  Web.serve("http://b.example/a", unreachable)
+  with_tool(() => {
+    result = run_command("{usual} --probe {probe}", input: page("ann", "", ["//b.example/a"]))
+    is_offline = status is 407 | 511
+    expect result.exit_code == 0 and result.stderr.contains("offline") == is_offline
+    expect Web.visits_to(probe).size == 3 and Web.visits_to("http://up.example/next").is_empty()
+    expect report_of("ann")
+      == if is_offline {
+        all_clear("ann")
+      } else {
+        only_broken("http://b.example/a", "couldn't be fetched (error 6)")
+      }
+  })
+}
+
+test "a host's own error needs no probe" with scenarios {
+  Web.serve(probe, unreachable)
+  input = page("ann", "", ["//b.example/a"])
+  with_tool(() => {
+    expect run_command("{usual} --probe {probe}", input: input) == CommandResult {}
+    expect report_of("ann") == only_broken("http://b.example/a", "HTTP 404")
+    expect Web.visits_to(probe).is_empty()
+  })
+}
+
+test "without a probe, an error counts by itself" with scenarios {
+  Web.serve("http://b.example/a", unreachable)
+  with_tool(() => {
+    expect run_command(usual, input: page("ann", "", ["//b.example/a"])) == CommandResult {}
+    expect report_of("ann") == only_broken("http://b.example/a", "couldn't be fetched (error 6)")
+  })
+}
+
+test "the probe's host gets the pause that it asks for, and a stop meanwhile blames no link"
+    with scenarios {
+  Web.serve(probe, "HTTP/1.1 429\nRetry-After: 1800\n\n")
+  Web.serve("http://b.example/a", unreachable)
+  arguments = "{usual} --failures 2 --probe {probe}"
+  with_tool(() => {
+    process = start_command(arguments)
+    process.type_text(page("ann", "", ["//b.example/a"]))
+    wait(15m)  // The second error is waiting for the probe.
+    process.signal(each(unix.SignalKind.term, :kill))
+    _ = process.wait_for_exit(1s)
+    expect report_of("ann") == all_clear("ann")
+
+    expect run_command(arguments) == CommandResult {}
+    [first, second] = Web.visits_to(probe) else panic("it's asked once in each run")
+    expect pause_between(first, second) >= 30m and Web.visits_to("http://b.example/a").size == 3
+    expect report_of("ann").contains("Broken (1)")
   })
 }
 

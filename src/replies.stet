@@ -20,6 +20,9 @@ pub type Failure =
 // Whether a visitor with a browser may well get the page all the same.
 pub fn Failure.may_spare_visitors(self) -> Bool { self is :status(403 | 999) | :cookie_loop }
 
+// Whether being offline would look the same.
+pub fn Failure.may_be_ours(self) -> Bool { self is :fetch_failed(_) | :timed_out }
+
 // How the command's output ended. We cut it at the read limit, or by killing what the command left
 // running.
 pub type Ending = whole | cut_by_us | interrupted(Failure)
@@ -31,6 +34,15 @@ pub type Answer =
   | failed(Failure)
   | throttled     // It's HTTP 429, so the host is there but won't say whether the page is.
   | inconclusive  // It says nothing about the link, for better or worse.
+
+// Whether a host sent this, which shows that we can reach the web.
+pub fn Answer.is_from_a_host(self) -> Bool {
+  match self {
+    :html(_, _) | :opaque | :redirect(_, _, _) | :throttled => true
+    :failed(failure) => not failure.may_be_ours()
+    :inconclusive => false
+  }
+}
 
 // `pause` is how long the host asked us to stay away.
 pub data Reply { answer: Answer, pause: Duration = 0s }

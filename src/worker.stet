@@ -206,7 +206,9 @@ fn Worker.handle(edit self, take event: Event) {
     :input_ended => @checker.wind_down(now)
     :fetched(address, reply) => {
       resets = @checker.resets
-      @checker.finish_request(address, reply, now)
+      for link in @checker.finish_request(address, reply, now) {
+        Log.line("couldn't check {link.text()}: the probe failed too, so we seem to be offline")
+      }
 
       // Checking again wouldn't bring back a host's pause, or a check that ended a run of bad ones.
       is_urgent = reply.pause > 0s or @checker.resets > resets
