@@ -47,9 +47,20 @@ pub type Checker {
       not @fetching.has(address) or identical(@fetching[address], trails)
     }
   }
-  // No finished request is ever forgotten, and the gap stays as it was set.
+  // Nor does an error join a probe that has already been sent, since that may have begun before it.
   claim every method {
-    (old @pacer.visits).is_prefix_of(@pacer.visits) and @pacer.gap == old @pacer.gap
+    if @probe is some(probe) and (old @fetching).has(probe) and @fetching.has(probe) {
+      @probing == old @probing
+    }
+  }
+  // A held error has a request for the probe to wait on.
+  claim @unprobed.is_empty() or (@probe is some(probe) and @queued.has(probe))
+  claim @probing.is_empty() or (@probe is some(probe) and @fetching.has(probe))
+  // No finished request is ever forgotten, and the gap and the probe stay as they were set.
+  claim every method {
+    (old @pacer.visits).is_prefix_of(@pacer.visits)
+      and @pacer.gap == old @pacer.gap
+      and @probe == old @probe
   }
 
 spec fn are_in_place(sharing: Map<Text, List<Trail>>) -> Bool {
@@ -66,6 +77,14 @@ spec fn is_answered(reply: Reply) -> Bool {
 pub spec fn Checker.has_cleared(self, earlier: Checker) -> Bool {
   any link, history in @histories {
     earlier.histories.get(link) is some(past) and history.has_cleared(past)
+  }
+}
+
+// Whether `resets` has grown since `earlier` if any link was cleared, and no link is new.
+spec fn Checker.has_counted_resets(self, earlier: Checker) -> Bool {
+  @resets >= earlier.resets and every link, history in @histories {
+    earlier.histories.get(link) is some(past)
+      and (@resets > earlier.resets or not history.has_cleared(past))
   }
 }
 
@@ -134,6 +153,11 @@ pub fn Checker.start_request(edit self, now: Moment) -> Text? {
       }
   }
 
+  // Nothing is asked for unless a link waits on it, or it's the probe and an error does.
+  claim if result is some(address) {
+    @fetching[address].size > 0 or (address == @probe and @probing.size > 0)
+  }
+
   // It counts as running from now on.
   claim every address: Text {
     @fetching.has(address) == ((old @fetching).has(address) or result == address)
@@ -187,7 +211,8 @@ fn Checker.enqueue(edit self, take trail: Trail) {
 }
 
 // The probe waits its turn like any other address. It has no trail, so no redirect is followed.
-fn Checker.hold(edit self, take error: HeldError, probe: Str) {
+fn Checker.hold(edit self, take error: HeldError) {
+  probe = copy @probe else panic("an error is held only if there's a probe")
   if not @queued.has(probe) {
     @pacer.add(probe)
     @queued[probe] = []
@@ -241,14 +266,18 @@ pub fn Checker.finish_request(edit self, address: Str, reply: Reply, now: Moment
   probed = if address == @probe { replace(edit @probing, []) } else { [] }
   is_online = reply.answer.is_from_a_host()
   for error in probed {
+    invariant @has_counted_resets(old self)
+
     @conclude(error.link, if is_online { :failed(error.failure) } else { :inconclusive }, error.at)
   }
 
   for waiting in take trails {
+    invariant @has_counted_resets(old self)
+
     var trail = waiting
     match trail.advance(reply.answer) {
-      some(:failed(failure)) if failure.may_be_ours() and @probe is some(probe) =>
-        @hold(HeldError { link: trail.link, failure, at: now }, probe)
+      some(:failed(failure)) if failure.may_be_ours() and @probe is not none =>
+        @hold(HeldError { link: trail.link, failure, at: now })
       some(outcome) => @conclude(trail.link, outcome, now)
       none => @enqueue(trail)
     }
@@ -258,6 +287,8 @@ pub fn Checker.finish_request(edit self, address: Str, reply: Reply, now: Moment
 }
 
 fn Checker.conclude(edit self, link: Link, outcome: Outcome, now: Moment) {
+  claim @has_counted_resets(old self)
+
   var history = @histories.swap_remove(link) else panic("a link that's being checked has a history")
   if not @sites.has_link(link) { return }
 

@@ -2,15 +2,19 @@
 import cli
 import io
 import sockets
+import ./checker { Checker }
 import ./fetcher { CannotRun, Fetcher }
 import ./folders { Damaged, Folder, InUse }
-import ./histories { FailureCount, Policy }
+import ./histories { FailureCount, History, Policy }
 import ./links
 import ./worker
 
 // Every request takes the one route that's paced.
 claim never uses programs except [Fetcher.fetch]
 claim never uses Fetcher.fetch except [worker.fetch_each]
+
+// Every check's outcome takes the one route that waits for the probe.
+claim never uses History.record except [Checker.finish_request]
 
 // Checks the links on the pages that arrive on standard input, and keeps a report for each client.
 data Arguments {
