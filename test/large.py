@@ -6,6 +6,7 @@ PAGES = int(os.environ.get("PAGES", 100))
 fetch = pathlib.Path("fetch")
 fetch.write_text("""#!/bin/sh
 echo "$1" >> requests
+[ -f offline ] && exit 6
 case $1 in
   */gone) printf 'HTTP/1.1 404 Not Found\\n\\n' ;;
   *) printf 'HTTP/1.1 200 OK\\n\\n' ;;
@@ -33,3 +34,14 @@ for client in range(30):
     report = pathlib.Path(f"work/reports/c{client}.txt").read_text()
     assert "Broken (1)" in report
     assert report.count("    on ") == report.count(f"    on https://site{client}.example/") == PAGES
+
+# Every link falls due while we're offline. Each is tried three times, and no report changes.
+def reports():
+    return {path.name: path.read_text() for path in pathlib.Path("work/reports").iterdir()}
+
+before = reports()
+pathlib.Path("offline").touch()
+command += ["--recheck", "1ms", "--probe", "http://up.example/"]
+log = subprocess.run(command, stdin=subprocess.DEVNULL, stderr=subprocess.PIPE, text=True, check=True).stderr
+assert log.count("offline") == 3 * len(set(requests)), log.count("offline")
+assert reports() == before
