@@ -210,7 +210,7 @@ fn Checker.enqueue(edit self, take trail: Trail) {
   @queued.get_or_insert(address, []).push(trail)
 }
 
-// The probe waits its turn like any other address. It has no trail, so no redirect is followed.
+// The probe waits its turn like any other address. It has no trail of its own to follow a redirect.
 fn Checker.hold(edit self, take error: HeldError) {
   probe = copy @probe else panic("an error is held only if there's a probe")
   if not @queued.has(probe) {
@@ -286,7 +286,7 @@ pub fn Checker.finish_request(edit self, address: Str, reply: Reply, now: Moment
   if is_online { [] } else { probed.map(error => error.link) }
 }
 
-fn Checker.conclude(edit self, link: Link, outcome: Outcome, now: Moment) {
+fn Checker.conclude(edit self, link: Link, outcome: Outcome, ended_at: Moment) {
   claim @has_counted_resets(old self)
 
   var history = @histories.swap_remove(link) else panic("a link that's being checked has a history")
@@ -294,11 +294,11 @@ fn Checker.conclude(edit self, link: Link, outcome: Outcome, now: Moment) {
 
   if history.is_failing() and outcome is :works | :moved(_) { @resets += 1 }
   if history.is_throttled() and outcome is :works | :moved(_) | :failed(_) { @resets += 1 }
-  history.record(outcome, now, @policy)
+  history.record(outcome, ended_at, @policy)
   if @is_winding_down and not history.is_undecided(@policy) {
     @histories[link] = history
   } else {
-    @book(link, history, now)
+    @book(link, history, ended_at)
   }
 }
 
