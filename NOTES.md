@@ -1,12 +1,12 @@
 # Notes
 
 ## Open questions
-SPEC.md is a short brief, so these were decided without the owner.
+These were decided without the owner.
 
-- **How do pages arrive?** As JSON lines on standard input, each with a page's whole HTML.
-- **How many failures, and how far apart?** Three in a row, ten minutes apart. Both are options.
-- **May a link lead to a private address?** The worker fetches any http or https address that a
-  page or a redirect names. A fetch command that can reach a private network has to refuse those.
+- **Does a cookie that's set on the way into a loop count?** It does, as any in that check would, since
+  a browser might send it and get out. So the link is to be checked by hand, and isn't called broken.
+- **Is a digit a "letter" in a misspelled scheme?** It is, as are `+`, `-` and `.`, so htt0: isn't a
+  valid address. Two letters that are swapped, as in htpt:, are two changes, so that's on no report.
 
 ## Rules that must always hold
 1. No host gets two requests at once, or a request before its pause is over. That goes for every
@@ -27,8 +27,7 @@ SPEC.md is a short brief, so these were decided without the owner.
 - Other schemes, such as mailto:, are ignored, as are preconnect, dns-prefetch and pingback links. A
   redirect to another scheme counts as working, and isn't followed.
 - But `file:` isn't a valid address, and nor is a scheme that's one added, dropped or changed letter
-  from http or https, in any case. A digit, `+`, `-` or `.` counts as a letter there. Two letters that
-  are swapped, as in htpt:, are two changes. A redirect to an address that isn't valid is a failure.
+  from http or https, in any case. A redirect to one is a failure.
 - An href that isn't an address is listed at once, under its own heading, and isn't called broken.
   So are a few that a browser would mend: a shorthand IP address such as 127.1, a control character,
   and a user's name with a space or an @ in it. A redirect to any of those is a failure.
@@ -38,6 +37,8 @@ SPEC.md is a short brief, so these were decided without the owner.
 - A host's invisible characters are dropped, as a browser drops them.
 - A host is a name, whatever the scheme or port. www.a.example and a.example are two hosts. All
   spellings of an IP address are one.
+- The worker fetches any http or https address that a page or a redirect names. A fetch command that
+  can reach a private network has to refuse those.
 - Each run waits one gap before its first request.
 - A link has moved if it works and its first redirect is 301 or 308. Its new address is where the
   permanent redirects at the start lead. That needs no confirmation, and stays listed while a later
@@ -46,8 +47,6 @@ SPEC.md is a short brief, so these were decided without the owner.
   and are logged. Any other status that isn't a redirect is a failure, as are a loop, a 21st
   redirect, a missing anchor and a timeout. Once the headers have come, a timeout or a link's exit
   code matters only to a link whose anchor hadn't come yet.
-- A loop sets a cookie if any redirect in that check had Set-Cookie, even one on the way into the loop.
-  No cookie is ever sent back.
 - A check is also inconclusive, and is logged, if the fetch command exits with 75, 126 or 127, is
   killed, or succeeds without printing a response. An inconclusive check changes no report, unless
   it's a link's third 429. It's tried three times, a retry delay apart, and then at each recheck.
@@ -68,6 +67,9 @@ SPEC.md is a short brief, so these were decided without the owner.
 - One success takes a broken link off the reports. Saving a page again doesn't hurry a check.
 - A report's file is rewritten only when its text changes.
 - Only one worker can use a folder. A damaged file there stops the worker, and is left alone.
+- What a folder holds isn't judged again when it's opened. A saved failure counts until its link next
+  works, even if it's from a run without a probe, or from an older version. A saved page keeps the
+  links that were read from it until it's sent again.
 - A crash can lose the last two seconds of pages, of hosts' Retry-After pauses and of checks that
   clear a link's failures or 429s. It can lose the last minute of other checks, which are made again,
   but none that has changed a report. A signal loses only input that was still waiting to be taken in,
