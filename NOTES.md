@@ -3,22 +3,30 @@
 ## Open questions
 These were decided without the owner.
 
-- **Does a cookie that's set on the way into a loop count?** It does, as any in that check would, since
-  a browser might send it and get out. So the link is to be checked by hand, and isn't called broken.
-- **Is a digit a "letter" in a misspelled scheme?** It is, as are `+`, `-` and `.`, so htt0: isn't a
-  valid address. Two letters that are swapped, as in htpt:, are two changes, so that's on no report.
+- **Does a hurried link go ahead of its host's other requests?** It doesn't. "As soon as pacing
+  allows" is taken to mean that it joins the host's line at once, so that asking often can't starve
+  the retries, the probe or another client's links. Behind a long line, its answer takes that long.
+- **Is a link counted if it leaves a client's pages, and is back before its check ends?** It's left
+  out of the answer, since it did leave. It still gets its check.
+- **Do hurried 429s have to be a retry delay apart?** They don't, since the ticket asks that only of
+  failures. So three quick rechecks can put a link under "Check by hand". Three that are inconclusive
+  use up its tries in the same way, and it then waits for its regular recheck.
 
 ## Rules that must always hold
 1. No host gets two requests at once, or a request before its pause is over. That goes for every
-   hop of a redirect too, and for the probe.
+   hop of a redirect too, for the probe, and for a link that's hurried, however often.
 2. A link is called broken only after the required number of failures in a row, each at least the
-   retry delay after the one before. Trouble on our own side is never a link's failure. With a probe,
-   no fetch error or timeout counts against a link unless the probe answered afterward.
+   retry delay after the one before, however often it's hurried. Trouble on our own side is never a
+   link's failure. With a probe, no fetch error or timeout counts against a link unless the probe
+   answered afterward.
 3. A client's report lists only links that are still on that client's pages, and only those pages.
 4. A link that's broken, moved or to be checked by hand is on the report of every client who has it,
    under just one heading, with every page that has it.
 5. Following redirects always ends, and a loop is reported as a loop.
 6. A link that's on many pages, or on many clients' sites, is checked once for all of them.
+7. No answer to a recheck rests on a check whose first request was sent before its line.
+8. No check that a hurried link is owed is lost while the link is on a page. A crash never keeps a
+   page's change and loses its checks.
 
 ## Other rules
 - Links are the `href` of a, area and link, and the `src` of img, script, iframe, embed, audio, video,
@@ -27,7 +35,8 @@ These were decided without the owner.
 - Other schemes, such as mailto:, are ignored, as are preconnect, dns-prefetch and pingback links. A
   redirect to another scheme counts as working, and isn't followed.
 - But `file:` isn't a valid address, and nor is a scheme that's one added, dropped or changed letter
-  from http or https, in any case. A redirect to one is a failure.
+  from http or https, in any case. A redirect to one is a failure. A digit, `+`, `-` or `.` counts as
+  a letter there, and two swapped letters, as in htpt:, are two changes.
 - An href that isn't an address is listed at once, under its own heading, and isn't called broken.
   So are a few that a browser would mend: a shorthand IP address such as 127.1, a control character,
   and a user's name with a space or an @ in it. A redirect to any of those is a failure.
@@ -64,13 +73,28 @@ These were decided without the owner.
   process behind, which is logged. `#top`, `#/…`, `#!…` and `#:~:text=…` always work. So does an
   anchor with `=` before any `:~:`, but `%3D` isn't taken for `=`.
 - A link's anchor is carried through redirects, unless one has a `#` of its own.
-- One success takes a broken link off the reports. Saving a page again doesn't hurry a check.
+- A cookie that's set on the way into a loop counts as the loop's.
+- One success takes a broken link off the reports.
+- A link leads to its own address, and to any that its latest success or failure, or a check under
+  way, was redirected to. A 21st redirect isn't followed, so it leads nowhere.
+- A line changes its page if it deletes it, if the client doesn't have it yet, or if its set of anchors
+  differs. That hurries every client's links that lead to the page. Other edits hurry nothing.
+- A recheck hurries the client's listed links, all of them, or those that lead to an address. Its
+  answer is printed once each has had its check, and the client's report is on disk.
+- A hurried link is owed a check whose first request is sent after the line. A failure that's too soon
+  to count doesn't put off the retry. The next run makes the checks that are still owed.
+- `"listed"` goes by what the worker knows, which may be two seconds ahead of the report on disk.
+- In a line, a `page`, `html` or `recheck` that's null is taken to be absent.
+- Answers are printed as their rechecks finish, which may not be the order of their lines. A link that
+  leaves the client's pages while its error waits for the probe is left out.
+- The work goes on if nobody is reading the answers. One that can't be printed is logged.
 - A report's file is rewritten only when its text changes.
 - Only one worker can use a folder. A damaged file there stops the worker, and is left alone.
 - What a folder holds isn't judged again when it's opened. A saved failure counts until its link next
   works, even if it's from a run without a probe, or from an older version. A saved page keeps the
-  links that were read from it until it's sent again.
-- A crash can lose the last two seconds of pages, of hosts' Retry-After pauses and of checks that
+  links that were read from it until it's sent again. If an older version saved it, without its
+  anchors, that counts as a change. Such a folder's redirects are learned at each link's next check.
+- A crash can lose the last two seconds of lines, of hosts' Retry-After pauses and of checks that
   clear a link's failures or 429s. It can lose the last minute of other checks, which are made again,
   but none that has changed a report. A signal loses only input that was still waiting to be taken in,
   the answers to requests that were under way, and errors that were waiting for the probe. Sending a
