@@ -139,5 +139,12 @@ pub fn History.is_undecided(self, policy: Policy) -> Bool {
 
 pub fn History.next_check(self, now: Moment, policy: Policy) -> Moment {
   checked_at = @checked_at else return now
-  checked_at + if @is_undecided(policy) { policy.retry_delay } else { policy.recheck_delay }
+  if not @is_undecided(policy) { return checked_at + policy.recheck_delay }
+
+  // A failure that came too soon to count doesn't put off the retry.
+  if @inconclusive_in_a_row == 0 and @failed_at.last() is some(counted_at) {
+    return counted_at + policy.retry_delay
+  }
+
+  checked_at + policy.retry_delay
 }

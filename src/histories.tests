@@ -87,3 +87,14 @@ test "an undecided link is retried soon, and any other waits for its recheck" {
   expect failing_at([0, 10, 20]).next_check(now, policy) == minute(20) + 24h
   expect after([(20, :works)]).next_check(now, policy) == minute(20) + 24h
 }
+
+test "a failure that's too soon to count doesn't put off the retry" {
+  now = minute(19)
+  expect failing_at([0, 4, 9]).next_check(now, policy) == minute(10)
+  expect failing_at([0, 9, 10, 19]).next_check(now, policy) == minute(20)
+  expect after([(0, not_found), (2, :throttled), (9, not_found)]).next_check(now, policy)
+    == minute(10)
+
+  // A link that's already broken has no retry, and its recheck goes by its last check.
+  expect failing_at([0, 10, 20, 21]).next_check(now, policy) == minute(21) + 24h
+}
