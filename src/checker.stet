@@ -5,12 +5,9 @@ import ./histories { Finding, History, Policy }
 import ./links { Link, host_of }
 import ./pacing { Pacer, Visit }
 import ./replies { Failure, Reply }
+import ./schedules { Schedule }
 import ./sites { Client, Sites }
 import ./trails { Outcome, Trail }
-
-data Appointment { at: Moment, link: Link }
-
-fn is_earlier(a: Appointment, b: Appointment) -> Bool { a.at < b.at }
 
 // A fetch error or a timeout, which is held until the probe shows whether we were offline.
 data HeldError { link: Link, failure: Failure, at: Moment }
@@ -23,7 +20,7 @@ pub type Checker {
   probe: Text?,  // an address that's always up
   pub readonly sites: Sites = Sites.new(),
   histories: Map<Link, History> = Map(),
-  schedule: Heap<Appointment> = Heap(),
+  schedule: Schedule = Schedule.new(),
   // The trails that share each address's request.
   queued: Map<Text, List<Trail>> = Map(),
   fetching: Map<Text, List<Trail>> = Map(),
@@ -134,7 +131,7 @@ pub fn Checker.update_page(edit self, client: Client, address: Str, take page: P
 }
 
 fn Checker.book(edit self, link: Link, take history: History, now: Moment) {
-  @schedule.push(Appointment { at: history.next_check(now, @policy), link }, is_earlier)
+  @schedule.book(link, history.next_check(now, @policy))
   @histories[link] = history
 }
 
@@ -197,10 +194,7 @@ pub fn Checker.start_request(edit self, now: Moment) -> Text? {
 fn Checker.begin_due_checks(edit self, now: Moment) {
   claim identical(@fetching, old @fetching)
 
-  while @schedule.peek() is some(first) and first.at <= now {
-    due = @schedule.pop(is_earlier) else panic("the schedule has a first appointment")
-    @enqueue(Trail.new(due.link))
-  }
+  while @schedule.take_due(now) is some(link) { @enqueue(Trail.new(link)) }
 }
 
 // Every hop comes through here, whether it's a link's first or a redirect's.
@@ -304,7 +298,7 @@ fn Checker.conclude(edit self, link: Link, outcome: Outcome, ended_at: Moment) {
 
 // When there may next be a request to start, if no page or reply comes first.
 pub fn Checker.next_wake(self) -> Moment? {
-  [@schedule.peek()?.at, @pacer.next_turn()?.at].filter_map(at => at).min()
+  [@schedule.first_due_at(), @pacer.next_turn()?.at].filter_map(at => at).min()
 }
 
 // Call this when no more pages will come. The checks that are due and the retries go on, but no
@@ -312,10 +306,7 @@ pub fn Checker.next_wake(self) -> Moment? {
 pub fn Checker.wind_down(edit self, now: Moment) {
   @is_winding_down = true
   @begin_due_checks(now)
-  @schedule.retain(
-    due => @sites.has_link(due.link) and @histories[due.link].is_undecided(@policy),
-    is_earlier,
-  )
+  @schedule.retain(link => @sites.has_link(link) and @histories[link].is_undecided(@policy))
 }
 
 pub fn Checker.is_finished(self) -> Bool {

@@ -63,7 +63,8 @@ fn Bench.restart(edit self) {
 // with two it would be checked twice.
 fn Checker.checks_of(self, wanted: Link) -> Int {
   trails = (@queued.values() + @fetching.values()).flat_map(shared => shared)
-  @schedule.unordered().count(due => due.link == wanted)
+  booked = if @schedule.due_at(wanted) is none { 0 } else { 1 }
+  booked
     + trails.count(trail => trail.link == wanted)
     + (@unprobed + @probing).count(error => error.link == wanted)
 }
