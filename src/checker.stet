@@ -5,12 +5,13 @@ import ./histories { Finding, History, Policy }
 import ./links { Link, host_of }
 import ./pacing { Pacer, Visit }
 import ./replies { Failure, Reply }
+import ./routes { Routes }
 import ./schedules { Schedule }
 import ./sites { Client, Sites }
 import ./trails { Outcome, Trail }
 
 // A fetch error or a timeout, which is held until the probe shows whether we were offline.
-data HeldError { link: Link, failure: Failure, at: Moment }
+data HeldError { trail: Trail, failure: Failure, at: Moment }
 
 // A link that has a history is in just one of `schedule`, `queued`, `fetching`, `unprobed` and
 // `probing`. If it leaves the last page that had it, it's forgotten when its turn comes.
@@ -20,6 +21,8 @@ pub type Checker {
   probe: Text?,  // an address that's always up
   pub readonly sites: Sites = Sites.new(),
   histories: Map<Link, History> = Map(),
+  // Where each link leads, going by its history and by any check that's under way.
+  routes: Routes = Routes.new(),
   schedule: Schedule = Schedule.new(),
   // The trails that share each address's request.
   queued: Map<Text, List<Trail>> = Map(),
@@ -132,7 +135,17 @@ pub fn Checker.update_page(edit self, client: Client, address: Str, take page: P
 
 fn Checker.book(edit self, link: Link, take history: History, now: Moment) {
   @schedule.book(link, history.next_check(now, @policy))
+  @remember(link, history)
+}
+
+fn Checker.remember(edit self, link: Link, take history: History) {
+  @routes.set(link, history.redirects)
   @histories[link] = history
+}
+
+fn Checker.forget(edit self, link: Link) {
+  @histories.swap_remove(link)
+  @routes.remove(link)
 }
 
 // Returns an address that may be fetched now, if there is one. Pass its reply to `finish_request`.
@@ -165,16 +178,16 @@ pub fn Checker.start_request(edit self, now: Moment) -> Text? {
     trails = @queued.swap_remove(turn.address) else panic("a queued address has its trails")
     wanted = trails.filter(trail => @sites.has_link(trail.link))
     for trail in trails {
-      if not @sites.has_link(trail.link) { @histories.swap_remove(trail.link) }
+      if not @sites.has_link(trail.link) { @forget(trail.link) }
     }
 
     is_probe = turn.address == @probe
     if is_probe {
       for error in replace(edit @unprobed, []) {
-        if @sites.has_link(error.link) {
+        if @sites.has_link(error.trail.link) {
           @probing.push(error)
         } else {
-          @histories.swap_remove(error.link)
+          @forget(error.trail.link)
         }
       }
     }
@@ -200,6 +213,7 @@ fn Checker.begin_due_checks(edit self, now: Moment) {
 // Every hop comes through here, whether it's a link's first or a redirect's.
 fn Checker.enqueue(edit self, take trail: Trail) {
   address = copy trail.current.address
+  @routes.add(trail.link, address)
   if not @queued.has(address) { @pacer.add(address) }
   @queued.get_or_insert(address, []).push(trail)
 }
@@ -262,7 +276,7 @@ pub fn Checker.finish_request(edit self, address: Str, reply: Reply, now: Moment
   for error in probed {
     invariant @has_counted_resets(old self)
 
-    @conclude(error.link, if is_online { :failed(error.failure) } else { :inconclusive }, error.at)
+    @conclude(error.trail, if is_online { :failed(error.failure) } else { :inconclusive }, error.at)
   }
 
   for waiting in take trails {
@@ -271,26 +285,27 @@ pub fn Checker.finish_request(edit self, address: Str, reply: Reply, now: Moment
     var trail = waiting
     match trail.advance(reply.answer) {
       some(:failed(failure)) if failure.may_be_ours() and @probe is not none =>
-        @hold(HeldError { link: trail.link, failure, at: now })
-      some(outcome) => @conclude(trail.link, outcome, now)
+        @hold(HeldError { trail, failure, at: now })
+      some(outcome) => @conclude(trail, outcome, now)
       none => @enqueue(trail)
     }
   }
 
-  if is_online { [] } else { probed.map(error => error.link) }
+  if is_online { [] } else { probed.map(error => error.trail.link) }
 }
 
-fn Checker.conclude(edit self, link: Link, outcome: Outcome, ended_at: Moment) {
+fn Checker.conclude(edit self, trail: Trail, outcome: Outcome, ended_at: Moment) {
   claim @has_counted_resets(old self)
 
-  var history = @histories.swap_remove(link) else panic("a link that's being checked has a history")
-  if not @sites.has_link(link) { return }
+  link = trail.link
+  if not @sites.has_link(link) { return @forget(link) }
 
+  var history = @histories.swap_remove(link) else panic("a link that's being checked has a history")
   if history.is_failing() and outcome is :works | :moved(_) { @resets += 1 }
   if history.is_throttled() and outcome is :works | :moved(_) | :failed(_) { @resets += 1 }
-  history.record(outcome, ended_at, @policy)
+  history.record(outcome, ended_at, @policy, trail.redirects())
   if @is_winding_down and not history.is_undecided(@policy) {
-    @histories[link] = history
+    @remember(link, history)
   } else {
     @book(link, history, ended_at)
   }

@@ -66,7 +66,7 @@ fn Checker.checks_of(self, wanted: Link) -> Int {
   booked = if @schedule.due_at(wanted) is none { 0 } else { 1 }
   booked
     + trails.count(trail => trail.link == wanted)
-    + (@unprobed + @probing).count(error => error.link == wanted)
+    + (@unprobed + @probing).count(error => error.trail.link == wanted)
 }
 
 test "clients and anchors share one request" {
@@ -248,6 +248,69 @@ test "the probe isn't asked for a link that has been removed" {
   bench.publish("ann", [])
   bench.run(100)
   expect bench.log() == "a/1@0" and bench.checker.histories.is_empty()
+}
+
+fn Bench.leading_to(self, short: Str) -> List<Text> {
+  found = @checker.routes.leading_to(link(short).address)
+  found.map(each_link => copy each_link.text().trim_prefix("http://")).sorted()
+}
+
+fn detour(short: Str) -> Answer { :redirect("http://{short}", false, false) }
+
+test "a link leads to its own address and through its redirects, until it's forgotten" {
+  var bench = Bench {}
+  bench.answers["a/1"] = detour("b/1#y")
+  bench.answers["b/1"] = detour("c/1")
+  bench.answers["c/1"] = each(Answer.opaque, :failed(:status(404)))
+  bench.publish("ann", ["a/1", "a/1#x", "b/1"])
+  bench.run(20)
+  if each(false, true) { bench.restart() }
+  expect bench.leading_to("a/1") == ["a/1", "a/1#x"]
+  expect bench.leading_to(each("b/1", "c/1")) == ["a/1", "a/1#x", "b/1"]
+
+  bench.publish("ann", ["b/1"])
+  bench.run(3700)
+  expect bench.leading_to("a/1").is_empty() and bench.leading_to("c/1") == ["b/1"]
+}
+
+test "a check's redirects count while it's under way, and afterward only if it works or fails" {
+  (answer, is_conclusive) = each<(Answer, Bool)>(
+    (:opaque, true),
+    (:failed(:status(404)), true),
+    (:throttled, false),
+    (:inconclusive, false),
+  )
+  var bench = Bench {}
+  bench.answers["a/1"] = detour("b/1")
+  bench.publish("ann", ["a/1"])
+  bench.run(10)
+
+  bench.answers["a/1"] = detour("c/1")
+  bench.answers["c/1"] = answer
+  bench.held.add("c/1")
+  bench.run(60)
+  expect bench.leading_to("b/1") == ["a/1"] and bench.leading_to("c/1") == ["a/1"]
+
+  bench.held.clear()
+  bench.run(1)
+  expect bench.leading_to("b/1").is_empty() == is_conclusive
+  expect bench.leading_to("c/1").is_empty() != is_conclusive
+}
+
+test "an error's redirects count while it waits for the probe, and afterward if that's answered" {
+  is_online = each(false, true)
+  var bench = bench_with_probe("up/")
+  bench.answers["a/1"] = detour("b/1")
+  bench.answers["b/1"] = no_host
+  bench.answers["up/"] = if is_online { :opaque } else { no_host }
+  bench.held.add("up/")
+  bench.publish("ann", ["a/1"])
+  bench.run(10)
+  expect bench.leading_to("b/1") == ["a/1"]
+
+  bench.held.clear()
+  bench.run(1)
+  expect bench.leading_to("b/1").is_empty() != is_online
 }
 
 table Spot | short: Str {

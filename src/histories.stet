@@ -24,9 +24,10 @@ pub type History {
   checked_at: Moment? = none,
   failed_at: List<Moment> = [],  // the latest failures that counted, since the link last worked
   last_failure: Failure? = none,
-  moved_to: Link? = none,          // as of the last time that it worked
-  inconclusive_in_a_row: Int = 0,  // counting the throttled ones
-  times_throttled: Int = 0,        // since the last success or failure
+  moved_to: Link? = none,                   // as of the last time that it worked
+  inconclusive_in_a_row: Int = 0,           // counting the throttled ones
+  times_throttled: Int = 0,                 // since the last success or failure
+  pub readonly redirects: List<Text> = [],  // where the last success or failure was redirected to
 }
 
 pub History is Bytes
@@ -37,7 +38,13 @@ pub fn History.new() -> History {
   History {}
 }
 
-pub fn History.record(edit self, outcome: Outcome, now: Moment, policy: Policy) {
+pub fn History.record(
+  edit self,
+  outcome: Outcome,
+  now: Moment,
+  policy: Policy,
+  redirects: [Text] = [],
+) {
   // Only a failure adds to the count, and by one at most. A link that works starts from nothing.
   claim match outcome {
     :failed(_) => @failed_at == old @failed_at
@@ -58,6 +65,9 @@ pub fn History.record(edit self, outcome: Outcome, now: Moment, policy: Policy) 
     @failed_at == (old @failed_at + [now]).last_items(policy.failures_needed)
   }
 
+  // A check that says nothing about the link doesn't change where it leads.
+  claim @redirects == if outcome is :throttled | :inconclusive { old @redirects } else { redirects }
+
   @checked_at = now
   @inconclusive_in_a_row = if outcome is :throttled | :inconclusive {
     @inconclusive_in_a_row + 1
@@ -66,13 +76,14 @@ pub fn History.record(edit self, outcome: Outcome, now: Moment, policy: Policy) 
   }
 
   match outcome {
-    :works => self = History { checked_at: now }
-    :moved(target) => self = History { checked_at: now, moved_to: target }
+    :works => self = History { checked_at: now, redirects }
+    :moved(target) => self = History { checked_at: now, moved_to: target, redirects }
     :throttled => @times_throttled += 1
     :inconclusive => {}
     :failed(failure) => {
       @times_throttled = 0
       @last_failure = failure
+      @redirects = redirects
       if @failed_at.last() is some(previous) and now - previous < policy.retry_delay { return }
       @failed_at = copy (@failed_at + [now]).last_items(policy.failures_needed)
     }

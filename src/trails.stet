@@ -23,6 +23,11 @@ pub type Trail {
 
 pub fn Trail.new(link: Link) -> Trail { Trail { link, current: link } }
 
+// The addresses that this check has been redirected to so far.
+pub fn Trail.redirects(self) -> List<Text> {
+  if @visited.is_empty() { [] } else { @visited[1..] + [@current.address] }
+}
+
 // Takes the answer for `current`. Returns none if there's another hop to fetch.
 pub fn Trail.advance(edit self, answer: Answer) -> Outcome? {
   claim @link == old @link
