@@ -30,6 +30,10 @@ pub type Checker {
   // The errors that wait for the probe's next request, and for the one that's under way.
   unprobed: List<HeldError> = [],
   probing: List<HeldError> = [],
+  // The lines that hurry links are numbered from 1. A hurried link is owed a check until it has had
+  // one that began after the latest line to hurry it.
+  pub readonly last_hurry: Int = 0,
+  owed: Map<Link, Int> = Map(),
   is_winding_down: Bool = false,
   pub readonly resets: Int = 0,  // how many times a link's failures or its 429s have been cleared
 }
@@ -130,11 +134,24 @@ pub fn Checker.update_page(edit self, client: Client, address: Str, take page: P
     }
   }
 
+  if documents.is_change(@sites.page(client, address), page) {
+    @hurry(@routes.leading_to(address), now)
+  }
+
   @sites.update(client, address, page)
 }
 
+// A link that isn't in the schedule has a check that will either serve, or be followed by another.
+fn Checker.hurry(edit self, hurried: [Link], now: Moment) {
+  @last_hurry += 1
+  for link in hurried {
+    @owed[link] = @last_hurry
+    if @schedule.due_at(link) is some(at) and at > now { @schedule.book(link, now) }
+  }
+}
+
 fn Checker.book(edit self, link: Link, take history: History, now: Moment) {
-  @schedule.book(link, history.next_check(now, @policy))
+  @schedule.book(link, if @owed.has(link) { now } else { history.next_check(now, @policy) })
   @remember(link, history)
 }
 
@@ -146,6 +163,7 @@ fn Checker.remember(edit self, link: Link, take history: History) {
 fn Checker.forget(edit self, link: Link) {
   @histories.swap_remove(link)
   @routes.remove(link)
+  @owed.swap_remove(link)
 }
 
 // Returns an address that may be fetched now, if there is one. Pass its reply to `finish_request`.
@@ -176,7 +194,7 @@ pub fn Checker.start_request(edit self, now: Moment) -> Text? {
   @begin_due_checks(now)
   while @pacer.next_turn() is some(turn) and turn.at <= now {
     trails = @queued.swap_remove(turn.address) else panic("a queued address has its trails")
-    wanted = trails.filter(trail => @sites.has_link(trail.link))
+    var wanted = trails.filter(trail => @sites.has_link(trail.link))
     for trail in trails {
       if not @sites.has_link(trail.link) { @forget(trail.link) }
     }
@@ -197,6 +215,7 @@ pub fn Checker.start_request(edit self, now: Moment) -> Text? {
       continue
     }
 
+    for edit trail in wanted { trail.note_request(@last_hurry) }
     @fetching[turn.address] = wanted
     return @pacer.start(turn.host, now) else panic("the pacer allows the turn that it proposed")
   }
@@ -304,7 +323,8 @@ fn Checker.conclude(edit self, trail: Trail, outcome: Outcome, ended_at: Moment)
   if history.is_failing() and outcome is :works | :moved(_) { @resets += 1 }
   if history.is_throttled() and outcome is :works | :moved(_) | :failed(_) { @resets += 1 }
   history.record(outcome, ended_at, @policy, trail.redirects())
-  if @is_winding_down and not history.is_undecided(@policy) {
+  if @owed.get(link) is some(hurry) and hurry <= trail.began_after { @owed.swap_remove(link) }
+  if @is_winding_down and not history.is_undecided(@policy) and not @owed.has(link) {
     @remember(link, history)
   } else {
     @book(link, history, ended_at)
@@ -316,8 +336,8 @@ pub fn Checker.next_wake(self) -> Moment? {
   [@schedule.first_due_at(), @pacer.next_turn()?.at].filter_map(at => at).min()
 }
 
-// Call this when no more pages will come. The checks that are due and the retries go on, but no
-// regular recheck is booked, so the work ends.
+// Call this when no more pages will come. The checks that are due or owed and the retries go on,
+// but no regular recheck is booked, so the work ends.
 pub fn Checker.wind_down(edit self, now: Moment) {
   @is_winding_down = true
   @begin_due_checks(now)

@@ -313,6 +313,82 @@ test "an error's redirects count while it waits for the probe, and afterward if 
   expect bench.leading_to("b/1").is_empty() != is_online
 }
 
+// Deletes a page of a client who has no links, which is always a change.
+fn Bench.change(edit self, short: Str) {
+  @checker.update_page("owner", link(short).address, none, @now())
+}
+
+test "a change hurries every client's links that lead to the page, and no others" {
+  var bench = Bench {}
+  bench.answers["a/1"] = detour("b/1")
+  for short in ["b/1", "c/1"] { bench.answers[short] = :opaque }
+  bench.publish("ann", ["a/1", "c/1"])
+  bench.publish("bob", ["b/1#x"])
+  bench.run(10)
+  bench.requests.clear()
+  bench.change("b/1")
+  bench.run(100)
+  expect bench.log() == "a/1@10 b/1@10 b/1@13"
+}
+
+test "a check that hasn't sent its first request serves, however many lines ask" {
+  var bench = Bench {}
+  for short in ["a/1", "a/2"] { bench.answers[short] = :opaque }
+  bench.publish("ann", ["a/1", "a/2"])
+  for _ in 0..3 {
+    bench.change("a/2")
+    bench.run(1)
+  }
+
+  bench.run(100)
+  expect bench.log() == "a/1@0 a/2@3"
+}
+
+test "a check that has sent its first request finishes, and one more follows" {
+  var bench = Bench {}
+  bench.answers["a/1"] = detour("a/2")
+  bench.answers["a/2"] = :opaque
+  bench.held.add("a/2")
+  bench.publish("ann", ["a/1"])
+  bench.run(each(2, 5))  // Its second request is waiting, or is under way.
+  bench.change(each("a/1", "a/2"))
+  bench.change("a/2")
+  if each(false, true) { bench.checker.wind_down(bench.now()) }
+  bench.run(6 - bench.seconds)
+  bench.held.clear()
+  bench.run(100)
+  expect bench.log() == "a/1@0 a/2@3 a/1@9 a/2@12"
+}
+
+test "an error that's waiting for the probe gets its verdict, and then another check" {
+  var bench = bench_with_probe("up/")
+  bench.answers["a/1"] = no_host
+  bench.held.add("up/")
+  bench.publish("ann", ["a/1"])
+  bench.run(5)
+  bench.change("a/1")
+  bench.answers["a/1"] = :opaque
+  bench.run(5)
+  bench.held.clear()
+  bench.run(100)
+  expect bench.log() == "a/1@0 up/@1 a/1@11"
+}
+
+test "hurrying a failing link neither confirms it sooner nor puts off its retries" {
+  var bench = Bench {}
+  bench.publish("ann", ["a/1"])
+  for _ in 0..2 {
+    bench.run(25)
+    bench.change("a/1")
+  }
+
+  bench.run(72)
+  expect bench.checker.findings().is_empty()
+  bench.run(1)
+  expect bench.checker.findings().has(link("a/1"))
+  expect bench.log() == "a/1@0 a/1@25 a/1@50 a/1@61 a/1@122"
+}
+
 table Spot | short: Str {
   a1       | "a/1"
   a2       | "a/2"

@@ -3,7 +3,14 @@ import html
 import ./links { Link }
 
 // What a page links to, each once. `malformed` has the hrefs that aren't addresses, as written.
-pub data Page { links: Set<Link> = Set(), malformed: Set<Text> = Set() }
+// `anchors` is none in a page that was saved before they were kept.
+pub data Page { links: Set<Link> = Set(), malformed: Set<Text> = Set(), anchors: Set<Text>? = none }
+
+// Whether going from one version of a page to the next may mend or break a link to it. None is a
+// page that isn't there.
+pub fn is_change(previous: read Page?, next: read Page?) -> Bool {
+  next is none or previous?.anchors is none or previous?.anchors != next?.anchors
+}
 
 table link_attribute(tag: Str) -> Str? {
   "a" or "area" or "link"                   => "href"
@@ -22,9 +29,10 @@ fn written_link(tag: html.Tag) -> Str? {
 }
 
 pub fn read_page(address: Str, source: Str) -> Page {
-  var written = Set<Text>(), base_href: Text? = none
+  var written = Set<Text>(), anchors = Set<Text>(), base_href: Text? = none
   for token in html.tokenizer(source) {
     :start(tag) = token else continue
+    add_anchors(edit anchors, tag)
     if written_link(tag) is some(href) { written.add(href) }
     if tag.name == "base" and base_href is none { base_href = tag.get("href") }
   }
@@ -36,7 +44,7 @@ pub fn read_page(address: Str, source: Str) -> Page {
     address
   }
 
-  var page = Page {}
+  var page = Page { anchors }
   for href in written {
     match links.resolve(base, href) {
       :web(link) => page.links.add(link)
@@ -48,12 +56,16 @@ pub fn read_page(address: Str, source: Str) -> Page {
   page
 }
 
+fn add_anchors(edit names: Set<Text>, tag: html.Tag) {
+  if tag.get("id") is some(id) { names.add(id) }
+  if tag.name == "a" and tag.get("name") is some(name) { names.add(name) }
+}
+
 pub fn read_anchors(source: Str, is_xhtml: Bool = false) -> Set<Text> {
   var names = Set<Text>(), rest = source, tokens = html.tokenizer(source)
   while tokens.next() is some(token) {
     :start(tag) = token else continue
-    if tag.get("id") is some(id) { names.add(id) }
-    if tag.name == "a" and tag.get("name") is some(name) { names.add(name) }
+    add_anchors(edit names, tag)
 
     // In XHTML, <script/> is a whole element. The tokenizer would take what follows for its text.
     if is_xhtml and tag.is_self_closing {

@@ -30,7 +30,8 @@ test "what a visitor can't follow isn't a link" {
     `<link rel="dns-prefetch" href="https://fonts.example">`,
     `<link rel="pingback" href="/xmlrpc.php">`,
   )
-  expect read_page("https://a.example/", source) == Page {}
+  page = read_page("https://a.example/", source)
+  expect page.links.is_empty() and page.malformed.is_empty()
 }
 
 test "the first base applies to the whole page" {
@@ -51,6 +52,24 @@ test "an anchor is any element's id, or the name of an <a>" {
   names = read_anchors(`<h2 id=Fees><a name=old><p id="é"><input name=q><!-- <p id=gone> -->`)
   expect has_anchor(names, each("Fees", "old", "%C3%A9", "Fees:~:text=ten"))
   expect not has_anchor(names, each("fees", "q", "gone", "%FF", "gone:~:text=ten"))
+}
+
+fn version(source: Str) -> Page { read_page("https://a.example/", source) }
+
+test "a page changes if it's new or deleted, or if its set of anchors differs" {
+  page = version("<h2 id=fees><a name=old>")
+  expect is_change(none, page) and is_change(page, none) and is_change(none, none)
+  expect is_change(none, version(""))
+  for source in ["<h2 id=fees>", "<h2 id=Fees><a name=old>", "<h2 id=fees><a name=old id=new>"] {
+    expect is_change(page, version(source))
+  }
+
+  expect not is_change(page, version("<p id=old>Text<a name=fees href=x><p id=old><input name=q>"))
+  expect not is_change(version(""), version("<a href=x>"))
+}
+
+test "a page that was saved without its anchors changes with its next version" {
+  expect is_change(Page {}, version(""))
 }
 
 test "in HTML, as in a browser, <script/> runs to the next </script>" {

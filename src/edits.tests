@@ -1,7 +1,7 @@
 import ./links { Link }
 
 test "a line gives a page's links, under one spelling of its address" {
-  page = Page { links: Set.of([Link { address: "https://a.example/x" }]) }
+  page = Page { links: Set.of([Link { address: "https://a.example/x" }]), anchors: Set() }
   expect parse(`{"client":"ann","page":"HTTPS://A.example#top","html":"<a href=x>","editor":"bob"}`)
     == Edit { client: "ann", address: "https://a.example/", page }
 }

@@ -86,10 +86,14 @@ fn is_just_over(pause: Duration, least: Duration) -> Bool { least <= pause < lea
 
 // A line of input, for a page of the site CLIENT.example.
 fn page(client: Str, name: Str, hrefs: [Str]) -> Text {
+  page_with(client, name, hrefs.map(href => "<a href='{href}'>").join(""))
+}
+
+fn page_with(client: Str, name: Str, source: Str) -> Text {
   json.object()
       .put("client", client)
       .put("page", "http://{client}.example/{name}")
-      .put("html", hrefs.map(href => "<a href='{href}'>").join(""))
+      .put("html", source)
       .finish()
     + "\n"
 }
@@ -782,6 +786,64 @@ test "whatever fails, the next run's report matches the pages that were saved" w
     report = report_of("ann")
     expect report.contains("Broken (1)")
     if edited.exit_code == 0 or has_dropped_old { expect report.contains("/new") }
+  })
+}
+
+const not_found = "HTTP/1.1 404 Not Found\n\n"
+
+// Serves two sites, and returns their pages. /prices is missing, and /old has moved.
+fn first_versions() -> Text {
+  Web.serve("http://ann.example/team", html(""))
+  Web.serve("http://ann.example/help", redirect(302, "/faq"))
+  Web.serve("http://ann.example/faq", html("<h2 id=fees>"))
+  Web.serve("http://ann.example/news", html("<p id=latest>Monday"))
+  Web.serve("http://b.example/old", redirect(301, "/new"))
+  Web.serve("http://b.example/new", html(""))
+  page("ann", "", ["/prices", "/team", "/help#fees", "/news", "http://b.example/old"])
+    + page_with("ann", "faq", "<h2 id=fees>")
+    + page_with("ann", "news", "<p id=latest>Monday")
+    + page("bob", "", ["http://ann.example/team"])
+}
+
+// Ann publishes /prices, deletes /team and renames an anchor. /news fails, but hasn't changed.
+fn second_versions() -> Text {
+  Web.serve("http://ann.example/prices", html(""))
+  Web.serve("http://ann.example/team", not_found)
+  Web.serve("http://ann.example/faq", html("<h2 id=parking>"))
+  Web.serve("http://ann.example/news", not_found)
+  page_with("ann", "prices", "<p>Prices")
+    + deletion("ann", "team")
+    + page_with("ann", "faq", "<h2 id=parking>")
+    + page_with("ann", "news", "<p id=latest>Tuesday")
+}
+
+const report_of_second_versions = """
+  Link report for ann
+
+  Broken (2)
+    http://ann.example/help#fees
+      the page has no anchor #fees
+      on http://ann.example/
+    http://ann.example/team
+      HTTP 404
+      on http://ann.example/
+
+  Moved permanently (1)
+    http://b.example/old
+      now at http://b.example/new
+      on http://ann.example/
+
+  """
+
+test "a page that's published, deleted or given other anchors has its links checked again"
+    with scenarios {
+  with_tool(() => {
+    expect run_command(usual, input: first_versions()) == CommandResult {}
+    expect report_of("ann").contains("Broken (1)\n  http://ann.example/prices\n")
+
+    expect run_command(usual, input: second_versions()) == CommandResult {}
+    expect report_of("ann") == report_of_second_versions
+    expect report_of("bob").contains("Broken (1)\n  http://ann.example/team\n")
   })
 }
 

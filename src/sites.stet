@@ -46,6 +46,10 @@ pub fn Sites.all_links(self) -> List<Link> {
   @page_counts.keys()
 }
 
+pub fn Sites.page(self, client: Client, address: Str) -> read Page? {
+  (try @by_client.get(client)).pages.get(address)
+}
+
 pub fn Sites.has_link(self, link: Link) -> Bool {
   // A link is wanted for exactly as long as some client's page has it.
   claim result == any _, site in @by_client {

@@ -13,6 +13,7 @@ pub type Trail {
   pub readonly link: Link,  // as it is on the page
   pub readonly current: Link,  // what to fetch next
   pub readonly visited: List<Text> = [],  // the addresses that have redirected
+  pub readonly began_after: Int = 0,  // the number of the last hurry before its first request
   moved_to: Link? = none,  // where the permanent redirects at the trail's start have led
   is_permanent: Bool = true,  // whether every redirect so far was
   has_cookie: Bool = false,  // whether any of them set one
@@ -22,6 +23,11 @@ pub type Trail {
   claim @visited.size <= 20
 
 pub fn Trail.new(link: Link) -> Trail { Trail { link, current: link } }
+
+// Call this as the request for `current` is sent.
+pub fn Trail.note_request(edit self, last_hurry: Int) {
+  if @visited.is_empty() { @began_after = last_hurry }
+}
 
 // The addresses that this check has been redirected to so far.
 pub fn Trail.redirects(self) -> List<Text> {
