@@ -97,13 +97,17 @@ pub fn Checker.new(policy: Policy, take pacer: Pacer, take probe: Text? = none) 
 }
 
 // What a checker has learned, for the next run to go on from.
-pub data Progress { histories: Map<Link, History> = Map(), pauses: Map<Text, Moment> = Map() }
+pub data Progress {
+  histories: Map<Link, History> = Map(),
+  pauses: Map<Text, Moment> = Map(),
+  owed: Set<Link> = Set(),
+}
 
 pub fn Checker.progress(self, now: Moment) -> Progress {
   // The next run is told of every pause that a host has asked for and is still owed.
   claim pacing.covers(result.pauses, @pacer.visits, now)
 
-  Progress { histories: @histories, pauses: @pacer.asked_pauses(now) }
+  Progress { histories: @histories, pauses: @pacer.asked_pauses(now), owed: Set.of(@owed.keys()) }
 }
 
 // Gives a new checker what an earlier run saved. The two may have been saved at different times.
@@ -118,6 +122,7 @@ pub fn Checker.resume(edit self, take known: Sites, progress: Progress, now: Mom
   @sites = known
   for host, until in progress.pauses { @pacer.finish(host, now, until - now) }
   for link in @sites.all_links() {
+    if progress.owed.has(link) { @owed[link] = @last_hurry }
     @book(link, progress.histories.get(link) else History.new(), now)
   }
 }

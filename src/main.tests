@@ -1,4 +1,5 @@
 // These tests run the real main on a simulated machine, whose fetch command asks a fake web.
+import codec
 import exec
 import io
 import json
@@ -844,6 +845,73 @@ test "a page that's published, deleted or given other anchors has its links chec
     expect run_command(usual, input: second_versions()) == CommandResult {}
     expect report_of("ann") == report_of_second_versions
     expect report_of("bob").contains("Broken (1)\n  http://ann.example/team\n")
+  })
+}
+
+test "the next run makes the checks that a change was owed" with scenarios {
+  (signal, delay) = each<(unix.SignalKind, Duration)>((:term, 100ms), (:term, 2.5s), (:kill, 2.5s))
+  with_tool(() => {
+    _ = run_command(usual, input: first_versions())
+    process = start_command(usual)
+    process.type_text(second_versions())
+    wait(delay)  // The first request is sent after two seconds, and takes one.
+    process.signal(signal)
+    expect process.wait_for_exit(1s) is not none
+
+    expect run_command(usual) == CommandResult {}
+    expect report_of("ann") == report_of_second_versions
+  })
+}
+
+test "whatever fails, a page's change isn't kept without its checks" with scenarios {
+  arguments = "{usual} --failures 1"
+  renamed = page_with("bob", "faq", "<h2 id=parking>")
+  Web.serve("http://bob.example/faq", html("<h2 id=fees>"))
+  with_tool(() => {
+    input = page("ann", "", ["//bob.example/faq#fees"]) + page_with("bob", "faq", "<h2 id=fees>")
+    _ = run_command(arguments, input: input)
+    Web.serve("http://bob.example/faq", html("<h2 id=parking>"))
+    edited = simulate(() => run_command(arguments, input: renamed))
+    were_all_tries_inconclusive = edited.stderr.count("couldn't check") == 3
+
+    // If the page was kept, then sending it again is no change. The link worked before, so it's
+    // listed only if it was checked again, and lacked its anchor or met a fetch command that hung.
+    expect run_command(arguments, input: renamed) == CommandResult {}
+    expect report_of("ann").contains("Broken (1)") or were_all_tries_inconclusive
+  })
+}
+
+// A build from before anchors and redirects were kept wrote these. Ann's home page links to /faq
+// and /help, which both worked, and her /faq is empty.
+const old_folder_time = Moment.from_ms(1_799_328_853_000)
+const old_checks = """
+  nDcOqoNLAE6F2MkeOlUQ5XpkBoIrC8OnZII5BVmIVmh0dHA6Ly9hbm4uZXhhbXBsZS9mYXFAhhMA5WFTZb6HE8i/9OAe
+  SzkQ5XpkBuAAAECCOQVZiFdodHRwOi8vYW5uLmV4YW1wbGUvaGVscECGEwDlYVNlvocTyL/04B64UBDlemQG4AAAQGAe
+  OlUQ5XpkBg==
+  """
+const old_pages = """
+  Ae9Q/YEvPmRTaHR0cDovL2Fubi5leGFtcGxlL4Ikc1C3YoI5BVmIVmh0dHA6Ly9hbm4uZXhhbXBsZS9mYXFAgjkFWYhX
+  aHR0cDovL2Fubi5leGFtcGxlL2hlbHBAYFZodHRwOi8vYW5uLmV4YW1wbGUvZmFxgiRzULdgYA==
+  """
+
+test "in an older folder, a page's next version is a change, and redirects are learned"
+    with scenarios {
+  (faq, help) = ("http://ann.example/faq", "http://ann.example/help")
+  Web.serve(faq, html(""))
+  Web.serve(help, redirect(302, "/faq"))
+  with_tool(() => {
+    write_file("work/checks", codec.from_base64(old_checks) else panic("it's base64"))
+    write_file("work/pages/ann", codec.from_base64(old_pages) else panic("it's base64"))
+    move_clock(old_folder_time - Clock.now())
+    for _ in 0..2 {
+      expect run_command(usual, input: page("ann", "faq", [])) == CommandResult {}
+      expect Web.visits_to(faq).size == 1 and Web.visits_to(help).is_empty()
+    }
+
+    wait(24h)
+    _ = run_command(usual)
+    _ = run_command(usual, input: deletion("ann", "faq"))
+    expect Web.visits_to(help).size == 2
   })
 }
 

@@ -37,6 +37,7 @@ type Worker {
   save_at: Moment?,
   checkpoint_at: Moment? = none,
   saved_findings: Map<Link, Finding>? = none,  // as of this run's last checkpoint
+  saved_hurry: Int = 0,                        // the checker's last, as of then too
   edited_clients: Set<Client> = Set(),
   has_skipped_input: Bool = false,
   stopped_by: CannotRun? = none,
@@ -245,9 +246,13 @@ fn Worker.save(edit self, folder: Folder) {
 
   // A signal mustn't leave the reports half done.
   tasks.uncanceled(forever, () => {
-    // The pages and the findings go first, so that a restart can't take a report back.
+    // The owed checks go before the pages, so that a crash can't keep a change and lose its checks.
+    // The findings and the pages go before the reports, so that a restart can't take one back.
+    if @saved_findings != findings or @saved_hurry != @checker.last_hurry {
+      @save_checkpoint(folder)
+    }
+
     for client in @edited_clients { folder.save_site(client, @checker.sites.by_client[client]) }
-    if @saved_findings != findings { @save_checkpoint(folder) }
 
     for client, site in @checker.sites.by_client {
       folder.save_report(client, reports.report(client, site, findings))
@@ -263,5 +268,6 @@ fn Worker.save_checkpoint(edit self, folder: Folder) {
   checkpoint = Checkpoint { progress, worker_time: @now(), system_time: Clock.now() }
   tasks.uncanceled(forever, () => folder.save_checkpoint(checkpoint))
   @saved_findings = @checker.findings()
+  @saved_hurry = @checker.last_hurry
   @checkpoint_at = none
 }
