@@ -4,6 +4,7 @@ import ./documents { Page }
 import ./histories { Finding, History, Policy }
 import ./links { Link, host_of }
 import ./pacing { Pacer, Visit }
+import ./rechecks { Recheck }
 import ./replies { Failure, Reply }
 import ./routes { Routes }
 import ./schedules { Schedule }
@@ -144,6 +145,21 @@ pub fn Checker.update_page(edit self, client: Client, address: Str, take page: P
   }
 
   @sites.update(client, address, page)
+}
+
+pub fn Checker.recheck(edit self, recheck: Recheck, now: Moment) {
+  require @sites.by_client.has(recheck.client)
+
+  @hurry(@picked_by(recheck), now)
+}
+
+fn Checker.picked_by(self, recheck: Recheck) -> List<Link> {
+  site = @sites.by_client[recheck.client]
+  match recheck.selection {
+    :listed => site.links().keys().filter(link => @histories[link].finding(@policy) is not none)
+    :all => site.links().keys()
+    :leading_to(address) => @routes.leading_to(address).filter(link => site.has_link(link))
+  }
 }
 
 // A link that isn't in the schedule has a check that will either serve, or be followed by another.

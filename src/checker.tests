@@ -1,3 +1,4 @@
+import ./rechecks { Selection }
 import ./replies { Answer }
 
 const policy = Policy { failures_needed: 3, retry_delay: 60s, recheck_delay: 1h }
@@ -387,6 +388,36 @@ test "hurrying a failing link neither confirms it sooner nor puts off its retrie
   bench.run(1)
   expect bench.checker.findings().has(link("a/1"))
   expect bench.log() == "a/1@0 a/1@25 a/1@50 a/1@61 a/1@122"
+}
+
+fn Bench.recheck(edit self, client: Client, selection: Selection) {
+  @checker.recheck(Recheck { client, selection, written: "" }, @now())
+}
+
+test "a recheck hurries the client's own links that it selects" {
+  (selection, expected) = each<(Selection, Text)>(
+    (:listed, "broken/ busy/ guarded/ moved/ new/"),
+    (:all, "broken/ busy/ fine/ guarded/ moved/ new/ unconfirmed/"),
+    (:leading_to("http://new/"), "moved/ new/"),
+    (:leading_to("http://bobs/"), ""),
+  )
+  var bench = Bench {}
+  for short in ["fine/", "new/"] { bench.answers[short] = :opaque }
+  bench.answers["moved/"] = :redirect("http://new/", true, false)
+  bench.answers["bobs/"] = :redirect("http://new/", true, false)
+  bench.answers["guarded/"] = :failed(:status(403))
+  bench.answers["busy/"] = :throttled
+  linked: List<Str> = ["fine/", "broken/", "moved/", "guarded/", "busy/"]
+  bench.publish("ann", linked)
+  bench.publish("bob", ["bobs/"])
+  bench.run(200)
+  bench.publish("ann", linked + ["unconfirmed/"])
+  bench.run(10)
+
+  bench.requests.clear()
+  bench.recheck("ann", selection)
+  bench.run(10)
+  expect bench.requests.map(((short, _)) => copy short).sorted().join(" ") == expected
 }
 
 table Spot | short: Str {

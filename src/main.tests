@@ -108,6 +108,10 @@ fn deletion(client: Str, name: Str) -> Text {
     + "\n"
 }
 
+fn recheck(client: Str, which: Str) -> Text {
+  json.object().put("client", client).put("recheck", which).finish() + "\n"
+}
+
 test "clients share their checks, and each gets its own report" with scenarios {
   Web.serve("http://x.example/old", redirect(301, "//y.example/new"))
   Web.serve("http://y.example/new", html(""))
@@ -912,6 +916,33 @@ test "in an older folder, a page's next version is a change, and redirects are l
     _ = run_command(usual)
     _ = run_command(usual, input: deletion("ann", "faq"))
     expect Web.visits_to(help).size == 2
+  })
+}
+
+test "a recheck needs a client who has sent a page or a deletion, in any run" with scenarios {
+  with_tool(() => {
+    result = run_command(usual, input: recheck("ann", "all") + deletion("ann", ""))
+    expect result
+      == CommandResult { exit_code: 1, stderr: "skipped line 1: \"ann\" has never sent a page\n" }
+    expect run_command(usual, input: recheck("ann", "all")).exit_code == 0
+    expect run_command(usual, input: recheck("anne", "all")).exit_code == 1
+    expect report_of("anne") == "no report"
+  })
+}
+
+test "the next run makes the checks that a recheck was owed, and prints nothing" with scenarios {
+  (signal, delay) = each<(unix.SignalKind, Duration)>((:term, 100ms), (:term, 2.5s), (:kill, 2.5s))
+  with_tool(() => {
+    _ = run_command(usual, input: page("ann", "", ["/a", "/b"]))
+    for name in ["a", "b"] { Web.serve("http://ann.example/{name}", html("")) }
+    process = start_command(usual)
+    process.type_text(recheck("ann", "listed"))
+    wait(delay)
+    process.signal(signal)
+    expect process.wait_for_exit(1s) is not none and process.stdout() == ""
+
+    expect run_command(usual) == CommandResult {}
+    expect report_of("ann") == all_clear("ann")
   })
 }
 

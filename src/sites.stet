@@ -15,6 +15,14 @@ pub data Site { pages: Map<Text, Page> = Map() }
 
 pub Site is Bytes { is_saved = true }
 
+pub fn Site.links(self) -> Set<Link> {
+  var found = Set<Link>()
+  for _, page in @pages { found.add_all(page.links) }
+  found
+}
+
+pub fn Site.has_link(self, link: Link) -> Bool { @pages.any((_, page) => page.links.has(link)) }
+
 pub type Sites {
   pub readonly by_client: Map<Client, Site> = Map(),
   page_counts: Map<Link, Int> = Map(),  // how many pages have each link, among all clients

@@ -10,6 +10,7 @@ import ./folders { Checkpoint, Folder }
 import ./histories { Finding, Policy }
 import ./links { Link }
 import ./pacing { Pacer }
+import ./rechecks { Recheck }
 import ./replies { Reply }
 import ./reports
 import ./sites { Client, Sites }
@@ -25,6 +26,7 @@ pub data Options { fetcher: Fetcher, policy: Policy, gap: Duration, jobs: Size, 
 
 type Event =
   | edited(Edit)
+  | recheck(Recheck, line_number: Int)
   | input_skipped
   | input_ended
   | fetched(address: Text, Reply)
@@ -84,10 +86,19 @@ fn read_edits(events: fn(take queue.Request<Event>) -> queue.Response<Event>) {
 }
 
 fn event_of(line: [u8], line_number: Int) -> Event {
-  Event.edited(edits.parse(line)) catch e {
-    Log.line("skipped line {line_number}: {e.reason}")
-    :input_skipped
+  input = edits.parse(line) catch e {
+    log_skipped(line_number, e.reason)
+    return :input_skipped
   }
+
+  match take input {
+    :edited(change) => :edited(change)
+    :recheck(recheck) => :recheck(recheck, line_number)
+  }
+}
+
+fn log_skipped(line_number: Int, reason: LogLine) {
+  Log.line("skipped line {line_number}: {reason}")
 }
 
 fn fetch_each(
@@ -202,6 +213,12 @@ fn Worker.handle(edit self, take event: Event) {
     :edited(change) => {
       @edited_clients.add(change.client)
       @checker.update_page(change.client, change.address, change.page, now)
+    }
+    :recheck(recheck, line_number) => if @checker.sites.by_client.has(recheck.client) {
+      @checker.recheck(recheck, now)
+    } else {
+      log_skipped(line_number, "{recheck.client} has never sent a page")
+      @has_skipped_input = true
     }
     :input_skipped => @has_skipped_input = true
     :input_ended => @checker.wind_down(now)
