@@ -4,7 +4,7 @@ import ./documents { Page }
 import ./histories { Finding, History, Policy }
 import ./links { Link, host_of }
 import ./pacing { Pacer, Visit }
-import ./rechecks { Recheck }
+import ./rechecks { Recheck, Rechecks, Tally }
 import ./replies { Failure, Reply }
 import ./routes { Routes }
 import ./schedules { Schedule }
@@ -35,6 +35,7 @@ pub type Checker {
   // one that began after the latest line to hurry it.
   pub readonly last_hurry: Int = 0,
   owed: Map<Link, Int> = Map(),
+  rechecks: Rechecks = Rechecks.new(),
   is_winding_down: Bool = false,
   pub readonly resets: Int = 0,  // how many times a link's failures or its 429s have been cleared
 }
@@ -144,14 +145,25 @@ pub fn Checker.update_page(edit self, client: Client, address: Str, take page: P
     @hurry(@routes.leading_to(address), now)
   }
 
+  dropped = documents.dropped_links(@sites.page(client, address), page)
   @sites.update(client, address, page)
+  for link in dropped {
+    if @rechecks.is_waiting_on(link) and not @sites.by_client[client].has_link(link) {
+      @rechecks.leave_out(client, link)
+    }
+  }
 }
 
 pub fn Checker.recheck(edit self, recheck: Recheck, now: Moment) {
   require @sites.by_client.has(recheck.client)
 
-  @hurry(@picked_by(recheck), now)
+  picked = @picked_by(recheck)
+  @hurry(picked, now)
+  @rechecks.open(@last_hurry, recheck, picked)
 }
+
+pub fn Checker.has_answers(self) -> Bool { @rechecks.has_answers() }
+pub fn Checker.take_answers(edit self) -> List<Tally> { @rechecks.take_answers() }
 
 fn Checker.picked_by(self, recheck: Recheck) -> List<Link> {
   site = @sites.by_client[recheck.client]
@@ -344,6 +356,7 @@ fn Checker.conclude(edit self, trail: Trail, outcome: Outcome, ended_at: Moment)
   if history.is_failing() and outcome is :works | :moved(_) { @resets += 1 }
   if history.is_throttled() and outcome is :works | :moved(_) | :failed(_) { @resets += 1 }
   history.record(outcome, ended_at, @policy, trail.redirects())
+  @rechecks.count(link, trail.began_after, outcome)
   if @owed.get(link) is some(hurry) and hurry <= trail.began_after { @owed.swap_remove(link) }
   if @is_winding_down and not history.is_undecided(@policy) and not @owed.has(link) {
     @remember(link, history)

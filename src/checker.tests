@@ -420,6 +420,89 @@ test "a recheck hurries the client's own links that it selects" {
   expect bench.requests.map(((short, _)) => copy short).sorted().join(" ") == expected
 }
 
+// The counts of working, failing and unknown links in each new answer.
+fn Bench.counts(edit self) -> List<(Int, Int, Int)> {
+  @checker.take_answers().map(tally => (tally.working, tally.failing, tally.unknown))
+}
+
+test "an answer counts each link once, by its first check, and doesn't wait for retries" {
+  var bench = Bench {}
+  bench.answers["fine/"] = :opaque
+  bench.answers["moved/"] = :redirect("http://fine/", true, false)
+  bench.answers["guarded/"] = :failed(:status(403))
+  bench.answers["busy/"] = :throttled
+  bench.answers["ours/"] = :inconclusive
+  bench.held.add("slow/")
+  bench.publish("ann", ["fine/", "moved/", "guarded/", "gone/", "busy/", "ours/", "slow/"])
+  bench.recheck("ann", :all)
+  bench.run(30)
+  bench.answers["gone/"] = :opaque
+  bench.run(60)
+  expect bench.counts().is_empty()
+
+  bench.held.clear()
+  bench.run(1)
+  expect bench.counts() == [(2, 3, 2)]
+}
+
+test "an answer doesn't rest on a check that began before its line" {
+  var bench = Bench {}
+  bench.held.add("a/1")
+  bench.publish("ann", ["a/1"])
+  bench.recheck("ann", :all)
+  bench.run(5)
+  bench.recheck("ann", :all)
+  bench.held.clear()
+  bench.run(1)
+  expect bench.counts() == [(0, 1, 0)]
+
+  bench.answers["a/1"] = :opaque
+  bench.run(3)
+  expect bench.counts() == [(1, 0, 0)]
+}
+
+test "an answer waits for the probe's verdict, but not for another recheck" {
+  is_online = each(false, true)
+  var bench = bench_with_probe("up/")
+  bench.answers["a/1"] = no_host
+  bench.answers["b/1"] = :opaque
+  bench.answers["up/"] = if is_online { :opaque } else { no_host }
+  bench.held.add("up/")
+  bench.publish("ann", ["a/1", "b/1"])
+  bench.recheck("ann", :all)
+  bench.recheck("ann", :leading_to("http://b/1"))
+  bench.recheck("ann", :listed)
+  expect bench.counts() == [(0, 0, 0)]
+  bench.run(10)
+  expect bench.counts() == [(1, 0, 0)]
+
+  bench.held.clear()
+  bench.run(1)
+  expect bench.counts() == [if is_online { (1, 1, 0) } else { (1, 0, 1) }]
+}
+
+test "a link is left out of an answer if it leaves that client's pages before its check ends" {
+  var bench = Bench {}
+  bench.held.add("b/1")
+  bench.checker.update_page(
+    "ann",
+    "http://other/",
+    Page { links: Set.of([link("b/1")]) },
+    bench.now(),
+  )
+  for client in ["ann", "bob"] { bench.publish(client, ["a/1", "b/1"]) }
+  for client in ["ann", "bob"] { bench.recheck(client, :all) }
+  bench.run(5)
+  bench.publish("ann", [])  // a/1 has been counted, and her other page has b/1.
+  expect bench.counts().is_empty()
+  bench.checker.update_page("ann", "http://other/", none, bench.now())
+  expect bench.counts() == [(0, 1, 0)]
+
+  bench.held.clear()
+  bench.run(1)
+  expect bench.counts() == [(0, 2, 0)]
+}
+
 table Spot | short: Str {
   a1       | "a/1"
   a2       | "a/2"

@@ -12,6 +12,11 @@ pub fn is_change(previous: read Page?, next: read Page?) -> Bool {
   next is none or previous?.anchors is none or previous?.anchors != next?.anchors
 }
 
+pub fn dropped_links(previous: read Page?, next: read Page?) -> Set<Link> {
+  earlier = previous else return Set()
+  if next is some(later) { earlier.links.difference(later.links) } else { copy earlier.links }
+}
+
 table link_attribute(tag: Str) -> Str? {
   "a" or "area" or "link"                   => "href"
   "img" or "script" or "iframe" or "embed"  => "src"
