@@ -54,7 +54,7 @@ fn Arguments.options(self) -> worker.Options {
 }
 
 fn work(arguments: Arguments) -> u8 {
-  has_read_all = worker.run(Folder.open(arguments.folder.path()), arguments.options()) catch e {
+  has_lost_nothing = worker.run(Folder.open(arguments.folder.path()), arguments.options()) catch e {
     return match e {
       InUse(_) => io.report(3, "linkcheck: another worker is using {arguments.folder}")
       CannotRun(cause) =>
@@ -64,7 +64,7 @@ fn work(arguments: Arguments) -> u8 {
     }
   }
 
-  if has_read_all { 0 } else { 1 }
+  if has_lost_nothing { 0 } else { 1 }
 }
 
 fn main() -> u8 {

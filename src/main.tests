@@ -7,7 +7,7 @@ import tasks
 import unix
 import server/scenarios {
   CommandResult, HostProcess, move_clock, read_file, read_file_bytes, run_command, set_disk_fault,
-  start_command, wait, write_file,
+  start_command, wait, wait_for, write_file,
 }
 
 data Visit { address: Text, began: MonotonicTime, ended: MonotonicTime? = none }
@@ -110,6 +110,15 @@ fn deletion(client: Str, name: Str) -> Text {
 
 fn recheck(client: Str, which: Str) -> Text {
   json.object().put("client", client).put("recheck", which).finish() + "\n"
+}
+
+fn answer(client: Str, which: Str, working: Int, failing: Int, unknown: Int) -> Text {
+  `{"client":"`
+    + client
+    + `","recheck":"`
+    + which
+    + `",`
+    + "\"working\":{working},\"failing\":{failing},\"unknown\":{unknown}}\n"
 }
 
 test "clients share their checks, and each gets its own report" with scenarios {
@@ -943,6 +952,114 @@ test "the next run makes the checks that a recheck was owed, and prints nothing"
 
     expect run_command(usual) == CommandResult {}
     expect report_of("ann") == all_clear("ann")
+  })
+}
+
+fn expect_answer(client: Str, which: Str, working: Int, failing: Int) {
+  expect run_command(usual, input: recheck(client, which))
+    == CommandResult { stdout: answer(client, which, working, failing, 0) }
+}
+
+test "a recheck is answered with its counts, and brings every client's report up to date"
+    with scenarios {
+  with_tool(() => {
+    expect run_command(usual, input: first_versions() + recheck("ann", "all")) == CommandResult {
+      stdout: `{"client":"ann","recheck":"all","working":4,"failing":1,"unknown":0}` + "\n",
+    }
+
+    expect run_command(usual, input: second_versions()) == CommandResult {}
+    expect_answer("ann", "listed", working: 1, failing: 2)
+    expect report_of("ann") == report_of_second_versions
+
+    Web.serve("http://ann.example/team", html(""))
+    expect_answer("bob", "listed", working: 1, failing: 0)
+    expect not report_of("ann").contains("/team") and report_of("bob") == all_clear("bob")
+    expect_answer("ann", "HTTP://Ann.example/faq#parking", working: 0, failing: 1)
+  })
+}
+
+test "a 429 and being offline are unknown, and what isn't a link isn't counted" with scenarios {
+  Web.serve("http://b.example/guarded", "HTTP/1.1 403 Forbidden\n\n")
+  Web.serve("http://b.example/busy", "HTTP/1.1 429 Too Many Requests\nRetry-After: 0\n\n")
+  for address in ["http://b.example/a", probe] { Web.serve(address, unreachable) }
+  input = page("ann", "", [
+    "http://b.example/guarded",
+    "http://b.example/busy",
+    "http://b.example/a",
+    "htp://b.example/",
+    "mailto:ann@b.example",
+  ])
+  with_tool(() => {
+    result = run_command("{usual} --probe {probe}", input: input + recheck("ann", "all"))
+    expect result.exit_code == 0 and result.stderr.contains("offline")
+    expect result.stdout == answer("ann", "all", 0, 1, 2)
+  })
+}
+
+test "rechecks that come together share a check, and each is answered" with scenarios {
+  address = "http://b.example/v"
+  Web.serve(address, html("<p id=here>"))
+  input = page("ann", "", ["//b.example/v#here", "//b.example/v#gone"])
+    + page("ann", "two", ["//b.example/v#gone"])
+    + page("bob", "", [address])
+    + recheck("ann", address).repeat(3)
+  with_tool(() => {
+    expect run_command(usual, input: input)
+      == CommandResult { stdout: answer("ann", address, 1, 1, 0).repeat(3) }
+    expect Web.visits_to(address).size == 3  // The last two are the retries of #gone.
+  })
+}
+
+test "a bad recheck gets no answer, and one with no links counts nothing" with scenarios {
+  Web.serve("http://b.example/a", html(""))
+  input = page("ann", "", ["//b.example/a"])
+    + recheck("anne", "all")
+    + recheck("ann", "everything")
+    + `{"client":"ann","recheck":"all","page":"http://ann.example/","deleted":true}`
+    + "\n"
+    + recheck("ann", "http://b.example/other")
+  with_tool(() => {
+    result = run_command(usual, input: input)
+    expect result.exit_code == 1 and result.stderr.count("skipped") == 3
+    expect result.stdout == answer("ann", "http://b.example/other", 0, 0, 0)
+  })
+}
+
+test "an answer is printed at once, but not before the report is on disk" with scenarios {
+  is_disk_slow = each(false, true)
+  with_tool(() => {
+    _ = run_command(usual, input: page("ann", "", ["/menu"]))
+    Web.serve("http://ann.example/menu", html(""))
+    process = start_command(usual)
+    wait(10s)
+    if is_disk_slow { set_disk_fault(:slow(1s)) }
+    process.type_text(recheck("ann", "listed"))
+    wait_for(if is_disk_slow { 30s } else { 1.2s }, () => process.stdout() != "")
+    expect process.stdout() == answer("ann", "listed", 1, 0, 0)
+    expect report_of("ann") == all_clear("ann")
+  })
+}
+
+test "whatever fails, an answer is printed only if the report shows its results" with scenarios {
+  with_tool(() => {
+    _ = run_command(usual, input: page("ann", "", ["/menu"]))
+    Web.serve("http://ann.example/menu", html(""))
+    result = simulate(() => run_command(usual, input: recheck("ann", "listed")))
+    if result.exit_code == 0 { expect result.stdout.count("\n") == 1 }
+    if result.stdout == answer("ann", "listed", 1, 0, 0) {
+      expect report_of("ann") == all_clear("ann")
+    }
+  })
+}
+
+test "an answer that can't be printed is logged, and the work goes on" with scenarios {
+  with_tool(() => {
+    process = start_command(usual, has_piped_output: true)
+    process.close_output()
+    process.type_text(page("ann", "", ["/gone"]) + recheck("ann", "all"))
+    process.close_input()
+    expect process.wait_for_exit(1h) == 1 and process.stderr().contains("couldn't print")
+    expect report_of("ann").contains("Broken (1)")
   })
 }
 

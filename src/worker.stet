@@ -1,6 +1,7 @@
 // Runs the checker. One task owns all the state, and hears through a queue from the task that reads
-// pages and from those that fetch.
+// pages and from those that fetch. Another prints the answers to rechecks.
 import io
+import json
 import queue
 import tasks
 import ./checker { Checker, Progress }
@@ -10,7 +11,7 @@ import ./folders { Checkpoint, Folder }
 import ./histories { Finding, Policy }
 import ./links { Link }
 import ./pacing { Pacer }
-import ./rechecks { Recheck }
+import ./rechecks { Recheck, Tally }
 import ./replies { Reply }
 import ./reports
 import ./sites { Client, Sites }
@@ -46,15 +47,34 @@ type Worker {
 }
 
 // Works until the input has ended and every link is decided. Returns false if any input was
-// skipped.
+// skipped, or an answer was lost.
 pub fn run(folder: Folder, options: Options) -> Bool {
   var worker = Worker.load(folder, options)
 
+  // There's always room for an answer, so a slow reader holds up no check and no save.
+  queue.Queue<Tally>.new(Size.max_items()).with_handle(answers => {
+    (_, has_printed_all) = tasks.all(
+      () => {
+        worker.run(folder, options, answers)
+        queue.close(answers)
+      },
+      () => print_each(answers),
+    )
+    has_printed_all and not worker.has_skipped_input
+  })
+}
+
+fn Worker.run(
+  edit self,
+  folder: Folder,
+  options: Options,
+  answers: fn(take queue.Request<Tally>) -> queue.Response<Tally>,
+) {
   // The pacer allows only `jobs` requests at once, so each finds room and a free task.
   queue.Queue<Text>.new(options.jobs).with_handle(requests => {
     queue.Queue<Event>.new(64).with_handle(events => {
       _ = tasks.cancel_when(
-        () => worker.serve(folder, requests, events),
+        () => @serve(folder, requests, events, answers),
         () => {
           _ = tasks.all(
             () => read_edits(events),
@@ -67,8 +87,20 @@ pub fn run(folder: Folder, options: Options) -> Bool {
       )
     })
   })
+}
 
-  not worker.has_skipped_input
+// Returns false if an answer couldn't be printed.
+fn print_each(answers: fn(take queue.Request<Tally>) -> queue.Response<Tally>) -> Bool {
+  var has_printed_all = true
+  while queue.pop(answers) is :ok(tally) {
+    io.write_stdout("{json.encode(tally)}\n") catch e {
+      if tasks.is_canceled() { return false }
+      Log.line("couldn't print the answer to a recheck for {tally.client}: {e}")
+      has_printed_all = false
+    }
+  }
+
+  has_printed_all
 }
 
 fn read_edits(events: fn(take queue.Request<Event>) -> queue.Response<Event>) {
@@ -159,6 +191,7 @@ fn Worker.serve(
   folder: Folder,
   requests: fn(take queue.Request<Text>) -> queue.Response<Text>,
   events: fn(take queue.Request<Event>) -> queue.Response<Event>,
+  answers: fn(take queue.Request<Tally>) -> queue.Response<Tally>,
 ) {
   // An address is sent only when the checker has just allowed it, given the clock's time.
   claim before queue.put<Text>(_, address) { last Checker.start_request returned some(address) }
@@ -173,6 +206,7 @@ fn Worker.serve(
     if tasks.limit_waits(@time_to_wait(), () => queue.pop(events)) is :ok(event) { @handle(event) }
     if @stopped_by is not none { break }
     while @checker.start_request(@now()) is some(address) { _ = queue.put(requests, address) }
+    if @checker.has_answers() { @answer(folder, answers) }
     if @save_at is some(at) and at <= @now() { @save(folder) }
     if @checkpoint_at is some(at) and at <= @now() { @save_checkpoint(folder) }
   }
@@ -182,6 +216,18 @@ fn Worker.serve(
   @save(folder)
   @save_checkpoint(folder)
   if @stopped_by is some(cause) { fail cause }
+}
+
+fn Worker.answer(
+  edit self,
+  folder: Folder,
+  answers: fn(take queue.Request<Tally>) -> queue.Response<Tally>,
+) {
+  // An answer is given only once the reports on disk show its results.
+  claim before queue.put<Tally>(_, _) { Worker.save returned _ }
+
+  @save(folder)
+  for tally in @checker.take_answers() { _ = queue.put(answers, tally) }
 }
 
 fn Worker.time_to_wait(self) -> Duration {
