@@ -511,7 +511,13 @@ table Spot | short: Str {
 }
 
 type Behavior = works | missing | moved(Spot) | detour(Spot)
-type Step = publish(is_ann: Bool, linked: List<Spot>) | change(Spot, Behavior) | wait(u8) | restart
+
+type Step =
+  | publish(is_ann: Bool, linked: List<Spot>)
+  | change(Spot, Behavior)
+  | hurry(Spot)
+  | wait(u8)
+  | restart
 
 // What a visitor would find by following the link.
 fn model_finding(web: Map<Spot, Behavior>, start: Spot) -> Finding? {
@@ -551,6 +557,7 @@ test "whatever changes, hosts are paced and the findings catch up" (steps: List<
           :detour(next) => :redirect("http://{next.short}", false, false)
         }
       }
+      :hurry(spot) => bench.change(spot.short)
       :wait(seconds) => bench.run(seconds)
       :restart => bench.restart()
     }
@@ -647,4 +654,161 @@ test "an error counts exactly if the next probe is answered" (steps: ProbeSteps)
 
   at_host = bench.finished.filter(exchange => exchange.short.starts_with("a/"))
   for i in 1..at_host.size { expect at_host[i].began >= at_host[i - 1].ended + 2 }
+}
+
+// What follows is a model of hurrying, which goes only by the lines and by what the web saw. Each
+// spot answers for itself, or redirects to the hub. Bob always has all four, and Ann has some.
+const hub = "b/hub"
+
+type Choice = listed | all | spot(Spot) | hub
+type Seconds = Int where 0 <= it <= 70
+
+type HurryStep =
+  | link_gives(Spot, Weather)
+  | link_redirects(Spot)
+  | hub_gives(Weather)
+  | publish(List<Spot>)
+  | change(Spot?)  // None is the hub.
+  | recheck(Choice)
+  | wait(Seconds)
+  | tick
+
+type HurrySteps = List<HurryStep> where it.size <= 40
+
+// `last` is none while the check is waiting for the hub.
+data Check { began: Int, was_redirected: Bool, last: Exchange? }
+
+// `left_at` is when each picked link first left Ann's pages.
+data Hurry { at: Int, picked: List<Spot>, is_recheck: Bool, left_at: Map<Spot, Int> = Map() }
+
+fn Bench.checks(self, spot: Spot) -> List<Check> {
+  @finished.filter(exchange => exchange.short == spot.short).map(first => {
+    if first.answer is not :redirect(_, _, _) {
+      return Check { began: first.began, was_redirected: false, last: first }
+    }
+
+    last = @finished.first_where(next => next.short == hub and next.began >= first.ended)
+    Check { began: first.began, was_redirected: true, last }
+  })
+}
+
+fn Check.ended_in(self, kinds: [Weather]) -> Bool { @last is some(last) and last.is_one_of(kinds) }
+
+const failing: List<Weather> = [:missing, :error, :hang]
+
+fn model_leads_to_hub(checks: [Check]) -> Bool {
+  checks.any(check => check.last is none)
+    or (checks.last_where(check => check.ended_in(failing + [:fine]))?.was_redirected else false)
+}
+
+// Returns none until the answer is due.
+fn Bench.model_answer(self, hurry: Hurry) -> (Int, Int, Int)? {
+  var counted = List<Exchange>()
+  for spot in hurry.picked {
+    last = @checks(spot).first_where(check => check.began >= hurry.at)?.last
+    if hurry.left_at.get(spot) is some(left_at)
+        and not (last is some(done) and done.ended <= left_at) {
+      continue
+    }
+
+    counted.push(try last)
+  }
+
+  (
+    counted.count(last => last.is_one_of([:fine])),
+    counted.count(last => last.is_one_of(failing)),
+    counted.count(last => last.is_one_of([:busy, :own_trouble])),
+  )
+}
+
+fn model_separated_failures(checks: [Check]) -> Int {
+  var counted_at = List<Int>()
+  for check in checks {
+    last = check.last else break
+    if last.is_one_of([:fine]) { counted_at.clear() }
+    if last.is_one_of(failing) and counted_at.all(at => last.ended - at >= 60) {
+      counted_at.push(last.ended)
+    }
+  }
+
+  counted_at.size
+}
+
+test "hurried links get just the checks that they're owed, and each answer counts those" (
+  steps: HurrySteps,
+) {
+  var bench = Bench {}, anns: List<Spot> = copy Spot.all[..], hurries = List<Hurry>()
+  var answers = Map<Text, (Int, Int, Int)>()
+  for client in ["ann", "bob"] { bench.publish(client, Spot.all.map(spot => spot.short)) }
+  for step in steps + [:wait(70)] {
+    to_hub = Spot.all.filter(spot => model_leads_to_hub(bench.checks(spot)))
+    match step {
+      :link_gives(spot, weather) => bench.answers[spot.short] = weather.answer
+      :link_redirects(spot) => bench.answers[spot.short] = detour(hub)
+      :hub_gives(weather) => bench.answers[hub] = weather.answer
+      :publish(linked) => {
+        anns = linked
+        bench.publish("ann", linked.map(spot => spot.short))
+        for edit hurry in hurries {
+          for spot in hurry.picked {
+            if not linked.has(spot) { _ = hurry.left_at.get_or_insert(spot, bench.seconds) }
+          }
+        }
+      }
+      :change(spot) => {
+        bench.change(spot?.short else hub)
+        picked: List<Spot> = if spot is some(changed) { [changed] } else { to_hub }
+        hurries.push(Hurry { at: bench.seconds, picked, is_recheck: false })
+      }
+      :recheck(choice) => {
+        listed = bench.checker.findings()
+        (selection, wanted): (Selection, List<Spot>) = match choice {
+          :listed => (:listed, Spot.all.filter(spot => listed.has(link(spot.short))))
+          :all => (:all, copy Spot.all)
+          :spot(spot) => (:leading_to(link(spot.short).address), [spot])
+          :hub => (:leading_to(link(hub).address), to_hub)
+        }
+
+        asked = Recheck { client: "ann", selection, written: "{hurries.size}" }
+        bench.checker.recheck(asked, bench.now())
+        picked = wanted.filter(spot => anns.has(spot))
+        hurries.push(Hurry { at: bench.seconds, picked, is_recheck: true })
+      }
+      :wait(seconds) => bench.run(seconds)
+      :tick => bench.run(1)
+    }
+
+    for tally in bench.checker.take_answers() {
+      expect not answers.has(tally.recheck)
+      answers[tally.recheck] = (tally.working, tally.failing, tally.unknown)
+    }
+
+    for number, hurry in hurries {
+      if hurry.is_recheck { expect answers.get("{number}") == bench.model_answer(hurry) }
+    }
+
+    for spot in Spot.all {
+      is_broken = bench.checker.findings().get(link(spot.short)) is some(:broken(_))
+      expect is_broken == (model_separated_failures(bench.checks(spot)) >= 3)
+      expect bench.checker.checks_of(link(spot.short)) == 1
+    }
+  }
+
+  for spot in Spot.all {
+    checks = bench.checks(spot)
+    asked_at = hurries.filter(hurry => hurry.picked.has(spot)).map(hurry => hurry.at)
+
+    // Each hop may wait behind its host's two other addresses.
+    for at in asked_at { expect checks.any(check => at <= check.began <= at + 20) }
+    for i in 1..checks.size {
+      if checks[i - 1].ended_in([:fine]) {
+        expect asked_at.any(at => checks[i - 1].began < at <= checks[i].began)
+      }
+    }
+  }
+
+  for host in ["a/", "b/"] {
+    at_host = bench.finished.filter(exchange => exchange.short.starts_with(host))
+    for i in 1..at_host.size { expect at_host[i].began >= at_host[i - 1].ended + 2 }
+  }
 }
