@@ -45,3 +45,22 @@ command += ["--recheck", "1ms", "--probe", "http://up.example/"]
 log = subprocess.run(command, stdin=subprocess.DEVNULL, stderr=subprocess.PIPE, text=True, check=True).stderr
 assert log.count("offline") == 3 * len(set(requests)), log.count("offline")
 assert reports() == before
+
+# We're back, and the dead link works. Every client asks for everything, and sends each page again
+# with a new anchor.
+pathlib.Path("offline").unlink()
+fetch.write_text(fetch.read_text().replace("404 Not Found", "200 OK"))
+lines = [json.dumps({"client": f"c{client}", "recheck": "all"}) for client in range(30)]
+lines += [json.dumps({**page, "html": page["html"] + "<p id=new>"}) for page in map(json.loads, open("pages"))]
+command = command[: command.index("--recheck")]
+output = subprocess.run(command, input="\n".join(lines), stdout=subprocess.PIPE, text=True, check=True).stdout
+counts = f'"working":{48 + PAGES + 1},"failing":0,"unknown":0'
+assert sorted(output.splitlines()) == sorted(f'{{"client":"c{client}","recheck":"all",{counts}}}' for client in range(30))
+assert all("Nothing to fix" in report for report in reports().values())
+
+# Publishing a page gets just the links to it checked.
+pathlib.Path("requests").unlink()
+menus = [f"https://site{client}.example/menu/0" for client in range(30)]
+lines = [json.dumps({"client": f"c{client}", "page": menus[client], "html": ""}) for client in range(30)]
+subprocess.run(command, input="\n".join(lines), text=True, check=True)
+assert sorted(pathlib.Path("requests").read_text().split()) == sorted(menus)
