@@ -23,6 +23,9 @@ const save_delay = 2s
 // them, they're just made again.
 const checkpoint_delay = 1m
 
+// How many events may be waiting for the worker.
+const max_events = 64
+
 pub data Options { fetcher: Fetcher, policy: Policy, gap: Duration, jobs: Size, probe: Text? }
 
 type Event =
@@ -72,7 +75,7 @@ fn Worker.run(
 ) {
   // The pacer allows only `jobs` requests at once, so each finds room and a free task.
   queue.Queue<Text>.new(options.jobs).with_handle(requests => {
-    queue.Queue<Event>.new(64).with_handle(events => {
+    queue.Queue<Event>.new(max_events).with_handle(events => {
       _ = tasks.cancel_when(
         () => @serve(folder, requests, events, answers),
         () => {
@@ -203,7 +206,11 @@ fn Worker.serve(
   }
 
   while not @checker.is_finished() and not tasks.is_canceled() {
-    if tasks.limit_waits(@time_to_wait(), () => queue.pop(events)) is :ok(event) { @handle(event) }
+    // Events that come together are handled together, so that their answers share one save.
+    if tasks.limit_waits(@time_to_wait(), () => queue.pop_many(events, max_events)) is :ok(batch) {
+      for event in take batch { @handle(event) }
+    }
+
     if @stopped_by is not none { break }
     while @checker.start_request(@now()) is some(address) { _ = queue.put(requests, address) }
     if @checker.has_answers() { @answer(folder, answers) }
