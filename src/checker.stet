@@ -226,20 +226,13 @@ pub fn Checker.start_request(edit self, now: Moment) -> Text? {
 
   @begin_due_checks(now)
   while @pacer.next_turn() is some(turn) and turn.at <= now {
+    @forget_unwanted(turn.address)
     trails = @queued.swap_remove(turn.address) else panic("a queued address has its trails")
     var wanted = trails.filter(trail => @sites.has_link(trail.link))
-    for trail in trails {
-      if not @sites.has_link(trail.link) { @forget(trail.link) }
-    }
-
     is_probe = turn.address == @probe
     if is_probe {
       for error in replace(edit @unprobed, []) {
-        if @sites.has_link(error.trail.link) {
-          @probing.push(error)
-        } else {
-          @forget(error.trail.link)
-        }
+        if @sites.has_link(error.trail.link) { @probing.push(error) }
       }
     }
 
@@ -254,6 +247,18 @@ pub fn Checker.start_request(edit self, now: Moment) -> Text? {
   }
 
   none
+}
+
+// Forgets the links that are waiting on this address, but are no longer on any page.
+fn Checker.forget_unwanted(edit self, address: Str) {
+  for link in @queued[address].map(trail => trail.link) {
+    if not @sites.has_link(link) { @forget(link) }
+  }
+
+  if address != @probe { return }
+  for link in @unprobed.map(error => error.trail.link) {
+    if not @sites.has_link(link) { @forget(link) }
+  }
 }
 
 fn Checker.begin_due_checks(edit self, now: Moment) {

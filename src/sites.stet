@@ -81,9 +81,20 @@ pub fn Sites.update(edit self, client: Client, address: Str, take page: Page?) {
   }
 
   edit site = @by_client.get_or_insert(client, Site {})
-  if site.pages.swap_remove(address) is some(previous) { remove_page(edit @page_counts, previous) }
+  replace_page(edit @page_counts, edit site, address, page)
+}
+
+fn replace_page(edit counts: Map<Link, Int>, edit site: Site, address: Str, take page: Page?) {
+  proved require is_positive(counts)
+  claim is_positive(counts)
+  claim every link: Link {
+    count_of(link, counts) - mentions(link, site.pages.entry_list())
+      == count_of(link, old counts) - mentions(link, (old site).pages.entry_list())
+  }
+
+  if site.pages.swap_remove(address) is some(previous) { remove_page(edit counts, previous) }
   if take page is some(current) {
-    add_page(edit @page_counts, current)
+    add_page(edit counts, current)
     site.pages[address] = current
   }
 }
