@@ -62,6 +62,11 @@ pub type Checker {
   // A held error has a request for the probe to wait on.
   claim @unprobed.is_empty() or (@probe is some(probe) and @queued.has(probe))
   claim @probing.is_empty() or (@probe is some(probe) and @fetching.has(probe))
+  // Any check that's under way began before the next hurry.
+  claim have_begun_by(@queued, @last_hurry) and have_begun_by(@fetching, @last_hurry)
+  claim every error in @unprobed { error.trail.began_after <= @last_hurry }
+  claim every error in @probing { error.trail.began_after <= @last_hurry }
+  claim @last_hurry >= 0 and every _, hurry in @owed { hurry <= @last_hurry }
   // No finished request is ever forgotten, and the gap and the probe stay as they were set.
   claim every method {
     (old @pacer.visits).is_prefix_of(@pacer.visits)
@@ -73,6 +78,34 @@ spec fn are_in_place(sharing: Map<Text, List<Trail>>) -> Bool {
   every address, trails in sharing {
     every trail in trails { trail.current.address == address }
   }
+}
+
+spec fn have_begun_by(sharing: Map<Text, List<Trail>>, hurry: Int) -> Bool {
+  every _, trails in sharing {
+    every trail in trails { trail.began_after <= hurry }
+  }
+}
+
+// Whether a link is owed a check for the latest hurry, and isn't booked for later than `now`.
+spec fn Checker.is_hurried(self, link: Link, now: Moment) -> Bool {
+  @owed.get(link) == @last_hurry and (@schedule.due_at(link) else now) <= now
+}
+
+// Whether a link is still owed any check that it was in `earlier`, if it's on a page.
+spec fn Checker.still_owes(self, link: Link, earlier: Checker) -> Bool {
+  not @sites.has_link(link)
+    or not earlier.owed.has(link)
+    or (@owed.has(link) and @owed[link] >= earlier.owed[link])
+}
+
+// Whether a check that began after the link's latest hurry is waiting on this request.
+spec fn Checker.can_pay(self, link: Link, address: Str) -> Bool {
+  @owed.get(link) is some(hurry)
+    and ((@fetching.get(address) is some(trails)
+        and any trail in trails { trail.link == link and trail.began_after >= hurry })
+      or (address == @probe and any error in @probing {
+        error.trail.link == link and error.trail.began_after >= hurry
+      }))
 }
 
 spec fn is_answered(reply: Reply) -> Bool {
@@ -109,6 +142,9 @@ pub fn Checker.progress(self, now: Moment) -> Progress {
   // The next run is told of every pause that a host has asked for and is still owed.
   claim pacing.covers(result.pauses, @pacer.visits, now)
 
+  // And of every check that's owed.
+  claim every link, _ in @owed { result.owed.has(link) }
+
   Progress { histories: @histories, pauses: @pacer.asked_pauses(now), owed: Set.of(@owed.keys()) }
 }
 
@@ -121,12 +157,16 @@ pub fn Checker.resume(edit self, take known: Sites, progress: Progress, now: Mom
     @pacer.visits.has(Visit { host, ended_at: now, pause: until - now })
   }
 
+  // So is each check, to a link that's on a page.
+  claim every link in progress.owed { not @sites.has_link(link) or @is_hurried(link, now) }
+
   @sites = known
   for host, until in progress.pauses { @pacer.finish(host, now, until - now) }
   for link in @sites.all_links() {
-    if progress.owed.has(link) { @owed[link] = @last_hurry }
     @book(link, progress.histories.get(link) else History.new(), now)
   }
+
+  @hurry(progress.owed.keys().filter(link => @sites.has_link(link)), now)
 }
 
 // Replaces a page, or removes it if `page` is none.
@@ -134,6 +174,14 @@ pub fn Checker.update_page(edit self, client: Client, address: Str, take page: P
   // The edit always takes effect, and is the only one.
   claim Sites.update.calls.size == 1
   claim @sites.by_client.has(client) and @sites.by_client[client].pages.get(address) == old page
+
+  // No owed check is lost, and a change hurries each link that leads to the page.
+  claim every link: Link { @still_owes(link, old self) }
+  claim if documents.is_change((old @sites).page(client, address), old page) {
+    any Routes.leading_to(_, changed) returned found {
+      changed == address and every link in found { @is_hurried(link, now) }
+    }
+  }
 
   if page is some(current) {
     for link in current.links {
@@ -157,6 +205,13 @@ pub fn Checker.update_page(edit self, client: Client, address: Str, take page: P
 pub fn Checker.recheck(edit self, recheck: Recheck, now: Moment) {
   require @sites.by_client.has(recheck.client)
 
+  // A recheck's number is new, so no check that has begun can count for it.
+  claim before Rechecks.open(_, hurry) { hurry > old @last_hurry }
+  claim every link: Link { @still_owes(link, old self) }
+  claim any Checker.picked_by returned links {
+    every link in links { @is_hurried(link, now) }
+  }
+
   picked = @picked_by(recheck)
   @hurry(picked, now)
   @rechecks.open(@last_hurry, recheck, picked)
@@ -176,6 +231,12 @@ fn Checker.picked_by(self, recheck: Recheck) -> List<Link> {
 
 // A link that isn't in the schedule has a check that will either serve, or be followed by another.
 fn Checker.hurry(edit self, hurried: [Link], now: Moment) {
+  claim @last_hurry == old @last_hurry + 1
+  claim every link in hurried { @is_hurried(link, now) }
+  claim every link: Link {
+    hurried.has(link) or @owed.get(link) == (old @owed).get(link)
+  }
+
   @last_hurry += 1
   for link in hurried {
     @owed[link] = @last_hurry
@@ -194,6 +255,8 @@ fn Checker.remember(edit self, link: Link, take history: History) {
 }
 
 fn Checker.forget(edit self, link: Link) {
+  proved require not @sites.has_link(link)
+
   @histories.swap_remove(link)
   @routes.remove(link)
   @owed.swap_remove(link)
@@ -224,6 +287,9 @@ pub fn Checker.start_request(edit self, now: Moment) -> Text? {
     @fetching.has(address) == ((old @fetching).has(address) or result == address)
   }
 
+  // No owed check is lost.
+  claim every link: Link { @still_owes(link, old self) }
+
   @begin_due_checks(now)
   while @pacer.next_turn() is some(turn) and turn.at <= now {
     @forget_unwanted(turn.address)
@@ -251,6 +317,10 @@ pub fn Checker.start_request(edit self, now: Moment) -> Text? {
 
 // Forgets the links that are waiting on this address, but are no longer on any page.
 fn Checker.forget_unwanted(edit self, address: Str) {
+  claim every link: Link {
+    not @sites.has_link(link) or @owed.get(link) == (old @owed).get(link)
+  }
+
   for link in @queued[address].map(trail => trail.link) {
     if not @sites.has_link(link) { @forget(link) }
   }
@@ -269,6 +339,8 @@ fn Checker.begin_due_checks(edit self, now: Moment) {
 
 // Every hop comes through here, whether it's a link's first or a redirect's.
 fn Checker.enqueue(edit self, take trail: Trail) {
+  proved require trail.began_after <= @last_hurry
+
   address = copy trail.current.address
   @routes.add(trail.link, address)
   if not @queued.has(address) { @pacer.add(address) }
@@ -277,6 +349,8 @@ fn Checker.enqueue(edit self, take trail: Trail) {
 
 // The probe waits its turn like any other address. It has no trail of its own to follow a redirect.
 fn Checker.hold(edit self, take error: HeldError) {
+  proved require error.trail.began_after <= @last_hurry
+
   probe = copy @probe else panic("an error is held only if there's a probe")
   if not @queued.has(probe) {
     @pacer.add(probe)
@@ -322,8 +396,22 @@ pub fn Checker.finish_request(edit self, address: Str, reply: Reply, now: Moment
   // A check that goes on remembers this hop and every earlier one, so it can't go round for ever.
   claim before Checker.enqueue(_, next) {
     any trail in (old @fetching)[address] {
-      next.link == trail.link and next.visited == trail.visited + [trail.current.address]
+      next.link == trail.link
+        and next.began_after == trail.began_after
+        and next.visited == trail.visited + [trail.current.address]
     }
+  }
+
+  // No owed check is lost, unless one has just ended that began after the link's latest hurry.
+  claim every link: Link {
+    @still_owes(link, old self) or (old self).can_pay(link, address)
+  }
+
+  // A check is counted, and pays what its link is owed, only as of when its own trail began.
+  claim before Checker.conclude(_, ended) {
+    (any trail in (old @fetching)[address] {
+      trail.link == ended.link and trail.began_after == ended.began_after
+    }) or any error in old @probing { error.trail == ended }
   }
 
   @pacer.finish(host_of(address), now, reply.pause)
@@ -332,12 +420,18 @@ pub fn Checker.finish_request(edit self, address: Str, reply: Reply, now: Moment
   is_online = reply.answer.is_from_a_host()
   for error in probed {
     invariant @has_counted_resets(old self)
+    invariant every link: Link {
+      @still_owes(link, old self) or (old self).can_pay(link, address)
+    }
 
     @conclude(error.trail, if is_online { :failed(error.failure) } else { :inconclusive }, error.at)
   }
 
   for waiting in take trails {
     invariant @has_counted_resets(old self)
+    invariant every link: Link {
+      @still_owes(link, old self) or (old self).can_pay(link, address)
+    }
 
     var trail = waiting
     match trail.advance(reply.answer) {
@@ -353,6 +447,18 @@ pub fn Checker.finish_request(edit self, address: Str, reply: Reply, now: Moment
 
 fn Checker.conclude(edit self, trail: Trail, outcome: Outcome, ended_at: Moment) {
   claim @has_counted_resets(old self)
+
+  // Only a check that began after a link's latest hurry pays for it. Otherwise another follows.
+  claim every other: Link { other == trail.link or @still_owes(other, old self) }
+  claim if (old @owed).get(trail.link) is some(hurry)
+      and hurry > trail.began_after
+      and @sites.has_link(trail.link) {
+    @owed.get(trail.link) == hurry and @schedule.due_at(trail.link) == ended_at
+  }
+
+  claim before Rechecks.count(_, checked, began_after, found) {
+    checked == trail.link and began_after == trail.began_after and found == outcome
+  }
 
   link = trail.link
   if not @sites.has_link(link) { return @forget(link) }

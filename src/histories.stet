@@ -65,6 +65,14 @@ pub fn History.record(
     @failed_at == (old @failed_at + [now]).last_items(policy.failures_needed)
   }
 
+  // One that comes sooner doesn't, and any retry is still due a delay after the last that did.
+  claim if outcome is :failed(_)
+      and (old @failed_at).last() is some(at)
+      and now - at < policy.retry_delay {
+    @failed_at == old @failed_at
+      and (not @is_undecided(policy) or @next_check(now, policy) == at + policy.retry_delay)
+  }
+
   // A check that says nothing about the link doesn't change where it leads.
   claim @redirects == if outcome is :throttled | :inconclusive { old @redirects } else { redirects }
 

@@ -44,6 +44,15 @@ pub fn Rechecks.open(edit self, hurry: Int, recheck: Recheck, picked: [Link]) {
 
 // Counts a check for each recheck that waits on its link, and was asked for before it began.
 pub fn Rechecks.count(edit self, link: Link, began_after: Int, outcome: Outcome) {
+  // A recheck that was asked for later is neither counted for nor answered, and goes on waiting.
+  claim every hurry, earlier in old @pending {
+    hurry <= began_after or @pending.get(hurry) == earlier
+  }
+
+  claim every hurry in (old @waiting_on).get(link) else [] {
+    hurry <= began_after or (@waiting_on.get(link) is some(later) and later.has(hurry))
+  }
+
   waiting = @waiting_on.swap_remove(link) else return
   for hurry in waiting {
     if hurry > began_after {

@@ -26,6 +26,12 @@ pub fn Trail.new(link: Link) -> Trail { Trail { link, current: link } }
 
 // Call this as the request for `current` is sent.
 pub fn Trail.note_request(edit self, last_hurry: Int) {
+  // Only its first request says when a check began.
+  claim self == Trail {
+    ..old self,
+    began_after: if @visited.is_empty() { last_hurry } else { old @began_after },
+  }
+
   if @visited.is_empty() { @began_after = last_hurry }
 }
 
@@ -36,7 +42,7 @@ pub fn Trail.redirects(self) -> List<Text> {
 
 // Takes the answer for `current`. Returns none if there's another hop to fetch.
 pub fn Trail.advance(edit self, answer: Answer) -> Outcome? {
-  claim @link == old @link
+  claim @link == old @link and @began_after == old @began_after
   claim if result is none { @visited == old @visited + [old @current.address] }
   claim @has_cookie == (old @has_cookie or answer is :redirect(_, _, true))
 

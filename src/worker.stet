@@ -307,6 +307,11 @@ fn Worker.save(edit self, folder: Folder) {
       and identical(latest, found)
   }
 
+  // A page is never saved ahead of the checks that its change asked for.
+  claim before Folder.save_site(_, _, _) {
+    old @saved_hurry == old @checker.last_hurry or Folder.save_checkpoint returned _
+  }
+
   // No client is left out.
   claim if succeeds {
     every client, _ in @checker.sites.by_client { Folder.save_report(_, client) returned _ }
