@@ -75,19 +75,13 @@ These were decided without the owner.
 - A link's anchor is carried through redirects, unless one has a `#` of its own.
 - A cookie that's set on the way into a loop counts as the loop's.
 - One success takes a broken link off the reports.
-- A link leads to its own address, and to any that its latest success or failure, or a check under
-  way, was redirected to. A 21st redirect isn't followed, so it leads nowhere.
-- A line changes its page if it deletes it, if the client doesn't have it yet, or if its set of anchors
-  differs. That hurries every client's links that lead to the page. Other edits hurry nothing.
-- A recheck hurries the client's listed links, all of them, or those that lead to an address. Its
-  answer is printed once each has had its check, and the client's report is on disk.
-- A hurried link is owed a check whose first request is sent after the line. A failure that's too soon
-  to count doesn't put off the retry. The next run makes the checks that are still owed.
+- A 21st redirect isn't followed, so its link doesn't lead to the address that it names.
 - `"listed"` goes by what the worker knows, which may be two seconds ahead of the report on disk.
 - In a line, a `page`, `html` or `recheck` that's null is taken to be absent.
 - Answers are printed as their rechecks finish, which may not be the order of their lines. A link that
   leaves the client's pages while its error waits for the probe is left out.
-- The work goes on if nobody is reading the answers. One that can't be printed is logged.
+- The work goes on if nobody is reading the answers, which wait in memory. One that can't be printed
+  is logged.
 - A report's file is rewritten only when its text changes.
 - Only one worker can use a folder. A damaged file there stops the worker, and is left alone.
 - What a folder holds isn't judged again when it's opened. A saved failure counts until its link next
@@ -98,6 +92,6 @@ These were decided without the owner.
   clear a link's failures or 429s. It can lose the last minute of other checks, which are made again,
   but none that has changed a report. A signal loses only input that was still waiting to be taken in,
   the answers to requests that were under way, and errors that were waiting for the probe. Sending a
-  page twice is harmless.
+  page twice is harmless. A link that a lost line had removed may be checked afresh, as a new one is.
 - The system's clock is used only for the time that has passed between runs, and for a Retry-After
   date in a response that has no Date header. Setting it has no other effect on a running worker.
