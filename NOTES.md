@@ -3,14 +3,13 @@
 ## Open questions
 These were decided without the owner.
 
-- **Does a hurried link go ahead of its host's other requests?** It doesn't. "As soon as pacing
-  allows" is taken to mean that it joins the host's line at once, so that asking often can't starve
-  the retries, the probe or another client's links. Behind a long line, its answer takes that long.
-- **Is a link counted if it leaves a client's pages, and is back before its check ends?** It's left
-  out of the answer, since it did leave. It still gets its check.
-- **Do hurried 429s have to be a retry delay apart?** They don't, since the ticket asks that only of
-  failures. So three quick rechecks can put a link under "Check by hand". Three that are inconclusive
-  use up its tries in the same way, and it then waits for its regular recheck.
+- **Does a link that was hurried before it was dismissed still get that check?** It does, since rule 8
+  outranks "stop spending requests". An earlier recheck waits for it and counts it. No retry follows.
+- **Does a dismissal stop the checks for other clients?** It doesn't. While any client has the link on a
+  page and hasn't dismissed it, it's checked, hurried and reported for them as before.
+- **Does a restored link come back with its old finding?** Only if another client has kept it checked,
+  or a check of it is already waiting or under way. Otherwise it's checked at once, as a new link is,
+  and its failures have to be confirmed again.
 
 ## Rules that must always hold
 1. No host gets two requests at once, or a request before its pause is over. That goes for every
@@ -20,13 +19,14 @@ These were decided without the owner.
    link's failure. With a probe, no fetch error or timeout counts against a link unless the probe
    answered afterward.
 3. A client's report lists only links that are still on that client's pages, and only those pages.
-4. A link that's broken, moved or to be checked by hand is on the report of every client who has it,
-   under just one heading, with every page that has it.
+4. A link that's broken, moved or to be checked by hand is on the report of every client who has it
+   and hasn't dismissed it, under just one heading, with every page that has it.
 5. Following redirects always ends, and a loop is reported as a loop.
 6. A link that's on many pages, or on many clients' sites, is checked once for all of them.
 7. No answer to a recheck rests on a check whose first request was sent before its line.
 8. No check that a hurried link is owed is lost while the link is on a page. A crash never keeps a
    page's change and loses its checks.
+9. A dismissed link stays off that client's report until it's restored.
 
 ## Other rules
 - Links are the `href` of a, area and link, and the `src` of img, script, iframe, embed, audio, video,
@@ -77,7 +77,17 @@ These were decided without the owner.
 - One success takes a broken link off the reports.
 - A 21st redirect isn't followed, so its link doesn't lead to the address that it names.
 - `"listed"` goes by what the worker knows, which may be two seconds ahead of the report on disk.
-- In a line, a `page`, `html` or `recheck` that's null is taken to be absent.
+- A hurried link joins its host's line at once, but doesn't go ahead of the requests that are there.
+- Hurried 429s needn't be a retry delay apart, so three quick rechecks can put a link under "Check by
+  hand". Three that are inconclusive use up its tries too, and it then waits for its regular recheck.
+- A link that leaves a client's pages, and is back before its check ends, is left out of the answer.
+  It still gets its check.
+- A link that every client who has it has dismissed gets no first check, no further hop of a redirect
+  and no probe, unless it's owed a check. A request that has been sent runs to its end.
+- Dismissing a link again after it has left the client's pages is a bad line, and it stays dismissed.
+  It can be restored while it's on no page.
+- An href under "Not valid addresses" can't be dismissed, since it has no http or https address.
+- In a line, a `page`, `html`, `recheck`, `dismiss` or `restore` that's null is taken to be absent.
 - Answers are printed as their rechecks finish, which may not be the order of their lines. A link that
   leaves the client's pages while its error waits for the probe is left out.
 - The work goes on if nobody is reading the answers, which wait in memory. One that can't be printed
