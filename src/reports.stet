@@ -18,10 +18,13 @@ fn mentions(site: Site, findings: Map<Link, Finding>) -> List<Mention> {
       and findings.get(mention.link) == mention.finding
   }
 
-  // No page that has a link with a finding is left out.
+  // None has been dismissed.
+  claim every mention in result { not site.dismissed.has(mention.link) }
+
+  // No page that has any other link with a finding is left out.
   claim every address, page in site.pages {
     every link in page.links {
-      if findings.get(link) is some(finding) {
+      if findings.get(link) is some(finding) and not site.dismissed.has(link) {
         result.has(Mention { link, finding, page: address })
       }
     }
@@ -30,7 +33,7 @@ fn mentions(site: Site, findings: Map<Link, Finding>) -> List<Mention> {
   var found = List<Mention>()
   for address, page in site.pages {
     for link in page.links {
-      if findings.get(link) is some(finding) {
+      if findings.get(link) is some(finding) and not site.dismissed.has(link) {
         found.push(Mention { link, finding, page: address })
       }
     }

@@ -46,6 +46,31 @@ test "a report lists each link once, with its pages, in order" {
     """
 }
 
+test "a dismissed link is left out, whatever its heading" {
+  dismissed = Link { address: "https://x.example/doc", anchor: "install" }
+  var found = findings()
+  found[dismissed] = each<Finding>(
+    :broken(:timed_out),
+    :moved(link("http://y/")),
+    :doubtful(:status(999)),
+    :throttled,
+  )
+  found[Link { ..dismissed, anchor: "usage" }] = :broken(:missing_anchor("usage"))
+  site = site_of([
+    ("https://a.example/a", `<base href=//x.example><a href=doc#install><a href=doc#usage>`),
+    ("https://a.example/b", `<base href=//x.example><a href=doc#install>`),
+  ])
+  expect report("acme", Site { ..site, dismissed: Set.of([dismissed]) }, found) == """
+    Link report for acme
+
+    Broken (1)
+      https://x.example/doc#usage
+        the page has no anchor #usage
+        on https://a.example/a
+
+    """
+}
+
 test explain {
   :status(410)           => "HTTP 410"
   :fetch_failed(6)       => "couldn't be fetched (error 6)"

@@ -1,4 +1,4 @@
-// The links that are on each client's pages now.
+// The links that are on each client's pages now, and those that it has dismissed.
 import bytes { Bytes }
 import ./documents { Page }
 import ./links { Link }
@@ -10,8 +10,8 @@ pub type Client = Text
   where 1 <= it.size <= 200 and it[0] != '.' and it.skip(0, name_bytes) == it.size,
     "must be 1 to 200 of a-z, 0-9, -, _ and ., and not begin with a dot"
 
-// A client's pages, by their addresses.
-pub data Site { pages: Map<Text, Page> = Map() }
+// `pages` are by their addresses. A link stays in `dismissed` whether or not a page has it.
+pub data Site { pages: Map<Text, Page> = Map(), dismissed: Set<Link> = Set() }
 
 pub Site is Bytes { is_saved = true }
 
