@@ -202,6 +202,18 @@ pub fn Checker.update_page(edit self, client: Client, address: Str, take page: P
   }
 }
 
+pub fn Checker.dismiss(edit self, client: Client, link: Link) {
+  require @sites.by_client.has(client)
+
+  @sites.dismiss(client, link)
+}
+
+pub fn Checker.restore(edit self, client: Client, link: Link) {
+  require @sites.by_client.has(client)
+
+  @sites.restore(client, link)
+}
+
 pub fn Checker.recheck(edit self, recheck: Recheck, now: Moment) {
   require @sites.by_client.has(recheck.client)
 

@@ -1,5 +1,3 @@
-import ./links { Link }
-
 test "a line gives a page's links, under one spelling of its address" {
   page = Page { links: Set.of([Link { address: "https://a.example/x" }]), anchors: Set() }
   expect parse(`{"client":"ann","page":"HTTPS://A.example#top","html":"<a href=x>","editor":"bob"}`)
@@ -19,7 +17,7 @@ test "a recheck names the listed links, all of them, or an address" {
   )
   others = each("", `,"deleted":false`, `,"page":null,"html":null`)
   expect parse(`{"client":"ann","recheck":"` + written + `"` + others + "}")
-    == :recheck(Recheck { client: "ann", selection, written })
+    == :command(:recheck(Recheck { client: "ann", selection, written }))
 }
 
 test "a recheck of anything else, or with part of an edit, is refused" {
@@ -38,6 +36,37 @@ test "a recheck of anything else, or with part of an edit, is refused" {
     `"all","page":"https://a.example/","html":""`,
   )
   expect parse(`{"client":"ann","recheck":` + rest + "}") fails BadLine { .. }
+}
+
+test "a dismiss or a restore names one link, with its anchor" {
+  link = Link { address: "https://a.example/faq", anchor: "fees" }
+  (field, command) =
+    each<(Text, Command)>(("dismiss", :dismiss("ann", link)), ("restore", :restore("ann", link)))
+  others = each("", `,"deleted":false`, `,"page":null,"html":null,"recheck":null`)
+  line = `{"client":"ann","` + field + `":"HTTPS://A.example:443/x/../faq#fees"` + others + "}"
+  expect parse(line) == :command(command)
+}
+
+test "a dismiss or a restore of anything else, or with anything else, is refused" {
+  (field, other) = each(("dismiss", "restore"), ("restore", "dismiss"))
+  address = `"https://a.example/"`
+  rest = each<Text>(
+    `"all"`,
+    `""`,
+    `"/faq"`,
+    `"ftp://a.example/"`,
+    `"htp://a.example/"`,
+    `true`,
+    `null`,
+    "[{address}]",
+    "{address},\"{other}\":{address}",
+    address + `,"recheck":"all"`,
+    address + `,"page":"https://a.example/"`,
+    address + `,"html":""`,
+    address + `,"deleted":true`,
+    address + `,"page":"https://a.example/","html":""`,
+  )
+  expect parse(`{"client":"ann","` + field + `":` + rest + "}") fails BadLine { .. }
 }
 
 test "a line that's unclear is refused" {

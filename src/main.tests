@@ -112,6 +112,14 @@ fn recheck(client: Str, which: Str) -> Text {
   json.object().put("client", client).put("recheck", which).finish() + "\n"
 }
 
+fn dismiss(client: Str, address: Str) -> Text {
+  json.object().put("client", client).put("dismiss", address).finish() + "\n"
+}
+
+fn restore(client: Str, address: Str) -> Text {
+  json.object().put("client", client).put("restore", address).finish() + "\n"
+}
+
 fn answer(client: Str, which: Str, working: Int, failing: Int, unknown: Int) -> Text {
   `{"client":"`
     + client
@@ -1060,6 +1068,106 @@ test "an answer that can't be printed is logged, and the work goes on" with scen
     process.close_input()
     expect process.wait_for_exit(1h) == 1 and process.stderr().contains("couldn't print")
     expect report_of("ann").contains("Broken (1)")
+  })
+}
+
+const profile = "http://social.example/ann"
+const denied = "HTTP/1.1 999 X\n\n"
+
+test "a dismissal and a restore reach just that client's report, as promptly as an edit"
+    with scenarios {
+  Web.serve(profile, denied)
+  with_tool(() => {
+    process = start_command(usual)
+    process.type_text(page("ann", "a", [profile]) + page("ann", "b", [profile]))
+    process.type_text(page("bob", "", [profile]))
+    wait(1h)
+    (anns, bobs) = (report_of("ann"), report_of("bob"))
+    expect anns.contains("Check by hand (1)") and bobs.contains("Check by hand (1)")
+
+    process.type_text(dismiss("ann", profile).repeat(2))
+    wait(2.1s)
+    expect report_of("ann") == all_clear("ann") and report_of("bob") == bobs
+    process.type_text(restore("ann", profile))
+    wait(2.1s)
+    expect report_of("ann") == anns
+    process.close_input()
+    expect process.wait_for_exit(1s) == 0 and process.stdout() == ""
+  })
+}
+
+test "a dismissal outlasts a stop, and the link's leaving the pages" with scenarios {
+  (signal, delay) = each<(unix.SignalKind, Duration)>((:term, 100ms), (:kill, 2.1s))
+  Web.serve(profile, denied)
+  with_tool(() => {
+    _ = run_command(usual, input: page("ann", "", [profile]) + page("bob", "", [profile]))
+    process = start_command(usual)
+    process.type_text(dismiss("ann", profile))
+    wait(delay)
+    process.signal(signal)
+    expect process.wait_for_exit(1s) is not none
+
+    for line in [deletion("ann", ""), page("ann", "new", [profile])] {
+      expect run_command(usual, input: line) == CommandResult {}
+      expect report_of("ann") == all_clear("ann")
+    }
+  })
+}
+
+test "only a link on the client's own pages can be dismissed, but any can be restored"
+    with scenarios {
+  Web.serve(profile, denied)
+  input = page("ann", "", [profile])
+    + page("bob", "", [])
+    + dismiss("bob", profile)
+    + dismiss("ann", "{profile}#bio")
+    + dismiss("zed", profile)
+    + restore("zed", profile)
+    + dismiss("ann", profile)
+    + deletion("ann", "")
+    + dismiss("ann", profile)
+    + restore("ann", profile).repeat(2)
+    + page("ann", "", [profile])
+    + page("bob", "", [profile])
+  with_tool(() => {
+    expect run_command(usual, input: input) == CommandResult {
+      exit_code: 1,
+      stderr: """
+        skipped line 3: "http://social.example/ann" is on none of that client's pages
+        skipped line 4: "http://social.example/ann#bio" is on none of that client's pages
+        skipped line 5: "zed" has never sent a page
+        skipped line 6: "zed" has never sent a page
+        skipped line 9: "http://social.example/ann" is on none of that client's pages
+
+        """,
+    }
+
+    expect report_of(each("ann", "bob")).contains(profile) and report_of("zed") == "no report"
+  })
+}
+
+// The last build from before dismissals wrote these. Ann's home page links to b.example's /a and
+// /b, which have each failed once with HTTP 999.
+const undismissed_folder_time = Moment.from_ms(1_799_331_322_000)
+const undismissed_checks = """
+  LNCYE4NLAE6F2Mkeds8+eHtkBoMrC8Ons/xkgjkFWYhSaHR0cDovL2IuZXhhbXBsZS9hQIcTAOVhU2W+hyWfE8i/9MGk
+  zRnnAx4lqT54e2QG4ABgAOsBJak+eHtkBgCCOQVZiFJodHRwOi8vYi5leGFtcGxlL2JAhxMA5WFTZb6HJZ8TyL/0waTN
+  GecDHqS4Pnh7ZAbgAGAA6wGkuD54e2QGAGBgHnXPPnh7ZAY=
+  """
+const undismissed_pages = """
+  VcHRz4EvPmJTaHR0cDovL2Fubi5leGFtcGxlL4MTFCRzULdgYoI5BVmIUmh0dHA6Ly9iLmV4YW1wbGUvYUCCOQVZiFJo
+  dHRwOi8vYi5leGFtcGxlL2JAYA==
+  """
+
+test "a folder from before dismissals opens with its findings, and takes one" with scenarios {
+  with_tool(() => {
+    write_file("work/checks", codec.from_base64(undismissed_checks) else panic("it's base64"))
+    write_file("work/pages/ann", codec.from_base64(undismissed_pages) else panic("it's base64"))
+    move_clock(undismissed_folder_time - Clock.now())
+    input = dismiss("ann", "http://b.example/a")
+    expect run_command("{usual} --failures 1", input: input) == CommandResult {}
+    expect report_of("ann").lines()[2..]
+      == ["Check by hand (1)", "  http://b.example/b", "    HTTP 999", "    on http://ann.example/"]
   })
 }
 

@@ -58,6 +58,10 @@ pub fn Sites.page(self, client: Client, address: Str) -> read Page? {
   (try @by_client.get(client)).pages.get(address)
 }
 
+pub fn Sites.is_dismissed(self, client: Client, link: Link) -> Bool {
+  @by_client.get(client) is some(site) and site.dismissed.has(link)
+}
+
 pub fn Sites.has_link(self, link: Link) -> Bool {
   // A link is wanted for exactly as long as some client's page has it.
   claim result == any _, site in @by_client {
@@ -82,6 +86,14 @@ pub fn Sites.update(edit self, client: Client, address: Str, take page: Page?) {
 
   edit site = @by_client.get_or_insert(client, Site {})
   replace_page(edit @page_counts, edit site, address, page)
+}
+
+pub fn Sites.dismiss(edit self, client: Client, link: Link) {
+  @by_client[client].dismissed.add(link)
+}
+
+pub fn Sites.restore(edit self, client: Client, link: Link) {
+  @by_client[client].dismissed.swap_remove(link)
 }
 
 fn replace_page(edit counts: Map<Link, Int>, edit site: Site, address: Str, take page: Page?) {

@@ -5,13 +5,13 @@ import json
 import queue
 import tasks
 import ./checker { Checker, Progress }
-import ./edits { Edit }
+import ./edits { BadLine, Command, Edit }
 import ./fetcher { CannotRun, Fetcher }
 import ./folders { Checkpoint, Folder }
 import ./histories { Finding, Policy }
 import ./links { Link }
 import ./pacing { Pacer }
-import ./rechecks { Recheck, Tally }
+import ./rechecks { Tally }
 import ./replies { Reply }
 import ./reports
 import ./sites { Client, Sites }
@@ -30,7 +30,7 @@ pub data Options { fetcher: Fetcher, policy: Policy, gap: Duration, jobs: Size, 
 
 type Event =
   | edited(Edit)
-  | recheck(Recheck, line_number: Int)
+  | command(Command, line_number: Int)
   | input_skipped
   | input_ended
   | fetched(address: Text, Reply)
@@ -128,7 +128,7 @@ fn event_of(line: [u8], line_number: Int) -> Event {
 
   match take input {
     :edited(change) => :edited(change)
-    :recheck(recheck) => :recheck(recheck, line_number)
+    :command(command) => :command(command, line_number)
   }
 }
 
@@ -267,10 +267,8 @@ fn Worker.handle(edit self, take event: Event) {
       @edited_clients.add(change.client)
       @checker.update_page(change.client, change.address, change.page, now)
     }
-    :recheck(recheck, line_number) => if @checker.sites.by_client.has(recheck.client) {
-      @checker.recheck(recheck, now)
-    } else {
-      log_skipped(line_number, "{recheck.client} has never sent a page")
+    :command(command, line_number) => @carry_out(command, now) catch e {
+      log_skipped(line_number, e.reason)
       @has_skipped_input = true
     }
     :input_skipped => @has_skipped_input = true
@@ -292,6 +290,26 @@ fn Worker.handle(edit self, take event: Event) {
   }
 
   bring_forward(edit @save_at, now + save_delay)
+}
+
+fn Worker.carry_out(edit self, command: Command, now: Moment) {
+  site = @checker.sites.by_client.get(command.client())
+    else fail BadLine { reason: "{command.client()} has never sent a page" }
+  match command {
+    :recheck(recheck) => @checker.recheck(recheck, now)
+    :dismiss(client, link) => {
+      if not site.has_link(link) {
+        fail BadLine { reason: "{link.text()} is on none of that client's pages" }
+      }
+
+      @edited_clients.add(client)
+      @checker.dismiss(client, link)
+    }
+    :restore(client, link) => {
+      @edited_clients.add(client)
+      @checker.restore(client, link)
+    }
+  }
 }
 
 fn bring_forward(edit timer: Moment?, to: Moment) { timer = min(timer else to, to) }
