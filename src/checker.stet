@@ -15,7 +15,7 @@ import ./trails { Outcome, Trail }
 data HeldError { trail: Trail, failure: Failure, at: Moment }
 
 // A link that has a history is in just one of `schedule`, `queued`, `fetching`, `unprobed` and
-// `probing`. If it leaves the last page that had it, it's forgotten when its turn comes.
+// `probing`. If it no longer needs a check, it's forgotten when its turn comes.
 pub type Checker {
   policy: Policy,
   pacer: Pacer,
@@ -162,11 +162,12 @@ pub fn Checker.resume(edit self, take known: Sites, progress: Progress, now: Mom
 
   @sites = known
   for host, until in progress.pauses { @pacer.finish(host, now, until - now) }
-  for link in @sites.all_links() {
+  owed = progress.owed.keys().filter(link => @sites.has_link(link))
+  for link in Set.of(@sites.wanted_links() + owed) {
     @book(link, progress.histories.get(link) else History.new(), now)
   }
 
-  @hurry(progress.owed.keys().filter(link => @sites.has_link(link)), now)
+  @hurry(owed, now)
 }
 
 // Replaces a page, or removes it if `page` is none.
@@ -185,7 +186,9 @@ pub fn Checker.update_page(edit self, client: Client, address: Str, take page: P
 
   if page is some(current) {
     for link in current.links {
-      if not @histories.has(link) { @book(link, History.new(), now) }
+      if not @histories.has(link) and not @sites.is_dismissed(client, link) {
+        @book(link, History.new(), now)
+      }
     }
   }
 
@@ -208,10 +211,11 @@ pub fn Checker.dismiss(edit self, client: Client, link: Link) {
   @sites.dismiss(client, link)
 }
 
-pub fn Checker.restore(edit self, client: Client, link: Link) {
+pub fn Checker.restore(edit self, client: Client, link: Link, now: Moment) {
   require @sites.by_client.has(client)
 
   @sites.restore(client, link)
+  if @sites.wants(link) and not @histories.has(link) { @book(link, History.new(), now) }
 }
 
 pub fn Checker.recheck(edit self, recheck: Recheck, now: Moment) {
@@ -235,9 +239,10 @@ pub fn Checker.take_answers(edit self) -> List<Tally> { @rechecks.take_answers()
 fn Checker.picked_by(self, recheck: Recheck) -> List<Link> {
   site = @sites.by_client[recheck.client]
   match recheck.selection {
-    :listed => site.links().keys().filter(link => @histories[link].finding(@policy) is not none)
-    :all => site.links().keys()
-    :leading_to(address) => @routes.leading_to(address).filter(link => site.has_link(link))
+    :listed =>
+      site.wanted_links().keys().filter(link => @histories[link].finding(@policy) is not none)
+    :all => site.wanted_links().keys()
+    :leading_to(address) => @routes.leading_to(address).filter(link => site.wants(link))
   }
 }
 
@@ -266,8 +271,13 @@ fn Checker.remember(edit self, link: Link, take history: History) {
   @histories[link] = history
 }
 
+// A dismissal stops a link's checks, apart from one that it's already owed.
+fn Checker.needs_check(self, link: Link) -> Bool {
+  @sites.wants(link) or (@owed.has(link) and @sites.has_link(link))
+}
+
 fn Checker.forget(edit self, link: Link) {
-  proved require not @sites.has_link(link)
+  proved require not @needs_check(link)
 
   @histories.swap_remove(link)
   @routes.remove(link)
@@ -306,11 +316,11 @@ pub fn Checker.start_request(edit self, now: Moment) -> Text? {
   while @pacer.next_turn() is some(turn) and turn.at <= now {
     @forget_unwanted(turn.address)
     trails = @queued.swap_remove(turn.address) else panic("a queued address has its trails")
-    var wanted = trails.filter(trail => @sites.has_link(trail.link))
+    var wanted = trails.filter(trail => @needs_check(trail.link))
     is_probe = turn.address == @probe
     if is_probe {
       for error in replace(edit @unprobed, []) {
-        if @sites.has_link(error.trail.link) { @probing.push(error) }
+        if @needs_check(error.trail.link) { @probing.push(error) }
       }
     }
 
@@ -327,19 +337,19 @@ pub fn Checker.start_request(edit self, now: Moment) -> Text? {
   none
 }
 
-// Forgets the links that are waiting on this address, but are no longer on any page.
+// Forgets the links that are waiting on this address, but no longer need a check.
 fn Checker.forget_unwanted(edit self, address: Str) {
   claim every link: Link {
     not @sites.has_link(link) or @owed.get(link) == (old @owed).get(link)
   }
 
   for link in @queued[address].map(trail => trail.link) {
-    if not @sites.has_link(link) { @forget(link) }
+    if not @needs_check(link) { @forget(link) }
   }
 
   if address != @probe { return }
   for link in @unprobed.map(error => error.trail.link) {
-    if not @sites.has_link(link) { @forget(link) }
+    if not @needs_check(link) { @forget(link) }
   }
 }
 
@@ -473,7 +483,7 @@ fn Checker.conclude(edit self, trail: Trail, outcome: Outcome, ended_at: Moment)
   }
 
   link = trail.link
-  if not @sites.has_link(link) { return @forget(link) }
+  if not @needs_check(link) { return @forget(link) }
 
   var history = @histories.swap_remove(link) else panic("a link that's being checked has a history")
   if history.is_failing() and outcome is :works | :moved(_) { @resets += 1 }
@@ -481,7 +491,9 @@ fn Checker.conclude(edit self, trail: Trail, outcome: Outcome, ended_at: Moment)
   history.record(outcome, ended_at, @policy, trail.redirects())
   @rechecks.count(link, trail.began_after, outcome)
   if @owed.get(link) is some(hurry) and hurry <= trail.began_after { @owed.swap_remove(link) }
-  if @is_winding_down and not history.is_undecided(@policy) and not @owed.has(link) {
+  if not @needs_check(link) {
+    @forget(link)
+  } else if @is_winding_down and not history.is_undecided(@policy) and not @owed.has(link) {
     @remember(link, history)
   } else {
     @book(link, history, ended_at)
@@ -498,7 +510,7 @@ pub fn Checker.next_wake(self) -> Moment? {
 pub fn Checker.wind_down(edit self, now: Moment) {
   @is_winding_down = true
   @begin_due_checks(now)
-  @schedule.retain(link => @sites.has_link(link) and @histories[link].is_undecided(@policy))
+  @schedule.retain(link => @sites.wants(link) and @histories[link].is_undecided(@policy))
 }
 
 pub fn Checker.is_finished(self) -> Bool {

@@ -503,6 +503,98 @@ test "a link is left out of an answer if it leaves that client's pages before it
   expect bench.counts() == [(0, 2, 0)]
 }
 
+fn Bench.dismiss(edit self, client: Client, short: Str) { @checker.dismiss(client, link(short)) }
+
+fn Bench.restore(edit self, client: Client, short: Str) {
+  @checker.restore(client, link(short), @now())
+}
+
+test "a dismissed link gets no first check, further hop, retry or regular recheck" {
+  (seconds, expected) = each<(Int, Text)>(
+    (0, ""),
+    (2, "a/1@0"),
+    (10, "a/1@0 a/2@3"),
+    (200, "a/1@0 a/2@3 a/1@64 a/2@67 a/1@128 a/2@131"),
+  )
+  var bench = Bench {}
+  bench.answers["a/1"] = detour("a/2")
+  bench.publish("ann", ["a/1"])
+  bench.run(seconds)
+  bench.dismiss("ann", "a/1")
+  if each(false, true) { bench.restart() }
+  bench.run(4000)
+  bench.publish("ann", [])
+  bench.publish("ann", ["a/1"])
+  bench.run(100)
+  expect bench.log() == expected and bench.checker.histories.is_empty()
+}
+
+test "the probe isn't asked for a link that has been dismissed" {
+  var bench = bench_with_probe("up/")
+  bench.answers["a/1"] = no_host
+  bench.publish("ann", ["a/1"])
+  bench.run(1)
+  bench.dismiss("ann", "a/1")
+  bench.run(100)
+  expect bench.log() == "a/1@0" and bench.checker.histories.is_empty()
+}
+
+test "winding down doesn't wait for a dismissed link's retry" {
+  var bench = Bench {}
+  if each(false, true) { bench.held.add("a/1") }
+  bench.publish("ann", ["a/1"])
+  bench.run(5)
+  bench.dismiss("ann", "a/1")
+  bench.checker.wind_down(bench.now())
+  bench.held.clear()
+  bench.run(1)
+  expect bench.checker.is_finished()
+}
+
+test "a link is checked until no client is left who has it and hasn't dismissed it" {
+  var bench = Bench {}
+  for client in ["ann", "bob"] { bench.publish(client, ["a/1"]) }
+  bench.dismiss("ann", "a/1")
+  bench.run(200)
+  expect bench.checker.findings().has(link("a/1"))
+  if each(false, true) { bench.dismiss("bob", "a/1") } else { bench.publish("bob", []) }
+  bench.run(4000)
+  expect bench.log() == "a/1@0 a/1@61 a/1@122"
+
+  if each(false, true) { bench.restore("ann", "a/1") } else { bench.publish("cy", ["a/1"]) }
+  bench.run(1)
+  expect bench.log() == "a/1@0 a/1@61 a/1@122 a/1@4200"
+}
+
+test "a recheck doesn't pick a link that its own client has dismissed" {
+  selection = each<Selection>(:listed, :all, :leading_to("http://a/1"))
+  var bench = Bench {}
+  for client in ["ann", "bob"] { bench.publish(client, ["a/1"]) }
+  bench.run(200)
+  bench.dismiss("ann", "a/1")
+  bench.recheck("ann", selection)
+  bench.run(10)
+  expect bench.counts() == [(0, 0, 0)] and bench.requests.size == 3
+  bench.recheck("bob", selection)
+  bench.run(10)
+  expect bench.counts() == [(0, 1, 0)]
+}
+
+test "a link that was hurried before it was dismissed gets that check, and no retry" {
+  is_restarted = each(false, true)
+  var bench = Bench {}
+  bench.answers["a/1"] = detour("a/2")
+  bench.publish("ann", ["a/1"])
+  bench.recheck("ann", :all)
+  bench.dismiss("ann", "a/1")
+  if is_restarted { bench.restart() }
+  bench.checker.wind_down(bench.now())
+  bench.run(10)
+  expect bench.requests.map(((short, _)) => copy short) == ["a/1", "a/2"]
+  expect bench.checker.is_finished() and bench.checker.histories.is_empty()
+  if not is_restarted { expect bench.counts() == [(0, 1, 0)] }
+}
+
 table Spot | short: Str {
   a1       | "a/1"
   a2       | "a/2"

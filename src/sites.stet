@@ -15,17 +15,20 @@ pub data Site { pages: Map<Text, Page> = Map(), dismissed: Set<Link> = Set() }
 
 pub Site is Bytes { is_saved = true }
 
-pub fn Site.links(self) -> Set<Link> {
+pub fn Site.wanted_links(self) -> Set<Link> {
   var found = Set<Link>()
   for _, page in @pages { found.add_all(page.links) }
-  found
+  found.difference(@dismissed)
 }
 
 pub fn Site.has_link(self, link: Link) -> Bool { @pages.any((_, page) => page.links.has(link)) }
 
+pub fn Site.wants(self, link: Link) -> Bool { not @dismissed.has(link) and @has_link(link) }
+
 pub type Sites {
   pub readonly by_client: Map<Client, Site> = Map(),
-  page_counts: Map<Link, Int> = Map(),  // how many pages have each link, among all clients
+  // How many pages have each link, among all the clients who haven't dismissed it.
+  page_counts: Map<Link, Int> = Map(),
 }
   claim is_positive(@page_counts)
   claim every link: Link {
@@ -48,8 +51,8 @@ pub fn Sites.new(take by_client: Map<Client, Site> = Map()) -> Sites {
   Sites { by_client, page_counts }
 }
 
-pub fn Sites.all_links(self) -> List<Link> {
-  claim every link: Link { result.has(link) == @has_link(link) }
+pub fn Sites.wanted_links(self) -> List<Link> {
+  claim every link: Link { result.has(link) == @wants(link) }
 
   @page_counts.keys()
 }
@@ -62,13 +65,21 @@ pub fn Sites.is_dismissed(self, client: Client, link: Link) -> Bool {
   @by_client.get(client) is some(site) and site.dismissed.has(link)
 }
 
+pub fn Sites.wants(self, link: Link) -> Bool {
+  // A link is wanted for exactly as long as it's on a page of a client who hasn't dismissed it.
+  claim result == any _, site in @by_client {
+    not site.dismissed.has(link) and any _, page in site.pages { page.links.has(link) }
+  }
+
+  @page_counts.has(link)
+}
+
 pub fn Sites.has_link(self, link: Link) -> Bool {
-  // A link is wanted for exactly as long as some client's page has it.
   claim result == any _, site in @by_client {
     any _, page in site.pages { page.links.has(link) }
   }
 
-  @page_counts.has(link)
+  @wants(link) or @by_client.any((_, site) => site.dismissed.has(link) and site.has_link(link))
 }
 
 // Replaces a page, or removes it if `page` is none.
@@ -89,24 +100,40 @@ pub fn Sites.update(edit self, client: Client, address: Str, take page: Page?) {
 }
 
 pub fn Sites.dismiss(edit self, client: Client, link: Link) {
-  @by_client[client].dismissed.add(link)
+  edit site = @by_client[client]
+  if site.dismissed.has(link) { return }
+  site.dismissed.add(link)
+  add_to_count(edit @page_counts, link, -site.pages_with(link))
 }
 
 pub fn Sites.restore(edit self, client: Client, link: Link) {
-  @by_client[client].dismissed.swap_remove(link)
+  edit site = @by_client[client]
+  if not site.dismissed.has(link) { return }
+  site.dismissed.swap_remove(link)
+  add_to_count(edit @page_counts, link, site.pages_with(link))
+}
+
+fn Site.pages_with(self, link: Link) -> Int { @pages.count((_, page) => page.links.has(link)) }
+
+fn add_to_count(edit counts: Map<Link, Int>, link: Link, change: Int) {
+  counts.get_or_insert(link, 0) += change
+  if counts[link] == 0 { counts.swap_remove(link) }
 }
 
 fn replace_page(edit counts: Map<Link, Int>, edit site: Site, address: Str, take page: Page?) {
   proved require is_positive(counts)
   claim is_positive(counts)
   claim every link: Link {
-    count_of(link, counts) - mentions(link, site.pages.entry_list())
-      == count_of(link, old counts) - mentions(link, (old site).pages.entry_list())
+    count_of(link, counts) - mentions(link, site)
+      == count_of(link, old counts) - mentions(link, old site)
   }
 
-  if site.pages.swap_remove(address) is some(previous) { remove_page(edit counts, previous) }
+  if site.pages.swap_remove(address) is some(previous) {
+    remove_page(edit counts, previous, site.dismissed)
+  }
+
   if take page is some(current) {
-    add_page(edit counts, current)
+    add_page(edit counts, current, site.dismissed)
     site.pages[address] = current
   }
 }
@@ -117,56 +144,70 @@ spec fn is_positive(counts: Map<Link, Int>) -> Bool {
 
 spec fn count_of(link: Link, counts: Map<Link, Int>) -> Int { counts.get(link) else 0 }
 
-spec fn mentions(link: Link, pages: [MapEntry<Text, Page>]) -> Int {
-  pages.count(page => page.value.links.has(link))
+spec fn mentions(link: Link, site: Site) -> Int {
+  if site.dismissed.has(link) { return 0 }
+  site.pages.entry_list().count(page => page.value.links.has(link))
 }
 
 spec fn all_mentions(link: Link, sites: [MapEntry<Client, Site>]) -> Int {
-  sites.sum(site => mentions(link, site.value.pages.entry_list()))
+  sites.sum(site => mentions(link, site.value))
 }
 
 fn add_site(edit counts: Map<Link, Int>, site: Site) {
   proved require is_positive(counts)
   claim is_positive(counts)
   claim every link: Link {
-    count_of(link, counts) == count_of(link, old counts) + mentions(link, site.pages.entry_list())
+    count_of(link, counts) == count_of(link, old counts) + mentions(link, site)
   }
 
-  for _, page in site.pages { add_page(edit counts, page) }
+  for _, page in site.pages { add_page(edit counts, page, site.dismissed) }
 }
 
-fn add_page(edit counts: Map<Link, Int>, page: Page) {
+fn add_page(edit counts: Map<Link, Int>, page: Page, dismissed: Set<Link>) {
   proved require is_positive(counts)
   claim is_positive(counts)
   claim every link: Link {
-    count_of(link, counts) == count_of(link, old counts) + if page.links.has(link) { 1 } else { 0 }
+    count_of(link, counts)
+      == count_of(link, old counts)
+        + if page.links.has(link) and not dismissed.has(link) { 1 } else { 0 }
   }
 
   for link in page.links {
     invariant every other: Link {
       count_of(other, counts)
         == count_of(other, old counts)
-          + if page.links.has(other) and not _rest.has(other) { 1 } else { 0 }
+          + if page.links.has(other) and not dismissed.has(other) and not _rest.has(other) {
+            1
+          } else {
+            0
+          }
     }
 
-    counts.get_or_insert(link, 0) += 1
+    if not dismissed.has(link) { counts.get_or_insert(link, 0) += 1 }
   }
 }
 
-fn remove_page(edit counts: Map<Link, Int>, page: Page) {
+fn remove_page(edit counts: Map<Link, Int>, page: Page, dismissed: Set<Link>) {
   proved require is_positive(counts)
   claim is_positive(counts)
   claim every link: Link {
-    count_of(link, counts) == count_of(link, old counts) - if page.links.has(link) { 1 } else { 0 }
+    count_of(link, counts)
+      == count_of(link, old counts)
+        - if page.links.has(link) and not dismissed.has(link) { 1 } else { 0 }
   }
 
   for link in page.links {
     invariant every other: Link {
       count_of(other, counts)
         == count_of(other, old counts)
-          - if page.links.has(other) and not _rest.has(other) { 1 } else { 0 }
+          - if page.links.has(other) and not dismissed.has(other) and not _rest.has(other) {
+            1
+          } else {
+            0
+          }
     }
 
+    if dismissed.has(link) { continue }
     counts[link] -= 1
     if counts[link] == 0 { counts.swap_remove(link) }
   }

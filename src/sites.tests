@@ -10,6 +10,41 @@ test "a link is wanted for as long as any page has it" (edits: List<Edit>) {
     sites.update("client-{change.client}", "page-{change.page}", page)
     latest[(change.client, change.page)] = change.links else []
     for number in 0..=2 {
+      expect sites.wants(link(number)) == sites.has_link(link(number))
+      expect sites.has_link(link(number)) == latest.any((_, numbers) => numbers.has(number))
+    }
+  }
+}
+
+type Step = edited(Edit) | dismiss(client: Few, link: Few) | restore(client: Few, link: Few)
+
+test "a dismissed link is still on its pages, but is wanted only for other clients" (
+  steps: List<Step>,
+) {
+  var sites = Sites.new(), latest = Map<(Int, Int), List<Few>>(), dismissed = Set<(Int, Int)>()
+  for client in 0..=2 { sites.update("client-{client}", "page-0", none) }
+  for step in steps {
+    match step {
+      :edited(change) => {
+        page = change.links.map(numbers => Page { links: Set.of(numbers.map(n => link(n))) })
+        sites.update("client-{change.client}", "page-{change.page}", page)
+        latest[(change.client, change.page)] = change.links else []
+      }
+      :dismiss(client, number) => {
+        sites.dismiss("client-{client}", link(number))
+        dismissed.add((client, number))
+      }
+      :restore(client, number) => {
+        sites.restore("client-{client}", link(number))
+        dismissed.swap_remove((client, number))
+      }
+    }
+
+    reloaded = Sites.new(copy sites.by_client)
+    for number in 0..=2 {
+      is_wanted =
+        latest.any((key, numbers) => numbers.has(number) and not dismissed.has((key.0, number)))
+      expect sites.wants(link(number)) == is_wanted and reloaded.wants(link(number)) == is_wanted
       expect sites.has_link(link(number)) == latest.any((_, numbers) => numbers.has(number))
     }
   }

@@ -307,7 +307,7 @@ fn Worker.carry_out(edit self, command: Command, now: Moment) {
     }
     :restore(client, link) => {
       @edited_clients.add(client)
-      @checker.restore(client, link)
+      @checker.restore(client, link, now)
     }
   }
 }
