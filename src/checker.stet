@@ -176,11 +176,13 @@ pub fn Checker.update_page(edit self, client: Client, address: Str, take page: P
   claim Sites.update.calls.size == 1
   claim @sites.by_client.has(client) and @sites.by_client[client].pages.get(address) == old page
 
-  // No owed check is lost, and a change hurries each link that leads to the page.
+  // No owed check is lost, and a change hurries each link that leads to the page, unless it has
+  // been dismissed and no other client wants it.
   claim every link: Link { @still_owes(link, old self) }
   claim if documents.is_change((old @sites).page(client, address), old page) {
     any Routes.leading_to(_, changed) returned found {
-      changed == address and every link in found { @is_hurried(link, now) }
+      changed == address
+        and every link in found { @sites.is_set_aside(link) or @is_hurried(link, now) }
     }
   }
 
@@ -192,16 +194,24 @@ pub fn Checker.update_page(edit self, client: Client, address: Str, take page: P
     }
   }
 
-  if documents.is_change(@sites.page(client, address), page) {
-    @hurry(@routes.leading_to(address), now)
-  }
-
+  is_change = documents.is_change(@sites.page(client, address), page)
   dropped = documents.dropped_links(@sites.page(client, address), page)
   @sites.update(client, address, page)
+  if is_change { @note_change(address, now) }
   for link in dropped {
     if @rechecks.is_waiting_on(link) and not @sites.by_client[client].has_link(link) {
       @rechecks.leave_out(client, link)
     }
+  }
+}
+
+fn Checker.note_change(edit self, address: Str, now: Moment) {
+  affected = @routes.leading_to(address)
+  @hurry(affected.filter(link => not @sites.is_set_aside(link)), now)
+
+  // What's known of the others is out of date, and mustn't reach a client who comes to want them.
+  for link in affected {
+    if @sites.is_set_aside(link) { @forget_if_idle(link) }
   }
 }
 
@@ -214,6 +224,8 @@ pub fn Checker.dismiss(edit self, client: Client, link: Link) {
 pub fn Checker.restore(edit self, client: Client, link: Link, now: Moment) {
   require @sites.by_client.has(client)
 
+  if not @sites.is_dismissed(client, link) { return }
+  @forget_if_idle(link)
   @sites.restore(client, link)
   if @sites.wants(link) and not @histories.has(link) { @book(link, History.new(), now) }
 }
@@ -282,6 +294,13 @@ fn Checker.forget(edit self, link: Link) {
   @histories.swap_remove(link)
   @routes.remove(link)
   @owed.swap_remove(link)
+}
+
+// Forgets a link ahead of its turn, if it needs no check and has none waiting or under way.
+fn Checker.forget_if_idle(edit self, link: Link) {
+  if @needs_check(link) or @schedule.due_at(link) is none { return }
+  @schedule.cancel(link)
+  @forget(link)
 }
 
 // Returns an address that may be fetched now, if there is one. Pass its reply to `finish_request`.

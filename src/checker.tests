@@ -595,6 +595,76 @@ test "a link that was hurried before it was dismissed gets that check, and no re
   if not is_restarted { expect bench.counts() == [(0, 1, 0)] }
 }
 
+test "a change hurries a dismissed link only if another client wants it" {
+  is_shared = each(false, true)
+  var bench = Bench {}
+  bench.answers["a/1"] = detour("b/1")
+  bench.answers["b/1"] = :opaque
+  bench.publish("ann", ["a/1"])
+  if is_shared { bench.publish("bob", ["a/1"]) }
+  bench.run(10)
+  bench.dismiss("ann", "a/1")
+  if each(false, true) { bench.publish("ann", []) }
+  bench.change(each("a/1", "b/1"))
+  bench.publish("ann", ["a/1"])
+  bench.run(100)
+  expect bench.log() == if is_shared { "a/1@0 b/1@1 a/1@10 b/1@11" } else { "a/1@0 b/1@1" }
+}
+
+test "a client who adds a dismissed link isn't told what was found before its page changed" {
+  var bench = Bench {}
+  bench.publish("ann", ["a/1"])
+  bench.run(200)
+  bench.dismiss("ann", "a/1")
+  bench.answers["a/1"] = :opaque
+  bench.change("a/1")
+  bench.publish("bob", ["a/1"])
+  expect bench.checker.findings().is_empty()
+  bench.run(100)
+  expect bench.log() == "a/1@0 a/1@61 a/1@122 a/1@200"
+}
+
+test "a restored link is checked and confirmed as a new one is" {
+  var bench = Bench {}
+  bench.publish("ann", ["a/1"])
+  bench.run(198)
+  bench.dismiss("ann", "a/1")
+  if each(false, true) { bench.restart() }
+  bench.run(2)
+  bench.restore("ann", "a/1")
+  bench.run(122)
+  expect bench.checker.findings().is_empty()
+  bench.run(1)
+  expect bench.checker.findings().has(link("a/1"))
+  expect bench.log() == "a/1@0 a/1@61 a/1@122 a/1@200 a/1@261 a/1@322"
+}
+
+test "a restore starts no check if the link wasn't dismissed, is shared, or is on no page" {
+  var bench = Bench {}
+  bench.publish("ann", ["a/1", "b/1", "c/1"])
+  bench.publish("bob", ["b/1"])
+  bench.run(200)
+  for short in ["b/1", "c/1"] { bench.dismiss("ann", short) }
+  bench.publish("ann", ["a/1", "b/1"])
+  bench.requests.clear()
+  for short in ["a/1", "b/1", "c/1", "d/1"] { bench.restore("ann", short) }
+  bench.run(100)
+  expect bench.log() == ""
+  expect Set.of(bench.checker.findings().keys()) == Set.of([link("a/1"), link("b/1")])
+}
+
+test "a check that's under way serves a link that's restored" {
+  var bench = Bench {}
+  bench.held.add("a/1")
+  bench.publish("ann", ["a/1"])
+  bench.run(5)
+  bench.dismiss("ann", "a/1")
+  bench.restore("ann", "a/1")
+  bench.held.clear()
+  bench.run(100)
+  expect bench.log() == "a/1@0 a/1@66"
+}
+
 table Spot | short: Str {
   a1       | "a/1"
   a2       | "a/2"

@@ -24,6 +24,10 @@ pub fn Schedule.book(edit self, link: Link, at: Moment) {
   _ = @by_time.put((at, @bookings), link)
 }
 
+pub fn Schedule.cancel(edit self, link: Link) {
+  if @by_link.swap_remove(link) is some(slot) { _ = @by_time.remove(slot) }
+}
+
 // Removes and returns the link that has been due for longest.
 pub fn Schedule.take_due(edit self, now: Moment) -> Link? {
   if now < try @first_due_at() { return none }

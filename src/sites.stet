@@ -74,6 +74,11 @@ pub fn Sites.wants(self, link: Link) -> Bool {
   @page_counts.has(link)
 }
 
+// Whether some client has dismissed the link, and no other wants it.
+pub fn Sites.is_set_aside(self, link: Link) -> Bool {
+  not @wants(link) and @by_client.any((_, site) => site.dismissed.has(link))
+}
+
 pub fn Sites.has_link(self, link: Link) -> Bool {
   claim result == any _, site in @by_client {
     any _, page in site.pages { page.links.has(link) }
