@@ -37,7 +37,7 @@ pub type Checker {
   owed: Map<Link, Int> = Map(),
   rechecks: Rechecks = Rechecks.new(),
   is_winding_down: Bool = false,
-  pub readonly resets: Int = 0,  // how many times a link's failures or its 429s have been cleared
+  pub readonly resets: Int = 0,  // how many times a link's failures or its 429s have been dropped
 }
   // No host has two requests at once.
   claim every address, _ in @fetching {
@@ -291,7 +291,11 @@ fn Checker.needs_check(self, link: Link) -> Bool {
 fn Checker.forget(edit self, link: Link) {
   proved require not @needs_check(link)
 
-  @histories.swap_remove(link)
+  // If a crash brought its failures back, they could join up with those after a fresh start.
+  if @histories.swap_remove(link) is some(lost) and (lost.is_failing() or lost.is_throttled()) {
+    @resets += 1
+  }
+
   @routes.remove(link)
   @owed.swap_remove(link)
 }

@@ -1146,6 +1146,32 @@ test "only a link on the client's own pages can be dismissed, but any can be res
   })
 }
 
+test "a kill doesn't join up the failures on either side of a fresh start and a success"
+    with scenarios {
+  address = "http://ann.example/flaky"
+  linking = page("ann", "", [address])
+  (leave, come_back) =
+    each((dismiss("ann", address), restore("ann", address)), (page("ann", "", []), linking))
+  with_tool(() => {
+    process = start_command(usual)
+    process.type_text(linking)
+    wait(15m)
+    process.type_text(leave)
+    wait(10m)  // The link is forgotten when its retry falls due.
+    Web.serve(address, html(""))
+    process.type_text(come_back)
+    wait(10s)
+    expect Web.visits_to(address).size == 3
+    process.signal(:kill)
+    _ = process.wait_for_exit(1s)
+
+    Web.serve(address, "HTTP/1.1 500\n\n")
+    _ = start_command(usual)
+    wait(1m)
+    expect report_of("ann") == all_clear("ann")
+  })
+}
+
 // The last build from before dismissals wrote these. Ann's home page links to b.example's /a and
 // /b, which have each failed once with HTTP 999.
 const undismissed_folder_time = Moment.from_ms(1_799_331_322_000)

@@ -44,6 +44,7 @@ type Worker {
   checkpoint_at: Moment? = none,
   saved_findings: Map<Link, Finding>? = none,  // as of this run's last checkpoint
   saved_hurry: Int = 0,                        // the checker's last, as of then too
+  saved_resets: Int = 0,                       // and its count of resets
   edited_clients: Set<Client> = Set(),
   has_skipped_input: Bool = false,
   stopped_by: CannotRun? = none,
@@ -341,7 +342,9 @@ fn Worker.save(edit self, folder: Folder) {
   tasks.uncanceled(forever, () => {
     // The owed checks go before the pages, so that a crash can't keep a change and lose its checks.
     // The findings and the pages go before the reports, so that a restart can't take one back.
-    if @saved_findings != findings or @saved_hurry != @checker.last_hurry {
+    if @saved_findings != findings
+        or @saved_hurry != @checker.last_hurry
+        or @saved_resets != @checker.resets {
       @save_checkpoint(folder)
     }
 
@@ -362,5 +365,6 @@ fn Worker.save_checkpoint(edit self, folder: Folder) {
   tasks.uncanceled(forever, () => folder.save_checkpoint(checkpoint))
   @saved_findings = @checker.findings()
   @saved_hurry = @checker.last_hurry
+  @saved_resets = @checker.resets
   @checkpoint_at = none
 }
