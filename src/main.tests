@@ -1074,6 +1074,102 @@ test "an answer that can't be printed is logged, and the work goes on" with scen
 const profile = "http://social.example/ann"
 const denied = "HTTP/1.1 999 X\n\n"
 
+fn listed_links(client: Str) -> Set<Text> {
+  lines = report_of(client).lines().filter(line => line.starts_with("  http"))
+  Set.of(lines.map(line => copy line.trim()))
+}
+
+test "a dismissal names just one link, and lasts until it's restored" with scenarios {
+  (readme, moved, short) =
+    ("http://code.example/readme", "http://b.example/old", "http://b.example/short")
+  Web.serve(profile, denied)
+  Web.serve(readme, html("<h2 id=user-content-install>Install</h2>"))
+  Web.serve(moved, redirect(301, "/new"))
+  Web.serve("http://b.example/new", html("hello"))
+  Web.serve(short, redirect(302, profile))
+  home = page("ann", "", [
+    profile,
+    "http://code.example/readme#install",
+    "http://code.example/readme#usage",
+    moved,
+    "http://b.example/new",
+    short,
+  ])
+  others = Set.of<Text>(["{readme}#usage", moved, short])
+  with_tool(() => {
+    expect run_command(usual, input: home) == CommandResult {}
+
+    var input = dismiss("ann", "HTTP://Social.Example:80/x/../ann")
+      + dismiss("ann", "{readme}#install")
+      + dismiss("ann", profile)
+      + recheck("ann", "listed")
+    expect run_command(usual, input: input)
+      == CommandResult { stdout: answer("ann", "listed", 1, 2, 0) }
+    expect listed_links("ann") == others
+
+    input = deletion("ann", "") + home + recheck("ann", "all")
+    expect run_command(usual, input: input)
+      == CommandResult { stdout: answer("ann", "all", 2, 2, 0) }
+    expect listed_links("ann") == others
+
+    input = restore("ann", profile)
+      + restore("ann", "http://b.example/new")
+      + restore("ann", readme)
+      + recheck("ann", "all")
+    expect run_command(usual, input: input)
+      == CommandResult { stdout: answer("ann", "all", 2, 3, 0) }
+    expect listed_links("ann") == others.union(Set.of([profile]))
+
+    dismissing = `{"client":"ann","dismiss":"http://social.example/ann",`
+    input = dismiss("ann", "/old")
+      + dismiss("ann", "http://b.example/olde")
+      + dismiss("zed", moved)
+      + restore("zed", profile)
+      + [
+        `"recheck":"all"}`,
+        `"restore":"http://code.example/readme#install"}`,
+        `"page":"http://ann.example/","deleted":true}`,
+      ]
+        .map(rest => "{dismissing}{rest}\n")
+        .join("")
+      + recheck("ann", "listed")
+    result = run_command(usual, input: input)
+    expect result.exit_code == 1 and result.stdout == answer("ann", "listed", 1, 3, 0)
+    for number in 1..=7 { expect result.stderr.contains("skipped line {number}: ") }
+    expect listed_links("ann") == others.union(Set.of([profile]))
+  })
+}
+
+test "a dismissed link needs no fetch command, even if it's due, changed and rechecked"
+    with scenarios {
+  Web.serve(profile, denied)
+  with_tool(() => {
+    expect run_command(usual, input: page("ann", "", [profile])) == CommandResult {}
+    expect run_command(usual, input: dismiss("ann", profile)) == CommandResult {}
+    expect report_of("ann") == all_clear("ann")
+
+    Exec.only_scripts = true
+    input =
+      `{"client":"ann","page":"http://social.example/ann","html":""}` + "\n" + recheck("ann", "all")
+    expect run_command("{usual} --recheck 1ms", input: input)
+      == CommandResult { stdout: answer("ann", "all", 0, 0, 0) }
+    expect report_of("ann") == all_clear("ann")
+  })
+}
+
+test "whatever fails, a link that a dismissal has taken off the report stays off" with scenarios {
+  Web.serve(profile, denied)
+  arguments = "{usual} --failures 1"
+  with_tool(() => {
+    _ = run_command(arguments, input: page("ann", "", [profile]))
+    dismissed = simulate(() => run_command(arguments, input: dismiss("ann", profile)))
+    was_off = report_of("ann") == all_clear("ann")
+
+    expect run_command(arguments) == CommandResult {}
+    if dismissed.exit_code == 0 or was_off { expect report_of("ann") == all_clear("ann") }
+  })
+}
+
 test "a dismissal and a restore reach just that client's report, as promptly as an edit"
     with scenarios {
   Web.serve(profile, denied)
