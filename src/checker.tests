@@ -678,6 +678,8 @@ type Step =
   | publish(is_ann: Bool, linked: List<Spot>)
   | change(Spot, Behavior)
   | hurry(Spot)
+  | dismiss(is_ann: Bool, Spot)
+  | restore(is_ann: Bool, Spot)
   | wait(u8)
   | restart
 
@@ -702,13 +704,24 @@ fn model_finding(web: Map<Spot, Behavior>, start: Spot) -> Finding? {
   :broken(:redirect_loop)
 }
 
+fn model_client(is_ann: Bool) -> Client {
+  if is_ann { "ann" } else { "bob" }
+}
+
+fn model_wanted(pages: Map<Bool, List<Spot>>, dismissed: Set<(Bool, Spot)>) -> List<Spot> {
+  Spot.all.filter(
+    spot => pages.any((is_ann, linked) => linked.has(spot) and not dismissed.has((is_ann, spot)))
+  )
+}
+
 test "whatever changes, hosts are paced and the findings catch up" (steps: List<Step>) {
   var bench = Bench {}, web = Map<Spot, Behavior>(), pages = Map<Bool, List<Spot>>()
+  var dismissed = Set<(Bool, Spot)>()
   for step in steps {
     match step {
       :publish(is_ann, linked) => {
         pages[is_ann] = linked
-        bench.publish(if is_ann { "ann" } else { "bob" }, linked.map(spot => spot.short))
+        bench.publish(model_client(is_ann), linked.map(spot => spot.short))
       }
       :change(spot, behavior) => {
         web[spot] = behavior
@@ -720,18 +733,26 @@ test "whatever changes, hosts are paced and the findings catch up" (steps: List<
         }
       }
       :hurry(spot) => bench.change(spot.short)
+      :dismiss(is_ann, spot) => if pages.get(is_ann) is some(linked) and linked.has(spot) {
+        dismissed.add((is_ann, spot))
+        bench.dismiss(model_client(is_ann), spot.short)
+      }
+      :restore(is_ann, spot) => if pages.has(is_ann) {
+        dismissed.swap_remove((is_ann, spot))
+        bench.restore(model_client(is_ann), spot.short)
+      }
       :wait(seconds) => bench.run(seconds)
       :restart => bench.restart()
     }
 
-    for spot in pages.values().flat_map(linked => linked) {
+    for spot in model_wanted(pages, dismissed) {
       expect bench.checker.checks_of(link(spot.short)) == 1
     }
   }
 
   bench.run(4500)
   var expected = Map<Link, Finding>()
-  for spot in pages.values().flat_map(linked => linked) {
+  for spot in model_wanted(pages, dismissed) {
     if model_finding(web, spot) is some(finding) { expected[link(spot.short)] = finding }
   }
 
@@ -739,6 +760,67 @@ test "whatever changes, hosts are paced and the findings catch up" (steps: List<
   for host in ["a/", "b/"] {
     starts = bench.requests.filter(((short, _)) => short.starts_with(host)).map(((_, at)) => at)
     for i in 1..starts.size { expect starts[i] - starts[i - 1] >= 3 }
+  }
+}
+
+type DismissStep =
+  | publish(is_ann: Bool, has_link: Bool)
+  | dismiss(is_ann: Bool)
+  | restore(is_ann: Bool)
+  | recheck(is_ann: Bool)
+  | change
+  | wait(Seconds)
+  | tick
+  | restart
+
+// The link is inconclusive or failing, so that it would earn retries.
+test "a link that nobody wants gets a request exactly if it was hurried while somebody did" (
+  steps: List<DismissStep>,
+  is_failing: Bool,
+) {
+  var bench = Bench {}, having = Set.of([true, false]), dismissing = Set<Bool>()
+  var may_be_owed = false, is_owed = false
+  if not is_failing { bench.answers["a/1"] = :inconclusive }
+  for is_ann in having { bench.publish(model_client(is_ann), ["a/1"]) }
+  for step in steps + [:dismiss(true), :dismiss(false), :wait(70)] {
+    wanting = having.difference(dismissing)
+    bench.requests.clear()
+    match step {
+      :publish(is_ann, has_link) => {
+        if has_link { having.add(is_ann) } else { having.swap_remove(is_ann) }
+        linked: List<Str> = if has_link { ["a/1"] } else { [] }
+        bench.publish(model_client(is_ann), linked)
+      }
+      :dismiss(is_ann) => if having.has(is_ann) {
+        dismissing.add(is_ann)
+        bench.dismiss(model_client(is_ann), "a/1")
+      }
+      :restore(is_ann) => {
+        dismissing.swap_remove(is_ann)
+        bench.restore(model_client(is_ann), "a/1")
+      }
+      :recheck(is_ann) => {
+        bench.recheck(model_client(is_ann), :all)
+        if wanting.has(is_ann) { (may_be_owed, is_owed) = (true, true) }
+      }
+      :change => {
+        bench.change("a/1")
+        if not wanting.is_empty() { is_owed = true }
+        if not wanting.is_empty() or dismissing.is_empty() { may_be_owed = true }
+      }
+      :wait(seconds) => bench.run(seconds)
+      :tick => bench.run(1)
+      :restart => bench.restart()
+    }
+
+    // A link that has left every page may or may not be remembered if it comes back.
+    if having.is_empty() { is_owed = false }
+    if wanting.is_empty() {
+      expect bench.requests.size <= if may_be_owed { 1 } else { 0 }
+    }
+
+    if not bench.requests.is_empty() { (may_be_owed, is_owed) = (false, false) }
+    if step is :wait(3..=70) { expect not is_owed }
   }
 }
 
@@ -819,7 +901,8 @@ test "an error counts exactly if the next probe is answered" (steps: ProbeSteps)
 }
 
 // What follows is a model of hurrying, which goes only by the lines and by what the web saw. Each
-// spot answers for itself, or redirects to the hub. Bob always has all four, and Ann has some.
+// spot answers for itself, or redirects to the hub. Bob always has all four. Ann has some, and may
+// dismiss them.
 const hub = "b/hub"
 
 type Choice = listed | all | spot(Spot) | hub
@@ -832,6 +915,8 @@ type HurryStep =
   | publish(List<Spot>)
   | change(Spot?)  // None is the hub.
   | recheck(Choice)
+  | dismiss(Spot)
+  | restore(Spot)
   | wait(Seconds)
   | tick
 
@@ -900,7 +985,7 @@ test "hurried links get just the checks that they're owed, and each answer count
   steps: HurrySteps,
 ) {
   var bench = Bench {}, anns: List<Spot> = copy Spot.all[..], hurries = List<Hurry>()
-  var answers = Map<Text, (Int, Int, Int)>()
+  var answers = Map<Text, (Int, Int, Int)>(), dismissed = Set<Spot>()
   for client in ["ann", "bob"] { bench.publish(client, Spot.all.map(spot => spot.short)) }
   for step in steps + [:wait(70)] {
     to_hub = Spot.all.filter(spot => model_leads_to_hub(bench.checks(spot)))
@@ -933,8 +1018,16 @@ test "hurried links get just the checks that they're owed, and each answer count
 
         asked = Recheck { client: "ann", selection, written: "{hurries.size}" }
         bench.checker.recheck(asked, bench.now())
-        picked = wanted.filter(spot => anns.has(spot))
+        picked = wanted.filter(spot => anns.has(spot) and not dismissed.has(spot))
         hurries.push(Hurry { at: bench.seconds, picked, is_recheck: true })
+      }
+      :dismiss(spot) => if anns.has(spot) {
+        dismissed.add(spot)
+        bench.dismiss("ann", spot.short)
+      }
+      :restore(spot) => {
+        dismissed.swap_remove(spot)
+        bench.restore("ann", spot.short)
       }
       :wait(seconds) => bench.run(seconds)
       :tick => bench.run(1)

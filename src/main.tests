@@ -1300,6 +1300,8 @@ type Target = good | gone | moved | flaky
 type Step =
   | publish(Owner, PageName, List<Target>)
   | delete(Owner, PageName)
+  | dismiss(Owner, Target)
+  | restore(Owner, Target)
   | set_flaky(is_up: Bool)
   | pass_time
   | restart(is_killed: Bool)
@@ -1321,10 +1323,12 @@ fn mentions_of(
   targets: [Target],
   owner: Owner,
   pages: Map<(Owner, PageName), List<Target>>,
+  dismissed: Set<(Owner, Target)>,
 ) -> Set<(Text, Text)> {
   var mentions = Set<(Text, Text)>()
   for name in PageName.all {
     for target in targets {
+      if dismissed.has((owner, target)) { continue }
       if pages.get((owner, name)) is some(linked) and linked.has(target) {
         mentions.add(("http://x.example/{target.name}", "http://{owner.name}.example/{name.name}"))
       }
@@ -1334,14 +1338,14 @@ fn mentions_of(
   mentions
 }
 
-test "reports never list a removed link, and come to list every bad one" (steps: Steps)
+test "reports never list a removed or dismissed link, and come to list every bad one" (steps: Steps)
     with scenarios {
   Web.serve("http://x.example/good", html(""))
   Web.serve("http://x.example/moved", redirect(301, "good"))
   arguments = "{usual} --failures 2 --retry 30s --recheck 2m"
   with_tool(() => {
     var process = start_command(arguments), is_flaky_up = false
-    var pages = Map<(Owner, PageName), List<Target>>()
+    var pages = Map<(Owner, PageName), List<Target>>(), dismissed = Set<(Owner, Target)>()
     for step in steps {
       match step {
         :publish(owner, name, linked) => {
@@ -1352,6 +1356,17 @@ test "reports never list a removed link, and come to list every bad one" (steps:
         :delete(owner, name) => {
           pages.swap_remove((owner, name))
           process.type_text(deletion(owner.name, name.name))
+        }
+        :dismiss(owner, target) => {
+          if pages.any((key, linked) => key.0 == owner and linked.has(target)) {
+            dismissed.add((owner, target))
+          }
+
+          process.type_text(dismiss(owner.name, "http://x.example/{target.name}"))
+        }
+        :restore(owner, target) => {
+          dismissed.swap_remove((owner, target))
+          process.type_text(restore(owner.name, "http://x.example/{target.name}"))
         }
         :set_flaky(is_up) => {
           is_flaky_up = is_up
@@ -1367,13 +1382,16 @@ test "reports never list a removed link, and come to list every bad one" (steps:
 
       wait(2.5s)
       for owner in Owner.all {
-        expect mentions_of([:gone, :moved, :flaky], owner, pages).has_all(listed_for(owner))
+        expect mentions_of([:gone, :moved, :flaky], owner, pages, dismissed)
+          .has_all(listed_for(owner))
       }
     }
 
     wait(4m)
     bad: List<Target> = if is_flaky_up { [:gone, :moved] } else { [:gone, :moved, :flaky] }
-    for owner in Owner.all { expect listed_for(owner) == mentions_of(bad, owner, pages) }
+    for owner in Owner.all {
+      expect listed_for(owner) == mentions_of(bad, owner, pages, dismissed)
+    }
   })
 }
 
