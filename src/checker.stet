@@ -176,6 +176,13 @@ pub fn Checker.update_page(edit self, client: Client, address: Str, take page: P
   claim Sites.update.calls.size == 1
   claim @sites.by_client.has(client) and @sites.by_client[client].pages.get(address) == old page
 
+  // No dismissal begins or ends.
+  claim every anyone: Client {
+    every link: Link {
+      @sites.is_dismissed(anyone, link) == (old @sites).is_dismissed(anyone, link)
+    }
+  }
+
   // No owed check is lost, and a change hurries each link that leads to the page, unless it has
   // been dismissed and no other client wants it.
   claim every link: Link { @still_owes(link, old self) }
@@ -184,6 +191,11 @@ pub fn Checker.update_page(edit self, client: Client, address: Str, take page: P
       changed == address
         and every link in found { @sites.is_set_aside(link) or @is_hurried(link, now) }
     }
+  }
+
+  // No link comes to be owed a check if it has been dismissed, and no other client wants it.
+  claim every link, hurry in @owed {
+    not @sites.is_set_aside(link) or (old @owed).get(link) == hurry
   }
 
   if page is some(current) {
@@ -197,7 +209,7 @@ pub fn Checker.update_page(edit self, client: Client, address: Str, take page: P
   is_change = documents.is_change(@sites.page(client, address), page)
   dropped = documents.dropped_links(@sites.page(client, address), page)
   @sites.update(client, address, page)
-  if is_change { @note_change(address, now) }
+  if is_change { @note_change(@routes.leading_to(address), now) }
   for link in dropped {
     if @rechecks.is_waiting_on(link) and not @sites.by_client[client].has_link(link) {
       @rechecks.leave_out(client, link)
@@ -205,8 +217,14 @@ pub fn Checker.update_page(edit self, client: Client, address: Str, take page: P
   }
 }
 
-fn Checker.note_change(edit self, address: Str, now: Moment) {
-  affected = @routes.leading_to(address)
+// Takes the links that lead to a page that has changed.
+fn Checker.note_change(edit self, affected: [Link], now: Moment) {
+  claim every link in affected { @sites.is_set_aside(link) or @is_hurried(link, now) }
+  claim every link: Link { @still_owes(link, old self) }
+  claim every link, hurry in @owed {
+    not @sites.is_set_aside(link) or (old @owed).get(link) == hurry
+  }
+
   @hurry(affected.filter(link => not @sites.is_set_aside(link)), now)
 
   // What's known of the others is out of date, and mustn't reach a client who comes to want them.
@@ -218,11 +236,16 @@ fn Checker.note_change(edit self, address: Str, now: Moment) {
 pub fn Checker.dismiss(edit self, client: Client, link: Link) {
   require @sites.by_client.has(client)
 
+  claim every other: Link { @still_owes(other, old self) }
+
   @sites.dismiss(client, link)
 }
 
 pub fn Checker.restore(edit self, client: Client, link: Link, now: Moment) {
   require @sites.by_client.has(client)
+
+  claim every other: Link { @still_owes(other, old self) }
+  claim if not (old @sites).is_dismissed(client, link) { identical(self, old self) }
 
   if not @sites.is_dismissed(client, link) { return }
   @forget_if_idle(link)
@@ -249,6 +272,8 @@ pub fn Checker.has_answers(self) -> Bool { @rechecks.has_answers() }
 pub fn Checker.take_answers(edit self) -> List<Tally> { @rechecks.take_answers() }
 
 fn Checker.picked_by(self, recheck: Recheck) -> List<Link> {
+  claim every link in result { not @sites.is_dismissed(recheck.client, link) }
+
   site = @sites.by_client[recheck.client]
   match recheck.selection {
     :listed =>
@@ -284,12 +309,12 @@ fn Checker.remember(edit self, link: Link, take history: History) {
 }
 
 // A dismissal stops a link's checks, apart from one that it's already owed.
-fn Checker.needs_check(self, link: Link) -> Bool {
-  @sites.wants(link) or (@owed.has(link) and @sites.has_link(link))
+fn needs_check(link: Link, known: Sites, owed: Map<Link, Int>) -> Bool {
+  known.wants(link) or (owed.has(link) and known.has_link(link))
 }
 
 fn Checker.forget(edit self, link: Link) {
-  proved require not @needs_check(link)
+  proved require not needs_check(link, @sites, @owed)
 
   // If a crash brought its failures back, they could join up with those after a fresh start.
   if @histories.swap_remove(link) is some(lost) and (lost.is_failing() or lost.is_throttled()) {
@@ -302,7 +327,15 @@ fn Checker.forget(edit self, link: Link) {
 
 // Forgets a link ahead of its turn, if it needs no check and has none waiting or under way.
 fn Checker.forget_if_idle(edit self, link: Link) {
-  if @needs_check(link) or @schedule.due_at(link) is none { return }
+  claim @still_owes(link, old self)
+  claim not @owed.has(link) or @owed.get(link) == (old @owed).get(link)
+  claim every other: Link {
+    other == link
+      or (@owed.get(other) == (old @owed).get(other)
+        and @schedule.due_at(other) == (old @schedule).due_at(other))
+  }
+
+  if needs_check(link, @sites, @owed) or @schedule.due_at(link) is none { return }
   @schedule.cancel(link)
   @forget(link)
 }
@@ -327,6 +360,14 @@ pub fn Checker.start_request(edit self, now: Moment) -> Text? {
     @fetching[address].size > 0 or (address == @probe and @probing.size > 0)
   }
 
+  // Each of those links is wanted by a client who hasn't dismissed it, or is owed a check.
+  claim if result is some(address) {
+    (every trail in @fetching[address] { @sites.wants(trail.link) or @owed.has(trail.link) })
+      and (address != @probe or every error in @probing {
+        @sites.wants(error.trail.link) or @owed.has(error.trail.link)
+      })
+  }
+
   // It counts as running from now on.
   claim every address: Text {
     @fetching.has(address) == ((old @fetching).has(address) or result == address)
@@ -339,11 +380,11 @@ pub fn Checker.start_request(edit self, now: Moment) -> Text? {
   while @pacer.next_turn() is some(turn) and turn.at <= now {
     @forget_unwanted(turn.address)
     trails = @queued.swap_remove(turn.address) else panic("a queued address has its trails")
-    var wanted = trails.filter(trail => @needs_check(trail.link))
+    var wanted = trails.filter(trail => needs_check(trail.link, @sites, @owed))
     is_probe = turn.address == @probe
     if is_probe {
       for error in replace(edit @unprobed, []) {
-        if @needs_check(error.trail.link) { @probing.push(error) }
+        if needs_check(error.trail.link, @sites, @owed) { @probing.push(error) }
       }
     }
 
@@ -367,12 +408,12 @@ fn Checker.forget_unwanted(edit self, address: Str) {
   }
 
   for link in @queued[address].map(trail => trail.link) {
-    if not @needs_check(link) { @forget(link) }
+    if not needs_check(link, @sites, @owed) { @forget(link) }
   }
 
   if address != @probe { return }
   for link in @unprobed.map(error => error.trail.link) {
-    if not @needs_check(link) { @forget(link) }
+    if not needs_check(link, @sites, @owed) { @forget(link) }
   }
 }
 
@@ -506,7 +547,7 @@ fn Checker.conclude(edit self, trail: Trail, outcome: Outcome, ended_at: Moment)
   }
 
   link = trail.link
-  if not @needs_check(link) { return @forget(link) }
+  if not needs_check(link, @sites, @owed) { return @forget(link) }
 
   var history = @histories.swap_remove(link) else panic("a link that's being checked has a history")
   if history.is_failing() and outcome is :works | :moved(_) { @resets += 1 }
@@ -514,7 +555,7 @@ fn Checker.conclude(edit self, trail: Trail, outcome: Outcome, ended_at: Moment)
   history.record(outcome, ended_at, @policy, trail.redirects())
   @rechecks.count(link, trail.began_after, outcome)
   if @owed.get(link) is some(hurry) and hurry <= trail.began_after { @owed.swap_remove(link) }
-  if not @needs_check(link) {
+  if not needs_check(link, @sites, @owed) {
     @forget(link)
   } else if @is_winding_down and not history.is_undecided(@policy) and not @owed.has(link) {
     @remember(link, history)

@@ -100,28 +100,58 @@ pub fn Sites.update(edit self, client: Client, address: Str, take page: Page?) {
     other == client or identical(@by_client.get(other), (old @by_client).get(other))
   }
 
+  // No dismissal begins or ends, even if its link leaves the pages.
+  claim every anyone: Client {
+    every link: Link {
+      @is_dismissed(anyone, link) == (old self).is_dismissed(anyone, link)
+    }
+  }
+
   edit site = @by_client.get_or_insert(client, Site {})
   replace_page(edit @page_counts, edit site, address, page)
 }
 
 pub fn Sites.dismiss(edit self, client: Client, link: Link) {
-  edit site = @by_client[client]
-  if site.dismissed.has(link) { return }
-  site.dismissed.add(link)
-  add_to_count(edit @page_counts, link, -site.pages_with(link))
+  claim @is_dismissed(client, link) and @differs_only_in(client, link, old self)
+
+  set_dismissed(edit @page_counts, edit @by_client[client], link, true)
 }
 
 pub fn Sites.restore(edit self, client: Client, link: Link) {
-  edit site = @by_client[client]
-  if not site.dismissed.has(link) { return }
-  site.dismissed.swap_remove(link)
-  add_to_count(edit @page_counts, link, site.pages_with(link))
+  claim not @is_dismissed(client, link) and @differs_only_in(client, link, old self)
+
+  set_dismissed(edit @page_counts, edit @by_client[client], link, false)
 }
 
-fn Site.pages_with(self, link: Link) -> Int { @pages.count((_, page) => page.links.has(link)) }
+// Whether every page is as it was in `earlier`, and so is every dismissal but this one.
+pub spec fn Sites.differs_only_in(self, client: Client, link: Link, earlier: Sites) -> Bool {
+  every anyone: Client {
+    identical(@by_client.get(anyone)?.pages, earlier.by_client.get(anyone)?.pages)
+      and every other: Link {
+        (anyone == client and other == link)
+          or @is_dismissed(anyone, other) == earlier.is_dismissed(anyone, other)
+      }
+  }
+}
 
-fn add_to_count(edit counts: Map<Link, Int>, link: Link, change: Int) {
-  counts.get_or_insert(link, 0) += change
+fn set_dismissed(edit counts: Map<Link, Int>, edit site: Site, link: Link, is_dismissed: Bool) {
+  proved require is_positive(counts) and count_of(link, counts) >= mentions(link, site)
+  claim is_positive(counts)
+  claim every other: Link {
+    count_of(other, counts) - mentions(other, site)
+      == count_of(other, old counts) - mentions(other, old site)
+  }
+
+  if site.dismissed.has(link) == is_dismissed { return }
+  page_count = site.pages.count((_, page) => page.links.has(link))
+  if is_dismissed {
+    site.dismissed.add(link)
+    counts.get_or_insert(link, 0) -= page_count
+  } else {
+    site.dismissed.swap_remove(link)
+    counts.get_or_insert(link, 0) += page_count
+  }
+
   if counts[link] == 0 { counts.swap_remove(link) }
 }
 
@@ -150,8 +180,11 @@ spec fn is_positive(counts: Map<Link, Int>) -> Bool {
 spec fn count_of(link: Link, counts: Map<Link, Int>) -> Int { counts.get(link) else 0 }
 
 spec fn mentions(link: Link, site: Site) -> Int {
-  if site.dismissed.has(link) { return 0 }
-  site.pages.entry_list().count(page => page.value.links.has(link))
+  if site.dismissed.has(link) { 0 } else { pages_with(link, site.pages.entry_list()) }
+}
+
+spec fn pages_with(link: Link, pages: [MapEntry<Text, Page>]) -> Int {
+  pages.count(page => page.value.links.has(link))
 }
 
 spec fn all_mentions(link: Link, sites: [MapEntry<Client, Site>]) -> Int {
@@ -165,7 +198,15 @@ fn add_site(edit counts: Map<Link, Int>, site: Site) {
     count_of(link, counts) == count_of(link, old counts) + mentions(link, site)
   }
 
-  for _, page in site.pages { add_page(edit counts, page, site.dismissed) }
+  for _, page in site.pages {
+    invariant every link: Link {
+      count_of(link, counts)
+          + (if site.dismissed.has(link) { 0 } else { pages_with(link, _rest.entry_list()) })
+        == count_of(link, old counts) + mentions(link, site)
+    }
+
+    add_page(edit counts, page, site.dismissed)
+  }
 }
 
 fn add_page(edit counts: Map<Link, Int>, page: Page, dismissed: Set<Link>) {

@@ -257,6 +257,27 @@ fn Worker.handle(edit self, take event: Event) {
       and @checker.sites.by_client[change.client].pages.get(change.address) == change.page
   }
 
+  // A link that's on one of the client's pages is dismissed when it's asked for.
+  claim if old event is :command(:dismiss(client, link), _)
+      and (old @checker.sites.by_client).get(client) is some(site)
+      and any _, page in site.pages { page.links.has(link) } {
+    @checker.sites.is_dismissed(client, link) and @edited_clients.has(client)
+  }
+
+  // It stays dismissed until that client restores it, and nothing else dismisses a link.
+  claim every client: Client {
+    every link: Link {
+      if old event is :command(:restore(by, named), _) and by == client and named == link {
+        not @checker.sites.is_dismissed(client, link)
+      } else if (old @checker.sites).is_dismissed(client, link) {
+        @checker.sites.is_dismissed(client, link)
+      } else {
+        not @checker.sites.is_dismissed(client, link)
+          or (old event is :command(:dismiss(by, named), _) and by == client and named == link)
+      }
+    }
+  }
+
   // A reply that clears a link's failures or 429s is due on disk within two seconds.
   claim if old event is :fetched(_, _) and @checker.has_cleared(old @checker) {
     last Worker.now returned now and @checkpoint_at is some(at) and at <= now + 2s
@@ -294,6 +315,21 @@ fn Worker.handle(edit self, take event: Event) {
 }
 
 fn Worker.carry_out(edit self, command: Command, now: Moment) {
+  claim match command {
+    :recheck(_) => identical(@checker.sites, old @checker.sites)
+    :dismiss(client, link) => @checker.sites.differs_only_in(client, link, old @checker.sites)
+      and (not (old @checker.sites).is_dismissed(client, link)
+        or @checker.sites.is_dismissed(client, link))
+    :restore(client, link) => @checker.sites.differs_only_in(client, link, old @checker.sites)
+      and not @checker.sites.is_dismissed(client, link)
+  }
+
+  claim if command is :dismiss(client, link)
+      and (old @checker.sites.by_client).get(client) is some(site)
+      and any _, page in site.pages { page.links.has(link) } {
+    @checker.sites.is_dismissed(client, link) and @edited_clients.has(client)
+  }
+
   site = @checker.sites.by_client.get(command.client())
     else fail BadLine { reason: "{command.client()} has never sent a page" }
   match command {
@@ -331,6 +367,11 @@ fn Worker.save(edit self, folder: Folder) {
     old @saved_hurry == old @checker.last_hurry or Folder.save_checkpoint returned _
   }
 
+  // Nor is a report saved ahead of its client's pages and dismissals.
+  claim before Folder.save_report(_, client, _) {
+    not (old @edited_clients).has(client) or Folder.save_site(_, client) returned _
+  }
+
   // No client is left out.
   claim if succeeds {
     every client, _ in @checker.sites.by_client { Folder.save_report(_, client) returned _ }
@@ -348,8 +389,7 @@ fn Worker.save(edit self, folder: Folder) {
       @save_checkpoint(folder)
     }
 
-    for client in @edited_clients { folder.save_site(client, @checker.sites.by_client[client]) }
-
+    @save_sites(folder)
     for client, site in @checker.sites.by_client {
       folder.save_report(client, reports.report(client, site, findings))
     }
@@ -357,6 +397,14 @@ fn Worker.save(edit self, folder: Folder) {
 
   @edited_clients.clear()
   @save_at = none
+}
+
+fn Worker.save_sites(self, folder: Folder) {
+  claim if succeeds {
+    every client in @edited_clients { Folder.save_site(_, client) returned _ }
+  }
+
+  for client in @edited_clients { folder.save_site(client, @checker.sites.by_client[client]) }
 }
 
 fn Worker.save_checkpoint(edit self, folder: Folder) {
