@@ -64,3 +64,22 @@ menus = [f"https://site{client}.example/menu/0" for client in range(30)]
 lines = [json.dumps({"client": f"c{client}", "page": menus[client], "html": ""}) for client in range(30)]
 subprocess.run(command, input="\n".join(lines), text=True, check=True)
 assert sorted(pathlib.Path("requests").read_text().split()) == sorted(menus)
+
+# Every client dismisses all of its links, and only c0 restores one. Though they're all due, changed
+# or rechecked, just that one is fetched.
+pathlib.Path("requests").unlink()
+dead = "https://dead.example/gone"
+lines = []
+for client in range(30):
+    addresses = [f"https://site{client}.example/menu/{item}" for item in range(48)]
+    addresses += [f"https://host{page}.example/{client % 3}" for page in range(PAGES)] + [dead]
+    lines += [json.dumps({"client": f"c{client}", "dismiss": address}) for address in addresses]
+subprocess.run(command, input="\n".join(lines), text=True, check=True)
+
+lines = [json.dumps({"client": "c0", "restore": dead})]
+lines += [json.dumps({"client": f"c{client}", "page": menus[client], "deleted": True}) for client in range(30)]
+lines += [json.dumps({"client": f"c{client}", "recheck": "all"}) for client in range(1, 30)]
+command += ["--recheck", "1ms"]
+output = subprocess.run(command, input="\n".join(lines), stdout=subprocess.PIPE, text=True, check=True).stdout
+assert output.count('"working":0,"failing":0,"unknown":0') == 29
+assert set(pathlib.Path("requests").read_text().split()) == {dead}
