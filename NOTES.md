@@ -83,7 +83,8 @@ These were decided without the owner.
 - A link that leaves a client's pages, and is back before its check ends, is left out of the answer.
   It still gets its check.
 - A link that every client who has it has dismissed gets no first check, no further hop of a redirect
-  and no probe, unless it's owed a check. A request that has been sent runs to its end.
+  and no probe, unless it's owed a check. A request that has been sent runs to its end. If a client
+  restores or adds the link before its check is dropped, that check counts, even if its page has changed.
 - Dismissing a link again after it has left the client's pages is a bad line, and it stays dismissed.
   It can be restored while it's on no page.
 - An href under "Not valid addresses" can't be dismissed, since it has no http or https address.
