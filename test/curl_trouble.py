@@ -1,6 +1,6 @@
 #!/usr/bin/env python3
 """Checks that fetch-with-curl blames a link for the link's trouble, and never for its own."""
-import http.server, json, os, pathlib, shutil, socket, ssl, subprocess, sys, tempfile, threading
+import gzip, http.server, json, os, pathlib, shutil, socket, ssl, subprocess, sys, tempfile, threading
 
 if not (shutil.which("curl") and shutil.which("openssl")):
     pathlib.Path(os.environ["SKIP_FILE"]).write_text("curl or openssl isn't installed")
@@ -33,6 +33,14 @@ def proxy_that_answers(answer):
         do_GET = do_CONNECT
 
     return serve(Proxy)
+
+
+def site_that_sends(response):
+    class Raw(Site):
+        def do_GET(self):
+            self.wfile.write(response)
+
+    return serve(Raw)
 
 
 def serve(handler, tls=None):
@@ -109,3 +117,9 @@ expect("couldn't be fetched (error 60)", secure)
 expect("couldn't be fetched (error 7)", closed, http_proxy=closed, no_proxy="*", PATH=without_dns)
 for status in [404, 500, 502, 503, 504]:  # These are how proxies say that there's no such host.
     assert verdict(secure, https_proxy=proxy_that_answers(status)).startswith("couldn't be fetched")
+
+# Bytes after a gzipped page are the server's doing, and visitors never notice them.
+PAGE, FOOTER = b"<p>Text" * 5000 + b"<h2 id=fees>", b"\n<!-- served from cache -->"
+for status, expected in [(404, "HTTP 404"), (200, "works")]:
+    head = b"HTTP/1.1 %d X\r\nContent-Encoding: gzip\r\n\r\n" % status
+    expect(expected, site_that_sends(head + gzip.compress(PAGE) + FOOTER))
