@@ -1,6 +1,6 @@
 #!/usr/bin/env python3
 """Checks that fetch-with-curl blames a link for the link's trouble, and never for its own."""
-import gzip, http.server, json, os, pathlib, shutil, socket, ssl, subprocess, sys, tempfile, threading
+import gzip, http.server, json, os, pathlib, shutil, socket, ssl, subprocess, sys, tempfile, threading, zlib
 
 if not (shutil.which("curl") and shutil.which("openssl")):
     pathlib.Path(os.environ["SKIP_FILE"]).write_text("curl or openssl isn't installed")
@@ -64,7 +64,7 @@ def verdict(link, **variables):
     options = ["--folder", folder, "--gap", "0s", "--retry", "1ms", "--failures", "1"]
     run = subprocess.run(
         [os.environ["PROGRAM"], "--fetch", FETCH, *options],
-        input=json.dumps({"client": "ann", "page": link, "html": "<a href=''>"}),
+        input=json.dumps({"client": "ann", "page": link, "html": f"<a href='{link}'>"}),
         env={"PATH": os.environ["PATH"], **variables}, capture_output=True, text=True, check=True,
     )
     report = pathlib.Path(folder, "reports/ann.txt").read_text()
@@ -104,7 +104,7 @@ for status in [400, 401, 402, 403, 405, 407, 408, 429, 451]:
 for junk in [b"", b"SSH-2.0-server\r\n"]:
     for link in [plain, secure]:
         expect("inconclusive", link, all_proxy=proxy_that_answers(junk))
-for script in ["kill -KILL $$", "exit 2", "exit 5", "exit 27", "exit 120"]:
+for script in ["kill -KILL $$", "exit 2", "exit 5", "exit 23", "exit 27", "exit 120"]:
     expect("inconclusive", plain, PATH=path_with_curl(script))
 
 # The link's
@@ -123,3 +123,38 @@ PAGE, FOOTER = b"<p>Text" * 5000 + b"<h2 id=fees>", b"\n<!-- served from cache -
 for status, expected in [(404, "HTTP 404"), (200, "works")]:
     head = b"HTTP/1.1 %d X\r\nContent-Encoding: gzip\r\n\r\n" % status
     expect(expected, site_that_sends(head + gzip.compress(PAGE) + FOOTER))
+
+
+def framed(status, encoding, framing, body):
+    header = {
+        "length": f"Content-Length: {len(body)}\r\n",
+        "chunks": "Transfer-Encoding: chunked\r\n",
+        "hang-up": "",
+    }[framing]
+    if framing == "chunks":
+        pieces = [body[at : at + 50] for at in range(0, len(body), 50)] + [b""]
+        body = b"".join(b"%x\r\n%s\r\n" % (len(piece), piece) for piece in pieces)
+    head = f"HTTP/1.1 {status} X\r\nContent-Type: text/html\r\nContent-Encoding: {encoding}\r\n{header}\r\n"
+    return head.encode() + body
+
+
+# Whatever a server does to its body, the status decides. If all of the page came, so do its anchors.
+for encoding, body in [("identity", PAGE), ("gzip", gzip.compress(PAGE)), ("deflate", zlib.compress(PAGE))]:
+    for framing in ["length", "chunks", "hang-up"]:
+        whole = [framed(200, encoding, framing, body + extra) for extra in [b"", b"\n", FOOTER, body]]
+        damaged = [framed(200, encoding, framing, other) for other in [body[:30], FOOTER + body]]
+        for response in whole + damaged + [whole[0][:-20]]:
+            expect("works", site_that_sends(response))
+            expect("HTTP 404", site_that_sends(response.replace(b"200", b"404", 1)))
+        for site in map(site_that_sends, whole):
+            expect("works", f"{site}/#fees")
+            expect("the page has no anchor #tax", f"{site}/#tax")
+
+        # Curl has the same exit code for a footer and for our own failure to take its output, which
+        # here comes at once, or partway through the page.
+        for blocks in [0, 8]:
+            cramped = path_with_curl(
+                f'trap "" XFSZ; (ulimit -f {blocks}; exec {shutil.which("curl")} "$@" > output)\n'
+                "code=$?; cat output; exit $code"
+            )
+            expect("inconclusive", f"{site_that_sends(whole[2])}/#fees", PATH=cramped)
