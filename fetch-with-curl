@@ -1,9 +1,18 @@
 #!/bin/sh
 # A fetch command for linkcheck. Don't add --location or --retry: the worker paces every request.
-curl --disable --silent --show-error --include --no-buffer --compressed --globoff \
-  --suppress-connect-headers --proto =http,https --user-agent linkcheck --url "$1"
-code=$?
+{
+  complaint=$(curl --disable --silent --show-error --include --no-buffer --compressed --globoff \
+    --suppress-connect-headers --proto =http,https --user-agent linkcheck --url "$1" 2>&1 >&3 3>&-)
+  code=$?
+} 3>&1
 own_trouble=75
+
+# If bytes follow the end of a compressed body, curl prints the whole page and exits with 23. That's
+# also its code for output that it couldn't write, and only its words tell the two apart.
+case "$code $complaint" in
+  "23 "*"Failed writing received data"* | "23 "*"Failed reading the chunked-encoded stream"*) exit 0 ;;
+esac
+[ -z "$complaint" ] || printf '%s\n' "$complaint" >&2
 
 # Only the errors that a link or its server can cause are passed on (see `man curl`). Any other,
 # such as a missing file of certificates, a lack of memory or a kill, is our own.
