@@ -1293,6 +1293,55 @@ test "a folder from before dismissals opens with its findings, and takes one" wi
   })
 }
 
+const bad_request = "HTTP/1.1 400 Bad Request\n\n"
+
+test "a % that begins no escape is sent as it's written" with scenarios {
+  for name in ["100%.html", "50%%20off.pdf"] { Web.serve("http://ann.example/{name}", bad_request) }
+  for name in ["100%25.html", "50%25%20off.pdf"] {
+    Web.serve("http://ann.example/{name}", html(""))
+  }
+
+  input = page("ann", "", ["/100%.html", "/100%25.html", "/50% off.pdf"]) + recheck("ann", "all")
+  with_tool(() => {
+    expect run_command(usual, input: input)
+      == CommandResult { stdout: answer("ann", "all", 1, 2, 0) }
+    expect listed_links("ann")
+      == Set.of(["http://ann.example/100%.html", "http://ann.example/50%%20off.pdf"])
+  })
+}
+
+const braced = `http://ann.example/docs/{1A2B}.pdf`
+const escaped = "http://ann.example/docs/%7B1A2B%7D.pdf"
+
+test "braces in a path are escaped, in a link, a redirect or a dismissal" with scenarios {
+  Web.serve(braced, bad_request)
+  Web.serve(escaped, html(""))
+  Web.serve("http://ann.example/a%5Eb%7Cc", html(""))
+  Web.serve("http://ann.example/old", redirect(302, `/new/{x}/5%`))
+  Web.serve("http://ann.example/new/%7Bx%7D/5%", html(""))
+  input = page("ann", "", [braced, escaped, "/a^b|c", "/old"]) + recheck("ann", "all")
+  with_tool(() => {
+    expect run_command(usual, input: input)
+      == CommandResult { stdout: answer("ann", "all", 3, 0, 0) }
+    expect report_of("ann") == all_clear("ann")
+    expect run_command(usual, input: dismiss("ann", braced) + recheck("ann", "all"))
+      == CommandResult { stdout: answer("ann", "all", 2, 0, 0) }
+    expect report_of("ann") == all_clear("ann")
+  })
+}
+
+test "braces in a query aren't escaped, even if something else in the link is" with scenarios {
+  (written, fetched) =
+    (`http://ann.example/my list?t={a}|b`, `http://ann.example/my%20list?t={a}|b`)
+  Web.serve(fetched, html("<p id=here>"))
+  input = page("ann", "", ["{written}#here", "{fetched}#gone"]) + recheck("ann", written)
+  with_tool(() => {
+    expect run_command(usual, input: input)
+      == CommandResult { stdout: answer("ann", written, 1, 1, 0) }
+    expect listed_links("ann") == Set.of(["{fetched}#gone"])
+  })
+}
+
 type Owner = ann | bob
 type PageName = home | news
 type Target = good | gone | moved | flaky
