@@ -65,6 +65,59 @@ test "a host is found after any run of slashes, however it's escaped" (extra: u8
   expect resolved("{start}{slashes}{host}/{rest}") == resolved("{scheme}://a.example/{rest}")
 }
 
+table Piece  | written: Str | in_path: Str | in_query: Str {
+  letter     | "a"          | "a"          | "a"
+  digit      | "5"          | "5"          | "5"
+  folder     | "/a"         | "/a"         | "/a"
+  marks      | "[':"        | "[':"        | "[':"
+  percent    | "%"          | "%"          | "%"
+  escape     | "%7b"        | "%7b"        | "%7b"
+  caret      | "^"          | "%5E"        | "^"
+  open_brace | `{`          | "%7B"        | `{`
+  bar        | "|"          | "%7C"        | "|"
+  end_brace  | `}`          | "%7D"        | `}`
+  space      | " a"         | "%20a"       | "%20a"
+  accent     | "é"          | "%C3%A9"     | "%C3%A9"
+  quotes     | "\"`"        | "%22%60"     | "%22%60"
+  angles     | "<>"         | "%3C%3E"     | "%3C%3E"
+  backslash  | "\\a"        | "/a"         | "%5Ca"
+}
+
+test "each character has one spelling in a path and one in a query, whatever else a link holds" (
+  path: List<Piece>,
+  query: List<Piece>,
+  anchor: List<Piece>,
+) {
+  [in_path, in_query, in_anchor] = [path, query, anchor].map(
+    pieces => pieces.map(piece => piece.written).join("")
+  ) else panic("there are three")
+  folder = "https://a.example/a" + path.map(piece => piece.in_path).join("")
+  ending = "?" + query.map(piece => piece.in_query).join("")
+  expected = "{folder}/x{ending}"
+
+  // It's the same whether it's given whole, or is found on a page or in a redirect.
+  whole = parse("https://a.example/a{in_path}/x?{in_query}#{in_anchor}") else panic("it's valid")
+  expect whole.address == expected and parse(whole.text()) == whole
+  expect host_of(whole.address) == "a.example"
+  for (from, reference) in [
+    ("https://a.example/", "a{in_path}/x?{in_query}"),
+    ("https://b.example/", "//a.example/a{in_path}/x?{in_query}"),
+    ("{folder}/y", "x?{in_query}"),
+    ("{folder}/x", "?{in_query}"),
+    (expected, ""),
+  ] {
+    expect resolve(from, reference) == :web(Link { address: expected })
+    :web(link) = resolve(from, "{reference}#{in_anchor}") else panic("it's valid")
+    expect link.address == expected and parse(link.text()) == link
+  }
+}
+
+test "an anchor is kept as it's written, unless something in the href is unfit for an address" {
+  expect resolved("/a|b#c|d#e").cut('#').1 == "c|d#e"
+  expect resolved("{each("/a b", "/100%", "?é")}#c|d#e").cut('#').1 == "c%7Cd%23e"
+  expect resolved("#5% é").cut('#').1 == "5%25%20%C3%A9"
+}
+
 test "only web addresses are links" {
   expect resolved(each("mailto:a b", "JavaScript:go(\"x\")", "ftp://a.example/")) == "other scheme"
   expect resolved(each("file:///etc/passwd", " FILE:menu.pdf", "htt0://a.example/")) == "malformed"
