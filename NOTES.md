@@ -27,6 +27,7 @@ These were decided without the owner.
 8. No check that a hurried link is owed is lost while the link is on a page. A crash never keeps a
    page's change and loses its checks.
 9. A dismissed link stays off that client's report until it's restored.
+10. A link is asked for in just one spelling, whatever else it holds.
 
 ## Other rules
 - Links are the `href` of a, area and link, and the `src` of img, script, iframe, embed, audio, video,
@@ -43,6 +44,10 @@ These were decided without the owner.
 - Addresses are merged if they differ only in the case of scheme or host, an international host's
   spelling, a default port or dot segments. Links that differ in their anchor, or redirect to one
   place, share any request that's still waiting for its turn.
+- An escape stays as it's written, so `/%7b` and `/%7B` are two links. A space, a backtick, `"`, `<`, `>`
+  and anything outside ASCII are escaped in a path and in a query, as is a backslash in a query.
+- An anchor's `^`, `{`, `|`, `}` and `#` are escaped only if the href has one of those other characters,
+  or the path or the anchor has a `%` that begins no escape. Such a `%` in an anchor is escaped too.
 - A host's invisible characters are dropped, as a browser drops them.
 - A host is a name, whatever the scheme or port. www.a.example and a.example are two hosts. All
   spellings of an IP address are one.

@@ -18,14 +18,15 @@ pub fn Link.text(self) -> Text {
 
 // The name that requests are paced by. A host's schemes and ports share one pace.
 pub fn host_of(address: Str) -> Text {
-  name = url.parse(address)?.normalized_host() else panic("a link's address has a host")
+  strict = url.repair(address) else panic("a link's address is valid, but for any bare %")
+  name = url.parse(strict)?.normalized_host() else panic("a link's address has a host")
   ip = addr.parse(name.trim_prefix("[").trim_suffix("]")) else return name
   "{ip.unmapped()}"
 }
 
 // Reads a whole http or https address.
 pub fn parse(written: Str) -> Link? {
-  normalized(try url.resolve("about:blank", try with_ascii_host(tidied(written))))
+  normalized("about:blank", try with_ascii_host(tidied(written)))
 }
 
 // Resolves an href or a Location against the address of the document that it came from.
@@ -39,7 +40,7 @@ pub fn resolve(base: Str, written: Str) -> Resolved {
 }
 
 fn resolve_web(base: Str, reference: Str) -> Link? {
-  normalized(try url.resolve(base, try with_ascii_host(in_strict_form(base, reference))))
+  normalized(base, try with_ascii_host(in_strict_form(base, reference)))
 }
 
 // Rewrites what a browser follows but RFC 3986 refuses: too many or too few slashes before a host,
@@ -102,19 +103,48 @@ fn tidied(written: Str) -> Text {
 
 // Percent escapes and a host's final dot stay as they are. Some servers redirect from one spelling
 // of those to the other, which would look like a loop if the two were merged.
-fn normalized(absolute: Str) -> Link? {
+fn normalized(base: Str, reference: Str) -> Link? {
+  absolute = try url.resolve(base, reference)
   parts = try url.parse(absolute)
   scheme = try parts.normalized_scheme()
   if not is_web_scheme(scheme) or parts.normalized_host() is none { return none }
 
   default_port: u16 = if scheme == "http" { 80 } else { 443 }
-  fetched = url.Parts {
-    ..parts,
+  origin = url.Parts {
     raw_scheme: scheme,
+    userinfo: parts.userinfo,
+    raw_host: parts.raw_host,
     port: if parts.port == default_port { none } else { parts.port },
-    path: if parts.path.is_empty() { "/" } else { parts.path },
-    fragment: none,
+    path: "",
   }
 
-  Link { address: try fetched.text(), anchor: parts.fragment else "" }
+  // What url.resolve escapes in one place depends on what it finds in the others.
+  sent = if absolute.has('%') {
+    try url.resolve_as_written(base, reference.cut('#').0.percent_encode(query_bytes))
+  } else {
+    copy absolute
+  }
+
+  address = (try origin.text()) + (try target_of(sent))
+  anchor = try anchor_after(address, parts.fragment)
+  Link { address, anchor }
+}
+
+// A browser sends these as they're written, and escapes any other byte. A % is never escaped.
+const query_bytes = ascii_set_where(c => c is '!'..='~' and c is not '"' | '<' | '>' | '\\' | '`')
+const path_bytes = ascii_set_where(c => query_bytes.has(c) and c is not '^' | '{' | '|' | '}')
+
+// The path, with the escapes that only a path needs, and the query.
+fn target_of(absolute: Str) -> Text? {
+  parts = try Url.raw_parts(absolute)
+  path = if parts.path.is_empty() { "/" } else { parts.path.percent_encode(path_bytes) }
+  if parts.query is some(query) { "{path}?{query}" } else { path }
+}
+
+// An anchor is escaped in an href whose path has a bare %. So it has to be when that path comes
+// from the base too, or the link wouldn't read back as a report spells it.
+fn anchor_after(address: Str, fragment: Str?) -> Text? {
+  anchor = fragment else return ""
+  if url.parse(address) is not none { return copy anchor }
+  copy (try url.repair("#{anchor}"))[1..]
 }

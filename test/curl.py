@@ -76,7 +76,7 @@ worker = subprocess.Popen(
     stdin=subprocess.PIPE, text=True, env={**os.environ, "no_proxy": "*"},
 )
 try:
-    publish(["old#fees", "faq#tax", "gone", "ping", "endless", "odd?[1-9]"])
+    publish(["old#fees", "faq#tax", "gone", "ping", "endless", "odd?[1-9]", "5% {a}?{b}|%"])
     wait_for(lambda: report.exists() and report.read_text() == expected)
 
     # A signal ends the request that's under way, and the last edit is on the report.
@@ -91,4 +91,5 @@ finally:
 
 paths = [path for _, path in arrivals]
 assert (paths.count("/gone"), paths.count("/endless"), paths.count("/odd?[1-9]")) == (3, 1, 1), paths
+assert paths.count("/5%%20%7Ba%7D?{b}|%") == 1, paths
 assert all(after[0] - before[0] >= GAP for before, after in zip(arrivals, arrivals[1:])), arrivals
