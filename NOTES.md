@@ -104,6 +104,9 @@ These were decided without the owner.
   works, even if it's from a run without a probe, or from an older version. A saved page keeps the
   links that were read from it until it's sent again. If an older version saved it, without its
   anchors, that counts as a change. Such a folder's redirects are learned at each link's next check.
+- But a saved path's raw `^`, `{`, `|` and `}` are escaped, in pages, links and dismissals. What was found
+  at such an address is dropped, and its link is checked afresh. If two saved pages come out the same,
+  that page has the links of both until it's sent again. If two links do, a dismissal of either holds.
 - A crash can lose the last two seconds of lines, of hosts' Retry-After pauses and of checks that
   clear a link's failures or 429s. It can lose the last minute of other checks, which are made again,
   but none that has changed a report. A signal loses only input that was still waiting to be taken in,

@@ -1,5 +1,6 @@
 // Decides what to fetch next, and what each reply means for the links that were waiting on it. It
 // uses no ports: its caller brings the pages, the replies and the time.
+import bytes { Bytes }
 import ./documents { Page }
 import ./histories { Finding, History, Policy }
 import ./links { Link, host_of }
@@ -136,6 +137,30 @@ pub data Progress {
   histories: Map<Link, History> = Map(),
   pauses: Map<Text, Moment> = Map(),
   owed: Set<Link> = Set(),
+}
+
+pub Progress is Bytes {
+  version = 2
+  fn upgrade(take old: ProgressV1) -> Progress { old.respelled() }
+}
+
+// This is from before addresses were spelled as a browser sends them.
+data ProgressV1 {
+  histories: Map<Link, History> = Map(),
+  pauses: Map<Text, Moment> = Map(),
+  owed: Set<Link> = Set(),
+}
+
+pub ProgressV1 is Bytes
+
+// What was found at an address that no visitor asks for is dropped, so its link is checked afresh.
+fn ProgressV1.respelled(take self) -> Progress {
+  @histories.retain(
+    (link, history) => link.respelled() == link
+      and history.redirects.all(address => links.respelled(address) == address)
+  )
+  owed = Set.of(@owed.map(link => link.respelled()))
+  Progress { histories: @histories, pauses: @pauses, owed }
 }
 
 pub fn Checker.progress(self, now: Moment) -> Progress {

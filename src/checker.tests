@@ -665,6 +665,11 @@ test "a check that's under way serves a link that's restored" {
   expect bench.log() == "a/1@0 a/1@66"
 }
 
+test "a check that was owed to a link with raw braces is owed to the link as it's now spelled" {
+  saved = ProgressV1 { owed: Set.of([Link { address: `http://a/{1}` }]) }
+  expect saved.respelled().owed == Set.of([link("a/%7B1%7D")])
+}
+
 table Spot | short: Str {
   a1       | "a/1"
   a2       | "a/2"

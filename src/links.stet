@@ -141,6 +141,14 @@ fn target_of(absolute: Str) -> Text? {
   if parts.query is some(query) { "{path}?{query}" } else { path }
 }
 
+// Brings a saved address up to date. Older versions didn't always escape a path's ^, {, | and }.
+pub fn respelled(address: Str) -> Text {
+  path_end = address.find_or_end('?')
+  address[..path_end].percent_encode(path_bytes) + address[path_end..]
+}
+
+pub fn Link.respelled(self) -> Link { Link { ..self, address: respelled(@address) } }
+
 // An anchor is escaped in an href whose path has a bare %. So it has to be when that path comes
 // from the base too, or the link wouldn't read back as a report spells it.
 fn anchor_after(address: Str, fragment: Str?) -> Text? {

@@ -1342,6 +1342,53 @@ test "braces in a query aren't escaped, even if something else in the link is" w
   })
 }
 
+// The last build that sent raw braces wrote these. Ann's /{a} links to /docs/{1A2B}.pdf, which she
+// has dismissed, to /a|b and to /old, which redirects to /{x}. Those got HTTP 400. Both that page
+// and her /5% link to /gone, which got 404.
+const unescaped_folder_time = Moment.from_ms(1_799_338_303_000)
+const unescaped_checks = """
+  0eR1KYNLAE6F2MkeRCVVGH1kBoMrC8Ons/xogjkFWYhYImh0dHA6Ly9hbm4uZXhhbXBsZS9kb2NzL3sxQTJCfS5wZGZA
+  hxMA5WFTZb6HJZ8TyL/0waTNGZABHrjPVBh9ZAbgAGAA6wG4z1QYfWQGAII5BVmIVmh0dHA6Ly9hbm4uZXhhbXBsZS9h
+  fGJAhxMA5WFTZb6HJZ8TyL/0waTNGZABHj/YVBh9ZAbgAGAA6wE/2FQYfWQGAII5BVmIVmh0dHA6Ly9hbm4uZXhhbXBs
+  ZS9vbGRAhxMA5WFTZb6HJZ8TyL/0waTNGZABHk3xVBh9ZAbgAGFWaHR0cDovL2Fubi5leGFtcGxlL3t4fQDrAU3xVBh9
+  ZAYAgjkFWYhXaHR0cDovL2Fubi5leGFtcGxlL2dvbmVAhxMA5WFTZb6HJZ8TyL/0waTNGZQBHtfoVBh9ZAbgAGAA6wHX
+  6FQYfWQGAGBgHkMlVRh9ZAY=
+  """
+const unescaped_pages = """
+  s+LT2IIvPvxlZFZodHRwOi8vYW5uLmV4YW1wbGUve2F9gxMUJHNQt2BkgjkFWYhYImh0dHA6Ly9hbm4uZXhhbXBsZS9k
+  b2NzL3sxQTJCfS5wZGZAgjkFWYhWaHR0cDovL2Fubi5leGFtcGxlL2F8YkCCOQVZiFZodHRwOi8vYW5uLmV4YW1wbGUv
+  b2xkQII5BVmIV2h0dHA6Ly9hbm4uZXhhbXBsZS9nb25lQGBXaHR0cDovL2Fubi5leGFtcGxlLzUlMjWDExQkc1C3YGGC
+  OQVZiFdodHRwOi8vYW5uLmV4YW1wbGUvZ29uZUBgYYI5BVmIWCJodHRwOi8vYW5uLmV4YW1wbGUvZG9jcy97MUEyQn0u
+  cGRmQA==
+  """
+
+fn write_unescaped_folder() {
+  write_file("work/checks", codec.from_base64(unescaped_checks) else panic("it's base64"))
+  write_file("work/pages/ann", codec.from_base64(unescaped_pages) else panic("it's base64"))
+  move_clock(unescaped_folder_time - Clock.now())
+}
+
+test "a folder with raw braces keeps its dismissals and pages, and loses its false alarms"
+    with scenarios {
+  arguments = "{usual} --failures 1"
+  for name in ["a%7Cb", "%7Bx%7D"] { Web.serve("http://ann.example/{name}", html("")) }
+  Web.serve("http://ann.example/old", redirect(302, `/{x}`))
+  with_tool(() => {
+    write_unescaped_folder()
+    expect run_command(arguments) == CommandResult {}
+    expect listed_links("ann") == Set.of(["http://ann.example/gone"])
+    expect Web.visits_to("http://ann.example/a%7Cb").size == 1
+    expect Web.visits_to("http://ann.example/gone").is_empty()
+
+    expect run_command(arguments, input: page("ann", `{a}`, [braced])) == CommandResult {}
+    expect listed_for(:ann) == Set.of([("http://ann.example/gone", "http://ann.example/5%25")])
+    expect Web.visits_to(braced).is_empty() and Web.visits_to(escaped).is_empty()
+
+    expect run_command(arguments, input: restore("ann", braced)) == CommandResult {}
+    expect listed_for(:ann).has((copy escaped, "http://ann.example/%7Ba%7D"))
+  })
+}
+
 type Owner = ann | bob
 type PageName = home | news
 type Target = good | gone | moved | flaky

@@ -13,7 +13,32 @@ pub type Client = Text
 // `pages` are by their addresses. A link stays in `dismissed` whether or not a page has it.
 pub data Site { pages: Map<Text, Page> = Map(), dismissed: Set<Link> = Set() }
 
-pub Site is Bytes { is_saved = true }
+pub Site is Bytes {
+  is_saved = true
+  version = 2
+
+  fn upgrade(take old: SiteV1) -> Site {
+    var pages = Map<Text, Page>()
+    for address, page in old.pages {
+      respelled = Page { ..page, links: Set.of(page.links.map(link => link.respelled())) }
+      if edit pages.get(links.respelled(address)) is some(twin) {
+        // Nothing says which is the later, so the page has both's links until it's sent again.
+        twin.links.add_all(respelled.links)
+        twin.malformed.add_all(respelled.malformed)
+        twin.anchors = none
+      } else {
+        pages[links.respelled(address)] = respelled
+      }
+    }
+
+    Site { pages, dismissed: Set.of(old.dismissed.map(link => link.respelled())) }
+  }
+}
+
+// This is from before addresses were spelled as a browser sends them.
+data SiteV1 { pages: Map<Text, Page> = Map(), dismissed: Set<Link> = Set() }
+
+pub SiteV1 is Bytes
 
 pub fn Site.wanted_links(self) -> Set<Link> {
   var found = Set<Link>()
