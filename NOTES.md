@@ -107,6 +107,9 @@ These were decided without the owner.
 - But a saved path's raw `^`, `{`, `|` and `}` are escaped, in pages, links and dismissals. What was found
   at such an address is dropped, and its link is checked afresh. If two saved pages come out the same,
   that page has the links of both until it's sent again. If two links do, a dismissal of either holds.
+- A saved link with needless escapes, such as `/5%25` for `/5%`, keeps them until its page is next sent,
+  and then counts as new, even if it was dismissed. A page that an older version saved under such an
+  address is replaced by the next line for it, in either spelling.
 - A crash can lose the last two seconds of lines, of hosts' Retry-After pauses and of checks that
   clear a link's failures or 429s. It can lose the last minute of other checks, which are made again,
   but none that has changed a report. A signal loses only input that was still waiting to be taken in,

@@ -4,7 +4,12 @@ import ./links { Link }
 
 // What a page links to, each once. `malformed` has the hrefs that aren't addresses, as written.
 // `anchors` is none in a page that was saved before they were kept.
-pub data Page { links: Set<Link> = Set(), malformed: Set<Text> = Set(), anchors: Set<Text>? = none }
+pub data Page {
+  links: Set<Link> = Set(),
+  malformed: Set<Text> = Set(),
+  anchors: Set<Text>? = none,
+  has_older_address: Bool = false,  // It was saved by a version that could add needless escapes.
+}
 
 // Whether going from one version of a page to the next may mend or break a link to it. None is a
 // page that isn't there.

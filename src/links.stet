@@ -149,6 +149,13 @@ pub fn respelled(address: Str) -> Text {
 
 pub fn Link.respelled(self) -> Link { Link { ..self, address: respelled(@address) } }
 
+// Older versions repaired all of an address if any of it was unfit, which could add needless
+// escapes. Returns what they made of such a one.
+pub fn older_address(written: Str) -> Text? {
+  if url.parse(try with_ascii_host(tidied(written))) is not none { return none }
+  url.repair((try parse(written)).address)
+}
+
 // An anchor is escaped in an href whose path has a bare %. So it has to be when that path comes
 // from the base too, or the link wouldn't read back as a report spells it.
 fn anchor_after(address: Str, fragment: Str?) -> Text? {

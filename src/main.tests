@@ -1389,6 +1389,25 @@ test "a folder with raw braces keeps its dismissals and pages, and loses its fal
   })
 }
 
+test "a page that was saved with needless escapes is replaced when it's next sent" with scenarios {
+  (exact, needless) = ("http://ann.example/5%", "http://ann.example/5%25")
+  (line, expected) = each<(Text, Set<(Text, Text)>)>(
+    (deletion("ann", "5%"), Set()),
+    (page("ann", "5%", ["/gone"]), Set.of([("http://ann.example/gone", copy exact)])),
+  )
+  arguments = "{usual} --failures 1"
+  with_tool(() => {
+    write_unescaped_folder()
+    expect run_command(arguments, input: deletion("ann", `{a}`)) == CommandResult {}
+    expect run_command(arguments, input: line) == CommandResult {}
+    expect listed_for(:ann) == expected
+
+    // From then on, those are two pages.
+    expect run_command(arguments, input: page("ann", "5%25", ["/gone"]) + line) == CommandResult {}
+    expect listed_for(:ann) == expected.union(Set.of([("http://ann.example/gone", copy needless)]))
+  })
+}
+
 type Owner = ann | bob
 type PageName = home | news
 type Target = good | gone | moved | flaky

@@ -20,7 +20,8 @@ pub Site is Bytes {
   fn upgrade(take old: SiteV1) -> Site {
     var pages = Map<Text, Page>()
     for address, page in old.pages {
-      respelled = Page { ..page, links: Set.of(page.links.map(link => link.respelled())) }
+      linked = Set.of(page.links.map(link => link.respelled()))
+      respelled = Page { ..page, links: linked, has_older_address: true }
       if edit pages.get(links.respelled(address)) is some(twin) {
         // Nothing says which is the later, so the page has both's links until it's sent again.
         twin.links.add_all(respelled.links)

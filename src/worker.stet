@@ -288,6 +288,11 @@ fn Worker.handle(edit self, take event: Event) {
     :edited(change) => {
       @edited_clients.add(change.client)
       @checker.update_page(change.client, change.address, change.page, now)
+      if change.older_address is some(older)
+          and older != change.address
+          and @checker.sites.page(change.client, older)?.has_older_address == true {
+        @checker.update_page(change.client, older, none, now)
+      }
     }
     :command(command, line_number) => @carry_out(command, now) catch e {
       log_skipped(line_number, e.reason)
