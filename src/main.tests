@@ -1408,6 +1408,31 @@ test "a page that was saved with needless escapes is replaced when it's next sen
   })
 }
 
+test "a check that began before a dismissed link's page was deleted doesn't vouch for it"
+    with scenarios {
+  team = "http://ann.example/team"
+  (client, line) = each(("bob", page("bob", "", [team])), ("ann", restore("ann", team)))
+  is_killed = each(false, true)
+  Web.serve(team, html(""))
+  with_tool(() => {
+    process = start_command(usual)
+    process.type_text(page("ann", "", [team]))
+    wait(2.5s)  // The request is sent after two seconds, and takes one.
+    process.type_text(dismiss("ann", team) + deletion("ann", "team") + line)
+    wait(1s)
+    Web.serve(team, not_found)
+    if is_killed {
+      wait(1.2s)  // The lines are on disk, and the host's gap isn't over.
+      process.signal(:kill)
+      _ = process.wait_for_exit(1s)
+      _ = start_command(usual)
+    }
+
+    wait(21m)
+    expect listed_links(client).keys() == [team] and Web.visits_to(team).size == 1 + 3
+  })
+}
+
 type Owner = ann | bob
 type PageName = home | news
 type Target = good | gone | moved | flaky
