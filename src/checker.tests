@@ -58,6 +58,7 @@ fn Bench.restart(edit self) {
   known = Sites.new(copy @checker.sites.by_client)
   @checker = Checker.new(policy, Pacer.new(2s, 8, @now()))
   @checker.resume(known, progress, @now())
+  @running.clear()
 }
 
 // How many checks of a link are booked or under way. With none it would never be checked again, and
@@ -826,6 +827,63 @@ test "a link that nobody wants gets a request exactly if it was hurried while so
 
     if not bench.requests.is_empty() { (may_be_owed, is_owed) = (false, false) }
     if step is :wait(3..=70) { expect not is_owed }
+  }
+}
+
+type StaleStep =
+  | publish(is_ann: Bool, has_link: Bool)
+  | dismiss(is_ann: Bool)
+  | restore(is_ann: Bool)
+  | recheck
+  | change(is_target: Bool)
+  | hold(Bool)
+  | tick
+  | restart
+
+type StaleSteps = List<StaleStep> where it.size <= 40
+type Head = Int where 0 <= it <= 8
+
+// Ann's link redirects to a target that works, or whose error waits for the probe. Its first check
+// has had `head` seconds before the steps begin.
+test "whoever comes to want a link, what's said of it is from after its page's last change" (
+  head: Head,
+  is_up: Bool,
+  steps: StaleSteps,
+) {
+  var bench = bench_with_probe("a/up"), changed_at = Map<Text, Int>()
+  bench.answers["a/1"] = detour("a/2")
+  bench.answers["a/2"] = if is_up { :opaque } else { no_host }
+  bench.publish("ann", ["a/1"])
+  bench.publish("bob", [])
+  bench.run(head)
+  for step in steps + [:hold(false), :publish(false, true), :restore(false)] {
+    match step {
+      :publish(is_ann, has_link) => {
+        linked: List<Str> = if has_link { ["a/1"] } else { [] }
+        bench.publish(model_client(is_ann), linked)
+      }
+      :dismiss(is_ann) => if bench.checker.sites.by_client[model_client(is_ann)].has_link(
+        link("a/1")
+      ) {
+        bench.dismiss(model_client(is_ann), "a/1")
+      }
+      :restore(is_ann) => bench.restore(model_client(is_ann), "a/1")
+      :recheck => bench.recheck("ann", :all)
+      :change(is_target) => {
+        short = if is_target { "a/2" } else { "a/1" }
+        changed_at[short] = bench.seconds
+        bench.change(short)
+      }
+      :hold(is_held) => bench.held = if is_held { Set.of(["a/1", "a/2", "a/up"]) } else { Set() }
+      :tick => bench.run(1)
+      :restart => bench.restart()
+    }
+  }
+
+  // That's time for two checks, and not for a retry.
+  bench.run(19)
+  for short, at in changed_at {
+    expect bench.finished.any(exchange => exchange.short == short and exchange.began >= at)
   }
 }
 
