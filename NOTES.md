@@ -9,7 +9,8 @@ These were decided without the owner.
   page and hasn't dismissed it, it's checked, hurried and reported for them as before.
 - **Does a restored link come back with its old finding?** Only if another client has kept it checked,
   or a check of it is already waiting or under way. Otherwise it's checked at once, as a new link is,
-  and its failures have to be confirmed again.
+  and its failures have to be confirmed again. A check that began before its page changed is followed
+  by another.
 
 ## Rules that must always hold
 1. No host gets two requests at once, or a request before its pause is over. That goes for every
@@ -89,7 +90,8 @@ These were decided without the owner.
   It still gets its check.
 - A link that every client who has it has dismissed gets no first check, no further hop of a redirect
   and no probe, unless it's owed a check. A request that has been sent runs to its end. If a client
-  restores or adds the link before its check is dropped, that check counts, even if its page has changed.
+  restores or adds the link before its check is dropped, that check counts. But if the link's page has
+  changed meanwhile, it's hurried then, as it would have been without the dismissal.
 - Dismissing a link again after it has left the client's pages is a bad line, and it stays dismissed.
   It can be restored while it's on no page.
 - An href under "Not valid addresses" can't be dismissed, since it has no http or https address.

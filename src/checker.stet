@@ -36,6 +36,9 @@ pub type Checker {
   // one that began after the latest line to hurry it.
   pub readonly last_hurry: Int = 0,
   owed: Map<Link, Int> = Map(),
+  // The links whose page changed while they were set aside, and whose check may have begun before
+  // that. They're hurried if a client comes to want them.
+  outdated: Set<Link> = Set(),
   rechecks: Rechecks = Rechecks.new(),
   is_winding_down: Bool = false,
   pub readonly resets: Int = 0,  // how many times a link's failures or its 429s have been dropped
@@ -223,17 +226,21 @@ pub fn Checker.update_page(edit self, client: Client, address: Str, take page: P
     not @sites.is_set_aside(link) or (old @owed).get(link) == hurry
   }
 
+  var outdated = List<Link>()
   if page is some(current) {
     for link in current.links {
       if not @histories.has(link) and not @sites.is_dismissed(client, link) {
         @book(link, History.new(), now)
       }
+
+      if @outdated.has(link) { outdated.push(link) }
     }
   }
 
   is_change = documents.is_change(@sites.page(client, address), page)
   dropped = documents.dropped_links(@sites.page(client, address), page)
   @sites.update(client, address, page)
+  for link in outdated { @catch_up(link, now) }
   if is_change { @note_change(@routes.leading_to(address), now) }
   for link in dropped {
     if @rechecks.is_waiting_on(link) and not @sites.by_client[client].has_link(link) {
@@ -254,8 +261,18 @@ fn Checker.note_change(edit self, affected: [Link], now: Moment) {
 
   // What's known of the others is out of date, and mustn't reach a client who comes to want them.
   for link in affected {
-    if @sites.is_set_aside(link) { @forget_if_idle(link) }
+    if @sites.is_set_aside(link) {
+      @outdated.add(link)
+      @forget_if_idle(link)
+    }
   }
+}
+
+// Gives a link that's wanted again any hurry that it missed while it was set aside.
+fn Checker.catch_up(edit self, link: Link, now: Moment) {
+  if not @outdated.has(link) or not @sites.wants(link) { return }
+  @outdated.swap_remove(link)
+  @hurry([link], now)
 }
 
 pub fn Checker.dismiss(edit self, client: Client, link: Link) {
@@ -276,6 +293,7 @@ pub fn Checker.restore(edit self, client: Client, link: Link, now: Moment) {
   @forget_if_idle(link)
   @sites.restore(client, link)
   if @sites.wants(link) and not @histories.has(link) { @book(link, History.new(), now) }
+  @catch_up(link, now)
 }
 
 pub fn Checker.recheck(edit self, recheck: Recheck, now: Moment) {
@@ -348,6 +366,7 @@ fn Checker.forget(edit self, link: Link) {
 
   @routes.remove(link)
   @owed.swap_remove(link)
+  @outdated.swap_remove(link)
 }
 
 // Forgets a link ahead of its turn, if it needs no check and has none waiting or under way.
