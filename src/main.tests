@@ -1433,6 +1433,30 @@ test "a check that began before a dismissed link's page was deleted doesn't vouc
   })
 }
 
+test "a kill doesn't lose a restored link's check" with scenarios {
+  arguments = "{usual} --retry 40s"
+  (linking, restoring) = (page("ann", "", [profile]), restore("ann", profile))
+  lines = each(restoring, page("ann", "", []) + restoring + linking)
+  delay = each(2.1s, 6s)
+  Web.serve(profile, html(""))
+  with_tool(() => {
+    process = start_command(arguments)
+    process.type_text(linking)
+    wait(2m)  // The check that worked is on disk.
+    process.type_text(dismiss("ann", profile))
+    wait(3s)
+    Web.serve(profile, not_found)
+    wait(3s)
+    process.type_text(lines)
+    wait(delay)
+    process.signal(:kill)
+    _ = process.wait_for_exit(1s)
+
+    expect run_command(arguments) == CommandResult {}
+    expect report_of("ann") == only_broken(profile, "HTTP 404")
+  })
+}
+
 type Owner = ann | bob
 type PageName = home | news
 type Target = good | gone | moved | flaky
