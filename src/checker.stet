@@ -123,6 +123,13 @@ pub spec fn Checker.has_cleared(self, earlier: Checker) -> Bool {
   }
 }
 
+// Whether `resets` has grown since `earlier`, unless all that was known then still stands.
+spec fn Checker.has_counted_losses(self, earlier: Checker) -> Bool {
+  @resets >= earlier.resets and every link, history in earlier.histories {
+    @resets > earlier.resets or @histories.get(link) == history
+  }
+}
+
 // Whether `resets` has grown since `earlier` if any link was cleared, and no link is new.
 spec fn Checker.has_counted_resets(self, earlier: Checker) -> Bool {
   @resets >= earlier.resets and every link, history in @histories {
@@ -226,6 +233,9 @@ pub fn Checker.update_page(edit self, client: Client, address: Str, take page: P
     not @sites.is_set_aside(link) or (old @owed).get(link) == hurry
   }
 
+  // If what was known of a link is dropped, the caller can tell.
+  claim @has_counted_losses(old self)
+
   var outdated = List<Link>()
   if page is some(current) {
     for link in current.links {
@@ -288,6 +298,9 @@ pub fn Checker.restore(edit self, client: Client, link: Link, now: Moment) {
 
   claim every other: Link { @still_owes(other, old self) }
   claim if not (old @sites).is_dismissed(client, link) { identical(self, old self) }
+
+  // If what was known of a link is dropped, the caller can tell that what's saved is out of date.
+  claim @has_counted_losses(old self)
 
   if not @sites.is_dismissed(client, link) { return }
   @forget_if_idle(link)
@@ -420,6 +433,9 @@ pub fn Checker.start_request(edit self, now: Moment) -> Text? {
   // No owed check is lost.
   claim every link: Link { @still_owes(link, old self) }
 
+  // If what was known of a link is dropped, the caller can tell.
+  claim @has_counted_losses(old self)
+
   @begin_due_checks(now)
   while @pacer.next_turn() is some(turn) and turn.at <= now {
     @forget_unwanted(turn.address)
@@ -522,6 +538,9 @@ pub fn Checker.finish_request(edit self, address: Str, reply: Reply, now: Moment
 
   // However a link's failures or 429s come to be cleared, the caller can tell.
   claim if @has_cleared(old self) { @resets > old @resets }
+
+  // So it can if a link is forgotten.
+  claim every link, _ in old @histories { @histories.has(link) or @resets > old @resets }
 
   // A check that goes on remembers this hop and every earlier one, so it can't go round for ever.
   claim before Checker.enqueue(_, next) {

@@ -372,6 +372,11 @@ fn Worker.save(edit self, folder: Folder) {
     old @saved_hurry == old @checker.last_hurry or Folder.save_checkpoint returned _
   }
 
+  // Nor is a page or a restore saved while the saved checks vouch for a link that's been forgotten.
+  claim before Folder.save_site(_, _, _) {
+    old @saved_resets == old @checker.resets or Folder.save_checkpoint returned _
+  }
+
   // Nor is a report saved ahead of its client's pages and dismissals.
   claim before Folder.save_report(_, client, _) {
     not (old @edited_clients).has(client) or Folder.save_site(_, client) returned _
