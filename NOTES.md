@@ -29,6 +29,7 @@ These were decided without the owner.
    page's change and loses its checks.
 9. A dismissed link stays off that client's report until it's restored.
 10. A link is asked for in just one spelling, whatever else it holds.
+11. A link that's restored is checked as surely as a new one, even through a crash.
 
 ## Other rules
 - Links are the `href` of a, area and link, and the `src` of img, script, iframe, embed, audio, video,

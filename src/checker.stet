@@ -41,7 +41,7 @@ pub type Checker {
   outdated: Set<Link> = Set(),
   rechecks: Rechecks = Rechecks.new(),
   is_winding_down: Bool = false,
-  pub readonly resets: Int = 0,  // how many times a link's failures or its 429s have been dropped
+  pub readonly resets: Int = 0,  // how many times a link, its failures or its 429s were dropped
 }
   // No host has two requests at once.
   claim every address, _ in @fetching {
@@ -372,11 +372,9 @@ fn needs_check(link: Link, known: Sites, owed: Map<Link, Int>) -> Bool {
 fn Checker.forget(edit self, link: Link) {
   proved require not needs_check(link, @sites, @owed)
 
-  // If a crash brought its failures back, they could join up with those after a fresh start.
-  if @histories.swap_remove(link) is some(lost) and (lost.is_failing() or lost.is_throttled()) {
-    @resets += 1
-  }
-
+  // If a crash brought its history back after a fresh start, an old success would stand in for the
+  // first check, and old failures could join up with new ones.
+  if @histories.swap_remove(link) is not none { @resets += 1 }
   @routes.remove(link)
   @owed.swap_remove(link)
   @outdated.swap_remove(link)

@@ -392,6 +392,7 @@ fn Worker.save(edit self, folder: Folder) {
   // A signal mustn't leave the reports half done.
   tasks.uncanceled(forever, () => {
     // The owed checks go before the pages, so that a crash can't keep a change and lose its checks.
+    // So does a link's fresh start, so that a crash can't keep a restore and lose its check.
     // The findings and the pages go before the reports, so that a restart can't take one back.
     if @saved_findings != findings
         or @saved_hurry != @checker.last_hurry
