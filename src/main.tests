@@ -1457,6 +1457,47 @@ test "a kill doesn't lose a restored link's check" with scenarios {
   })
 }
 
+test "the worker doesn't sit out a pause for a link that nobody wants" with scenarios {
+  (arguments, other) = ("{usual} --retry 100ms", "http://social.example/bob")
+  line = each(dismiss("ann", profile), page("ann", "", []), deletion("ann", ""))
+  Web.serve(profile, "HTTP/1.1 429 Slow Down\nRetry-After: 3600\n\n")
+  with_tool(() => {
+    var process = start_command(arguments)
+    process.type_text(page("ann", "", [profile]))
+    wait(10s)
+    process.signal(:term)
+    _ = process.wait_for_exit(1s)
+
+    process = start_command(arguments)
+    process.type_text(line)
+    process.close_input()
+    expect process.wait_for_exit(1s) == 0
+
+    // The pause still binds the next run.
+    expect run_command(arguments, input: page("bob", "", [other])) == CommandResult {}
+    [refused] = Web.visits_to(profile) else panic("it's asked once")
+    expect pause_between(refused, Web.visits_to(other)[0]) >= 1h
+  })
+}
+
+test "a link that comes and goes during its host's pause holds up no exit" with scenarios {
+  arguments = "{usual} --failures 1"
+  Web.serve("http://b.example/a", "HTTP/1.1 503 Service Unavailable\nRetry-After: 3600\n\n")
+  with_tool(() => {
+    expect run_command(arguments, input: page("ann", "", ["//b.example/a"])) == CommandResult {}
+
+    Exec.only_scripts = true
+    for input in [
+      page("ann", "two", ["//b.example/b"]) + dismiss("ann", "http://b.example/b"),
+      page("ann", "three", ["//b.example/c"]) + page("ann", "three", []),
+    ] {
+      began = Clock.monotonic()
+      expect run_command(arguments, input: input) == CommandResult {}
+      expect Clock.monotonic() - began < 1s
+    }
+  })
+}
+
 type Owner = ann | bob
 type PageName = home | news
 type Target = good | gone | moved | flaky
