@@ -11,6 +11,7 @@ type Bench {
   checker: Checker = Checker.new(policy, Pacer.new(2s, 8, Moment.epoch() - 2s)),
   answers: Map<Text, Answer> = Map(),
   held: Set<Text> = Set(),
+  pause: Duration = 0s,  // what every answer asks for
   seconds: Int = 0,
   running: List<(Text, Int)> = [],
   requests: List<(Text, Int)> = [],
@@ -47,7 +48,7 @@ fn Bench.run(edit self, seconds: Int) {
       }
 
       answer = @answers.get(short) else :failed(:status(404))
-      _ = @checker.finish_request(address, Reply { answer }, @now())
+      _ = @checker.finish_request(address, Reply { answer, pause: @pause }, @now())
       @finished.push(Exchange { short, began, ended: @seconds, answer })
     }
   }
@@ -961,6 +962,60 @@ test "an error counts exactly if the next probe is answered" (steps: ProbeSteps)
 
   at_host = bench.finished.filter(exchange => exchange.short.starts_with("a/"))
   for i in 1..at_host.size { expect at_host[i].began >= at_host[i - 1].ended + 2 }
+}
+
+type LastStep =
+  | link_gives(Spot, Weather)
+  | link_redirects(from: Spot, to: Spot)
+  | publish(List<Spot>)
+  | dismiss(Spot)
+  | recheck
+  | hold
+  | tick
+  | wait(Seconds)
+
+type LastSteps = List<LastStep> where it.size <= 20
+
+test "after the input ends, the work ends with its last request, and leaves nothing undone" (
+  pause: Seconds,
+  steps: LastSteps,
+) {
+  var bench = bench_with_probe("b/up"), linked: List<Spot> = copy Spot.all[..], rechecks = 0
+  bench.pause = 1s * pause
+  bench.publish("ann", linked.map(spot => spot.short))
+  for step in steps {
+    match step {
+      :link_gives(spot, weather) => bench.answers[spot.short] = weather.answer
+      :link_redirects(from, to) => bench.answers[from.short] = detour(to.short)
+      :publish(spots) => {
+        linked = spots
+        bench.publish("ann", linked.map(spot => spot.short))
+      }
+      :dismiss(spot) => if linked.has(spot) { bench.dismiss("ann", spot.short) }
+      :recheck => {
+        rechecks += 1
+        bench.recheck("ann", :all)
+      }
+      :hold => bench.held = Set.of(Spot.all.map(spot => copy spot.short))
+      :tick => bench.run(1)
+      :wait(seconds) => bench.run(seconds)
+    }
+  }
+
+  ended_at = bench.seconds
+  bench.held.clear()
+  bench.checker.wind_down(bench.now())
+  while not bench.checker.is_finished() {
+    expect bench.seconds < 10_000
+    bench.run(1)
+  }
+
+  expect bench.seconds == max(ended_at, bench.finished.last()?.ended else 0)
+  expect bench.running.is_empty() and bench.counts().size == rechecks
+  for spot in linked { expect not bench.checker.owed.has(link(spot.short)) }
+  for wanted in bench.checker.sites.wanted_links() {
+    expect not bench.checker.histories[wanted].is_undecided(policy)
+  }
 }
 
 // What follows is a model of hurrying, which goes only by the lines and by what the web saw. Each
