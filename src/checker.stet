@@ -638,8 +638,14 @@ pub fn Checker.wind_down(edit self, now: Moment) {
   @schedule.retain(link => @sites.wants(link) and @histories[link].is_undecided(@policy))
 }
 
+// A request that's in line only for links that need no check would be skipped, so it isn't waited
+// for.
 pub fn Checker.is_finished(self) -> Bool {
-  @is_winding_down and @schedule.is_empty() and @pacer.is_idle()
+  @is_winding_down
+    and @schedule.is_empty()
+    and @fetching.is_empty()
+    and not @unprobed.any(error => needs_check(error.trail.link, @sites, @owed))
+    and not @queued.any((_, trails) => trails.any(trail => needs_check(trail.link, @sites, @owed)))
 }
 
 pub fn Checker.findings(self) -> Map<Link, Finding> {

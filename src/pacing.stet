@@ -40,10 +40,6 @@ pub fn Pacer.new(gap: Duration, max_running: Size, now: Moment) -> Pacer {
   Pacer { gap, max_running, others_ready_at: now + gap }
 }
 
-pub fn Pacer.is_idle(self) -> Bool {
-  @busy.is_empty() and @lanes.all((_, lane) => lane.waiting.is_empty())
-}
-
 pub fn Pacer.add(edit self, address: Str) {
   claim @busy == old @busy and @visits == old @visits
 

@@ -3,6 +3,10 @@ fn second(count: Int) -> Moment { Moment.epoch() + 1s * count }
 // An address such as http://a/1 is written "a1".
 fn Pacer.add_short(edit self, short: Str) { @add("http://{short[..1]}/{short[1..]}") }
 
+fn Pacer.is_idle(self) -> Bool {
+  @busy.is_empty() and @lanes.all((_, lane) => lane.waiting.is_empty())
+}
+
 fn pacer_with(addresses: [Str], max_running: Size = 8) -> Pacer {
   var pacer = Pacer.new(2s, max_running, second(-2))
   for address in addresses { pacer.add_short(address) }
