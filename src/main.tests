@@ -1498,6 +1498,18 @@ test "a link that comes and goes during its host's pause holds up no exit" with 
   })
 }
 
+test "a template's markup and an empty src aren't links" with scenarios {
+  for name in ["before", "after"] { Web.serve("http://ann.example/{name}", html("")) }
+  source = `<a href='before'>x</a><img src=''><template><base href='/tp/'>`
+    + `<template><img src='{{y}}'></template><a href='/tp/{{x}}'>x</a><a href='htp://x'>x</a>`
+    + `</template><a href='after'>x</a>`
+  with_tool(() => {
+    expect run_command(usual, input: page_with("ann", "shop", source) + recheck("ann", "all"))
+      == CommandResult { stdout: answer("ann", "all", 2, 0, 0) }
+    expect report_of("ann") == all_clear("ann")
+  })
+}
+
 type Owner = ann | bob
 type PageName = home | news
 type Target = good | gone | moved | flaky
