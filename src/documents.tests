@@ -34,6 +34,61 @@ test "what a visitor can't follow isn't a link" {
   expect page.links.is_empty() and page.malformed.is_empty()
 }
 
+type Markup =
+  | link(u8)
+  | picture(u8)
+  | slip(u8)
+  | base(u8)
+  | anchor(u8)
+  | no_picture(is_blank: Bool)
+  | within(Wrapper, List<Markup>)
+
+table Wrapper            | start: Str                                    | end: Str       | is_template: Bool {
+  block                  | "<div>"                                       | "</div>"       | false
+  template               | "<template>"                                  | "</template>"  | true
+  slashed                | "<TEMPLATE/>"                                 | "</Template >" | true  // HTML ignores the slash.
+  after_drawing          | "<svg><template/><template></template></svg>" | ""             | false
+  after_careless_drawing | "<svg><template></svg>"                       | ""             | false
+}
+
+// With `is_live`, this leaves out whatever a visitor's browser does nothing with.
+fn source_of(markup: [Markup], is_live: Bool) -> Text {
+  markup
+    .map(part => match part {
+      :link(n) => "<a href={n}>"
+      :picture(n) => "<img src={n}.png>"
+      :slip(n) => "<a href=htp:{n}>"
+      :base(n) => "<base href=/{n}/>"
+      :anchor(n) => "<p id={n}>"
+      :no_picture(is_blank) => if is_live {
+        ""
+      } else if is_blank {
+        "<img src=' '>"
+      } else {
+        "<iframe src=''></iframe>"
+      }
+      :within(wrapper, inner) if is_live => if wrapper.is_template {
+        ""
+      } else {
+        source_of(inner, is_live)
+      }
+      :within(wrapper, inner) => wrapper.start + source_of(inner, is_live) + wrapper.end
+    })
+    .join("")
+}
+
+test "a page has just the links of its live markup, and all of its anchors" (markup: List<Markup>) {
+  source = each("", "</template>") + source_of(markup, is_live: false)
+  (page, live) = (version(source), version(source_of(markup, is_live: true)))
+  expect page.links == live.links and page.malformed == live.malformed
+  expect page.anchors == read_anchors(source)
+}
+
+test "an empty href is a link to its page, and an anchor in a template is found" {
+  expect links_in("<a href=''>") == "https://a.example/docs/"
+  expect read_anchors("<template id=a><p id=b></template>") == Set.of(["a", "b"])
+}
+
 test "the first base applies to the whole page" {
   expect links_in(`<a href=x><base target=_top><base href="/v2/"><base href="/v3/">`)
     == "https://a.example/v2/x"
