@@ -33,8 +33,8 @@ These were decided without the owner.
 
 ## Other rules
 - Links are the `href` of a, area and link, and the `src` of img, script, iframe, embed, audio, video,
-  source and track. The first `<base>` applies. `srcset`, CSS and meta refreshes aren't read. Links in
-  a `<template>` count. An edited page is always read as HTML, and a fetched one may be XHTML.
+  source and track. The first `<base>` applies. `srcset`, CSS and meta refreshes aren't read. A `src`
+  that's only white space is empty. An edited page is always read as HTML, and a fetched one may be XHTML.
 - Other schemes, such as mailto:, are ignored, as are preconnect, dns-prefetch and pingback links. A
   redirect to another scheme counts as working, and isn't followed.
 - But `file:` isn't a valid address, and nor is a scheme that's one added, dropped or changed letter

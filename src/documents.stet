@@ -35,14 +35,34 @@ const server_relations: List<Text> = ["preconnect", "dns-prefetch", "pingback"]
 fn written_link(tag: html.Tag) -> Str? {
   relations = (tag.get("rel") else "").lower_ascii()
   if relations.words().any(relation => server_relations.has(relation)) { return none }
-  tag.get(try link_attribute(tag.name))
+  attribute = try link_attribute(tag.name)
+  written = try tag.get(attribute)
+
+  // An empty href leads to the page itself, but an empty src loads nothing.
+  if attribute == "src" and written.trim().is_empty() { none } else { written }
+}
+
+// `templates` has an entry for each that's open, which is true if it's in SVG or MathML. Only such
+// a one can be closed by a slash, or by the end of what it's in.
+fn track_templates(edit templates: List<Bool>, token: html.Token) {
+  match token {
+    :start(tag) if tag.name == "template" => if not (tag.foreign and tag.is_self_closing) {
+      templates.push(tag.foreign)
+    }
+    :end("template") => _ = templates.pop()
+    :end("svg" | "math") => while templates.last() == true { _ = templates.pop() }
+    else => {}
+  }
 }
 
 pub fn read_page(address: Str, source: Str) -> Page {
   var written = Set<Text>(), anchors = Set<Text>(), base_href: Text? = none
+  var templates = List<Bool>()
   for token in html.tokenizer(source) {
+    track_templates(edit templates, token)
     :start(tag) = token else continue
     add_anchors(edit anchors, tag)
+    if not templates.is_empty() { continue }
     if written_link(tag) is some(href) { written.add(href) }
     if tag.name == "base" and base_href is none { base_href = tag.get("href") }
   }
