@@ -130,12 +130,14 @@ spec fn Checker.has_counted_losses(self, earlier: Checker) -> Bool {
   }
 }
 
-// Whether `resets` has grown since `earlier` if any link was cleared, and no link is new.
+// Whether `resets` has grown since `earlier` if any link was cleared or forgotten, and none is new.
 spec fn Checker.has_counted_resets(self, earlier: Checker) -> Bool {
-  @resets >= earlier.resets and every link, history in @histories {
-    earlier.histories.get(link) is some(past)
-      and (@resets > earlier.resets or not history.has_cleared(past))
-  }
+  @resets >= earlier.resets
+    and (every link, _ in earlier.histories { @resets > earlier.resets or @histories.has(link) })
+    and every link, history in @histories {
+      earlier.histories.get(link) is some(past)
+        and (@resets > earlier.resets or not history.has_cleared(past))
+    }
 }
 
 pub fn Checker.new(policy: Policy, take pacer: Pacer, take probe: Text? = none) -> Checker {
@@ -239,6 +241,8 @@ pub fn Checker.update_page(edit self, client: Client, address: Str, take page: P
   var outdated = List<Link>()
   if page is some(current) {
     for link in current.links {
+      invariant @has_counted_losses(old self)
+
       if not @histories.has(link) and not @sites.is_dismissed(client, link) {
         @book(link, History.new(), now)
       }
@@ -266,6 +270,8 @@ fn Checker.note_change(edit self, affected: [Link], now: Moment) {
   claim every link, hurry in @owed {
     not @sites.is_set_aside(link) or (old @owed).get(link) == hurry
   }
+
+  claim @has_counted_losses(old self)
 
   @hurry(affected.filter(link => not @sites.is_set_aside(link)), now)
 
@@ -382,6 +388,7 @@ fn Checker.forget(edit self, link: Link) {
 
 // Forgets a link ahead of its turn, if it needs no check and has none waiting or under way.
 fn Checker.forget_if_idle(edit self, link: Link) {
+  claim @has_counted_losses(old self)
   claim @still_owes(link, old self)
   claim not @owed.has(link) or @owed.get(link) == (old @owed).get(link)
   claim every other: Link {
@@ -436,6 +443,8 @@ pub fn Checker.start_request(edit self, now: Moment) -> Text? {
 
   @begin_due_checks(now)
   while @pacer.next_turn() is some(turn) and turn.at <= now {
+    invariant @has_counted_losses(old self)
+
     @forget_unwanted(turn.address)
     trails = @queued.swap_remove(turn.address) else panic("a queued address has its trails")
     var wanted = trails.filter(trail => needs_check(trail.link, @sites, @owed))
@@ -461,6 +470,7 @@ pub fn Checker.start_request(edit self, now: Moment) -> Text? {
 
 // Forgets the links that are waiting on this address, but no longer need a check.
 fn Checker.forget_unwanted(edit self, address: Str) {
+  claim @has_counted_losses(old self)
   claim every link: Link {
     not @sites.has_link(link) or @owed.get(link) == (old @owed).get(link)
   }
@@ -610,7 +620,7 @@ fn Checker.conclude(edit self, trail: Trail, outcome: Outcome, ended_at: Moment)
   link = trail.link
   if not needs_check(link, @sites, @owed) { return @forget(link) }
 
-  var history = @histories.swap_remove(link) else panic("a link that's being checked has a history")
+  var history = @histories.get(link) else panic("a link that's being checked has a history")
   if history.is_failing() and outcome is :works | :moved(_) { @resets += 1 }
   if history.is_throttled() and outcome is :works | :moved(_) | :failed(_) { @resets += 1 }
   history.record(outcome, ended_at, @policy, trail.redirects())
