@@ -212,6 +212,11 @@ pub fn Checker.update_page(edit self, client: Client, address: Str, take page: P
   // The edit always takes effect, and is the only one.
   claim Sites.update.calls.size == 1
   claim @sites.by_client.has(client) and @sites.by_client[client].pages.get(address) == old page
+  claim every other: Text {
+    other == address
+      or @sites.by_client[client].pages.get(other)
+        == (old @sites.by_client).get(client)?.pages.get(other)
+  }
 
   // No dismissal begins or ends.
   claim every anyone: Client {
