@@ -97,6 +97,7 @@ These were decided without the owner.
   It can be restored while it's on no page.
 - An href under "Not valid addresses" can't be dismissed, since it has no http or https address.
 - In a line, a `page`, `html`, `recheck`, `dismiss` or `restore` that's null is taken to be absent.
+- At the end of input, the worker still waits for a request that has been sent, even if nobody wants it.
 - Answers are printed as their rechecks finish, which may not be the order of their lines. A link that
   leaves the client's pages while its error waits for the probe is left out.
 - The work goes on if nobody is reading the answers, which wait in memory. One that can't be printed
