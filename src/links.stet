@@ -141,6 +141,14 @@ fn target_of(absolute: Str) -> Text? {
   if parts.query is some(query) { "{path}?{query}" } else { path }
 }
 
+// An anchor is escaped in an href whose path has a bare %. So it has to be when that path comes
+// from the base too, or the link wouldn't read back as a report spells it.
+fn anchor_after(address: Str, fragment: Str?) -> Text? {
+  anchor = fragment else return ""
+  if url.parse(address) is not none { return copy anchor }
+  copy (try url.repair("#{anchor}"))[1..]
+}
+
 // Brings a saved address up to date. Older versions didn't always escape a path's ^, {, | and }.
 pub fn respelled(address: Str) -> Text {
   path_end = address.find_or_end('?')
@@ -154,12 +162,4 @@ pub fn Link.respelled(self) -> Link { Link { ..self, address: respelled(@address
 pub fn older_address(written: Str) -> Text? {
   if url.parse(try with_ascii_host(tidied(written))) is not none { return none }
   url.repair((try parse(written)).address)
-}
-
-// An anchor is escaped in an href whose path has a bare %. So it has to be when that path comes
-// from the base too, or the link wouldn't read back as a report spells it.
-fn anchor_after(address: Str, fragment: Str?) -> Text? {
-  anchor = fragment else return ""
-  if url.parse(address) is not none { return copy anchor }
-  copy (try url.repair("#{anchor}"))[1..]
 }

@@ -23,7 +23,7 @@ pub Site is Bytes {
       linked = Set.of(page.links.map(link => link.respelled()))
       respelled = Page { ..page, links: linked, has_older_address: true }
       if edit pages.get(links.respelled(address)) is some(twin) {
-        // Nothing says which is the later, so the page has both's links until it's sent again.
+        // Nothing says which is the later, so it has the links of both until it's sent again.
         twin.links.add_all(respelled.links)
         twin.malformed.add_all(respelled.malformed)
         twin.anchors = none

@@ -288,6 +288,8 @@ fn Worker.handle(edit self, take event: Event) {
     :edited(change) => {
       @edited_clients.add(change.client)
       @checker.update_page(change.client, change.address, change.page, now)
+
+      // A copy that's saved under another spelling would keep its links on the report for good.
       if change.older_address is some(older)
           and older != change.address
           and @checker.sites.page(change.client, older)?.has_older_address == true {
