@@ -92,7 +92,7 @@ These were decided without the owner.
 - A link that every client who has it has dismissed gets no first check, no further hop of a redirect
   and no probe, unless it's owed a check. A request that has been sent runs to its end. If a client
   restores or adds the link before its check is dropped, that check counts. But if the link's page has
-  changed meanwhile, it's hurried then, as it would have been without the dismissal.
+  changed since its first request, it's hurried then, as it would have been without the dismissal.
 - Dismissing a link again after it has left the client's pages is a bad line, and it stays dismissed.
   It can be restored while it's on no page.
 - An href under "Not valid addresses" can't be dismissed, since it has no http or https address.

@@ -36,8 +36,8 @@ pub type Checker {
   // one that began after the latest line to hurry it.
   pub readonly last_hurry: Int = 0,
   owed: Map<Link, Int> = Map(),
-  // The links whose page changed while they were set aside, and whose check may have begun before
-  // that. They're hurried if a client comes to want them.
+  // The links whose page changed while they were set aside, with a check under way. They're hurried
+  // if a client comes to want them.
   outdated: Set<Link> = Set(),
   rechecks: Rechecks = Rechecks.new(),
   is_winding_down: Bool = false,
@@ -283,10 +283,17 @@ fn Checker.note_change(edit self, affected: [Link], now: Moment) {
   // What's known of the others is out of date, and mustn't reach a client who comes to want them.
   for link in affected {
     if @sites.is_set_aside(link) {
-      @outdated.add(link)
+      if @has_begun_check(link) { @outdated.add(link) }
       @forget_if_idle(link)
     }
   }
+}
+
+// Whether a link that has a history is past its check's first request. No redirect leads back to a
+// link's own address.
+fn Checker.has_begun_check(self, link: Link) -> Bool {
+  is_in_line = @queued.get(link.address) is some(trails) and trails.any(trail => trail.link == link)
+  @schedule.due_at(link) is none and not is_in_line
 }
 
 // Gives a link that's wanted again any hurry that it missed while it was set aside.

@@ -667,6 +667,18 @@ test "a check that's under way serves a link that's restored" {
   expect bench.log() == "a/1@0 a/1@66"
 }
 
+test "a change that comes before a dismissed link's first request leaves it owed nothing" {
+  var bench = Bench {}
+  bench.publish("ann", ["a/1", "a/2"])
+  bench.run(1)
+  bench.dismiss("ann", "a/2")
+  bench.change("a/2")
+  bench.restore("ann", "a/2")
+  bench.dismiss("ann", "a/2")
+  bench.run(10)
+  expect bench.log() == "a/1@0"
+}
+
 test "a check that was owed to a link with raw braces is owed to the link as it's now spelled" {
   saved = ProgressV1 { owed: Set.of([Link { address: `http://a/{1}` }]) }
   expect saved.respelled().owed == Set.of([link("a/%7B1%7D")])
