@@ -2,7 +2,7 @@
 import codec
 import exec
 import io
-import json
+import json { Json }
 import tasks
 import unix
 import server/scenarios {
@@ -47,7 +47,7 @@ fn FakeWeb.begin(edit self, address: Str, now: MonotonicTime) -> Int {
 
 fn FakeWeb.end(edit self, visit: Int, now: MonotonicTime) -> Text {
   @visits[visit].ended = now
-  @responses.get(@visits[visit].address) else "HTTP/1.1 404 Not Found\n\n"
+  @responses.get(@visits[visit].address) else not_found
 }
 
 // In place of a response, this makes the command exit with 6, as curl does for an unknown host.
@@ -67,16 +67,68 @@ fn with_tool(scene: fn()) {
   scenarios.run(main, autostart: false, other_programs: fake_fetch, scene)
 }
 
+fn stop(process: HostProcess, signal: unix.SignalKind) {
+  process.signal(signal)
+  expect process.wait_for_exit(1s) is not none
+}
+
 const usual = "--fetch fetch --folder work"
 const probe = "http://up.example/ok"
+const profile = "http://social.example/ann"
+
+const bad_request = "HTTP/1.1 400 Bad Request\n\n"
+const forbidden = "HTTP/1.1 403 Forbidden\n\n"
+const not_found = "HTTP/1.1 404 Not Found\n\n"
+const server_error = "HTTP/1.1 500\n\n"
+const denied = "HTTP/1.1 999 Denied\n\n"
+
+fn too_many_requests(pause: Duration) -> Text {
+  "HTTP/1.1 429 Too Many Requests\nRetry-After: {pause.seconds()}\n\n"
+}
+
+fn up_or_down(is_up: Bool) -> Text {
+  if is_up { html("") } else { server_error }
+}
 
 fn html(body: Str) -> Text { "HTTP/1.1 200 OK\ncontent-type: text/html\n\n{body}" }
 fn redirect(status: Int, to: Str) -> Text { "HTTP/1.1 {status} Moved\nlocation: {to}\n\n" }
 fn report_of(client: Str) -> Text { read_file("work/reports/{client}.txt") else "no report" }
 fn all_clear(client: Str) -> Text { "Link report for {client}\n\nNothing to fix so far.\n" }
 
-fn only_broken(link: Str, reason: Str) -> Text {
-  "Link report for ann\n\nBroken (1)\n  {link}\n    {reason}\n    on http://ann.example/\n"
+// Ann's report, if it has just one link, which is on her home page.
+fn only_listed(heading: Str, link: Str, reason: Str) -> Text {
+  "Link report for ann\n\n{heading} (1)\n  {link}\n    {reason}\n    on http://ann.example/\n"
+}
+
+fn only_broken(link: Str, reason: Str) -> Text { only_listed("Broken", link, reason) }
+
+// The links on a client's report, each with the pages that it's said to be on.
+fn entries_of(client: Str) -> Map<Text, List<Text>> {
+  var entries = Map<Text, List<Text>>(), link = ""
+  for line in report_of(client).lines() {
+    if line.starts_with("  http") {
+      link = line.trim()
+      _ = entries.get_or_insert(link, [])
+    }
+
+    if line.strip_prefix("    on ") is some(address) {
+      entries.get_or_insert(link, []).push(address)
+    }
+  }
+
+  entries
+}
+
+fn listed_links(client: Str) -> Set<Text> { Set.of(entries_of(client).keys()) }
+
+// Each pair is a link and a page.
+fn listed_mentions(client: Str) -> Set<(Text, Text)> {
+  var mentions = Set<(Text, Text)>()
+  for link, pages in entries_of(client) {
+    mentions.extend(pages.map(address => (copy link, copy address)))
+  }
+
+  mentions
 }
 
 fn pause_between(first: Visit, second: Visit) -> Duration {
@@ -85,40 +137,37 @@ fn pause_between(first: Visit, second: Visit) -> Duration {
 
 fn is_just_over(pause: Duration, least: Duration) -> Bool { least <= pause < least + 100ms }
 
-// A line of input, for a page of the site CLIENT.example.
-fn page(client: Str, name: Str, hrefs: [Str]) -> Text {
+// A line of input. It leaves out the fields that are none.
+data Line {
+  client: Text,
+  page: Text? = none,
+  html: Text? = none,
+  deleted: Bool? = none,
+  recheck: Text? = none,
+  dismiss: Text? = none,
+  restore: Text? = none,
+}
+
+Line is Json
+
+fn Line.text(self) -> Text { json.encode(self) + "\n" }
+
+// These three are for a page of the site CLIENT.example.
+fn page(client: Str, name: Str, hrefs: [Text]) -> Text {
   page_with(client, name, hrefs.map(href => "<a href='{href}'>").join(""))
 }
 
 fn page_with(client: Str, name: Str, source: Str) -> Text {
-  json.object()
-      .put("client", client)
-      .put("page", "http://{client}.example/{name}")
-      .put("html", source)
-      .finish()
-    + "\n"
+  Line { client, page: "http://{client}.example/{name}", html: source }.text()
 }
 
 fn deletion(client: Str, name: Str) -> Text {
-  json.object()
-      .put("client", client)
-      .put("page", "http://{client}.example/{name}")
-      .put("deleted", true)
-      .finish()
-    + "\n"
+  Line { client, page: "http://{client}.example/{name}", deleted: true }.text()
 }
 
-fn recheck(client: Str, which: Str) -> Text {
-  json.object().put("client", client).put("recheck", which).finish() + "\n"
-}
-
-fn dismiss(client: Str, address: Str) -> Text {
-  json.object().put("client", client).put("dismiss", address).finish() + "\n"
-}
-
-fn restore(client: Str, address: Str) -> Text {
-  json.object().put("client", client).put("restore", address).finish() + "\n"
-}
+fn recheck(client: Str, which: Str) -> Text { Line { client, recheck: which }.text() }
+fn dismiss(client: Str, address: Str) -> Text { Line { client, dismiss: address }.text() }
+fn restore(client: Str, address: Str) -> Text { Line { client, restore: address }.text() }
 
 fn answer(client: Str, which: Str, working: Int, failing: Int, unknown: Int) -> Text {
   `{"client":"`
@@ -176,8 +225,8 @@ test "clients share their checks, and each gets its own report" with scenarios {
 }
 
 test "a host that turns robots away is for a person to check" with scenarios {
-  Web.serve("http://b.example/guarded", "HTTP/1.1 403 Forbidden\n\n")
-  Web.serve("http://b.example/profile", "HTTP/1.1 999 Denied\n\n")
+  Web.serve("http://b.example/guarded", forbidden)
+  Web.serve("http://b.example/profile", denied)
   input = page("ann", "", ["//b.example/guarded", "//b.example/profile", "//a b", "/gone"])
   with_tool(() => {
     expect run_command(usual, input: input) == CommandResult {}
@@ -230,19 +279,11 @@ test "a redirect that sets a cookie and comes back is for a person to check" wit
 }
 
 test "a link that always answers 429 is for a person to check" with scenarios {
-  Web.serve("http://b.example/busy", "HTTP/1.1 429 Too Many Requests\nRetry-After: 0\n\n")
+  Web.serve("http://b.example/busy", too_many_requests(0s))
   with_tool(() => {
     expect run_command(usual, input: page("ann", "", ["//b.example/busy"])) == CommandResult {}
     expect Web.visits_to("http://b.example/busy").size == 3
-    expect report_of("ann") == """
-      Link report for ann
-
-      Check by hand (1)
-        http://b.example/busy
-          HTTP 429
-          on http://ann.example/
-
-      """
+    expect report_of("ann") == only_listed("Check by hand", "http://b.example/busy", "HTTP 429")
   })
 }
 
@@ -284,17 +325,9 @@ test "an anchor that gives a script a setting isn't looked for" with scenarios {
   Web.serve("http://b.example/in", redirect(302, "/v#_=_"))
   hrefs = ["v#t=30", "in", "v#here:~:text=a", "v#gone:~:text=a"].map(path => "//b.example/{path}")
   with_tool(() => {
-    expect run_command(usual, input: page("ann", "", hrefs.map(href => href[..])))
-      == CommandResult {}
-    expect report_of("ann") == """
-      Link report for ann
-
-      Broken (1)
-        http://b.example/v#gone:~:text=a
-          the page has no anchor #gone:~:text=a
-          on http://ann.example/
-
-      """
+    expect run_command(usual, input: page("ann", "", hrefs)) == CommandResult {}
+    expect report_of("ann")
+      == only_broken("http://b.example/v#gone:~:text=a", "the page has no anchor #gone:~:text=a")
   })
 }
 
@@ -303,7 +336,7 @@ test "being offline gets no link reported" with scenarios {
   for address in addresses + [probe] { Web.serve(address, html("")) }
   arguments = "{usual} --probe {probe}"
   with_tool(() => {
-    input = page("ann", "", addresses.map(address => address[..]))
+    input = page("ann", "", addresses)
     expect run_command(arguments, input: input) == CommandResult {}
     expect Web.visits_to(probe).is_empty()
 
@@ -354,15 +387,14 @@ test "without a probe, an error counts by itself" with scenarios {
 
 test "the probe's host gets the pause that it asks for, and a stop meanwhile blames no link"
     with scenarios {
-  Web.serve(probe, "HTTP/1.1 429\nRetry-After: 1800\n\n")
+  Web.serve(probe, too_many_requests(30m))
   Web.serve("http://b.example/a", unreachable)
   arguments = "{usual} --failures 2 --probe {probe}"
   with_tool(() => {
     process = start_command(arguments)
     process.type_text(page("ann", "", ["//b.example/a"]))
     wait(15m)  // The second error is waiting for the probe.
-    process.signal(each(unix.SignalKind.term, :kill))
-    _ = process.wait_for_exit(1s)
+    stop(process, each(unix.SignalKind.term, :kill))
     expect report_of("ann") == all_clear("ann")
 
     expect run_command(arguments) == CommandResult {}
@@ -412,13 +444,12 @@ test "a steady stream of edits doesn't put off the reports" with scenarios {
 
 test "a steady stream of checks doesn't put off saving them" with scenarios {
   arguments = "{usual} --failures 1"
-  input = page("ann", "", List.filled_by(30, n => "/{n}").map(href => href[..]))
+  input = page("ann", "", List.filled_by(30, n => "/{n}"))
   with_tool(() => {
     process = start_command(arguments)
     process.type_text(input)
     wait(70s)
-    process.signal(:kill)
-    _ = process.wait_for_exit(1s)
+    stop(process, :kill)
 
     expect run_command(arguments) == CommandResult {}
     expect report_of("ann").contains("Broken (30)")
@@ -428,7 +459,7 @@ test "a steady stream of checks doesn't put off saving them" with scenarios {
 
 test "hosts are asked side by side, up to --jobs" with scenarios {
   (option, jobs) = each(("--jobs 3", 3), ("", 8), ("--jobs 9", 9))
-  input = page("ann", "", List.filled_by(20, n => "//h{n % 10}.example/{n}").map(href => href[..]))
+  input = page("ann", "", List.filled_by(20, n => "//h{n % 10}.example/{n}"))
   with_tool(() => {
     expect run_command("{usual} {option} --failures 1", input: input) == CommandResult {}
     expect Web.most_at_once() == jobs and report_of("ann").contains("Broken (20)")
@@ -661,8 +692,7 @@ test "failures stay separated across a kill, and when the clock is set" with sce
     wait(10s)
     move_clock(each(1h, -1h))
     wait(2m)
-    process.signal(:kill)
-    _ = process.wait_for_exit(1s)
+    stop(process, :kill)
 
     expect run_command(usual) == CommandResult {}
     [first, second, third] = Web.visits_to("http://ann.example/gone") else panic("three are needed")
@@ -679,8 +709,7 @@ test "a kill doesn't put a mended link back on the report" with scenarios {
     process = start_command(usual)
     wait(10s)
     expect report_of("ann") == all_clear("ann")
-    process.signal(:kill)
-    _ = process.wait_for_exit(1s)
+    stop(process, :kill)
 
     _ = start_command(usual)
     wait(1s)
@@ -696,10 +725,9 @@ test "a kill doesn't join up the failures on either side of a success" with scen
     Web.serve("http://ann.example/flaky", html(""))
     wait(5m + 10s)
     expect Web.visits_to("http://ann.example/flaky").size == 3
-    process.signal(:kill)
-    _ = process.wait_for_exit(1s)
+    stop(process, :kill)
 
-    Web.serve("http://ann.example/flaky", "HTTP/1.1 500\n\n")
+    Web.serve("http://ann.example/flaky", server_error)
     _ = start_command(usual)
     wait(1m)
     expect report_of("ann") == all_clear("ann")
@@ -715,12 +743,11 @@ test "a kill doesn't join up the failures on either side of a redirect that work
     report = report_of("ann")
     expect report.contains("Moved permanently (1)")
 
-    Web.serve(address, "HTTP/1.1 500\n\n")
+    Web.serve(address, server_error)
     wait(24h)
     var process = start_command(usual)
     wait(15m)
-    process.signal(:term)
-    _ = process.wait_for_exit(1s)
+    stop(process, :term)
 
     // This success changes no report, so nothing else would have it saved.
     Web.serve(address, moved)
@@ -728,10 +755,9 @@ test "a kill doesn't join up the failures on either side of a redirect that work
     process = start_command(usual)
     wait(6s + 3s)  // Each of the two hops takes a gap and a second.
     expect Web.visits_to("http://ann.example/new").size == 2
-    process.signal(:kill)
-    _ = process.wait_for_exit(1s)
+    stop(process, :kill)
 
-    Web.serve(address, "HTTP/1.1 500\n\n")
+    Web.serve(address, server_error)
     wait(24h)
     _ = start_command(usual)
     wait(1m)
@@ -744,8 +770,7 @@ test "setting the clock back between runs doesn't put off a retry" with scenario
     process = start_command(usual)
     process.type_text(page("ann", "", ["/gone"]))
     wait(10s)
-    process.signal(:term)
-    _ = process.wait_for_exit(1s)
+    stop(process, :term)
     move_clock(-5h)
 
     expect run_command(usual) == CommandResult {}
@@ -755,26 +780,17 @@ test "setting the clock back between runs doesn't put off a retry" with scenario
 }
 
 test "a host that asks for a pause gets it, even across a kill" with scenarios {
-  Web.serve("http://ann.example/a", "HTTP/1.1 429 Slow Down\nRetry-After: 1800\n\n")
+  Web.serve("http://ann.example/a", too_many_requests(30m))
   with_tool(() => {
     process = start_command("{usual} --failures 1")
     process.type_text(page("ann", "", ["/a"]))
     wait(10s)
-    process.signal(:kill)
-    _ = process.wait_for_exit(1s)
+    stop(process, :kill)
 
     expect run_command("{usual} --failures 1") == CommandResult {}
     [first, second, _] = Web.visits_to("http://ann.example/a") else panic("it's tried three times")
     expect second.began - first.began > 30m
-    expect report_of("ann") == """
-      Link report for ann
-
-      Check by hand (1)
-        http://ann.example/a
-          HTTP 429
-          on http://ann.example/
-
-      """
+    expect report_of("ann") == only_listed("Check by hand", "http://ann.example/a", "HTTP 429")
   })
 }
 
@@ -787,8 +803,7 @@ test "a short pause outlasts a restart too, whatever the gap was" with scenarios
     process = start_command("{usual} --gap {gap}")
     process.type_text(page("ann", "", ["/a"]))
     wait(gap + 3.5s)
-    process.signal(signal)
-    _ = process.wait_for_exit(1s)
+    stop(process, signal)
 
     expect run_command(usual, input: page("ann", "", ["/b"])) == CommandResult {}
     [refused] = Web.visits_to("http://ann.example/a") else panic("it's asked once")
@@ -810,8 +825,6 @@ test "whatever fails, the next run's report matches the pages that were saved" w
     if edited.exit_code == 0 or has_dropped_old { expect report.contains("/new") }
   })
 }
-
-const not_found = "HTTP/1.1 404 Not Found\n\n"
 
 // Serves two sites, and returns their pages. /prices is missing, and /old has moved.
 fn first_versions() -> Text {
@@ -876,8 +889,7 @@ test "the next run makes the checks that a change was owed" with scenarios {
     process = start_command(usual)
     process.type_text(second_versions())
     wait(delay)  // The first request is sent after two seconds, and takes one.
-    process.signal(signal)
-    expect process.wait_for_exit(1s) is not none
+    stop(process, signal)
 
     expect run_command(usual) == CommandResult {}
     expect report_of("ann") == report_of_second_versions
@@ -902,18 +914,30 @@ test "whatever fails, a page's change isn't kept without its checks" with scenar
   })
 }
 
-// A build from before anchors and redirects were kept wrote these. Ann's home page links to /faq
+// The files that an earlier build wrote for Ann, in base64.
+data SavedFolder { saved_at: Moment, checks: Text, pages: Text }
+
+// It also sets the clock, so that no time has passed since the save.
+fn SavedFolder.put_in_place(self) {
+  write_file("work/checks", codec.from_base64(@checks) else panic("it's base64"))
+  write_file("work/pages/ann", codec.from_base64(@pages) else panic("it's base64"))
+  move_clock(@saved_at - Clock.now())
+}
+
+// A build from before anchors and redirects were kept wrote this. Ann's home page links to /faq
 // and /help, which both worked, and her /faq is empty.
-const old_folder_time = Moment.from_ms(1_799_328_853_000)
-const old_checks = """
-  nDcOqoNLAE6F2MkeOlUQ5XpkBoIrC8OnZII5BVmIVmh0dHA6Ly9hbm4uZXhhbXBsZS9mYXFAhhMA5WFTZb6HE8i/9OAe
-  SzkQ5XpkBuAAAECCOQVZiFdodHRwOi8vYW5uLmV4YW1wbGUvaGVscECGEwDlYVNlvocTyL/04B64UBDlemQG4AAAQGAe
-  OlUQ5XpkBg==
-  """
-const old_pages = """
-  Ae9Q/YEvPmRTaHR0cDovL2Fubi5leGFtcGxlL4Ikc1C3YoI5BVmIVmh0dHA6Ly9hbm4uZXhhbXBsZS9mYXFAgjkFWYhX
-  aHR0cDovL2Fubi5leGFtcGxlL2hlbHBAYFZodHRwOi8vYW5uLmV4YW1wbGUvZmFxgiRzULdgYA==
-  """
+const folder_without_anchors = SavedFolder {
+  saved_at: Moment.from_ms(1_799_328_853_000),
+  checks: """
+    nDcOqoNLAE6F2MkeOlUQ5XpkBoIrC8OnZII5BVmIVmh0dHA6Ly9hbm4uZXhhbXBsZS9mYXFAhhMA5WFTZb6HE8i/9OAe
+    SzkQ5XpkBuAAAECCOQVZiFdodHRwOi8vYW5uLmV4YW1wbGUvaGVscECGEwDlYVNlvocTyL/04B64UBDlemQG4AAAQGAe
+    OlUQ5XpkBg==
+    """,
+  pages: """
+    Ae9Q/YEvPmRTaHR0cDovL2Fubi5leGFtcGxlL4Ikc1C3YoI5BVmIVmh0dHA6Ly9hbm4uZXhhbXBsZS9mYXFAgjkFWYhX
+    aHR0cDovL2Fubi5leGFtcGxlL2hlbHBAYFZodHRwOi8vYW5uLmV4YW1wbGUvZmFxgiRzULdgYA==
+    """,
+}
 
 test "in an older folder, a page's next version is a change, and redirects are learned"
     with scenarios {
@@ -921,9 +945,7 @@ test "in an older folder, a page's next version is a change, and redirects are l
   Web.serve(faq, html(""))
   Web.serve(help, redirect(302, "/faq"))
   with_tool(() => {
-    write_file("work/checks", codec.from_base64(old_checks) else panic("it's base64"))
-    write_file("work/pages/ann", codec.from_base64(old_pages) else panic("it's base64"))
-    move_clock(old_folder_time - Clock.now())
+    folder_without_anchors.put_in_place()
     for _ in 0..2 {
       expect run_command(usual, input: page("ann", "faq", [])) == CommandResult {}
       expect Web.visits_to(faq).size == 1 and Web.visits_to(help).is_empty()
@@ -955,8 +977,8 @@ test "the next run makes the checks that a recheck was owed, and prints nothing"
     process = start_command(usual)
     process.type_text(recheck("ann", "listed"))
     wait(delay)
-    process.signal(signal)
-    expect process.wait_for_exit(1s) is not none and process.stdout() == ""
+    stop(process, signal)
+    expect process.stdout() == ""
 
     expect run_command(usual) == CommandResult {}
     expect report_of("ann") == all_clear("ann")
@@ -987,8 +1009,8 @@ test "a recheck is answered with its counts, and brings every client's report up
 }
 
 test "a 429 and being offline are unknown, and what isn't a link isn't counted" with scenarios {
-  Web.serve("http://b.example/guarded", "HTTP/1.1 403 Forbidden\n\n")
-  Web.serve("http://b.example/busy", "HTTP/1.1 429 Too Many Requests\nRetry-After: 0\n\n")
+  Web.serve("http://b.example/guarded", forbidden)
+  Web.serve("http://b.example/busy", too_many_requests(0s))
   for address in ["http://b.example/a", probe] { Web.serve(address, unreachable) }
   input = page("ann", "", [
     "http://b.example/guarded",
@@ -1071,14 +1093,6 @@ test "an answer that can't be printed is logged, and the work goes on" with scen
   })
 }
 
-const profile = "http://social.example/ann"
-const denied = "HTTP/1.1 999 X\n\n"
-
-fn listed_links(client: Str) -> Set<Text> {
-  lines = report_of(client).lines().filter(line => line.starts_with("  http"))
-  Set.of(lines.map(line => copy line.trim()))
-}
-
 test "a dismissal names just one link, and lasts until it's restored" with scenarios {
   (readme, moved, short) =
     ("http://code.example/readme", "http://b.example/old", "http://b.example/short")
@@ -1149,8 +1163,7 @@ test "a dismissed link needs no fetch command, even if it's due, changed and rec
     expect report_of("ann") == all_clear("ann")
 
     Exec.only_scripts = true
-    input =
-      `{"client":"ann","page":"http://social.example/ann","html":""}` + "\n" + recheck("ann", "all")
+    input = Line { client: "ann", page: profile, html: "" }.text() + recheck("ann", "all")
     expect run_command("{usual} --recheck 1ms", input: input)
       == CommandResult { stdout: answer("ann", "all", 0, 0, 0) }
     expect report_of("ann") == all_clear("ann")
@@ -1200,8 +1213,7 @@ test "a dismissal outlasts a stop, and the link's leaving the pages" with scenar
     process = start_command(usual)
     process.type_text(dismiss("ann", profile))
     wait(delay)
-    process.signal(signal)
-    expect process.wait_for_exit(1s) is not none
+    stop(process, signal)
 
     for line in [deletion("ann", ""), page("ann", "new", [profile])] {
       expect run_command(usual, input: line) == CommandResult {}
@@ -1258,42 +1270,38 @@ test "a kill doesn't join up the failures on either side of a fresh start and a 
     process.type_text(come_back)
     wait(10s)
     expect Web.visits_to(address).size == 3
-    process.signal(:kill)
-    _ = process.wait_for_exit(1s)
+    stop(process, :kill)
 
-    Web.serve(address, "HTTP/1.1 500\n\n")
+    Web.serve(address, server_error)
     _ = start_command(usual)
     wait(1m)
     expect report_of("ann") == all_clear("ann")
   })
 }
 
-// The last build from before dismissals wrote these. Ann's home page links to b.example's /a and
+// The last build from before dismissals wrote this. Ann's home page links to b.example's /a and
 // /b, which have each failed once with HTTP 999.
-const undismissed_folder_time = Moment.from_ms(1_799_331_322_000)
-const undismissed_checks = """
-  LNCYE4NLAE6F2Mkeds8+eHtkBoMrC8Ons/xkgjkFWYhSaHR0cDovL2IuZXhhbXBsZS9hQIcTAOVhU2W+hyWfE8i/9MGk
-  zRnnAx4lqT54e2QG4ABgAOsBJak+eHtkBgCCOQVZiFJodHRwOi8vYi5leGFtcGxlL2JAhxMA5WFTZb6HJZ8TyL/0waTN
-  GecDHqS4Pnh7ZAbgAGAA6wGkuD54e2QGAGBgHnXPPnh7ZAY=
-  """
-const undismissed_pages = """
-  VcHRz4EvPmJTaHR0cDovL2Fubi5leGFtcGxlL4MTFCRzULdgYoI5BVmIUmh0dHA6Ly9iLmV4YW1wbGUvYUCCOQVZiFJo
-  dHRwOi8vYi5leGFtcGxlL2JAYA==
-  """
+const folder_without_dismissals = SavedFolder {
+  saved_at: Moment.from_ms(1_799_331_322_000),
+  checks: """
+    LNCYE4NLAE6F2Mkeds8+eHtkBoMrC8Ons/xkgjkFWYhSaHR0cDovL2IuZXhhbXBsZS9hQIcTAOVhU2W+hyWfE8i/9MGk
+    zRnnAx4lqT54e2QG4ABgAOsBJak+eHtkBgCCOQVZiFJodHRwOi8vYi5leGFtcGxlL2JAhxMA5WFTZb6HJZ8TyL/0waTN
+    GecDHqS4Pnh7ZAbgAGAA6wGkuD54e2QGAGBgHnXPPnh7ZAY=
+    """,
+  pages: """
+    VcHRz4EvPmJTaHR0cDovL2Fubi5leGFtcGxlL4MTFCRzULdgYoI5BVmIUmh0dHA6Ly9iLmV4YW1wbGUvYUCCOQVZiFJo
+    dHRwOi8vYi5leGFtcGxlL2JAYA==
+    """,
+}
 
 test "a folder from before dismissals opens with its findings, and takes one" with scenarios {
   with_tool(() => {
-    write_file("work/checks", codec.from_base64(undismissed_checks) else panic("it's base64"))
-    write_file("work/pages/ann", codec.from_base64(undismissed_pages) else panic("it's base64"))
-    move_clock(undismissed_folder_time - Clock.now())
+    folder_without_dismissals.put_in_place()
     input = dismiss("ann", "http://b.example/a")
     expect run_command("{usual} --failures 1", input: input) == CommandResult {}
-    expect report_of("ann").lines()[2..]
-      == ["Check by hand (1)", "  http://b.example/b", "    HTTP 999", "    on http://ann.example/"]
+    expect report_of("ann") == only_listed("Check by hand", "http://b.example/b", "HTTP 999")
   })
 }
-
-const bad_request = "HTTP/1.1 400 Bad Request\n\n"
 
 test "a % that begins no escape is sent as it's written" with scenarios {
   for name in ["100%.html", "50%%20off.pdf"] { Web.serve("http://ann.example/{name}", bad_request) }
@@ -1342,30 +1350,26 @@ test "braces in a query aren't escaped, even if something else in the link is" w
   })
 }
 
-// The last build that sent raw braces wrote these. Ann's /{a} links to /docs/{1A2B}.pdf, which she
+// The last build that sent raw braces wrote this. Ann's /{a} links to /docs/{1A2B}.pdf, which she
 // has dismissed, to /a|b and to /old, which redirects to /{x}. Those got HTTP 400. Both that page
 // and her /5% link to /gone, which got 404.
-const unescaped_folder_time = Moment.from_ms(1_799_338_303_000)
-const unescaped_checks = """
-  0eR1KYNLAE6F2MkeRCVVGH1kBoMrC8Ons/xogjkFWYhYImh0dHA6Ly9hbm4uZXhhbXBsZS9kb2NzL3sxQTJCfS5wZGZA
-  hxMA5WFTZb6HJZ8TyL/0waTNGZABHrjPVBh9ZAbgAGAA6wG4z1QYfWQGAII5BVmIVmh0dHA6Ly9hbm4uZXhhbXBsZS9h
-  fGJAhxMA5WFTZb6HJZ8TyL/0waTNGZABHj/YVBh9ZAbgAGAA6wE/2FQYfWQGAII5BVmIVmh0dHA6Ly9hbm4uZXhhbXBs
-  ZS9vbGRAhxMA5WFTZb6HJZ8TyL/0waTNGZABHk3xVBh9ZAbgAGFWaHR0cDovL2Fubi5leGFtcGxlL3t4fQDrAU3xVBh9
-  ZAYAgjkFWYhXaHR0cDovL2Fubi5leGFtcGxlL2dvbmVAhxMA5WFTZb6HJZ8TyL/0waTNGZQBHtfoVBh9ZAbgAGAA6wHX
-  6FQYfWQGAGBgHkMlVRh9ZAY=
-  """
-const unescaped_pages = """
-  s+LT2IIvPvxlZFZodHRwOi8vYW5uLmV4YW1wbGUve2F9gxMUJHNQt2BkgjkFWYhYImh0dHA6Ly9hbm4uZXhhbXBsZS9k
-  b2NzL3sxQTJCfS5wZGZAgjkFWYhWaHR0cDovL2Fubi5leGFtcGxlL2F8YkCCOQVZiFZodHRwOi8vYW5uLmV4YW1wbGUv
-  b2xkQII5BVmIV2h0dHA6Ly9hbm4uZXhhbXBsZS9nb25lQGBXaHR0cDovL2Fubi5leGFtcGxlLzUlMjWDExQkc1C3YGGC
-  OQVZiFdodHRwOi8vYW5uLmV4YW1wbGUvZ29uZUBgYYI5BVmIWCJodHRwOi8vYW5uLmV4YW1wbGUvZG9jcy97MUEyQn0u
-  cGRmQA==
-  """
-
-fn write_unescaped_folder() {
-  write_file("work/checks", codec.from_base64(unescaped_checks) else panic("it's base64"))
-  write_file("work/pages/ann", codec.from_base64(unescaped_pages) else panic("it's base64"))
-  move_clock(unescaped_folder_time - Clock.now())
+const folder_with_raw_braces = SavedFolder {
+  saved_at: Moment.from_ms(1_799_338_303_000),
+  checks: """
+    0eR1KYNLAE6F2MkeRCVVGH1kBoMrC8Ons/xogjkFWYhYImh0dHA6Ly9hbm4uZXhhbXBsZS9kb2NzL3sxQTJCfS5wZGZA
+    hxMA5WFTZb6HJZ8TyL/0waTNGZABHrjPVBh9ZAbgAGAA6wG4z1QYfWQGAII5BVmIVmh0dHA6Ly9hbm4uZXhhbXBsZS9h
+    fGJAhxMA5WFTZb6HJZ8TyL/0waTNGZABHj/YVBh9ZAbgAGAA6wE/2FQYfWQGAII5BVmIVmh0dHA6Ly9hbm4uZXhhbXBs
+    ZS9vbGRAhxMA5WFTZb6HJZ8TyL/0waTNGZABHk3xVBh9ZAbgAGFWaHR0cDovL2Fubi5leGFtcGxlL3t4fQDrAU3xVBh9
+    ZAYAgjkFWYhXaHR0cDovL2Fubi5leGFtcGxlL2dvbmVAhxMA5WFTZb6HJZ8TyL/0waTNGZQBHtfoVBh9ZAbgAGAA6wHX
+    6FQYfWQGAGBgHkMlVRh9ZAY=
+    """,
+  pages: """
+    s+LT2IIvPvxlZFZodHRwOi8vYW5uLmV4YW1wbGUve2F9gxMUJHNQt2BkgjkFWYhYImh0dHA6Ly9hbm4uZXhhbXBsZS9k
+    b2NzL3sxQTJCfS5wZGZAgjkFWYhWaHR0cDovL2Fubi5leGFtcGxlL2F8YkCCOQVZiFZodHRwOi8vYW5uLmV4YW1wbGUv
+    b2xkQII5BVmIV2h0dHA6Ly9hbm4uZXhhbXBsZS9nb25lQGBXaHR0cDovL2Fubi5leGFtcGxlLzUlMjWDExQkc1C3YGGC
+    OQVZiFdodHRwOi8vYW5uLmV4YW1wbGUvZ29uZUBgYYI5BVmIWCJodHRwOi8vYW5uLmV4YW1wbGUvZG9jcy97MUEyQn0u
+    cGRmQA==
+    """,
 }
 
 test "a folder with raw braces keeps its dismissals and pages, and loses its false alarms"
@@ -1374,18 +1378,19 @@ test "a folder with raw braces keeps its dismissals and pages, and loses its fal
   for name in ["a%7Cb", "%7Bx%7D"] { Web.serve("http://ann.example/{name}", html("")) }
   Web.serve("http://ann.example/old", redirect(302, `/{x}`))
   with_tool(() => {
-    write_unescaped_folder()
+    folder_with_raw_braces.put_in_place()
     expect run_command(arguments) == CommandResult {}
     expect listed_links("ann") == Set.of(["http://ann.example/gone"])
     expect Web.visits_to("http://ann.example/a%7Cb").size == 1
     expect Web.visits_to("http://ann.example/gone").is_empty()
 
     expect run_command(arguments, input: page("ann", `{a}`, [braced])) == CommandResult {}
-    expect listed_for(:ann) == Set.of([("http://ann.example/gone", "http://ann.example/5%25")])
+    expect listed_mentions("ann")
+      == Set.of([("http://ann.example/gone", "http://ann.example/5%25")])
     expect Web.visits_to(braced).is_empty() and Web.visits_to(escaped).is_empty()
 
     expect run_command(arguments, input: restore("ann", braced)) == CommandResult {}
-    expect listed_for(:ann).has((copy escaped, "http://ann.example/%7Ba%7D"))
+    expect listed_mentions("ann").has((copy escaped, "http://ann.example/%7Ba%7D"))
   })
 }
 
@@ -1397,14 +1402,15 @@ test "a page that was saved with needless escapes is replaced when it's next sen
   )
   arguments = "{usual} --failures 1"
   with_tool(() => {
-    write_unescaped_folder()
+    folder_with_raw_braces.put_in_place()
     expect run_command(arguments, input: deletion("ann", `{a}`)) == CommandResult {}
     expect run_command(arguments, input: line) == CommandResult {}
-    expect listed_for(:ann) == expected
+    expect listed_mentions("ann") == expected
 
     // From then on, those are two pages.
     expect run_command(arguments, input: page("ann", "5%25", ["/gone"]) + line) == CommandResult {}
-    expect listed_for(:ann) == expected.union(Set.of([("http://ann.example/gone", copy needless)]))
+    expect listed_mentions("ann")
+      == expected.union(Set.of([("http://ann.example/gone", copy needless)]))
   })
 }
 
@@ -1423,8 +1429,7 @@ test "a check that began before a dismissed link's page was deleted doesn't vouc
     Web.serve(team, not_found)
     if is_killed {
       wait(1.2s)  // The lines are on disk, and the host's gap isn't over.
-      process.signal(:kill)
-      _ = process.wait_for_exit(1s)
+      stop(process, :kill)
       _ = start_command(usual)
     }
 
@@ -1449,8 +1454,7 @@ test "a kill doesn't lose a restored link's check" with scenarios {
     wait(3s)
     process.type_text(lines)
     wait(delay)
-    process.signal(:kill)
-    _ = process.wait_for_exit(1s)
+    stop(process, :kill)
 
     expect run_command(arguments) == CommandResult {}
     expect report_of("ann") == only_broken(profile, "HTTP 404")
@@ -1460,13 +1464,12 @@ test "a kill doesn't lose a restored link's check" with scenarios {
 test "the worker doesn't sit out a pause for a link that nobody wants" with scenarios {
   (arguments, other) = ("{usual} --retry 100ms", "http://social.example/bob")
   line = each(dismiss("ann", profile), page("ann", "", []), deletion("ann", ""))
-  Web.serve(profile, "HTTP/1.1 429 Slow Down\nRetry-After: 3600\n\n")
+  Web.serve(profile, too_many_requests(1h))
   with_tool(() => {
     var process = start_command(arguments)
     process.type_text(page("ann", "", [profile]))
     wait(10s)
-    process.signal(:term)
-    _ = process.wait_for_exit(1s)
+    stop(process, :term)
 
     process = start_command(arguments)
     process.type_text(line)
@@ -1525,17 +1528,6 @@ type Step =
 
 type Steps = List<Step> where it.size <= 12
 
-// Reads a report as pairs of a link and a page that it's said to be on.
-fn listed_for(owner: Owner) -> Set<(Text, Text)> {
-  var listed = Set<(Text, Text)>(), link = ""
-  for line in report_of(owner.name).lines() {
-    if line.starts_with("  http") { link = line.trim() }
-    if line.strip_prefix("    on ") is some(address) { listed.add((copy link, copy address)) }
-  }
-
-  listed
-}
-
 fn mentions_of(
   targets: [Target],
   owner: Owner,
@@ -1568,7 +1560,7 @@ test "reports never list a removed or dismissed link, and come to list every bad
         :publish(owner, name, linked) => {
           pages[(owner, name)] = linked
           hrefs = linked.map(target => "//x.example/{target.name}")
-          process.type_text(page(owner.name, name.name, hrefs.map(href => href[..])))
+          process.type_text(page(owner.name, name.name, hrefs))
         }
         :delete(owner, name) => {
           pages.swap_remove((owner, name))
@@ -1587,12 +1579,11 @@ test "reports never list a removed or dismissed link, and come to list every bad
         }
         :set_flaky(is_up) => {
           is_flaky_up = is_up
-          Web.serve("http://x.example/flaky", if is_up { html("") } else { "HTTP/1.1 500\n\n" })
+          Web.serve("http://x.example/flaky", up_or_down(is_up))
         }
         :pass_time => wait(1m)
         :restart(is_killed) => {
-          process.signal(if is_killed { :kill } else { :term })
-          expect process.wait_for_exit(1s) is not none
+          stop(process, if is_killed { :kill } else { :term })
           process = start_command(arguments)
         }
       }
@@ -1600,14 +1591,14 @@ test "reports never list a removed or dismissed link, and come to list every bad
       wait(2.5s)
       for owner in Owner.all {
         expect mentions_of([:gone, :moved, :flaky], owner, pages, dismissed)
-          .has_all(listed_for(owner))
+          .has_all(listed_mentions(owner.name))
       }
     }
 
     wait(4m)
     bad: List<Target> = if is_flaky_up { [:gone, :moved] } else { [:gone, :moved, :flaky] }
     for owner in Owner.all {
-      expect listed_for(owner) == mentions_of(bad, owner, pages, dismissed)
+      expect listed_mentions(owner.name) == mentions_of(bad, owner, pages, dismissed)
     }
   })
 }
@@ -1623,10 +1614,9 @@ test "a restart leaves a report as it was, or brings it up to date" (runs: Runs)
     process.type_text(page("ann", "", ["/flaky"]))
     wait(2.5s)
     for run in runs {
-      Web.serve("http://ann.example/flaky", if run.is_up { html("") } else { "HTTP/1.1 500\n\n" })
+      Web.serve("http://ann.example/flaky", up_or_down(run.is_up))
       wait(1s * Int(run.seconds))
-      process.signal(:kill)
-      expect process.wait_for_exit(1s) is not none
+      stop(process, :kill)
       told = report_of("ann")
 
       process = start_command(arguments)
@@ -1648,15 +1638,14 @@ test "kills never get a link called broken before it has failed enough in a row"
     var process = start_command(arguments), failures_in_a_row = 0
     process.type_text(page("ann", "", ["/flaky"]))
     for done, check in checks {
-      Web.serve(address, if check.is_up { html("") } else { "HTTP/1.1 500\n\n" })
+      Web.serve(address, up_or_down(check.is_up))
       while Web.visits_to(address).size == done { wait(2s) }
       wait(3.5s)  // The request takes a second, and a crash may lose the two after that.
       failures_in_a_row = if check.is_up { 0 } else { failures_in_a_row + 1 }
       expect failures_in_a_row >= 2 or report_of("ann") == all_clear("ann")
 
       if check.is_then_killed {
-        process.signal(:kill)
-        expect process.wait_for_exit(1s) is not none
+        stop(process, :kill)
         process = start_command(arguments)
       }
     }
@@ -1692,14 +1681,13 @@ test "a failure's heading depends on whether a visitor would meet it too" (
 
   with_tool(() => {
     _ = run_command("{usual} --failures 1", input: page("ann", "", ["//b.example/0"]))
-    expect report_of("ann").lines()[2..]
-      == ["{heading} (1)", "  http://b.example/0", "    {detail}", "    on http://ann.example/"]
+    expect report_of("ann") == only_listed(heading, "http://b.example/0", detail)
   })
 }
 
 table Response | text: Str {
   success      | "HTTP/1.1 200\n\n"
-  failure      | "HTTP/1.1 500\n\n"
+  failure      | server_error
   too_many     | "HTTP/1.1 429\nRetry-After: 0\n\n"
   own_trouble  | "HTTP/1.1 511\n\n"
 }
@@ -1741,10 +1729,9 @@ test "three 429s get a link listed, until its next success or failure" (spells: 
         }
       }
 
-      if spell.stop is some(stop) {
-        was_killed = was_killed or stop is :kill
-        process.signal(if stop is :kill { :kill } else { :term })
-        expect process.wait_for_exit(1s) is not none
+      if spell.stop is some(how) {
+        was_killed = was_killed or how is :kill
+        stop(process, if how is :kill { :kill } else { :term })
         process = start_command(arguments)
       }
     }
