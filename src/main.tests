@@ -1,181 +1,34 @@
-// These tests run the real main on a simulated machine, whose fetch command asks a fake web.
+// These tests, and those in end_to_end/, run the real main on a simulated machine, whose fetch
+// command asks a fake web.
 import codec
 import exec
 import io
-import json { Json }
-import tasks
 import unix
 import server/scenarios {
   CommandResult, HostProcess, move_clock, read_file, read_file_bytes, run_command, set_disk_fault,
   start_command, wait, wait_for, write_file,
 }
-
-data Visit { address: Text, began: MonotonicTime, ended: MonotonicTime? = none }
-
-shared port Web = FakeWeb { serve, ask_for_gap, begin, end, visits_to, most_at_once }
-
-type FakeWeb {
-  responses: Map<Text, Text> = Map(),
-  gap: Duration = 2s,
-  visits: List<Visit> = [],
-  peak: Int = 0,
+import ./end_to_end/fake_web {
+  FakeWeb, Web, bad_request, braced, denied, escaped, fake_fetch, forbidden, html, is_just_over,
+  not_found, pause_between, probe, profile, redirect, server_error, too_many_requests, unreachable,
+  up_or_down,
+}
+import ./end_to_end/lines { Line, answer, deletion, dismiss, page, page_with, recheck, restore }
+import ./end_to_end/report_files {
+  all_clear, listed_links, listed_mentions, only_broken, only_listed, report_of,
 }
 
-with Web = FakeWeb {}
+with Web = FakeWeb.new()
 
-fn FakeWeb.serve(edit self, address: Str, response: Str) { @responses[address] = response }
-fn FakeWeb.ask_for_gap(edit self, gap: Duration) { @gap = gap }
-fn FakeWeb.most_at_once(self) -> Int { @peak }
+pub const usual = "--fetch fetch --folder work"
 
-fn FakeWeb.visits_to(self, address: Str) -> List<Visit> {
-  @visits.filter(visit => visit.address == address)
-}
-
-// Every test checks the pacing, as the hosts see it. A request that's killed never reaches `end`.
-// Any other takes a second, so one that overlaps it fails here too.
-fn FakeWeb.begin(edit self, address: Str, now: MonotonicTime) -> Int {
-  for visit in @visits {
-    if visit.address.split('/').get(2) == address.split('/').get(2) {
-      expect now - (visit.ended else visit.began) >= @gap
-    }
-  }
-
-  @visits.push(Visit { address, began: now })
-  @peak = max(@peak, @visits.count(visit => visit.ended is none))
-  @visits.size - 1
-}
-
-fn FakeWeb.end(edit self, visit: Int, now: MonotonicTime) -> Text {
-  @visits[visit].ended = now
-  @responses.get(@visits[visit].address) else not_found
-}
-
-// In place of a response, this makes the command exit with 6, as curl does for an unknown host.
-const unreachable = ""
-
-fn fake_fetch(_name: Str) -> u8 {
-  [address] = Env.args() else panic("the command gets one argument")
-  visit = Web.begin(address, Clock.monotonic())
-  _ = tasks.sleep(1s)
-  response = Web.end(visit, Clock.monotonic())
-  if response == unreachable { return 6 }
-  Console.print(response)
-  0
-}
-
-fn with_tool(scene: fn()) {
+pub fn with_tool(scene: fn()) {
   scenarios.run(main, autostart: false, other_programs: fake_fetch, scene)
 }
 
-fn stop(process: HostProcess, signal: unix.SignalKind) {
+pub fn stop(process: HostProcess, signal: unix.SignalKind) {
   process.signal(signal)
   expect process.wait_for_exit(1s) is not none
-}
-
-const usual = "--fetch fetch --folder work"
-const probe = "http://up.example/ok"
-const profile = "http://social.example/ann"
-
-const bad_request = "HTTP/1.1 400 Bad Request\n\n"
-const forbidden = "HTTP/1.1 403 Forbidden\n\n"
-const not_found = "HTTP/1.1 404 Not Found\n\n"
-const server_error = "HTTP/1.1 500\n\n"
-const denied = "HTTP/1.1 999 Denied\n\n"
-
-fn too_many_requests(pause: Duration) -> Text {
-  "HTTP/1.1 429 Too Many Requests\nRetry-After: {pause.seconds()}\n\n"
-}
-
-fn up_or_down(is_up: Bool) -> Text {
-  if is_up { html("") } else { server_error }
-}
-
-fn html(body: Str) -> Text { "HTTP/1.1 200 OK\ncontent-type: text/html\n\n{body}" }
-fn redirect(status: Int, to: Str) -> Text { "HTTP/1.1 {status} Moved\nlocation: {to}\n\n" }
-fn report_of(client: Str) -> Text { read_file("work/reports/{client}.txt") else "no report" }
-fn all_clear(client: Str) -> Text { "Link report for {client}\n\nNothing to fix so far.\n" }
-
-// Ann's report, if it has just one link, which is on her home page.
-fn only_listed(heading: Str, link: Str, reason: Str) -> Text {
-  "Link report for ann\n\n{heading} (1)\n  {link}\n    {reason}\n    on http://ann.example/\n"
-}
-
-fn only_broken(link: Str, reason: Str) -> Text { only_listed("Broken", link, reason) }
-
-// The links on a client's report, each with the pages that it's said to be on.
-fn entries_of(client: Str) -> Map<Text, List<Text>> {
-  var entries = Map<Text, List<Text>>(), link = ""
-  for line in report_of(client).lines() {
-    if line.starts_with("  http") {
-      link = line.trim()
-      _ = entries.get_or_insert(link, [])
-    }
-
-    if line.strip_prefix("    on ") is some(address) {
-      entries.get_or_insert(link, []).push(address)
-    }
-  }
-
-  entries
-}
-
-fn listed_links(client: Str) -> Set<Text> { Set.of(entries_of(client).keys()) }
-
-// Each pair is a link and a page.
-fn listed_mentions(client: Str) -> Set<(Text, Text)> {
-  var mentions = Set<(Text, Text)>()
-  for link, pages in entries_of(client) {
-    mentions.extend(pages.map(address => (copy link, copy address)))
-  }
-
-  mentions
-}
-
-fn pause_between(first: Visit, second: Visit) -> Duration {
-  second.began - (first.ended else panic("the first visit has ended"))
-}
-
-fn is_just_over(pause: Duration, least: Duration) -> Bool { least <= pause < least + 100ms }
-
-// A line of input. It leaves out the fields that are none.
-data Line {
-  client: Text,
-  page: Text? = none,
-  html: Text? = none,
-  deleted: Bool? = none,
-  recheck: Text? = none,
-  dismiss: Text? = none,
-  restore: Text? = none,
-}
-
-Line is Json
-
-fn Line.text(self) -> Text { json.encode(self) + "\n" }
-
-// These three are for a page of the site CLIENT.example.
-fn page(client: Str, name: Str, hrefs: [Text]) -> Text {
-  page_with(client, name, hrefs.map(href => "<a href='{href}'>").join(""))
-}
-
-fn page_with(client: Str, name: Str, source: Str) -> Text {
-  Line { client, page: "http://{client}.example/{name}", html: source }.text()
-}
-
-fn deletion(client: Str, name: Str) -> Text {
-  Line { client, page: "http://{client}.example/{name}", deleted: true }.text()
-}
-
-fn recheck(client: Str, which: Str) -> Text { Line { client, recheck: which }.text() }
-fn dismiss(client: Str, address: Str) -> Text { Line { client, dismiss: address }.text() }
-fn restore(client: Str, address: Str) -> Text { Line { client, restore: address }.text() }
-
-fn answer(client: Str, which: Str, working: Int, failing: Int, unknown: Int) -> Text {
-  `{"client":"`
-    + client
-    + `","recheck":"`
-    + which
-    + `",`
-    + "\"working\":{working},\"failing\":{failing},\"unknown\":{unknown}}\n"
 }
 
 test "clients share their checks, and each gets its own report" with scenarios {
@@ -1318,9 +1171,6 @@ test "a % that begins no escape is sent as it's written" with scenarios {
   })
 }
 
-const braced = `http://ann.example/docs/{1A2B}.pdf`
-const escaped = "http://ann.example/docs/%7B1A2B%7D.pdf"
-
 test "braces in a path are escaped, in a link, a redirect or a dismissal" with scenarios {
   Web.serve(braced, bad_request)
   Web.serve(escaped, html(""))
@@ -1654,6 +1504,7 @@ test "kills never get a link called broken before it has failed enough in a row"
 
 // A chain of redirects leads to an error, or back to one of its own hops.
 type ChainEnd = error(ErrorStatus) | back_to(hop: u8)
+
 type ErrorStatus = Int where 402 <= it <= 999 and it is not 407 | 429 | 511
 type Cookies = List<Bool> where 1 <= it.size <= 5  // whether each hop sets one
 
