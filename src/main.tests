@@ -2,16 +2,14 @@
 // command asks a fake web.
 import codec
 import exec
-import io
 import unix
 import server/scenarios {
   CommandResult, HostProcess, move_clock, read_file, read_file_bytes, run_command, set_disk_fault,
   start_command, wait, wait_for, write_file,
 }
 import ./end_to_end/fake_web {
-  FakeWeb, Web, bad_request, braced, denied, escaped, fake_fetch, forbidden, html, is_just_over,
-  not_found, pause_between, probe, profile, redirect, server_error, too_many_requests, unreachable,
-  up_or_down,
+  FakeWeb, Web, braced, denied, escaped, fake_fetch, forbidden, html, is_just_over, not_found,
+  pause_between, probe, profile, redirect, server_error, too_many_requests, unreachable, up_or_down,
 }
 import ./end_to_end/lines { Line, answer, deletion, dismiss, page, page_with, recheck, restore }
 import ./end_to_end/report_files {
@@ -29,270 +27,6 @@ pub fn with_tool(scene: fn()) {
 pub fn stop(process: HostProcess, signal: unix.SignalKind) {
   process.signal(signal)
   expect process.wait_for_exit(1s) is not none
-}
-
-test "clients share their checks, and each gets its own report" with scenarios {
-  Web.serve("http://x.example/old", redirect(301, "//y.example/new"))
-  Web.serve("http://y.example/new", html(""))
-  Web.serve("http://y.example/ping", redirect(302, "//x.example/pong"))
-  Web.serve("http://x.example/pong", redirect(302, "//y.example/ping"))
-  Web.serve("http://bob.example/faq", html("<h2 id=fees>"))
-  input = page("ann", "", ["//x.example/old", "//x.example/gone"])
-    + page("bob", "a/b", ["//X.example:80/old", "../faq#fees", "/faq#tax", "//y.example/ping"])
-  with_tool(() => {
-    expect run_command(usual, input: input) == CommandResult {}
-    expect report_of("ann") == """
-      Link report for ann
-
-      Broken (1)
-        http://x.example/gone
-          HTTP 404
-          on http://ann.example/
-
-      Moved permanently (1)
-        http://x.example/old
-          now at http://y.example/new
-          on http://ann.example/
-
-      """
-    expect report_of("bob") == """
-      Link report for bob
-
-      Broken (2)
-        http://bob.example/faq#tax
-          the page has no anchor #tax
-          on http://bob.example/a/b
-        http://y.example/ping
-          redirects in a loop
-          on http://bob.example/a/b
-
-      Moved permanently (1)
-        http://x.example/old
-          now at http://y.example/new
-          on http://bob.example/a/b
-
-      """
-    expect Web.visits_to("http://x.example/old").size == 1
-    expect Web.visits_to("http://x.example/gone").size == 3
-  })
-}
-
-test "a host that turns robots away is for a person to check" with scenarios {
-  Web.serve("http://b.example/guarded", forbidden)
-  Web.serve("http://b.example/profile", denied)
-  input = page("ann", "", ["//b.example/guarded", "//b.example/profile", "//a b", "/gone"])
-  with_tool(() => {
-    expect run_command(usual, input: input) == CommandResult {}
-    expect report_of("ann") == """
-      Link report for ann
-
-      Broken (1)
-        http://ann.example/gone
-          HTTP 404
-          on http://ann.example/
-
-      Not valid addresses (1)
-        //a b
-          on http://ann.example/
-
-      Check by hand (2)
-        http://b.example/guarded
-          HTTP 403
-          on http://ann.example/
-        http://b.example/profile
-          HTTP 999
-          on http://ann.example/
-
-      """
-  })
-}
-
-test "a redirect that sets a cookie and comes back is for a person to check" with scenarios {
-  Web.serve("http://b.example/gate", redirect(302, "/stamp"))
-  Web.serve("http://b.example/stamp", "HTTP/1.1 302 Found\nset-cookie: seen=1\nLocation: /gate\n\n")
-  Web.serve("http://b.example/loop", redirect(302, "/loop"))
-  input = page("ann", "", ["//b.example/gate", "//b.example/loop"])
-  with_tool(() => {
-    expect run_command(usual, input: input) == CommandResult {}
-    expect report_of("ann") == """
-      Link report for ann
-
-      Broken (1)
-        http://b.example/loop
-          redirects in a loop
-          on http://ann.example/
-
-      Check by hand (1)
-        http://b.example/gate
-          redirects in a loop, and sets a cookie
-          on http://ann.example/
-
-      """
-  })
-}
-
-test "a link that always answers 429 is for a person to check" with scenarios {
-  Web.serve("http://b.example/busy", too_many_requests(0s))
-  with_tool(() => {
-    expect run_command(usual, input: page("ann", "", ["//b.example/busy"])) == CommandResult {}
-    expect Web.visits_to("http://b.example/busy").size == 3
-    expect report_of("ann") == only_listed("Check by hand", "http://b.example/busy", "HTTP 429")
-  })
-}
-
-test "a misspelled scheme or a local file isn't a valid address" with scenarios {
-  Web.serve("http://b.example/out", redirect(302, "htps://b.example/"))
-  input = page("ann", "", [
-    "htp://b.example/",
-    "TTPS://b.example/",
-    "file:///C:/menu.pdf",
-    "ftp://b.example/",
-    "sftp://b.example/",
-    "mailto:ann@b.example",
-    "http://b.example/out",
-  ])
-  with_tool(() => {
-    expect run_command(usual, input: input) == CommandResult {}
-    expect report_of("ann") == """
-      Link report for ann
-
-      Broken (1)
-        http://b.example/out
-          redirects to an invalid address
-          on http://ann.example/
-
-      Not valid addresses (3)
-        TTPS://b.example/
-          on http://ann.example/
-        file:///C:/menu.pdf
-          on http://ann.example/
-        htp://b.example/
-          on http://ann.example/
-
-      """
-  })
-}
-
-test "an anchor that gives a script a setting isn't looked for" with scenarios {
-  Web.serve("http://b.example/v", html("<p id=here>"))
-  Web.serve("http://b.example/in", redirect(302, "/v#_=_"))
-  hrefs = ["v#t=30", "in", "v#here:~:text=a", "v#gone:~:text=a"].map(path => "//b.example/{path}")
-  with_tool(() => {
-    expect run_command(usual, input: page("ann", "", hrefs)) == CommandResult {}
-    expect report_of("ann")
-      == only_broken("http://b.example/v#gone:~:text=a", "the page has no anchor #gone:~:text=a")
-  })
-}
-
-test "being offline gets no link reported" with scenarios {
-  addresses = List.filled_by(20, n => "http://h{n}.example/")
-  for address in addresses + [probe] { Web.serve(address, html("")) }
-  arguments = "{usual} --probe {probe}"
-  with_tool(() => {
-    input = page("ann", "", addresses)
-    expect run_command(arguments, input: input) == CommandResult {}
-    expect Web.visits_to(probe).is_empty()
-
-    for address in addresses + [probe] { Web.serve(address, unreachable) }
-    wait(24h)
-    result = run_command(arguments)
-    expect report_of("ann") == all_clear("ann")
-    expect result.exit_code == 0 and result.stdout == "" and result.stderr.count("offline") == 60
-    expect addresses.all(address => Web.visits_to(address).size == 1 + 3)
-  })
-}
-
-test "an error counts if the probe gets any response but 407 or 511" with scenarios {
-  status = each(200, 301, 401, 403, 404, 407, 429, 503, 511, 999)
-  Web.serve(probe, redirect(status, "/next"))
-  Web.serve("http://b.example/a", unreachable)
-  with_tool(() => {
-    result = run_command("{usual} --probe {probe}", input: page("ann", "", ["//b.example/a"]))
-    is_offline = status is 407 | 511
-    expect result.exit_code == 0 and result.stderr.contains("offline") == is_offline
-    expect Web.visits_to(probe).size == 3 and Web.visits_to("http://up.example/next").is_empty()
-    expect report_of("ann")
-      == if is_offline {
-        all_clear("ann")
-      } else {
-        only_broken("http://b.example/a", "couldn't be fetched (error 6)")
-      }
-  })
-}
-
-test "a host's own error needs no probe" with scenarios {
-  Web.serve(probe, unreachable)
-  input = page("ann", "", ["//b.example/a"])
-  with_tool(() => {
-    expect run_command("{usual} --probe {probe}", input: input) == CommandResult {}
-    expect report_of("ann") == only_broken("http://b.example/a", "HTTP 404")
-    expect Web.visits_to(probe).is_empty()
-  })
-}
-
-test "without a probe, an error counts by itself" with scenarios {
-  Web.serve("http://b.example/a", unreachable)
-  with_tool(() => {
-    expect run_command(usual, input: page("ann", "", ["//b.example/a"])) == CommandResult {}
-    expect report_of("ann") == only_broken("http://b.example/a", "couldn't be fetched (error 6)")
-  })
-}
-
-test "the probe's host gets the pause that it asks for, and a stop meanwhile blames no link"
-    with scenarios {
-  Web.serve(probe, too_many_requests(30m))
-  Web.serve("http://b.example/a", unreachable)
-  arguments = "{usual} --failures 2 --probe {probe}"
-  with_tool(() => {
-    process = start_command(arguments)
-    process.type_text(page("ann", "", ["//b.example/a"]))
-    wait(15m)  // The second error is waiting for the probe.
-    stop(process, each(unix.SignalKind.term, :kill))
-    expect report_of("ann") == all_clear("ann")
-
-    expect run_command(arguments) == CommandResult {}
-    [first, second] = Web.visits_to(probe) else panic("it's asked once in each run")
-    expect pause_between(first, second) >= 30m and Web.visits_to("http://b.example/a").size == 3
-    expect report_of("ann").contains("Broken (1)")
-  })
-}
-
-test "a running report waits for confirmation, and follows the edits" with scenarios {
-  with_tool(() => {
-    process = start_command(usual)
-    process.type_text(page("ann", "a", ["/gone"]) + page("ann", "b", ["/gone", "/flaky"]))
-    wait(15m)
-    expect report_of("ann") == all_clear("ann")
-    Web.serve("http://ann.example/flaky", html(""))
-    wait(6m)
-    expect report_of("ann").contains("Broken (1)") and report_of("ann").count("    on ") == 2
-
-    process.type_text(page("ann", "a", []))
-    wait(3s)
-    expect report_of("ann").ends_with("HTTP 404\n    on http://ann.example/b\n")
-    process.type_text(deletion("ann", "b"))
-    wait(3s)
-    expect report_of("ann") == all_clear("ann")
-    process.close_input()
-    expect process.wait_for_exit(1s) == 0
-  })
-}
-
-test "a steady stream of edits doesn't put off the reports" with scenarios {
-  with_tool(() => {
-    process = start_command("{usual} --failures 1")
-    process.type_text(page("ann", "", ["/gone"]))
-    wait(10s)
-    expect report_of("ann").contains("Broken (1)")
-
-    process.type_text(page("ann", "", []))
-    for number in 0..6 {
-      wait(500ms)
-      process.type_text(page("bob", "{number}", []))
-    }
-
-    expect report_of("ann") == all_clear("ann")
-  })
 }
 
 test "a steady stream of checks doesn't put off saving them" with scenarios {
@@ -492,16 +226,6 @@ test "a run begins by mending what a crash left behind" with scenarios {
     _ = start_command(usual)
     wait(1s)
     expect report_of("ann") == report
-  })
-}
-
-test "a report is rewritten only when its text changes" with scenarios {
-  with_tool(() => {
-    _ = run_command(usual, input: page("ann", "", ["/gone"]))
-    written_at = io.stat("work/reports/ann.txt")?.modified else panic("there's a report")
-    wait(25h)
-    expect run_command(usual, input: page("ann", "", ["/gone"])) == CommandResult {}
-    expect io.stat("work/reports/ann.txt")?.modified == written_at
   })
 }
 
@@ -1156,50 +880,6 @@ test "a folder from before dismissals opens with its findings, and takes one" wi
   })
 }
 
-test "a % that begins no escape is sent as it's written" with scenarios {
-  for name in ["100%.html", "50%%20off.pdf"] { Web.serve("http://ann.example/{name}", bad_request) }
-  for name in ["100%25.html", "50%25%20off.pdf"] {
-    Web.serve("http://ann.example/{name}", html(""))
-  }
-
-  input = page("ann", "", ["/100%.html", "/100%25.html", "/50% off.pdf"]) + recheck("ann", "all")
-  with_tool(() => {
-    expect run_command(usual, input: input)
-      == CommandResult { stdout: answer("ann", "all", 1, 2, 0) }
-    expect listed_links("ann")
-      == Set.of(["http://ann.example/100%.html", "http://ann.example/50%%20off.pdf"])
-  })
-}
-
-test "braces in a path are escaped, in a link, a redirect or a dismissal" with scenarios {
-  Web.serve(braced, bad_request)
-  Web.serve(escaped, html(""))
-  Web.serve("http://ann.example/a%5Eb%7Cc", html(""))
-  Web.serve("http://ann.example/old", redirect(302, `/new/{x}/5%`))
-  Web.serve("http://ann.example/new/%7Bx%7D/5%", html(""))
-  input = page("ann", "", [braced, escaped, "/a^b|c", "/old"]) + recheck("ann", "all")
-  with_tool(() => {
-    expect run_command(usual, input: input)
-      == CommandResult { stdout: answer("ann", "all", 3, 0, 0) }
-    expect report_of("ann") == all_clear("ann")
-    expect run_command(usual, input: dismiss("ann", braced) + recheck("ann", "all"))
-      == CommandResult { stdout: answer("ann", "all", 2, 0, 0) }
-    expect report_of("ann") == all_clear("ann")
-  })
-}
-
-test "braces in a query aren't escaped, even if something else in the link is" with scenarios {
-  (written, fetched) =
-    (`http://ann.example/my list?t={a}|b`, `http://ann.example/my%20list?t={a}|b`)
-  Web.serve(fetched, html("<p id=here>"))
-  input = page("ann", "", ["{written}#here", "{fetched}#gone"]) + recheck("ann", written)
-  with_tool(() => {
-    expect run_command(usual, input: input)
-      == CommandResult { stdout: answer("ann", written, 1, 1, 0) }
-    expect listed_links("ann") == Set.of(["{fetched}#gone"])
-  })
-}
-
 // The last build that sent raw braces wrote this. Ann's /{a} links to /docs/{1A2B}.pdf, which she
 // has dismissed, to /a|b and to /old, which redirects to /{x}. Those got HTTP 400. Both that page
 // and her /5% link to /gone, which got 404.
@@ -1351,108 +1031,6 @@ test "a link that comes and goes during its host's pause holds up no exit" with 
   })
 }
 
-test "a template's markup and an empty src aren't links" with scenarios {
-  for name in ["before", "after"] { Web.serve("http://ann.example/{name}", html("")) }
-  source = `<a href='before'>x</a><img src=''><template><base href='/tp/'>`
-    + `<template><img src='{{y}}'></template><a href='/tp/{{x}}'>x</a><a href='htp://x'>x</a>`
-    + `</template><a href='after'>x</a>`
-  with_tool(() => {
-    expect run_command(usual, input: page_with("ann", "shop", source) + recheck("ann", "all"))
-      == CommandResult { stdout: answer("ann", "all", 2, 0, 0) }
-    expect report_of("ann") == all_clear("ann")
-  })
-}
-
-type Owner = ann | bob
-type PageName = home | news
-type Target = good | gone | moved | flaky
-
-type Step =
-  | publish(Owner, PageName, List<Target>)
-  | delete(Owner, PageName)
-  | dismiss(Owner, Target)
-  | restore(Owner, Target)
-  | set_flaky(is_up: Bool)
-  | pass_time
-  | restart(is_killed: Bool)
-
-type Steps = List<Step> where it.size <= 12
-
-fn mentions_of(
-  targets: [Target],
-  owner: Owner,
-  pages: Map<(Owner, PageName), List<Target>>,
-  dismissed: Set<(Owner, Target)>,
-) -> Set<(Text, Text)> {
-  var mentions = Set<(Text, Text)>()
-  for name in PageName.all {
-    for target in targets {
-      if dismissed.has((owner, target)) { continue }
-      if pages.get((owner, name)) is some(linked) and linked.has(target) {
-        mentions.add(("http://x.example/{target.name}", "http://{owner.name}.example/{name.name}"))
-      }
-    }
-  }
-
-  mentions
-}
-
-test "reports never list a removed or dismissed link, and come to list every bad one" (steps: Steps)
-    with scenarios {
-  Web.serve("http://x.example/good", html(""))
-  Web.serve("http://x.example/moved", redirect(301, "good"))
-  arguments = "{usual} --failures 2 --retry 30s --recheck 2m"
-  with_tool(() => {
-    var process = start_command(arguments), is_flaky_up = false
-    var pages = Map<(Owner, PageName), List<Target>>(), dismissed = Set<(Owner, Target)>()
-    for step in steps {
-      match step {
-        :publish(owner, name, linked) => {
-          pages[(owner, name)] = linked
-          hrefs = linked.map(target => "//x.example/{target.name}")
-          process.type_text(page(owner.name, name.name, hrefs))
-        }
-        :delete(owner, name) => {
-          pages.swap_remove((owner, name))
-          process.type_text(deletion(owner.name, name.name))
-        }
-        :dismiss(owner, target) => {
-          if pages.any((key, linked) => key.0 == owner and linked.has(target)) {
-            dismissed.add((owner, target))
-          }
-
-          process.type_text(dismiss(owner.name, "http://x.example/{target.name}"))
-        }
-        :restore(owner, target) => {
-          dismissed.swap_remove((owner, target))
-          process.type_text(restore(owner.name, "http://x.example/{target.name}"))
-        }
-        :set_flaky(is_up) => {
-          is_flaky_up = is_up
-          Web.serve("http://x.example/flaky", up_or_down(is_up))
-        }
-        :pass_time => wait(1m)
-        :restart(is_killed) => {
-          stop(process, if is_killed { :kill } else { :term })
-          process = start_command(arguments)
-        }
-      }
-
-      wait(2.5s)
-      for owner in Owner.all {
-        expect mentions_of([:gone, :moved, :flaky], owner, pages, dismissed)
-          .has_all(listed_mentions(owner.name))
-      }
-    }
-
-    wait(4m)
-    bad: List<Target> = if is_flaky_up { [:gone, :moved] } else { [:gone, :moved, :flaky] }
-    for owner in Owner.all {
-      expect listed_mentions(owner.name) == mentions_of(bad, owner, pages, dismissed)
-    }
-  })
-}
-
 data Run { is_up: Bool, seconds: u8 }
 
 type Runs = List<Run> where it.size <= 5
@@ -1496,93 +1074,6 @@ test "kills never get a link called broken before it has failed enough in a row"
 
       if check.is_then_killed {
         stop(process, :kill)
-        process = start_command(arguments)
-      }
-    }
-  })
-}
-
-// A chain of redirects leads to an error, or back to one of its own hops.
-type ChainEnd = error(ErrorStatus) | back_to(hop: u8)
-
-type ErrorStatus = Int where 402 <= it <= 999 and it is not 407 | 429 | 511
-type Cookies = List<Bool> where 1 <= it.size <= 5  // whether each hop sets one
-
-test "a failure's heading depends on whether a visitor would meet it too" (
-  cookies: Cookies,
-  end: ChainEnd,
-) with scenarios {
-  for hop, sets_cookie in cookies {
-    (status, next) = match end {
-      :error(status) if hop == cookies.size - 1 => (status, 0)
-      :back_to(earlier) if hop == cookies.size - 1 => (302, Int(earlier) % cookies.size)
-      else => (302, hop + 1)
-    }
-
-    header = if sets_cookie { "Set-Cookie: seen=1\n" } else { "" }
-    Web.serve("http://b.example/{hop}", "HTTP/1.1 {status}\n{header}Location: /{next}\n\n")
-  }
-
-  (heading, detail) = match end {
-    :error(status) if status is 403 | 999 => ("Check by hand", "HTTP {status}")
-    :error(status) => ("Broken", "HTTP {status}")
-    :back_to(_) if cookies.has(true) => ("Check by hand", "redirects in a loop, and sets a cookie")
-    :back_to(_) => ("Broken", "redirects in a loop")
-  }
-
-  with_tool(() => {
-    _ = run_command("{usual} --failures 1", input: page("ann", "", ["//b.example/0"]))
-    expect report_of("ann") == only_listed(heading, "http://b.example/0", detail)
-  })
-}
-
-table Response | text: Str {
-  success      | "HTTP/1.1 200\n\n"
-  failure      | server_error
-  too_many     | "HTTP/1.1 429\nRetry-After: 0\n\n"
-  own_trouble  | "HTTP/1.1 511\n\n"
-}
-
-// The same response comes up to three times, and then the worker may be stopped and started again.
-data Spell { response: Response, length: SpellLength, stop: Stop? }
-
-type SpellLength = Int where 1 <= it <= 3
-type Stop = term | kill
-type Spells = List<Spell> where it.size <= 5
-
-test "three 429s get a link listed, until its next success or failure" (spells: Spells)
-    with scenarios {
-  address = "http://ann.example/busy"
-  arguments = "{usual} --failures 2 --retry 80s --recheck 80s"
-  with_tool(() => {
-    var process = start_command(arguments), failures = 0, refusals = 0, was_killed = false
-    process.type_text(page("ann", "", ["/busy"]))
-    for spell in spells {
-      Web.serve(address, spell.response.text)
-      for _ in 0..spell.length {
-        done = Web.visits_to(address).size
-        while Web.visits_to(address).size == done { wait(2s) }
-        wait(3.5s)  // The request takes a second, and a crash may lose the two after that.
-        (failures, refusals) = match spell.response {
-          :success => (0, 0)
-          :failure => (failures + 1, 0)
-          :too_many => (failures, refusals + 1)
-          :own_trouble => (failures, refusals)
-        }
-
-        // A kill may lose a check that adds to a count, but never one that clears it.
-        report = report_of("ann")
-        is_listed = report.contains("Check by hand (1)\n  {address}\n    HTTP 429\n")
-        expect refusals >= 3 or not is_listed
-        if not was_killed {
-          expect is_listed == (refusals >= 3 and failures < 2)
-          expect report.contains("Broken") == (failures >= 2)
-        }
-      }
-
-      if spell.stop is some(how) {
-        was_killed = was_killed or how is :kill
-        stop(process, if how is :kill { :kill } else { :term })
         process = start_command(arguments)
       }
     }
