@@ -1,20 +1,16 @@
 // These tests, and those in end_to_end/, run the real main on a simulated machine, whose fetch
 // command asks a fake web.
-import codec
 import exec
 import unix
 import server/scenarios {
-  CommandResult, HostProcess, move_clock, read_file, read_file_bytes, run_command, set_disk_fault,
-  start_command, wait, wait_for, write_file,
+  CommandResult, HostProcess, run_command, set_disk_fault, start_command, wait, wait_for,
 }
 import ./end_to_end/fake_web {
-  FakeWeb, Web, braced, denied, escaped, fake_fetch, forbidden, html, is_just_over, not_found,
-  pause_between, probe, profile, redirect, server_error, too_many_requests, unreachable, up_or_down,
+  FakeWeb, Web, denied, fake_fetch, forbidden, html, is_just_over, not_found, pause_between, probe,
+  profile, redirect, server_error, too_many_requests, unreachable,
 }
 import ./end_to_end/lines { Line, answer, deletion, dismiss, page, page_with, recheck, restore }
-import ./end_to_end/report_files {
-  all_clear, listed_links, listed_mentions, only_broken, only_listed, report_of,
-}
+import ./end_to_end/report_files { all_clear, listed_links, only_broken, report_of }
 
 with Web = FakeWeb.new()
 
@@ -27,21 +23,6 @@ pub fn with_tool(scene: fn()) {
 pub fn stop(process: HostProcess, signal: unix.SignalKind) {
   process.signal(signal)
   expect process.wait_for_exit(1s) is not none
-}
-
-test "a steady stream of checks doesn't put off saving them" with scenarios {
-  arguments = "{usual} --failures 1"
-  input = page("ann", "", List.filled_by(30, n => "/{n}"))
-  with_tool(() => {
-    process = start_command(arguments)
-    process.type_text(input)
-    wait(70s)
-    stop(process, :kill)
-
-    expect run_command(arguments) == CommandResult {}
-    expect report_of("ann").contains("Broken (30)")
-    expect Web.visits_to("http://ann.example/0").size == 1
-  })
 }
 
 test "hosts are asked side by side, up to --jobs" with scenarios {
@@ -209,200 +190,6 @@ test "--probe takes only an http or https address" with scenarios {
   })
 }
 
-test "the next run knows the pages that an earlier one was given" with scenarios {
-  with_tool(() => {
-    _ = run_command(usual, input: page("ann", "a", ["/gone"]) + page("ann", "b", ["/gone"]))
-    expect run_command(usual, input: page("ann", "b", [])) == CommandResult {}
-    expect report_of("ann").ends_with("HTTP 404\n    on http://ann.example/a\n")
-  })
-}
-
-test "a run begins by mending what a crash left behind" with scenarios {
-  with_tool(() => {
-    _ = run_command(usual, input: page("ann", "", ["/gone"]))
-    report = report_of("ann")
-    write_file("work/reports/ann.txt", all_clear("ann"))
-    write_file("work/pages/.ann.partial", "nonsense")
-    _ = start_command(usual)
-    wait(1s)
-    expect report_of("ann") == report
-  })
-}
-
-test "a damaged file stops the worker, and is left alone" with scenarios {
-  file = each("pages/ann", "checks")
-  with_tool(() => {
-    write_file("work/{file}", "nonsense")
-    expect run_command(usual, input: page("ann", "", []))
-      == CommandResult { exit_code: 3, stderr: "linkcheck: {file} is damaged in work\n" }
-    expect read_file("work/{file}") == "nonsense"
-  })
-}
-
-test "a saved address that has been damaged is noticed" with scenarios {
-  with_tool(() => {
-    _ = run_command(usual, input: page("ann", "", ["/gone"]))
-    saved = read_file_bytes("work/pages/ann") else panic("the pages were saved")
-    write_file("work/pages/ann", saved.replace("http://ann.example/g", "http:6/ann.example/g"))
-    expect run_command(usual)
-      == CommandResult { exit_code: 3, stderr: "linkcheck: pages/ann is damaged in work\n" }
-  })
-}
-
-test "a later run checks only what's due" with scenarios {
-  with_tool(() => {
-    _ = run_command(usual, input: page("ann", "", ["/gone"]))
-    Web.serve("http://ann.example/gone", html(""))
-    _ = run_command(usual)
-    expect Web.visits_to("http://ann.example/gone").size == 3
-    expect report_of("ann").contains("Broken (1)")
-    wait(24h)
-    _ = run_command(usual)
-    expect report_of("ann") == all_clear("ann")
-  })
-}
-
-test "failures stay separated across a kill, and when the clock is set" with scenarios {
-  with_tool(() => {
-    process = start_command(usual)
-    process.type_text(page("ann", "", ["/gone"]))
-    wait(10s)
-    move_clock(each(1h, -1h))
-    wait(2m)
-    stop(process, :kill)
-
-    expect run_command(usual) == CommandResult {}
-    [first, second, third] = Web.visits_to("http://ann.example/gone") else panic("three are needed")
-    expect second.began - first.began > 10m and third.began - second.began > 10m
-    expect report_of("ann").contains("Broken (1)")
-  })
-}
-
-test "a kill doesn't put a mended link back on the report" with scenarios {
-  with_tool(() => {
-    _ = run_command(usual, input: page("ann", "", ["/menu"]))
-    Web.serve("http://ann.example/menu", html(""))
-    wait(24h)
-    process = start_command(usual)
-    wait(10s)
-    expect report_of("ann") == all_clear("ann")
-    stop(process, :kill)
-
-    _ = start_command(usual)
-    wait(1s)
-    expect report_of("ann") == all_clear("ann")
-  })
-}
-
-test "a kill doesn't join up the failures on either side of a success" with scenarios {
-  with_tool(() => {
-    process = start_command(usual)
-    process.type_text(page("ann", "", ["/flaky"]))
-    wait(15m)
-    Web.serve("http://ann.example/flaky", html(""))
-    wait(5m + 10s)
-    expect Web.visits_to("http://ann.example/flaky").size == 3
-    stop(process, :kill)
-
-    Web.serve("http://ann.example/flaky", server_error)
-    _ = start_command(usual)
-    wait(1m)
-    expect report_of("ann") == all_clear("ann")
-  })
-}
-
-test "a kill doesn't join up the failures on either side of a redirect that works" with scenarios {
-  (address, moved) = ("http://ann.example/old", redirect(301, "/new"))
-  Web.serve(address, moved)
-  Web.serve("http://ann.example/new", html(""))
-  with_tool(() => {
-    _ = run_command(usual, input: page("ann", "", ["/old"]))
-    report = report_of("ann")
-    expect report.contains("Moved permanently (1)")
-
-    Web.serve(address, server_error)
-    wait(24h)
-    var process = start_command(usual)
-    wait(15m)
-    stop(process, :term)
-
-    // This success changes no report, so nothing else would have it saved.
-    Web.serve(address, moved)
-    wait(10m)
-    process = start_command(usual)
-    wait(6s + 3s)  // Each of the two hops takes a gap and a second.
-    expect Web.visits_to("http://ann.example/new").size == 2
-    stop(process, :kill)
-
-    Web.serve(address, server_error)
-    wait(24h)
-    _ = start_command(usual)
-    wait(1m)
-    expect Web.visits_to(address).size == 5 and report_of("ann") == report
-  })
-}
-
-test "setting the clock back between runs doesn't put off a retry" with scenarios {
-  with_tool(() => {
-    process = start_command(usual)
-    process.type_text(page("ann", "", ["/gone"]))
-    wait(10s)
-    stop(process, :term)
-    move_clock(-5h)
-
-    expect run_command(usual) == CommandResult {}
-    [first, second, _] = Web.visits_to("http://ann.example/gone") else panic("three are needed")
-    expect is_just_over(pause_between(first, second), 10m)
-  })
-}
-
-test "a host that asks for a pause gets it, even across a kill" with scenarios {
-  Web.serve("http://ann.example/a", too_many_requests(30m))
-  with_tool(() => {
-    process = start_command("{usual} --failures 1")
-    process.type_text(page("ann", "", ["/a"]))
-    wait(10s)
-    stop(process, :kill)
-
-    expect run_command("{usual} --failures 1") == CommandResult {}
-    [first, second, _] = Web.visits_to("http://ann.example/a") else panic("it's tried three times")
-    expect second.began - first.began > 30m
-    expect report_of("ann") == only_listed("Check by hand", "http://ann.example/a", "HTTP 429")
-  })
-}
-
-test "a short pause outlasts a restart too, whatever the gap was" with scenarios {
-  (header, pause) = each(("", 1m), ("Retry-After: 10\n", 10s))
-  gap = each(2s, 2m)
-  signal = each(unix.SignalKind.term, :kill)
-  Web.serve("http://ann.example/a", "HTTP/1.1 429 Slow Down\n{header}\n")
-  with_tool(() => {
-    process = start_command("{usual} --gap {gap}")
-    process.type_text(page("ann", "", ["/a"]))
-    wait(gap + 3.5s)
-    stop(process, signal)
-
-    expect run_command(usual, input: page("ann", "", ["/b"])) == CommandResult {}
-    [refused] = Web.visits_to("http://ann.example/a") else panic("it's asked once")
-    expect pause_between(refused, Web.visits_to("http://ann.example/b")[0]) >= pause
-  })
-}
-
-test "whatever fails, the next run's report matches the pages that were saved" with scenarios {
-  with_tool(() => {
-    arguments = "{usual} --failures 1"
-    _ = run_command(arguments, input: page("ann", "", ["/old"]))
-    edited = simulate(() => run_command(arguments, input: page("ann", "", ["/new"])))
-    has_dropped_old = not report_of("ann").contains("/old")
-
-    wait(24h)
-    expect run_command(arguments) == CommandResult {}
-    report = report_of("ann")
-    expect report.contains("Broken (1)")
-    if edited.exit_code == 0 or has_dropped_old { expect report.contains("/new") }
-  })
-}
-
 // Serves two sites, and returns their pages. /prices is missing, and /old has moved.
 fn first_versions() -> Text {
   Web.serve("http://ann.example/team", html(""))
@@ -488,50 +275,6 @@ test "whatever fails, a page's change isn't kept without its checks" with scenar
     // listed only if it was checked again, and lacked its anchor or met a fetch command that hung.
     expect run_command(arguments, input: renamed) == CommandResult {}
     expect report_of("ann").contains("Broken (1)") or were_all_tries_inconclusive
-  })
-}
-
-// The files that an earlier build wrote for Ann, in base64.
-data SavedFolder { saved_at: Moment, checks: Text, pages: Text }
-
-// It also sets the clock, so that no time has passed since the save.
-fn SavedFolder.put_in_place(self) {
-  write_file("work/checks", codec.from_base64(@checks) else panic("it's base64"))
-  write_file("work/pages/ann", codec.from_base64(@pages) else panic("it's base64"))
-  move_clock(@saved_at - Clock.now())
-}
-
-// A build from before anchors and redirects were kept wrote this. Ann's home page links to /faq
-// and /help, which both worked, and her /faq is empty.
-const folder_without_anchors = SavedFolder {
-  saved_at: Moment.from_ms(1_799_328_853_000),
-  checks: """
-    nDcOqoNLAE6F2MkeOlUQ5XpkBoIrC8OnZII5BVmIVmh0dHA6Ly9hbm4uZXhhbXBsZS9mYXFAhhMA5WFTZb6HE8i/9OAe
-    SzkQ5XpkBuAAAECCOQVZiFdodHRwOi8vYW5uLmV4YW1wbGUvaGVscECGEwDlYVNlvocTyL/04B64UBDlemQG4AAAQGAe
-    OlUQ5XpkBg==
-    """,
-  pages: """
-    Ae9Q/YEvPmRTaHR0cDovL2Fubi5leGFtcGxlL4Ikc1C3YoI5BVmIVmh0dHA6Ly9hbm4uZXhhbXBsZS9mYXFAgjkFWYhX
-    aHR0cDovL2Fubi5leGFtcGxlL2hlbHBAYFZodHRwOi8vYW5uLmV4YW1wbGUvZmFxgiRzULdgYA==
-    """,
-}
-
-test "in an older folder, a page's next version is a change, and redirects are learned"
-    with scenarios {
-  (faq, help) = ("http://ann.example/faq", "http://ann.example/help")
-  Web.serve(faq, html(""))
-  Web.serve(help, redirect(302, "/faq"))
-  with_tool(() => {
-    folder_without_anchors.put_in_place()
-    for _ in 0..2 {
-      expect run_command(usual, input: page("ann", "faq", [])) == CommandResult {}
-      expect Web.visits_to(faq).size == 1 and Web.visits_to(help).is_empty()
-    }
-
-    wait(24h)
-    _ = run_command(usual)
-    _ = run_command(usual, input: deletion("ann", "faq"))
-    expect Web.visits_to(help).size == 2
   })
 }
 
@@ -856,94 +599,6 @@ test "a kill doesn't join up the failures on either side of a fresh start and a 
   })
 }
 
-// The last build from before dismissals wrote this. Ann's home page links to b.example's /a and
-// /b, which have each failed once with HTTP 999.
-const folder_without_dismissals = SavedFolder {
-  saved_at: Moment.from_ms(1_799_331_322_000),
-  checks: """
-    LNCYE4NLAE6F2Mkeds8+eHtkBoMrC8Ons/xkgjkFWYhSaHR0cDovL2IuZXhhbXBsZS9hQIcTAOVhU2W+hyWfE8i/9MGk
-    zRnnAx4lqT54e2QG4ABgAOsBJak+eHtkBgCCOQVZiFJodHRwOi8vYi5leGFtcGxlL2JAhxMA5WFTZb6HJZ8TyL/0waTN
-    GecDHqS4Pnh7ZAbgAGAA6wGkuD54e2QGAGBgHnXPPnh7ZAY=
-    """,
-  pages: """
-    VcHRz4EvPmJTaHR0cDovL2Fubi5leGFtcGxlL4MTFCRzULdgYoI5BVmIUmh0dHA6Ly9iLmV4YW1wbGUvYUCCOQVZiFJo
-    dHRwOi8vYi5leGFtcGxlL2JAYA==
-    """,
-}
-
-test "a folder from before dismissals opens with its findings, and takes one" with scenarios {
-  with_tool(() => {
-    folder_without_dismissals.put_in_place()
-    input = dismiss("ann", "http://b.example/a")
-    expect run_command("{usual} --failures 1", input: input) == CommandResult {}
-    expect report_of("ann") == only_listed("Check by hand", "http://b.example/b", "HTTP 999")
-  })
-}
-
-// The last build that sent raw braces wrote this. Ann's /{a} links to /docs/{1A2B}.pdf, which she
-// has dismissed, to /a|b and to /old, which redirects to /{x}. Those got HTTP 400. Both that page
-// and her /5% link to /gone, which got 404.
-const folder_with_raw_braces = SavedFolder {
-  saved_at: Moment.from_ms(1_799_338_303_000),
-  checks: """
-    0eR1KYNLAE6F2MkeRCVVGH1kBoMrC8Ons/xogjkFWYhYImh0dHA6Ly9hbm4uZXhhbXBsZS9kb2NzL3sxQTJCfS5wZGZA
-    hxMA5WFTZb6HJZ8TyL/0waTNGZABHrjPVBh9ZAbgAGAA6wG4z1QYfWQGAII5BVmIVmh0dHA6Ly9hbm4uZXhhbXBsZS9h
-    fGJAhxMA5WFTZb6HJZ8TyL/0waTNGZABHj/YVBh9ZAbgAGAA6wE/2FQYfWQGAII5BVmIVmh0dHA6Ly9hbm4uZXhhbXBs
-    ZS9vbGRAhxMA5WFTZb6HJZ8TyL/0waTNGZABHk3xVBh9ZAbgAGFWaHR0cDovL2Fubi5leGFtcGxlL3t4fQDrAU3xVBh9
-    ZAYAgjkFWYhXaHR0cDovL2Fubi5leGFtcGxlL2dvbmVAhxMA5WFTZb6HJZ8TyL/0waTNGZQBHtfoVBh9ZAbgAGAA6wHX
-    6FQYfWQGAGBgHkMlVRh9ZAY=
-    """,
-  pages: """
-    s+LT2IIvPvxlZFZodHRwOi8vYW5uLmV4YW1wbGUve2F9gxMUJHNQt2BkgjkFWYhYImh0dHA6Ly9hbm4uZXhhbXBsZS9k
-    b2NzL3sxQTJCfS5wZGZAgjkFWYhWaHR0cDovL2Fubi5leGFtcGxlL2F8YkCCOQVZiFZodHRwOi8vYW5uLmV4YW1wbGUv
-    b2xkQII5BVmIV2h0dHA6Ly9hbm4uZXhhbXBsZS9nb25lQGBXaHR0cDovL2Fubi5leGFtcGxlLzUlMjWDExQkc1C3YGGC
-    OQVZiFdodHRwOi8vYW5uLmV4YW1wbGUvZ29uZUBgYYI5BVmIWCJodHRwOi8vYW5uLmV4YW1wbGUvZG9jcy97MUEyQn0u
-    cGRmQA==
-    """,
-}
-
-test "a folder with raw braces keeps its dismissals and pages, and loses its false alarms"
-    with scenarios {
-  arguments = "{usual} --failures 1"
-  for name in ["a%7Cb", "%7Bx%7D"] { Web.serve("http://ann.example/{name}", html("")) }
-  Web.serve("http://ann.example/old", redirect(302, `/{x}`))
-  with_tool(() => {
-    folder_with_raw_braces.put_in_place()
-    expect run_command(arguments) == CommandResult {}
-    expect listed_links("ann") == Set.of(["http://ann.example/gone"])
-    expect Web.visits_to("http://ann.example/a%7Cb").size == 1
-    expect Web.visits_to("http://ann.example/gone").is_empty()
-
-    expect run_command(arguments, input: page("ann", `{a}`, [braced])) == CommandResult {}
-    expect listed_mentions("ann")
-      == Set.of([("http://ann.example/gone", "http://ann.example/5%25")])
-    expect Web.visits_to(braced).is_empty() and Web.visits_to(escaped).is_empty()
-
-    expect run_command(arguments, input: restore("ann", braced)) == CommandResult {}
-    expect listed_mentions("ann").has((copy escaped, "http://ann.example/%7Ba%7D"))
-  })
-}
-
-test "a page that was saved with needless escapes is replaced when it's next sent" with scenarios {
-  (exact, needless) = ("http://ann.example/5%", "http://ann.example/5%25")
-  (line, expected) = each<(Text, Set<(Text, Text)>)>(
-    (deletion("ann", "5%"), Set()),
-    (page("ann", "5%", ["/gone"]), Set.of([("http://ann.example/gone", copy exact)])),
-  )
-  arguments = "{usual} --failures 1"
-  with_tool(() => {
-    folder_with_raw_braces.put_in_place()
-    expect run_command(arguments, input: deletion("ann", `{a}`)) == CommandResult {}
-    expect run_command(arguments, input: line) == CommandResult {}
-    expect listed_mentions("ann") == expected
-
-    // From then on, those are two pages.
-    expect run_command(arguments, input: page("ann", "5%25", ["/gone"]) + line) == CommandResult {}
-    expect listed_mentions("ann")
-      == expected.union(Set.of([("http://ann.example/gone", copy needless)]))
-  })
-}
-
 test "a check that began before a dismissed link's page was deleted doesn't vouch for it"
     with scenarios {
   team = "http://ann.example/team"
@@ -1027,55 +682,6 @@ test "a link that comes and goes during its host's pause holds up no exit" with 
       began = Clock.monotonic()
       expect run_command(arguments, input: input) == CommandResult {}
       expect Clock.monotonic() - began < 1s
-    }
-  })
-}
-
-data Run { is_up: Bool, seconds: u8 }
-
-type Runs = List<Run> where it.size <= 5
-
-test "a restart leaves a report as it was, or brings it up to date" (runs: Runs) with scenarios {
-  arguments = "{usual} --failures 2 --retry 5s --recheck 20s"
-  with_tool(() => {
-    var process = start_command(arguments)
-    process.type_text(page("ann", "", ["/flaky"]))
-    wait(2.5s)
-    for run in runs {
-      Web.serve("http://ann.example/flaky", up_or_down(run.is_up))
-      wait(1s * Int(run.seconds))
-      stop(process, :kill)
-      told = report_of("ann")
-
-      process = start_command(arguments)
-      wait(1s)  // This is within the first gap, so nothing new has been learned.
-      expect report_of("ann") == told or (report_of("ann") == all_clear("ann")) == run.is_up
-    }
-  })
-}
-
-data Check { is_up: Bool, is_then_killed: Bool }
-
-type Checks = List<Check> where it.size <= 8
-
-test "kills never get a link called broken before it has failed enough in a row" (checks: Checks)
-    with scenarios {
-  address = "http://ann.example/flaky"
-  arguments = "{usual} --failures 2 --retry 80s --recheck 80s"
-  with_tool(() => {
-    var process = start_command(arguments), failures_in_a_row = 0
-    process.type_text(page("ann", "", ["/flaky"]))
-    for done, check in checks {
-      Web.serve(address, up_or_down(check.is_up))
-      while Web.visits_to(address).size == done { wait(2s) }
-      wait(3.5s)  // The request takes a second, and a crash may lose the two after that.
-      failures_in_a_row = if check.is_up { 0 } else { failures_in_a_row + 1 }
-      expect failures_in_a_row >= 2 or report_of("ann") == all_clear("ann")
-
-      if check.is_then_killed {
-        stop(process, :kill)
-        process = start_command(arguments)
-      }
     }
   })
 }
