@@ -7,6 +7,39 @@ import ./report_files { all_clear, listed_links, only_broken, report_of }
 
 with Web = FakeWeb.new()
 
+test "links, pictures, scripts and frames are resolved against the first base" with scenarios {
+  for name in ["a", "b.png", "d"] { Web.serve("http://ann.example/v2/{name}", html("")) }
+  source = `<a href='a'>x</a><base href='/v2/'><base href='/v3/'>`
+    + `<img src='b.png' srcset='big.png 2x'><script src='c.js'></script><iframe src='d'></iframe>`
+    + `<link rel='preconnect' href='http://fonts.example/'><!-- <a href='e'> -->`
+  with_tool(() => {
+    expect run_command(usual, input: page_with("ann", "", source) + recheck("ann", "all"))
+      == CommandResult { stdout: answer("ann", "all", 3, 1, 0) }
+    expect report_of("ann") == only_broken("http://ann.example/v2/c.js", "HTTP 404")
+  })
+}
+
+test "two spellings of an international host are one link" with scenarios {
+  input = page("ann", "", ["http://MÜNCHEN.example/a", "http://xn--mnchen-3ya.example:80/a"])
+  with_tool(() => {
+    expect run_command(usual, input: input + recheck("ann", "all"))
+      == CommandResult { stdout: answer("ann", "all", 0, 1, 0) }
+    expect report_of("ann") == only_broken("http://xn--mnchen-3ya.example/a", "HTTP 404")
+  })
+}
+
+test "pages that differ only after # are one, and a drive or a bare host is another scheme"
+    with scenarios {
+  Web.serve("http://ann.example/map", html(""))
+  input = page("ann", "#/menu", ["/gone"])
+    + page("ann", "#/contact", ["/map", "localhost:3000/x", `C:\menu.pdf`])
+  with_tool(() => {
+    expect run_command(usual, input: input + recheck("ann", "all"))
+      == CommandResult { stdout: answer("ann", "all", 1, 0, 0) }
+    expect report_of("ann") == all_clear("ann")
+  })
+}
+
 test "a misspelled scheme or a local file isn't a valid address" with scenarios {
   Web.serve("http://b.example/out", redirect(302, "htps://b.example/"))
   input = page("ann", "", [

@@ -35,6 +35,20 @@ test "a later run checks only what's due" with scenarios {
   })
 }
 
+test "a stricter run takes a broken link off the report until it's confirmed again" with scenarios {
+  option = each("--retry 1h", "--failures 5")
+  with_tool(() => {
+    _ = run_command(usual, input: page("ann", "", ["/gone"]))
+    expect report_of("ann").contains("Broken (1)")
+
+    _ = start_command("{usual} {option}")
+    wait(1s)
+    expect report_of("ann") == all_clear("ann")
+    wait(3h)
+    expect report_of("ann").contains("Broken (1)")
+  })
+}
+
 test "a run begins by mending what a crash left behind" with scenarios {
   with_tool(() => {
     _ = run_command(usual, input: page("ann", "", ["/gone"]))
