@@ -16,9 +16,16 @@ type Bench {
   running: List<(Text, Int)> = [],
   requests: List<(Text, Int)> = [],
   finished: List<Exchange> = [],
+  free_at: Map<Text, Int> = Map(),  // when each host will have had its gap
 }
 
 fn link(short: Str) -> Link { links.parse("http://{short}") else panic("it's valid") }
+
+fn host_in(short: Str) -> Str { short.cut('/').0 }
+
+const no_host: Answer = :failed(:fetch_failed(6))
+
+fn detour(short: Str) -> Answer { :redirect("http://{short}", false, false) }
 
 fn bench_with_probe(short: Str) -> Bench {
   Bench { checker: Checker.new(policy, Pacer.new(2s, 8, Moment.epoch() - 2s), link(short).address) }
@@ -32,16 +39,37 @@ fn Bench.publish(edit self, client: Client, linked: [Str]) {
   @checker.update_page(client, "http://site/", page, @now())
 }
 
+// Deletes a page of a client who has no links, which is always a change.
+fn Bench.change_page(edit self, short: Str) {
+  @checker.update_page("owner", link(short).address, none, @now())
+}
+
+fn Bench.recheck(edit self, client: Client, selection: Selection) {
+  @checker.recheck(Recheck { client, selection, written: "" }, @now())
+}
+
+fn Bench.dismiss(edit self, client: Client, short: Str) { @checker.dismiss(client, link(short)) }
+
+fn Bench.restore(edit self, client: Client, short: Str) {
+  @checker.restore(client, link(short), @now())
+}
+
+// Every test checks the pacing, as the hosts see it. A host's gap starts again with each second
+// that its request runs, so it holds for a request that's held, or that a restart cuts off.
 fn Bench.run(edit self, seconds: Int) {
   for _ in 0..seconds {
     while @checker.start_request(@now()) is some(address) {
-      @requests.push((copy address.trim_prefix("http://"), @seconds))
-      @running.push((address, @seconds))
+      short = address.trim_prefix("http://")
+      expect @seconds >= (@free_at.get(host_in(short)) else 0)
+      @requests.push((copy short, @seconds))
+      @running.push((copy address, @seconds))
+      @free_at[host_in(short)] = @seconds + 1 + 2
     }
 
     @seconds += 1
     for (address, began) in replace(edit @running, []) {
       short = address.trim_prefix("http://")
+      @free_at[host_in(short)] = @seconds + 2
       if @held.has(short) {
         @running.push((address, began))
         continue
@@ -60,6 +88,16 @@ fn Bench.restart(edit self) {
   @checker = Checker.new(policy, Pacer.new(2s, 8, @now()))
   @checker.resume(known, progress, @now())
   @running.clear()
+}
+
+// The counts of working, failing and unknown links in each new answer.
+fn Bench.counts(edit self) -> List<(Int, Int, Int)> {
+  @checker.take_answers().map(tally => (tally.working, tally.failing, tally.unknown))
+}
+
+fn Bench.leading_to(self, short: Str) -> List<Text> {
+  found = @checker.routes.leading_to(link(short).address)
+  found.map(each_link => copy each_link.text().trim_prefix("http://")).sorted()
 }
 
 // How many checks of a link are booked or under way. With none it would never be checked again, and
@@ -203,8 +241,6 @@ test "winding down keeps a recheck that's already due" {
   expect bench.log() == "a/1@0 a/1@3601" and bench.checker.is_finished()
 }
 
-const no_host: Answer = :failed(:fetch_failed(6))
-
 test "one probe serves all the errors that are waiting, but none that comes after it has begun" {
   var bench = bench_with_probe("up/")
   for short in ["a/1", "a/2", "b/1"] { bench.answers[short] = no_host }
@@ -252,13 +288,6 @@ test "the probe isn't asked for a link that has been removed" {
   bench.run(100)
   expect bench.log() == "a/1@0" and bench.checker.histories.is_empty()
 }
-
-fn Bench.leading_to(self, short: Str) -> List<Text> {
-  found = @checker.routes.leading_to(link(short).address)
-  found.map(each_link => copy each_link.text().trim_prefix("http://")).sorted()
-}
-
-fn detour(short: Str) -> Answer { :redirect("http://{short}", false, false) }
 
 test "a link leads to its own address and through its redirects, until it's forgotten" {
   var bench = Bench {}
@@ -316,11 +345,6 @@ test "an error's redirects count while it waits for the probe, and afterward if 
   expect bench.leading_to("b/1").is_empty() != is_online
 }
 
-// Deletes a page of a client who has no links, which is always a change.
-fn Bench.change(edit self, short: Str) {
-  @checker.update_page("owner", link(short).address, none, @now())
-}
-
 test "a change hurries every client's links that lead to the page, and no others" {
   var bench = Bench {}
   bench.answers["a/1"] = detour("b/1")
@@ -329,7 +353,7 @@ test "a change hurries every client's links that lead to the page, and no others
   bench.publish("bob", ["b/1#x"])
   bench.run(10)
   bench.requests.clear()
-  bench.change("b/1")
+  bench.change_page("b/1")
   bench.run(100)
   expect bench.log() == "a/1@10 b/1@10 b/1@13"
 }
@@ -339,7 +363,7 @@ test "a check that hasn't sent its first request serves, however many lines ask"
   for short in ["a/1", "a/2"] { bench.answers[short] = :opaque }
   bench.publish("ann", ["a/1", "a/2"])
   for _ in 0..3 {
-    bench.change("a/2")
+    bench.change_page("a/2")
     bench.run(1)
   }
 
@@ -354,8 +378,8 @@ test "a check that has sent its first request finishes, and one more follows" {
   bench.held.add("a/2")
   bench.publish("ann", ["a/1"])
   bench.run(each(2, 5))  // Its second request is waiting, or is under way.
-  bench.change(each("a/1", "a/2"))
-  bench.change("a/2")
+  bench.change_page(each("a/1", "a/2"))
+  bench.change_page("a/2")
   if each(false, true) { bench.checker.wind_down(bench.now()) }
   bench.run(6 - bench.seconds)
   bench.held.clear()
@@ -369,7 +393,7 @@ test "an error that's waiting for the probe gets its verdict, and then another c
   bench.held.add("up/")
   bench.publish("ann", ["a/1"])
   bench.run(5)
-  bench.change("a/1")
+  bench.change_page("a/1")
   bench.answers["a/1"] = :opaque
   bench.run(5)
   bench.held.clear()
@@ -382,7 +406,7 @@ test "hurrying a failing link neither confirms it sooner nor puts off its retrie
   bench.publish("ann", ["a/1"])
   for _ in 0..2 {
     bench.run(25)
-    bench.change("a/1")
+    bench.change_page("a/1")
   }
 
   bench.run(72)
@@ -390,10 +414,6 @@ test "hurrying a failing link neither confirms it sooner nor puts off its retrie
   bench.run(1)
   expect bench.checker.findings().has(link("a/1"))
   expect bench.log() == "a/1@0 a/1@25 a/1@50 a/1@61 a/1@122"
-}
-
-fn Bench.recheck(edit self, client: Client, selection: Selection) {
-  @checker.recheck(Recheck { client, selection, written: "" }, @now())
 }
 
 test "a recheck hurries the client's own links that it selects" {
@@ -420,11 +440,6 @@ test "a recheck hurries the client's own links that it selects" {
   bench.recheck("ann", selection)
   bench.run(10)
   expect bench.requests.map(((short, _)) => copy short).sorted().join(" ") == expected
-}
-
-// The counts of working, failing and unknown links in each new answer.
-fn Bench.counts(edit self) -> List<(Int, Int, Int)> {
-  @checker.take_answers().map(tally => (tally.working, tally.failing, tally.unknown))
 }
 
 test "an answer counts each link once, by its first check, and doesn't wait for retries" {
@@ -503,12 +518,6 @@ test "a link is left out of an answer if it leaves that client's pages before it
   bench.held.clear()
   bench.run(1)
   expect bench.counts() == [(0, 2, 0)]
-}
-
-fn Bench.dismiss(edit self, client: Client, short: Str) { @checker.dismiss(client, link(short)) }
-
-fn Bench.restore(edit self, client: Client, short: Str) {
-  @checker.restore(client, link(short), @now())
 }
 
 test "a dismissed link gets no first check, further hop, retry or regular recheck" {
@@ -607,7 +616,7 @@ test "a change hurries a dismissed link only if another client wants it" {
   bench.run(10)
   bench.dismiss("ann", "a/1")
   if each(false, true) { bench.publish("ann", []) }
-  bench.change(each("a/1", "b/1"))
+  bench.change_page(each("a/1", "b/1"))
   bench.publish("ann", ["a/1"])
   bench.run(100)
   expect bench.log() == if is_shared { "a/1@0 b/1@1 a/1@10 b/1@11" } else { "a/1@0 b/1@1" }
@@ -619,7 +628,7 @@ test "a client who adds a dismissed link isn't told what was found before its pa
   bench.run(200)
   bench.dismiss("ann", "a/1")
   bench.answers["a/1"] = :opaque
-  bench.change("a/1")
+  bench.change_page("a/1")
   bench.publish("bob", ["a/1"])
   expect bench.checker.findings().is_empty()
   bench.run(100)
@@ -672,7 +681,7 @@ test "a change that comes before a dismissed link's first request leaves it owed
   bench.publish("ann", ["a/1", "a/2"])
   bench.run(1)
   bench.dismiss("ann", "a/2")
-  bench.change("a/2")
+  bench.change_page("a/2")
   bench.restore("ann", "a/2")
   bench.dismiss("ann", "a/2")
   bench.run(10)
@@ -751,7 +760,7 @@ test "whatever changes, hosts are paced and the findings catch up" (steps: List<
           :detour(next) => :redirect("http://{next.short}", false, false)
         }
       }
-      :hurry(spot) => bench.change(spot.short)
+      :hurry(spot) => bench.change_page(spot.short)
       :dismiss(is_ann, spot) => if pages.get(is_ann) is some(linked) and linked.has(spot) {
         dismissed.add((is_ann, spot))
         bench.dismiss(model_client(is_ann), spot.short)
@@ -776,10 +785,6 @@ test "whatever changes, hosts are paced and the findings catch up" (steps: List<
   }
 
   expect bench.checker.findings() == expected
-  for host in ["a/", "b/"] {
-    starts = bench.requests.filter(((short, _)) => short.starts_with(host)).map(((_, at)) => at)
-    for i in 1..starts.size { expect starts[i] - starts[i - 1] >= 3 }
-  }
 }
 
 type DismissStep =
@@ -823,7 +828,7 @@ test "a link that nobody wants gets a request exactly if it was hurried while so
         if wanting.has(is_ann) { (may_be_owed, is_owed) = (true, true) }
       }
       :change => {
-        bench.change("a/1")
+        bench.change_page("a/1")
         if not wanting.is_empty() { is_owed = true }
         if not wanting.is_empty() or dismissing.is_empty() { may_be_owed = true }
       }
@@ -885,7 +890,7 @@ test "whoever comes to want a link, what's said of it is from after its page's l
       :change(is_target) => {
         short = if is_target { "a/2" } else { "a/1" }
         changed_at[short] = bench.seconds
-        bench.change(short)
+        bench.change_page(short)
       }
       :hold(is_held) => bench.held = if is_held { Set.of(["a/1", "a/2", "a/up"]) } else { Set() }
       :tick => bench.run(1)
@@ -960,7 +965,7 @@ test "an error counts exactly if the next probe is answered" (steps: ProbeSteps)
     }
   }
 
-  // Each probe serves an error that no earlier one could, and it keeps the pace of its host.
+  // Each probe serves an error that no earlier one could.
   var previous = -1
   for (short, at) in bench.requests {
     if short != "a/up" { continue }
@@ -971,9 +976,6 @@ test "an error counts exactly if the next probe is answered" (steps: ProbeSteps)
     )
     previous = at
   }
-
-  at_host = bench.finished.filter(exchange => exchange.short.starts_with("a/"))
-  for i in 1..at_host.size { expect at_host[i].began >= at_host[i - 1].ended + 2 }
 }
 
 type LastStep =
@@ -1133,7 +1135,7 @@ test "hurried links get just the checks that they're owed, and each answer count
         }
       }
       :change(spot) => {
-        bench.change(spot?.short else hub)
+        bench.change_page(spot?.short else hub)
         picked: List<Spot> = if spot is some(changed) { [changed] } else { to_hub }
         hurries.push(Hurry { at: bench.seconds, picked, is_recheck: false })
       }
@@ -1190,10 +1192,5 @@ test "hurried links get just the checks that they're owed, and each answer count
         expect asked_at.any(at => checks[i - 1].began < at <= checks[i].began)
       }
     }
-  }
-
-  for host in ["a/", "b/"] {
-    at_host = bench.finished.filter(exchange => exchange.short.starts_with(host))
-    for i in 1..at_host.size { expect at_host[i].began >= at_host[i - 1].ended + 2 }
   }
 }
