@@ -17,6 +17,10 @@ type Bench {
   requests: List<(Text, Int)> = [],
   finished: List<Exchange> = [],
   free_at: Map<Text, Int> = Map(),  // when each host will have had its gap
+  // What the clients have sent, which a model goes by in place of the checker's own record.
+  published: Map<Client, List<Text>> = Map(),
+  dismissed: Set<(Client, Text)> = Set(),
+  recheck_count: Int = 0,
 }
 
 fn link(short: Str) -> Link { links.parse("http://{short}") else panic("it's valid") }
@@ -35,6 +39,7 @@ fn Bench.now(self) -> Moment { Moment.epoch() + 1s * @seconds }
 fn Bench.log(self) -> Text { @requests.map(((short, at)) => "{short}@{at}").join(" ") }
 
 fn Bench.publish(edit self, client: Client, linked: [Str]) {
+  @published[client] = linked.map(short => copy short)
   page = Page { links: Set.of(linked.map(short => link(short))) }
   @checker.update_page(client, "http://site/", page, @now())
 }
@@ -44,14 +49,32 @@ fn Bench.change_page(edit self, short: Str) {
   @checker.update_page("owner", link(short).address, none, @now())
 }
 
+// The rechecks are numbered from 1, and each answer has its number.
 fn Bench.recheck(edit self, client: Client, selection: Selection) {
-  @checker.recheck(Recheck { client, selection, written: "" }, @now())
+  @recheck_count += 1
+  @checker.recheck(Recheck { client, selection, written: "{@recheck_count}" }, @now())
 }
 
-fn Bench.dismiss(edit self, client: Client, short: Str) { @checker.dismiss(client, link(short)) }
+fn Bench.dismiss(edit self, client: Client, short: Str) {
+  @dismissed.add((copy client, copy short))
+  @checker.dismiss(client, link(short))
+}
 
 fn Bench.restore(edit self, client: Client, short: Str) {
+  @dismissed.swap_remove((copy client, copy short))
   @checker.restore(client, link(short), @now())
+}
+
+fn Bench.has(self, client: Client, short: Str) -> Bool {
+  @published.get(client) is some(linked) and linked.has(short)
+}
+
+fn Bench.wants(self, client: Client, short: Str) -> Bool {
+  @has(client, short) and not @dismissed.has((copy client, copy short))
+}
+
+fn Bench.is_wanted(self, short: Str) -> Bool {
+  @published.any((client, _) => @wants(client, short))
 }
 
 // Every test checks the pacing, as the hosts see it. A host's gap starts again with each second
@@ -108,6 +131,106 @@ fn Checker.checks_of(self, wanted: Link) -> Int {
   booked
     + trails.count(trail => trail.link == wanted)
     + (@unprobed + @probing).count(error => error.trail.link == wanted)
+}
+
+// The generated tests share what follows. Clients link to four spots.
+table Spot | short: Str {
+  a1       | "a/1"
+  a2       | "a/2"
+  b1       | "b/1"
+  b2       | "b/2"
+}
+
+// No client links to this. It's the probe, or a place that redirects lead to.
+const hub = "a/hub"
+
+table Owner | client: Client {
+  ann       | "ann"
+  bob       | "bob"
+}
+
+table Weather | answer: Answer {
+  fine        | :opaque
+  missing     | :failed(:status(404))
+  busy        | :throttled
+  error       | :failed(:fetch_failed(6))
+  hang        | :failed(:timed_out)
+  own_trouble | :inconclusive
+}
+
+fn Exchange.is_one_of(self, kinds: [Weather]) -> Bool { kinds.any(kind => kind.answer == @answer) }
+
+type Choice = listed | all | spot(Spot) | hub
+
+// Each test picks out the steps that its model knows. A `where` would do that too, but the lists
+// that are generated for one are less varied.
+type Step =
+  // The web changes.
+  | serve(Spot, Weather)
+  | serve_hub(Weather)
+  | redirect(from: Spot, to: Spot, is_permanent: Bool)
+  | redirect_to_hub(Spot)
+  | hold_spots(Bool)
+  | hold_hub(Bool)
+  // A line comes.
+  | publish(Owner, List<Spot>)
+  | change_page(Spot?)  // None is the hub.
+  | recheck(Owner, Choice)
+  | dismiss(Owner, Spot)
+  | restore(Owner, Spot)
+  // Time passes.
+  | wait(seconds: u8)
+  | tick
+  | restart
+
+// Skips a line that the worker would refuse.
+fn Bench.perform(edit self, step: Step) {
+  match step {
+    :serve(spot, weather) => @answers[spot.short] = weather.answer
+    :serve_hub(weather) => @answers[hub] = weather.answer
+    :redirect(from, to, is_permanent) =>
+      @answers[from.short] = :redirect("http://{to.short}", is_permanent, false)
+    :redirect_to_hub(spot) => @answers[spot.short] = detour(hub)
+    :hold_spots(is_held) => for spot in Spot.all { @set_held(spot.short, is_held) }
+    :hold_hub(is_held) => @set_held(hub, is_held)
+    :publish(owner, linked) => @publish(owner.client, linked.map(spot => spot.short))
+    :change_page(spot) => @change_page(spot?.short else hub)
+    :recheck(owner, choice) => if @published.has(owner.client) {
+      @recheck(owner.client, choice.selection())
+    }
+    :dismiss(owner, spot) => if @has(owner.client, spot.short) {
+      @dismiss(owner.client, spot.short)
+    }
+    :restore(owner, spot) => if @published.has(owner.client) { @restore(owner.client, spot.short) }
+    :wait(seconds) => @run(seconds)
+    :tick => @run(1)
+    :restart => @restart()
+  }
+}
+
+fn Bench.set_held(edit self, short: Str, is_held: Bool) {
+  if is_held { @held.add(short) } else { @held.swap_remove(short) }
+}
+
+fn Choice.selection(self) -> Selection {
+  match self {
+    :listed => :listed
+    :all => :all
+    :spot(spot) => :leading_to(link(spot.short).address)
+    :hub => :leading_to(link(hub).address)
+  }
+}
+
+// Makes a client's line about a/1, whichever links it names. Rare orders of lines on one link then
+// come up often.
+fn Step.about_a1(self) -> Step {
+  match self {
+    :publish(owner, linked) => :publish(owner, if linked.size % 2 == 0 { [] } else { [:a1] })
+    :recheck(owner, _) => :recheck(owner, :all)
+    :dismiss(owner, _) => :dismiss(owner, :a1)
+    :restore(owner, _) => :restore(owner, :a1)
+    else => self
+  }
 }
 
 test "clients and anchors share one request" {
@@ -693,231 +816,126 @@ test "a check that was owed to a link with raw braces is owed to the link as it'
   expect saved.respelled().owed == Set.of([link("a/%7B1%7D")])
 }
 
-table Spot | short: Str {
-  a1       | "a/1"
-  a2       | "a/2"
-  b1       | "b/1"
-  b2       | "b/2"
-}
-
-type Behavior = works | missing | moved(Spot) | detour(Spot)
-
-type Step =
-  | publish(is_ann: Bool, linked: List<Spot>)
-  | change(Spot, Behavior)
-  | hurry(Spot)
-  | dismiss(is_ann: Bool, Spot)
-  | restore(is_ann: Bool, Spot)
-  | wait(u8)
-  | restart
-
-// What a visitor would find by following the link.
-fn model_finding(web: Map<Spot, Behavior>, start: Spot) -> Finding? {
+// What a visitor would find by following the link, on the web that these steps have made.
+fn model_finding(steps: [Step], start: Spot) -> Finding? {
   var at = start, moved_to: Spot? = none, has_detoured = false
   for _ in 0..10 {
-    match web.get(at) else :missing {
-      :works => return moved_to.map(spot => Finding.moved(link(spot.short)))
-      :missing => return :broken(:status(404))
-      :moved(next) => {
+    match steps.last_where(step => step is :serve(spot, _) | :redirect(spot, _, _) and spot == at) {
+      some(:redirect(_, next, is_permanent)) => {
         at = next
+        has_detoured = has_detoured or not is_permanent
         if not has_detoured { moved_to = next }
       }
-      :detour(next) => {
-        at = next
-        has_detoured = true
+      some(:serve(_, weather)) => {
+        if weather.answer is :failed(failure) { return :broken(failure) }
+        return moved_to.map(spot => Finding.moved(link(spot.short)))
       }
+      else => return :broken(:status(404))
     }
   }
 
   :broken(:redirect_loop)
 }
 
-fn model_client(is_ann: Bool) -> Client {
-  if is_ann { "ann" } else { "bob" }
-}
-
-fn model_wanted(pages: Map<Bool, List<Spot>>, dismissed: Set<(Bool, Spot)>) -> List<Spot> {
-  Spot.all.filter(
-    spot => pages.any((is_ann, linked) => linked.has(spot) and not dismissed.has((is_ann, spot)))
+test "whatever changes, hosts are paced and the findings catch up" (drawn: List<Step>) {
+  steps = drawn.filter(
+    step => step is not :serve(_, :busy | :own_trouble) | :redirect_to_hub(_) | :hold_spots(_)
   )
-}
-
-test "whatever changes, hosts are paced and the findings catch up" (steps: List<Step>) {
-  var bench = Bench {}, web = Map<Spot, Behavior>(), pages = Map<Bool, List<Spot>>()
-  var dismissed = Set<(Bool, Spot)>()
+  var bench = Bench {}
   for step in steps {
-    match step {
-      :publish(is_ann, linked) => {
-        pages[is_ann] = linked
-        bench.publish(model_client(is_ann), linked.map(spot => spot.short))
-      }
-      :change(spot, behavior) => {
-        web[spot] = behavior
-        bench.answers[spot.short] = match behavior {
-          :works => :opaque
-          :missing => :failed(:status(404))
-          :moved(next) => :redirect("http://{next.short}", true, false)
-          :detour(next) => :redirect("http://{next.short}", false, false)
-        }
-      }
-      :hurry(spot) => bench.change_page(spot.short)
-      :dismiss(is_ann, spot) => if pages.get(is_ann) is some(linked) and linked.has(spot) {
-        dismissed.add((is_ann, spot))
-        bench.dismiss(model_client(is_ann), spot.short)
-      }
-      :restore(is_ann, spot) => if pages.has(is_ann) {
-        dismissed.swap_remove((is_ann, spot))
-        bench.restore(model_client(is_ann), spot.short)
-      }
-      :wait(seconds) => bench.run(seconds)
-      :restart => bench.restart()
-    }
-
-    for spot in model_wanted(pages, dismissed) {
-      expect bench.checker.checks_of(link(spot.short)) == 1
+    bench.perform(step)
+    for spot in Spot.all {
+      if bench.is_wanted(spot.short) { expect bench.checker.checks_of(link(spot.short)) == 1 }
     }
   }
 
   bench.run(4500)
   var expected = Map<Link, Finding>()
-  for spot in model_wanted(pages, dismissed) {
-    if model_finding(web, spot) is some(finding) { expected[link(spot.short)] = finding }
+  for spot in Spot.all {
+    if bench.is_wanted(spot.short) and model_finding(steps, spot) is some(finding) {
+      expected[link(spot.short)] = finding
+    }
   }
 
   expect bench.checker.findings() == expected
 }
 
-type DismissStep =
-  | publish(is_ann: Bool, has_link: Bool)
-  | dismiss(is_ann: Bool)
-  | restore(is_ann: Bool)
-  | recheck(is_ann: Bool)
-  | change
-  | wait(Seconds)
-  | tick
-  | restart
-
 // The link is inconclusive or failing, so that it would earn retries.
 test "a link that nobody wants gets a request exactly if it was hurried while somebody did" (
-  steps: List<DismissStep>,
+  drawn: List<Step>,
   is_failing: Bool,
 ) {
-  var bench = Bench {}, having = Set.of([true, false]), dismissing = Set<Bool>()
-  var may_be_owed = false, is_owed = false
+  steps = drawn.filter_map(step => match step {
+    :change_page(_) => some(Step.change_page(:a1))
+    :publish(_, _) | :recheck(_, _) | :dismiss(_, _) | :restore(_, _) => step.about_a1()
+    :wait(_) | :tick | :restart => step
+    else => none
+  })
+
+  var bench = Bench {}, may_be_owed = false, is_owed = false
   if not is_failing { bench.answers["a/1"] = :inconclusive }
-  for is_ann in having { bench.publish(model_client(is_ann), ["a/1"]) }
-  for step in steps + [:dismiss(true), :dismiss(false), :wait(70)] {
-    wanting = having.difference(dismissing)
+  for owner in Owner.all { bench.publish(owner.client, ["a/1"]) }
+  for step in steps + [:dismiss(:ann, :a1), :dismiss(:bob, :a1), :wait(70)] {
+    was_wanted = bench.is_wanted("a/1")
     bench.requests.clear()
-    match step {
-      :publish(is_ann, has_link) => {
-        if has_link { having.add(is_ann) } else { having.swap_remove(is_ann) }
-        linked: List<Str> = if has_link { ["a/1"] } else { [] }
-        bench.publish(model_client(is_ann), linked)
-      }
-      :dismiss(is_ann) => if having.has(is_ann) {
-        dismissing.add(is_ann)
-        bench.dismiss(model_client(is_ann), "a/1")
-      }
-      :restore(is_ann) => {
-        dismissing.swap_remove(is_ann)
-        bench.restore(model_client(is_ann), "a/1")
-      }
-      :recheck(is_ann) => {
-        bench.recheck(model_client(is_ann), :all)
-        if wanting.has(is_ann) { (may_be_owed, is_owed) = (true, true) }
-      }
-      :change => {
-        bench.change_page("a/1")
-        if not wanting.is_empty() { is_owed = true }
-        if not wanting.is_empty() or dismissing.is_empty() { may_be_owed = true }
-      }
-      :wait(seconds) => bench.run(seconds)
-      :tick => bench.run(1)
-      :restart => bench.restart()
+    bench.perform(step)
+    if step is :recheck(owner, _) and bench.wants(owner.client, "a/1") {
+      (may_be_owed, is_owed) = (true, true)
+    }
+
+    if step is :change_page(_) {
+      if was_wanted { is_owed = true }
+      if was_wanted or bench.dismissed.is_empty() { may_be_owed = true }
     }
 
     // A link that has left every page may or may not be remembered if it comes back.
-    if having.is_empty() { is_owed = false }
-    if wanting.is_empty() {
+    if not Owner.all.any(owner => bench.has(owner.client, "a/1")) { is_owed = false }
+    if not was_wanted {
       expect bench.requests.size <= if may_be_owed { 1 } else { 0 }
     }
 
     if not bench.requests.is_empty() { (may_be_owed, is_owed) = (false, false) }
-    if step is :wait(3..=70) { expect not is_owed }
+    if step is :wait(seconds) and seconds >= 3 { expect not is_owed }
   }
 }
 
-type StaleStep =
-  | publish(is_ann: Bool, has_link: Bool)
-  | dismiss(is_ann: Bool)
-  | restore(is_ann: Bool)
-  | recheck
-  | change(is_target: Bool)
-  | hold(Bool)
-  | tick
-  | restart
-
-type StaleSteps = List<StaleStep> where it.size <= 40
 type Head = Int where 0 <= it <= 8
 
-// Ann's link redirects to a target that works, or whose error waits for the probe. Its first check
-// has had `head` seconds before the steps begin.
+// Ann's link redirects to a/2, which works, or whose error waits for the probe. Its first check has
+// had `head` seconds before the steps begin.
 test "whoever comes to want a link, what's said of it is from after its page's last change" (
   head: Head,
   is_up: Bool,
-  steps: StaleSteps,
+  drawn: List<Step>,
 ) {
-  var bench = bench_with_probe("a/up"), changed_at = Map<Text, Int>()
+  steps = drawn.filter_map(step => match step {
+    :change_page(spot) => some(Step.change_page(if spot is some(:a1 | :b1) { :a1 } else { :a2 }))
+    :publish(_, _) | :recheck(_, _) | :dismiss(_, _) | :restore(_, _) => step.about_a1()
+    :hold_spots(_) | :hold_hub(_) | :tick | :restart => step
+    else => none
+  })
+
+  var bench = bench_with_probe(hub), changed_at = Map<Spot, Int>()
   bench.answers["a/1"] = detour("a/2")
   bench.answers["a/2"] = if is_up { :opaque } else { no_host }
   bench.publish("ann", ["a/1"])
   bench.publish("bob", [])
   bench.run(head)
-  for step in steps + [:hold(false), :publish(false, true), :restore(false)] {
-    match step {
-      :publish(is_ann, has_link) => {
-        linked: List<Str> = if has_link { ["a/1"] } else { [] }
-        bench.publish(model_client(is_ann), linked)
-      }
-      :dismiss(is_ann) => if bench.checker.sites.by_client[model_client(is_ann)].has_link(
-        link("a/1")
-      ) {
-        bench.dismiss(model_client(is_ann), "a/1")
-      }
-      :restore(is_ann) => bench.restore(model_client(is_ann), "a/1")
-      :recheck => bench.recheck("ann", :all)
-      :change(is_target) => {
-        short = if is_target { "a/2" } else { "a/1" }
-        changed_at[short] = bench.seconds
-        bench.change_page(short)
-      }
-      :hold(is_held) => bench.held = if is_held { Set.of(["a/1", "a/2", "a/up"]) } else { Set() }
-      :tick => bench.run(1)
-      :restart => bench.restart()
-    }
+  for step in steps.first_items(40) {
+    if step is :change_page(some(spot)) { changed_at[spot] = bench.seconds }
+    bench.perform(step)
   }
+
+  bench.held.clear()
+  bench.publish("bob", ["a/1"])
+  bench.restore("bob", "a/1")
 
   // That's time for two checks, and not for a retry.
   bench.run(19)
-  for short, at in changed_at {
-    expect bench.finished.any(exchange => exchange.short == short and exchange.began >= at)
+  for spot, at in changed_at {
+    expect bench.finished.any(exchange => exchange.short == spot.short and exchange.began >= at)
   }
 }
-
-table Weather | answer: Answer {
-  fine        | :opaque
-  missing     | :failed(:status(404))
-  busy        | :throttled
-  error       | :failed(:fetch_failed(6))
-  hang        | :failed(:timed_out)
-  own_trouble | :inconclusive
-}
-
-type ProbeStep = link_gives(Spot, Weather) | probe_gives(Weather) | hold_probe(Bool) | wait(u8)
-type ProbeSteps = List<ProbeStep> where it.size <= 20
-
-fn Exchange.is_one_of(self, kinds: [Weather]) -> Bool { kinds.any(kind => kind.answer == @answer) }
 
 // How many failures in a row count against a link, going only by what the web saw.
 fn model_failures(short: Str, finished: [Exchange]) -> Int {
@@ -927,7 +945,7 @@ fn model_failures(short: Str, finished: [Exchange]) -> Int {
     if exchange.is_one_of([:fine]) { count = 0 }
     if exchange.is_one_of([:missing]) { count += 1 }
     if exchange.is_one_of([:error, :hang])
-        and finished.first_where(next => next.short == "a/up" and next.began >= exchange.ended)
+        and finished.first_where(next => next.short == hub and next.began >= exchange.ended)
           is some(probe)
         and probe.is_one_of([:fine, :missing, :busy]) {
       count += 1
@@ -937,18 +955,13 @@ fn model_failures(short: Str, finished: [Exchange]) -> Int {
   count
 }
 
-test "an error counts exactly if the next probe is answered" (steps: ProbeSteps) {
-  var bench = bench_with_probe("a/up")
-  for spot in Spot.all { bench.answers[spot.short] = Weather.error.answer }
+test "an error counts exactly if the next probe is answered" (drawn: List<Step>) {
+  steps = drawn.filter(step => step is :serve(_, _) | :serve_hub(_) | :hold_hub(_) | :wait(_))
+  var bench = bench_with_probe(hub)
+  for spot in Spot.all { bench.answers[spot.short] = no_host }
   bench.publish("ann", Spot.all.map(spot => spot.short))
-  for step in steps + [:hold_probe(false), :wait(200)] {
-    match step {
-      :link_gives(spot, weather) => bench.answers[spot.short] = weather.answer
-      :probe_gives(weather) => bench.answers["a/up"] = weather.answer
-      :hold_probe(is_held) => bench.held = if is_held { Set.of(["a/up"]) } else { Set() }
-      :wait(seconds) => bench.run(seconds)
-    }
-
+  for step in steps.first_items(20) + [:hold_hub(false), :wait(200)] {
+    bench.perform(step)
     for spot in Spot.all {
       failures = model_failures(spot.short, bench.finished)
       expect bench.checker.histories[link(spot.short)].is_failing() == (failures > 0)
@@ -958,63 +971,31 @@ test "an error counts exactly if the next probe is answered" (steps: ProbeSteps)
   }
 
   // No error waits for long.
-  last_probe = bench.finished.last_where(exchange => exchange.short == "a/up")?.began else 0
-  for exchange in bench.finished {
-    if exchange.short != "a/up" and exchange.is_one_of([:error, :hang]) {
-      expect exchange.ended <= max(last_probe, bench.seconds - 15)
-    }
-  }
+  errors =
+    bench.finished.filter(exchange => exchange.short != hub and exchange.is_one_of([:error, :hang]))
+  last_probe = bench.finished.last_where(exchange => exchange.short == hub)?.began else 0
+  for error in errors { expect error.ended <= max(last_probe, bench.seconds - 15) }
 
   // Each probe serves an error that no earlier one could.
   var previous = -1
   for (short, at) in bench.requests {
-    if short != "a/up" { continue }
-    expect bench.finished.any(
-      exchange => exchange.short != "a/up"
-        and exchange.is_one_of([:error, :hang])
-        and previous < exchange.ended <= at
-    )
+    if short != hub { continue }
+    expect errors.any(error => previous < error.ended <= at)
     previous = at
   }
 }
 
-type LastStep =
-  | link_gives(Spot, Weather)
-  | link_redirects(from: Spot, to: Spot)
-  | publish(List<Spot>)
-  | dismiss(Spot)
-  | recheck
-  | hold
-  | tick
-  | wait(Seconds)
-
-type LastSteps = List<LastStep> where it.size <= 20
+type Pause = Int where 0 <= it <= 70
 
 test "after the input ends, the work ends with its last request, and leaves nothing undone" (
-  pause: Seconds,
-  steps: LastSteps,
+  pause: Pause,
+  drawn: List<Step>,
 ) {
-  var bench = bench_with_probe("b/up"), linked: List<Spot> = copy Spot.all[..], rechecks = 0
+  steps = drawn.filter(step => step is not :restart)  // A restart drops the answers that are due.
+  var bench = bench_with_probe(hub)
   bench.pause = 1s * pause
-  bench.publish("ann", linked.map(spot => spot.short))
-  for step in steps {
-    match step {
-      :link_gives(spot, weather) => bench.answers[spot.short] = weather.answer
-      :link_redirects(from, to) => bench.answers[from.short] = detour(to.short)
-      :publish(spots) => {
-        linked = spots
-        bench.publish("ann", linked.map(spot => spot.short))
-      }
-      :dismiss(spot) => if linked.has(spot) { bench.dismiss("ann", spot.short) }
-      :recheck => {
-        rechecks += 1
-        bench.recheck("ann", :all)
-      }
-      :hold => bench.held = Set.of(Spot.all.map(spot => copy spot.short))
-      :tick => bench.run(1)
-      :wait(seconds) => bench.run(seconds)
-    }
-  }
+  bench.publish("ann", Spot.all.map(spot => spot.short))
+  for step in steps.first_items(30) { bench.perform(step) }
 
   ended_at = bench.seconds
   bench.held.clear()
@@ -1025,8 +1006,11 @@ test "after the input ends, the work ends with its last request, and leaves noth
   }
 
   expect bench.seconds == max(ended_at, bench.finished.last()?.ended else 0)
-  expect bench.running.is_empty() and bench.counts().size == rechecks
-  for spot in linked { expect not bench.checker.owed.has(link(spot.short)) }
+  expect bench.running.is_empty() and bench.counts().size == bench.recheck_count
+  for _, linked in bench.published {
+    for short in linked { expect not bench.checker.owed.has(link(short)) }
+  }
+
   for wanted in bench.checker.sites.wanted_links() {
     expect not bench.checker.histories[wanted].is_undecided(policy)
   }
@@ -1035,30 +1019,13 @@ test "after the input ends, the work ends with its last request, and leaves noth
 // What follows is a model of hurrying, which goes only by the lines and by what the web saw. Each
 // spot answers for itself, or redirects to the hub. Bob always has all four. Ann has some, and may
 // dismiss them.
-const hub = "b/hub"
-
-type Choice = listed | all | spot(Spot) | hub
-type Seconds = Int where 0 <= it <= 70
-
-type HurryStep =
-  | link_gives(Spot, Weather)
-  | link_redirects(Spot)
-  | hub_gives(Weather)
-  | publish(List<Spot>)
-  | change(Spot?)  // None is the hub.
-  | recheck(Choice)
-  | dismiss(Spot)
-  | restore(Spot)
-  | wait(Seconds)
-  | tick
-
-type HurrySteps = List<HurryStep> where it.size <= 40
 
 // `last` is none while the check is waiting for the hub.
 data Check { began: Int, was_redirected: Bool, last: Exchange? }
 
-// `left_at` is when each picked link first left Ann's pages.
-data Hurry { at: Int, picked: List<Spot>, is_recheck: Bool, left_at: Map<Spot, Int> = Map() }
+// `recheck` is its number, or none for a page's change. `left_at` is when each picked link first
+// left Ann's pages.
+data Hurry { at: Int, picked: List<Spot>, recheck: Int? = none, left_at: Map<Spot, Int> = Map() }
 
 fn Bench.checks(self, spot: Spot) -> List<Check> {
   @finished.filter(exchange => exchange.short == spot.short).map(first => {
@@ -1113,56 +1080,53 @@ fn model_separated_failures(checks: [Check]) -> Int {
   counted_at.size
 }
 
-test "hurried links get just the checks that they're owed, and each answer counts those" (
-  steps: HurrySteps,
-) {
-  var bench = Bench {}, anns: List<Spot> = copy Spot.all[..], hurries = List<Hurry>()
-  var answers = Map<Text, (Int, Int, Int)>(), dismissed = Set<Spot>()
-  for client in ["ann", "bob"] { bench.publish(client, Spot.all.map(spot => spot.short)) }
-  for step in steps + [:wait(70)] {
-    to_hub = Spot.all.filter(spot => model_leads_to_hub(bench.checks(spot)))
-    match step {
-      :link_gives(spot, weather) => bench.answers[spot.short] = weather.answer
-      :link_redirects(spot) => bench.answers[spot.short] = detour(hub)
-      :hub_gives(weather) => bench.answers[hub] = weather.answer
-      :publish(linked) => {
-        anns = linked
-        bench.publish("ann", linked.map(spot => spot.short))
-        for edit hurry in hurries {
-          for spot in hurry.picked {
-            if not linked.has(spot) { _ = hurry.left_at.get_or_insert(spot, bench.seconds) }
-          }
-        }
+// The links that a step hurries, if it's a line that hurries any.
+fn Bench.model_hurry(self, step: Step) -> Hurry? {
+  to_hub = Spot.all.filter(spot => model_leads_to_hub(@checks(spot)))
+  match step {
+    :change_page(some(spot)) => Hurry { at: @seconds, picked: [spot] }
+    :change_page(none) => Hurry { at: @seconds, picked: to_hub }
+    :recheck(owner, choice) => {
+      chosen: List<Spot> = match choice {
+        :listed => Spot.all.filter(spot => @checker.findings().has(link(spot.short)))
+        :all => copy Spot.all
+        :spot(spot) => [spot]
+        :hub => to_hub
       }
-      :change(spot) => {
-        bench.change_page(spot?.short else hub)
-        picked: List<Spot> = if spot is some(changed) { [changed] } else { to_hub }
-        hurries.push(Hurry { at: bench.seconds, picked, is_recheck: false })
-      }
-      :recheck(choice) => {
-        listed = bench.checker.findings()
-        (selection, wanted): (Selection, List<Spot>) = match choice {
-          :listed => (:listed, Spot.all.filter(spot => listed.has(link(spot.short))))
-          :all => (:all, copy Spot.all)
-          :spot(spot) => (:leading_to(link(spot.short).address), [spot])
-          :hub => (:leading_to(link(hub).address), to_hub)
-        }
 
-        asked = Recheck { client: "ann", selection, written: "{hurries.size}" }
-        bench.checker.recheck(asked, bench.now())
-        picked = wanted.filter(spot => anns.has(spot) and not dismissed.has(spot))
-        hurries.push(Hurry { at: bench.seconds, picked, is_recheck: true })
+      picked = chosen.filter(spot => @wants(owner.client, spot.short))
+      Hurry { at: @seconds, picked, recheck: @recheck_count + 1 }
+    }
+    else => none
+  }
+}
+
+test "hurried links get just the checks that they're owed, and each answer counts those" (
+  drawn: List<Step>,
+) {
+  // Forty of these end before the first regular recheck.
+  steps = drawn.filter_map(step => match step {
+    :serve(_, _) | :serve_hub(_) | :redirect_to_hub(_) | :change_page(_) | :tick => some(step)
+    :publish(_, linked) => :publish(:ann, linked)
+    :recheck(_, choice) => :recheck(:ann, choice)
+    :dismiss(_, spot) => :dismiss(:ann, spot)
+    :restore(_, spot) => :restore(:ann, spot)
+    :wait(seconds) => :wait(seconds % 71)
+    else => none
+  })
+
+  var bench = Bench {}, hurries = List<Hurry>(), answers = Map<Text, (Int, Int, Int)>()
+  for owner in Owner.all {
+    bench.publish(owner.client, Spot.all.map(spot => spot.short))
+  }
+
+  for step in steps.first_items(40) + [:wait(70)] {
+    if bench.model_hurry(step) is some(hurry) { hurries.push(hurry) }
+    bench.perform(step)
+    for edit hurry in hurries {
+      for spot in hurry.picked {
+        if not bench.has("ann", spot.short) { _ = hurry.left_at.get_or_insert(spot, bench.seconds) }
       }
-      :dismiss(spot) => if anns.has(spot) {
-        dismissed.add(spot)
-        bench.dismiss("ann", spot.short)
-      }
-      :restore(spot) => {
-        dismissed.swap_remove(spot)
-        bench.restore("ann", spot.short)
-      }
-      :wait(seconds) => bench.run(seconds)
-      :tick => bench.run(1)
     }
 
     for tally in bench.checker.take_answers() {
@@ -1170,8 +1134,10 @@ test "hurried links get just the checks that they're owed, and each answer count
       answers[tally.recheck] = (tally.working, tally.failing, tally.unknown)
     }
 
-    for number, hurry in hurries {
-      if hurry.is_recheck { expect answers.get("{number}") == bench.model_answer(hurry) }
+    for hurry in hurries {
+      if hurry.recheck is some(number) {
+        expect answers.get("{number}") == bench.model_answer(hurry)
+      }
     }
 
     for spot in Spot.all {
