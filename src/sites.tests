@@ -1,28 +1,13 @@
 type Few = Int where 0 <= it <= 2
 data Edit { client: Few, page: Few, links: List<Few>? }
+type Step = edited(Edit) | dismiss(client: Few, link: Few) | restore(client: Few, link: Few)
 
 fn link(number: Int) -> Link { Link { address: "https://x.example/{number}" } }
 
-test "a link is wanted for as long as any page has it" (edits: List<Edit>) {
-  var sites = Sites.new(), latest = Map<(Int, Int), List<Few>>()
-  for change in edits {
-    page = change.links.map(numbers => Page { links: Set.of(numbers.map(n => link(n))) })
-    sites.update("client-{change.client}", "page-{change.page}", page)
-    latest[(change.client, change.page)] = change.links else []
-    for number in 0..=2 {
-      expect sites.wants(link(number)) == sites.has_link(link(number))
-      expect sites.has_link(link(number)) == latest.any((_, numbers) => numbers.has(number))
-    }
-  }
-}
-
-type Step = edited(Edit) | dismiss(client: Few, link: Few) | restore(client: Few, link: Few)
-
-test "a dismissed link is still on its pages, but is wanted only for other clients" (
+test "a link is wanted for as long as a client who hasn't dismissed it has it on a page" (
   steps: List<Step>,
 ) {
   var sites = Sites.new(), latest = Map<(Int, Int), List<Few>>(), dismissed = Set<(Int, Int)>()
-  for client in 0..=2 { sites.update("client-{client}", "page-0", none) }
   for step in steps {
     match step {
       :edited(change) => {
@@ -30,6 +15,8 @@ test "a dismissed link is still on its pages, but is wanted only for other clien
         sites.update("client-{change.client}", "page-{change.page}", page)
         latest[(change.client, change.page)] = change.links else []
       }
+      // The worker refuses these from a client that it hasn't heard from.
+      :dismiss(client, _) | :restore(client, _) if not latest.any((key, _) => key.0 == client) => {}
       :dismiss(client, number) => {
         sites.dismiss("client-{client}", link(number))
         dismissed.add((client, number))
