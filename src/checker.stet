@@ -15,8 +15,10 @@ import ./trails { Outcome, Trail }
 // A fetch error or a timeout, which is held until the probe shows whether we were offline.
 data HeldError { trail: Trail, failure: Failure, at: Moment }
 
-// A link that has a history is in just one of `schedule`, `queued`, `fetching`, `unprobed` and
-// `probing`. If it no longer needs a check, it's forgotten when its turn comes.
+// A link that has a history has one check at most. That's booked in `schedule`, or its trail is in
+// `queued` or `fetching`, or its error is held for the probe. It has none only after `wind_down`,
+// which books no regular recheck. A link that no longer needs a check is forgotten when its turn
+// comes.
 pub type Checker {
   policy: Policy,
   pacer: Pacer,
@@ -383,12 +385,12 @@ fn Checker.remember(edit self, link: Link, take history: History) {
 }
 
 // A dismissal stops a link's checks, apart from one that it's already owed.
-fn needs_check(link: Link, known: Sites, owed: Map<Link, Int>) -> Bool {
-  known.wants(link) or (owed.has(link) and known.has_link(link))
+fn Checker.needs_check(self, link: Link) -> Bool {
+  @sites.wants(link) or (@owed.has(link) and @sites.has_link(link))
 }
 
 fn Checker.forget(edit self, link: Link) {
-  proved require not needs_check(link, @sites, @owed)
+  proved require not @needs_check(link)
 
   // If a crash brought its history back after a fresh start, an old success would stand in for the
   // first check, and old failures could join up with new ones.
@@ -409,7 +411,7 @@ fn Checker.forget_if_idle(edit self, link: Link) {
         and @schedule.due_at(other) == (old @schedule).due_at(other))
   }
 
-  if needs_check(link, @sites, @owed) or @schedule.due_at(link) is none { return }
+  if @needs_check(link) or @schedule.due_at(link) is none { return }
   @schedule.cancel(link)
   @forget(link)
 }
@@ -457,43 +459,52 @@ pub fn Checker.start_request(edit self, now: Moment) -> Text? {
   while @pacer.next_turn() is some(turn) and turn.at <= now {
     invariant @has_counted_losses(old self)
 
-    @forget_unwanted(turn.address)
-    trails = @queued.swap_remove(turn.address) else panic("a queued address has its trails")
-    var wanted = trails.filter(trail => needs_check(trail.link, @sites, @owed))
+    var trails = @take_needed_trails(turn.address)
     is_probe = turn.address == @probe
     if is_probe {
-      for error in replace(edit @unprobed, []) {
-        if needs_check(error.trail.link, @sites, @owed) { @probing.push(error) }
-      }
+      @drop_needless_errors()
+      @probing = replace(edit @unprobed, [])
     }
 
-    if wanted.is_empty() and (not is_probe or @probing.is_empty()) {
+    @queued.swap_remove(turn.address)
+    if trails.is_empty() and (not is_probe or @probing.is_empty()) {
       @pacer.skip(turn.host)
       continue
     }
 
-    for edit trail in wanted { trail.note_request(@last_hurry) }
-    @fetching[turn.address] = wanted
+    for edit trail in trails { trail.note_request(@last_hurry) }
+    @fetching[turn.address] = trails
     return @pacer.start(turn.host, now) else panic("the pacer allows the turn that it proposed")
   }
 
   none
 }
 
-// Forgets the links that are waiting on this address, but no longer need a check.
-fn Checker.forget_unwanted(edit self, address: Str) {
+// Takes the trails that wait on this address. Those whose links need no check are left out, and the
+// links are forgotten.
+fn Checker.take_needed_trails(edit self, address: Str) -> List<Trail> {
   claim @has_counted_losses(old self)
   claim every link: Link {
     not @sites.has_link(link) or @owed.get(link) == (old @owed).get(link)
   }
 
-  for link in @queued[address].map(trail => trail.link) {
-    if not needs_check(link, @sites, @owed) { @forget(link) }
+  var needed = List<Trail>()
+  for trail in take replace(edit @queued[address], []) {
+    if @needs_check(trail.link) { needed.push(trail) } else { @forget(trail.link) }
   }
 
-  if address != @probe { return }
-  for link in @unprobed.map(error => error.trail.link) {
-    if not needs_check(link, @sites, @owed) { @forget(link) }
+  needed
+}
+
+// Drops the errors that wait for the probe but whose links need no check, and forgets the links.
+fn Checker.drop_needless_errors(edit self) {
+  claim @has_counted_losses(old self)
+  claim every link: Link {
+    not @sites.has_link(link) or @owed.get(link) == (old @owed).get(link)
+  }
+
+  for error in take replace(edit @unprobed, []) {
+    if @needs_check(error.trail.link) { @unprobed.push(error) } else { @forget(error.trail.link) }
   }
 }
 
@@ -630,7 +641,7 @@ fn Checker.conclude(edit self, trail: Trail, outcome: Outcome, ended_at: Moment)
   }
 
   link = trail.link
-  if not needs_check(link, @sites, @owed) { return @forget(link) }
+  if not @needs_check(link) { return @forget(link) }
 
   var history = @histories.get(link) else panic("a link that's being checked has a history")
   if history.is_failing() and outcome is :works | :moved(_) { @resets += 1 }
@@ -638,7 +649,7 @@ fn Checker.conclude(edit self, trail: Trail, outcome: Outcome, ended_at: Moment)
   history.record(outcome, ended_at, @policy, trail.redirects())
   @rechecks.count(link, trail.began_after, outcome)
   if @owed.get(link) is some(hurry) and hurry <= trail.began_after { @owed.swap_remove(link) }
-  if not needs_check(link, @sites, @owed) {
+  if not @needs_check(link) {
     @forget(link)
   } else if @is_winding_down and not history.is_undecided(@policy) and not @owed.has(link) {
     @remember(link, history)
@@ -666,8 +677,8 @@ pub fn Checker.is_finished(self) -> Bool {
   @is_winding_down
     and @schedule.is_empty()
     and @fetching.is_empty()
-    and not @unprobed.any(error => needs_check(error.trail.link, @sites, @owed))
-    and not @queued.any((_, trails) => trails.any(trail => needs_check(trail.link, @sites, @owed)))
+    and not @unprobed.any(error => @needs_check(error.trail.link))
+    and not @queued.any((_, trails) => trails.any(trail => @needs_check(trail.link)))
 }
 
 pub fn Checker.findings(self) -> Map<Link, Finding> {
