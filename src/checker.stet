@@ -3,6 +3,7 @@
 import bytes { Bytes }
 import ./documents { Page }
 import ./histories { Finding, History, Policy }
+import ./hurries { Hurries }
 import ./links { Link, host_of }
 import ./pacing { Pacer, Visit }
 import ./rechecks { Recheck, Rechecks, Tally }
@@ -34,13 +35,7 @@ pub type Checker {
   // The errors that wait for the probe's next request, and for the one that's under way.
   unprobed: List<HeldError> = [],
   probing: List<HeldError> = [],
-  // The lines that hurry links are numbered from 1. A hurried link is owed a check until it has had
-  // one that began after the latest line to hurry it.
-  pub readonly last_hurry: Int = 0,
-  owed: Map<Link, Int> = Map(),
-  // The links whose page changed while they were set aside, with a check under way. They're hurried
-  // if a client comes to want them.
-  outdated: Set<Link> = Set(),
+  pub readonly hurries: Hurries = Hurries.new(),
   rechecks: Rechecks = Rechecks.new(),
   is_winding_down: Bool = false,
   pub readonly resets: Int = 0,  // how many times a link, its failures or its 429s were dropped
@@ -69,10 +64,9 @@ pub type Checker {
   claim @unprobed.is_empty() or (@probe is some(probe) and @queued.has(probe))
   claim @probing.is_empty() or (@probe is some(probe) and @fetching.has(probe))
   // Any check that's under way began before the next hurry.
-  claim have_begun_by(@queued, @last_hurry) and have_begun_by(@fetching, @last_hurry)
-  claim every error in @unprobed { error.trail.began_after <= @last_hurry }
-  claim every error in @probing { error.trail.began_after <= @last_hurry }
-  claim @last_hurry >= 0 and every _, hurry in @owed { hurry <= @last_hurry }
+  claim have_begun_by(@queued, @hurries.latest) and have_begun_by(@fetching, @hurries.latest)
+  claim every error in @unprobed { error.trail.began_after <= @hurries.latest }
+  claim every error in @probing { error.trail.began_after <= @hurries.latest }
   // No finished request is ever forgotten, and the gap and the probe stay as they were set.
   claim every method {
     (old @pacer.visits).is_prefix_of(@pacer.visits)
@@ -94,19 +88,19 @@ spec fn have_begun_by(sharing: Map<Text, List<Trail>>, hurry: Int) -> Bool {
 
 // Whether a link is owed a check for the latest hurry, and isn't booked for later than `now`.
 spec fn Checker.is_hurried(self, link: Link, now: Moment) -> Bool {
-  @owed.get(link) == @last_hurry and (@schedule.due_at(link) else now) <= now
+  @hurries.owed.get(link) == @hurries.latest and (@schedule.due_at(link) else now) <= now
 }
 
 // Whether a link is still owed any check that it was in `earlier`, if it's on a page.
 spec fn Checker.still_owes(self, link: Link, earlier: Checker) -> Bool {
   not @sites.has_link(link)
-    or not earlier.owed.has(link)
-    or (@owed.has(link) and @owed[link] >= earlier.owed[link])
+    or not earlier.hurries.owed.has(link)
+    or (@hurries.owed.has(link) and @hurries.owed[link] >= earlier.hurries.owed[link])
 }
 
 // Whether a check that began after the link's latest hurry is waiting on this request.
 spec fn Checker.can_pay(self, link: Link, address: Str) -> Bool {
-  @owed.get(link) is some(hurry)
+  @hurries.owed.get(link) is some(hurry)
     and ((@fetching.get(address) is some(trails)
         and any trail in trails { trail.link == link and trail.began_after >= hurry })
       or (address == @probe and any error in @probing {
@@ -182,9 +176,13 @@ pub fn Checker.progress(self, now: Moment) -> Progress {
   claim pacing.covers(result.pauses, @pacer.visits, now)
 
   // And of every check that's owed.
-  claim every link, _ in @owed { result.owed.has(link) }
+  claim every link, _ in @hurries.owed { result.owed.has(link) }
 
-  Progress { histories: @histories, pauses: @pacer.asked_pauses(now), owed: Set.of(@owed.keys()) }
+  Progress {
+    histories: @histories,
+    pauses: @pacer.asked_pauses(now),
+    owed: Set.of(@hurries.owed.keys()),
+  }
 }
 
 // Gives a new checker what an earlier run saved. The two may have been saved at different times.
@@ -238,30 +236,23 @@ pub fn Checker.update_page(edit self, client: Client, address: Str, take page: P
   }
 
   // No link comes to be owed a check if it has been dismissed, and no other client wants it.
-  claim every link, hurry in @owed {
-    not @sites.is_set_aside(link) or (old @owed).get(link) == hurry
+  claim every link, hurry in @hurries.owed {
+    not @sites.is_set_aside(link) or (old @hurries.owed).get(link) == hurry
   }
 
   // If what was known of a link is dropped, the caller can tell.
   claim @has_counted_losses(old self)
 
-  var outdated = List<Link>()
+  var missed = Set<Link>()
   if page is some(current) {
-    for link in current.links {
-      invariant @has_counted_losses(old self)
-
-      if not @histories.has(link) and not @sites.is_dismissed(client, link) {
-        @book(link, History.new(), now)
-      }
-
-      if @outdated.has(link) { outdated.push(link) }
-    }
+    @book_new_links(client, current, now)
+    missed = current.links.filter(link => @hurries.was_missed(link))
   }
 
   is_change = documents.is_change(@sites.page(client, address), page)
   dropped = documents.dropped_links(@sites.page(client, address), page)
   @sites.update(client, address, page)
-  for link in outdated { @catch_up(link, now) }
+  for link in missed { @catch_up(link, now) }
   if is_change { @note_change(@routes.leading_to(address), now) }
   for link in dropped {
     if @rechecks.is_waiting_on(link) and not @sites.by_client[client].has_link(link) {
@@ -270,12 +261,24 @@ pub fn Checker.update_page(edit self, client: Client, address: Str, take page: P
   }
 }
 
+fn Checker.book_new_links(edit self, client: Client, page: Page, now: Moment) {
+  claim @has_counted_losses(old self)
+
+  for link in page.links {
+    invariant @has_counted_losses(old self)
+
+    if not @histories.has(link) and not @sites.is_dismissed(client, link) {
+      @book(link, History.new(), now)
+    }
+  }
+}
+
 // Takes the links that lead to a page that has changed.
 fn Checker.note_change(edit self, affected: [Link], now: Moment) {
   claim every link in affected { @sites.is_set_aside(link) or @is_hurried(link, now) }
   claim every link: Link { @still_owes(link, old self) }
-  claim every link, hurry in @owed {
-    not @sites.is_set_aside(link) or (old @owed).get(link) == hurry
+  claim every link, hurry in @hurries.owed {
+    not @sites.is_set_aside(link) or (old @hurries.owed).get(link) == hurry
   }
 
   claim @has_counted_losses(old self)
@@ -285,7 +288,7 @@ fn Checker.note_change(edit self, affected: [Link], now: Moment) {
   // What's known of the others is out of date, and mustn't reach a client who comes to want them.
   for link in affected {
     if @sites.is_set_aside(link) {
-      if @has_begun_check(link) { @outdated.add(link) }
+      if @has_begun_check(link) { @hurries.note_missed(link) }
       @forget_if_idle(link)
     }
   }
@@ -300,8 +303,8 @@ fn Checker.has_begun_check(self, link: Link) -> Bool {
 
 // Gives a link that's wanted again any hurry that it missed while it was set aside.
 fn Checker.catch_up(edit self, link: Link, now: Moment) {
-  if not @outdated.has(link) or not @sites.wants(link) { return }
-  @outdated.swap_remove(link)
+  if not @hurries.was_missed(link) or not @sites.wants(link) { return }
+  @hurries.clear_missed(link)
   @hurry([link], now)
 }
 
@@ -333,7 +336,7 @@ pub fn Checker.recheck(edit self, recheck: Recheck, now: Moment) {
   require @sites.by_client.has(recheck.client)
 
   // A recheck's number is new, so no check that has begun can count for it.
-  claim before Rechecks.open(_, hurry) { hurry > old @last_hurry }
+  claim before Rechecks.open(_, hurry) { hurry > old @hurries.latest }
   claim every link: Link { @still_owes(link, old self) }
   claim any Checker.picked_by returned links {
     every link in links { @is_hurried(link, now) }
@@ -341,7 +344,7 @@ pub fn Checker.recheck(edit self, recheck: Recheck, now: Moment) {
 
   picked = @picked_by(recheck)
   @hurry(picked, now)
-  @rechecks.open(@last_hurry, recheck, picked)
+  @rechecks.open(@hurries.latest, recheck, picked)
 }
 
 pub fn Checker.has_answers(self) -> Bool { @rechecks.has_answers() }
@@ -361,21 +364,20 @@ fn Checker.picked_by(self, recheck: Recheck) -> List<Link> {
 
 // A link that isn't in the schedule has a check that will either serve, or be followed by another.
 fn Checker.hurry(edit self, hurried: [Link], now: Moment) {
-  claim @last_hurry == old @last_hurry + 1
+  claim @hurries.latest == old @hurries.latest + 1
   claim every link in hurried { @is_hurried(link, now) }
   claim every link: Link {
-    hurried.has(link) or @owed.get(link) == (old @owed).get(link)
+    hurried.has(link) or @hurries.owed.get(link) == (old @hurries.owed).get(link)
   }
 
-  @last_hurry += 1
+  @hurries.add(hurried)
   for link in hurried {
-    @owed[link] = @last_hurry
     if @schedule.due_at(link) is some(at) and at > now { @schedule.book(link, now) }
   }
 }
 
 fn Checker.book(edit self, link: Link, take history: History, now: Moment) {
-  @schedule.book(link, if @owed.has(link) { now } else { history.next_check(now, @policy) })
+  @schedule.book(link, if @hurries.owes(link) { now } else { history.next_check(now, @policy) })
   @remember(link, history)
 }
 
@@ -386,7 +388,7 @@ fn Checker.remember(edit self, link: Link, take history: History) {
 
 // A dismissal stops a link's checks, apart from one that it's already owed.
 fn Checker.needs_check(self, link: Link) -> Bool {
-  @sites.wants(link) or (@owed.has(link) and @sites.has_link(link))
+  @sites.wants(link) or (@hurries.owes(link) and @sites.has_link(link))
 }
 
 fn Checker.forget(edit self, link: Link) {
@@ -396,18 +398,17 @@ fn Checker.forget(edit self, link: Link) {
   // first check, and old failures could join up with new ones.
   if @histories.swap_remove(link) is not none { @resets += 1 }
   @routes.remove(link)
-  @owed.swap_remove(link)
-  @outdated.swap_remove(link)
+  @hurries.forget(link)
 }
 
 // Forgets a link ahead of its turn, if it needs no check and has none waiting or under way.
 fn Checker.forget_if_idle(edit self, link: Link) {
   claim @has_counted_losses(old self)
   claim @still_owes(link, old self)
-  claim not @owed.has(link) or @owed.get(link) == (old @owed).get(link)
+  claim not @hurries.owed.has(link) or @hurries.owed.get(link) == (old @hurries.owed).get(link)
   claim every other: Link {
     other == link
-      or (@owed.get(other) == (old @owed).get(other)
+      or (@hurries.owed.get(other) == (old @hurries.owed).get(other)
         and @schedule.due_at(other) == (old @schedule).due_at(other))
   }
 
@@ -438,9 +439,11 @@ pub fn Checker.start_request(edit self, now: Moment) -> Text? {
 
   // Each of those links is wanted by a client who hasn't dismissed it, or is owed a check.
   claim if result is some(address) {
-    (every trail in @fetching[address] { @sites.wants(trail.link) or @owed.has(trail.link) })
+    (every trail in @fetching[address] {
+      @sites.wants(trail.link) or @hurries.owed.has(trail.link)
+    })
       and (address != @probe or every error in @probing {
-        @sites.wants(error.trail.link) or @owed.has(error.trail.link)
+        @sites.wants(error.trail.link) or @hurries.owed.has(error.trail.link)
       })
   }
 
@@ -472,7 +475,7 @@ pub fn Checker.start_request(edit self, now: Moment) -> Text? {
       continue
     }
 
-    for edit trail in trails { trail.note_request(@last_hurry) }
+    for edit trail in trails { trail.note_request(@hurries.latest) }
     @fetching[turn.address] = trails
     return @pacer.start(turn.host, now) else panic("the pacer allows the turn that it proposed")
   }
@@ -485,7 +488,7 @@ pub fn Checker.start_request(edit self, now: Moment) -> Text? {
 fn Checker.take_needed_trails(edit self, address: Str) -> List<Trail> {
   claim @has_counted_losses(old self)
   claim every link: Link {
-    not @sites.has_link(link) or @owed.get(link) == (old @owed).get(link)
+    not @sites.has_link(link) or @hurries.owed.get(link) == (old @hurries.owed).get(link)
   }
 
   var needed = List<Trail>()
@@ -500,7 +503,7 @@ fn Checker.take_needed_trails(edit self, address: Str) -> List<Trail> {
 fn Checker.drop_needless_errors(edit self) {
   claim @has_counted_losses(old self)
   claim every link: Link {
-    not @sites.has_link(link) or @owed.get(link) == (old @owed).get(link)
+    not @sites.has_link(link) or @hurries.owed.get(link) == (old @hurries.owed).get(link)
   }
 
   for error in take replace(edit @unprobed, []) {
@@ -516,7 +519,7 @@ fn Checker.begin_due_checks(edit self, now: Moment) {
 
 // Every hop comes through here, whether it's a link's first or a redirect's.
 fn Checker.enqueue(edit self, take trail: Trail) {
-  proved require trail.began_after <= @last_hurry
+  proved require trail.began_after <= @hurries.latest
 
   address = copy trail.current.address
   @routes.add(trail.link, address)
@@ -526,7 +529,7 @@ fn Checker.enqueue(edit self, take trail: Trail) {
 
 // The probe waits its turn like any other address. It has no trail of its own to follow a redirect.
 fn Checker.hold(edit self, take error: HeldError) {
-  proved require error.trail.began_after <= @last_hurry
+  proved require error.trail.began_after <= @hurries.latest
 
   probe = copy @probe else panic("an error is held only if there's a probe")
   if not @queued.has(probe) {
@@ -630,10 +633,10 @@ fn Checker.conclude(edit self, trail: Trail, outcome: Outcome, ended_at: Moment)
 
   // Only a check that began after a link's latest hurry pays for it. Otherwise another follows.
   claim every other: Link { other == trail.link or @still_owes(other, old self) }
-  claim if (old @owed).get(trail.link) is some(hurry)
+  claim if (old @hurries.owed).get(trail.link) is some(hurry)
       and hurry > trail.began_after
       and @sites.has_link(trail.link) {
-    @owed.get(trail.link) == hurry and @schedule.due_at(trail.link) == ended_at
+    @hurries.owed.get(trail.link) == hurry and @schedule.due_at(trail.link) == ended_at
   }
 
   claim before Rechecks.count(_, checked, began_after, found) {
@@ -648,10 +651,10 @@ fn Checker.conclude(edit self, trail: Trail, outcome: Outcome, ended_at: Moment)
   if history.is_throttled() and outcome is :works | :moved(_) | :failed(_) { @resets += 1 }
   history.record(outcome, ended_at, @policy, trail.redirects())
   @rechecks.count(link, trail.began_after, outcome)
-  if @owed.get(link) is some(hurry) and hurry <= trail.began_after { @owed.swap_remove(link) }
+  @hurries.settle(link, trail.began_after)
   if not @needs_check(link) {
     @forget(link)
-  } else if @is_winding_down and not history.is_undecided(@policy) and not @owed.has(link) {
+  } else if @is_winding_down and not history.is_undecided(@policy) and not @hurries.owes(link) {
     @remember(link, history)
   } else {
     @book(link, history, ended_at)

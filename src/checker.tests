@@ -1008,7 +1008,7 @@ test "after the input ends, the work ends with its last request, and leaves noth
   expect bench.seconds == max(ended_at, bench.finished.last()?.ended else 0)
   expect bench.running.is_empty() and bench.counts().size == bench.recheck_count
   for _, linked in bench.published {
-    for short in linked { expect not bench.checker.owed.has(link(short)) }
+    for short in linked { expect not bench.checker.hurries.owes(link(short)) }
   }
 
   for wanted in bench.checker.sites.wanted_links() {

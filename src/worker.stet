@@ -371,7 +371,7 @@ fn Worker.save(edit self, folder: Folder) {
 
   // A page is never saved ahead of the checks that its change asked for.
   claim before Folder.save_site(_, _, _) {
-    old @saved_hurry == old @checker.last_hurry or Folder.save_checkpoint returned _
+    old @saved_hurry == old @checker.hurries.latest or Folder.save_checkpoint returned _
   }
 
   // Nor is a page or a restore saved while the saved checks vouch for a link that's been forgotten.
@@ -397,7 +397,7 @@ fn Worker.save(edit self, folder: Folder) {
     // So does a link's fresh start, so that a crash can't keep a restore and lose its check.
     // The findings and the pages go before the reports, so that a restart can't take one back.
     if @saved_findings != findings
-        or @saved_hurry != @checker.last_hurry
+        or @saved_hurry != @checker.hurries.latest
         or @saved_resets != @checker.resets {
       @save_checkpoint(folder)
     }
@@ -425,7 +425,7 @@ fn Worker.save_checkpoint(edit self, folder: Folder) {
   checkpoint = Checkpoint { progress, worker_time: @now(), system_time: Clock.now() }
   tasks.uncanceled(forever, () => folder.save_checkpoint(checkpoint))
   @saved_findings = @checker.findings()
-  @saved_hurry = @checker.last_hurry
+  @saved_hurry = @checker.hurries.latest
   @saved_resets = @checker.resets
   @checkpoint_at = none
 }
