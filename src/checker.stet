@@ -6,15 +6,13 @@ import ./histories { Finding, History, Policy }
 import ./hurries { Hurries }
 import ./links { Link, host_of }
 import ./pacing { Pacer, Visit }
+import ./probes { HeldError, Probe }
 import ./rechecks { Recheck, Rechecks, Tally }
-import ./replies { Failure, Reply }
+import ./replies { Reply }
 import ./routes { Routes }
 import ./schedules { Schedule }
 import ./sites { Client, Sites }
 import ./trails { Outcome, Trail }
-
-// A fetch error or a timeout, which is held until the probe shows whether we were offline.
-data HeldError { trail: Trail, failure: Failure, at: Moment }
 
 // A link that has a history has one check at most. That's booked in `schedule`, or its trail is in
 // `queued` or `fetching`, or its error is held for the probe. It has none only after `wind_down`,
@@ -23,7 +21,7 @@ data HeldError { trail: Trail, failure: Failure, at: Moment }
 pub type Checker {
   policy: Policy,
   pacer: Pacer,
-  probe: Text?,  // an address that's always up
+  probe: Probe,
   pub readonly sites: Sites = Sites.new(),
   histories: Map<Link, History> = Map(),
   // Where each link leads, going by its history and by any check that's under way.
@@ -32,9 +30,6 @@ pub type Checker {
   // The trails that share each address's request.
   queued: Map<Text, List<Trail>> = Map(),
   fetching: Map<Text, List<Trail>> = Map(),
-  // The errors that wait for the probe's next request, and for the one that's under way.
-  unprobed: List<HeldError> = [],
-  probing: List<HeldError> = [],
   pub readonly hurries: Hurries = Hurries.new(),
   rechecks: Rechecks = Rechecks.new(),
   is_winding_down: Bool = false,
@@ -56,22 +51,22 @@ pub type Checker {
   }
   // Nor does an error join a probe that has already been sent, since that may have begun before it.
   claim every method {
-    if @probe is some(probe) and (old @fetching).has(probe) and @fetching.has(probe) {
-      @probing == old @probing
+    if @probe.address is some(probe) and (old @fetching).has(probe) and @fetching.has(probe) {
+      @probe.under_way == old @probe.under_way
     }
   }
   // A held error has a request for the probe to wait on.
-  claim @unprobed.is_empty() or (@probe is some(probe) and @queued.has(probe))
-  claim @probing.is_empty() or (@probe is some(probe) and @fetching.has(probe))
+  claim @probe.waiting.is_empty() or (@probe.address is some(probe) and @queued.has(probe))
+  claim @probe.under_way.is_empty() or (@probe.address is some(probe) and @fetching.has(probe))
   // Any check that's under way began before the next hurry.
   claim have_begun_by(@queued, @hurries.latest) and have_begun_by(@fetching, @hurries.latest)
-  claim every error in @unprobed { error.trail.began_after <= @hurries.latest }
-  claim every error in @probing { error.trail.began_after <= @hurries.latest }
+  claim every error in @probe.waiting { error.trail.began_after <= @hurries.latest }
+  claim every error in @probe.under_way { error.trail.began_after <= @hurries.latest }
   // No finished request is ever forgotten, and the gap and the probe stay as they were set.
   claim every method {
     (old @pacer.visits).is_prefix_of(@pacer.visits)
       and @pacer.gap == old @pacer.gap
-      and @probe == old @probe
+      and @probe.address == old @probe.address
   }
 
 spec fn are_in_place(sharing: Map<Text, List<Trail>>) -> Bool {
@@ -103,7 +98,7 @@ spec fn Checker.can_pay(self, link: Link, address: Str) -> Bool {
   @hurries.owed.get(link) is some(hurry)
     and ((@fetching.get(address) is some(trails)
         and any trail in trails { trail.link == link and trail.began_after >= hurry })
-      or (address == @probe and any error in @probing {
+      or (address == @probe.address and any error in @probe.under_way {
         error.trail.link == link and error.trail.began_after >= hurry
       }))
 }
@@ -137,7 +132,7 @@ spec fn Checker.has_counted_resets(self, earlier: Checker) -> Bool {
 }
 
 pub fn Checker.new(policy: Policy, take pacer: Pacer, take probe: Text? = none) -> Checker {
-  Checker { policy, pacer, probe }
+  Checker { policy, pacer, probe: Probe.new(probe) }
 }
 
 // What a checker has learned, for the next run to go on from.
@@ -434,7 +429,7 @@ pub fn Checker.start_request(edit self, now: Moment) -> Text? {
 
   // Nothing is asked for unless a link waits on it, or it's the probe and an error does.
   claim if result is some(address) {
-    @fetching[address].size > 0 or (address == @probe and @probing.size > 0)
+    @fetching[address].size > 0 or (address == @probe.address and @probe.under_way.size > 0)
   }
 
   // Each of those links is wanted by a client who hasn't dismissed it, or is owed a check.
@@ -442,7 +437,7 @@ pub fn Checker.start_request(edit self, now: Moment) -> Text? {
     (every trail in @fetching[address] {
       @sites.wants(trail.link) or @hurries.owed.has(trail.link)
     })
-      and (address != @probe or every error in @probing {
+      and (address != @probe.address or every error in @probe.under_way {
         @sites.wants(error.trail.link) or @hurries.owed.has(error.trail.link)
       })
   }
@@ -463,18 +458,14 @@ pub fn Checker.start_request(edit self, now: Moment) -> Text? {
     invariant @has_counted_losses(old self)
 
     var trails = @take_needed_trails(turn.address)
-    is_probe = turn.address == @probe
-    if is_probe {
-      @drop_needless_errors()
-      @probing = replace(edit @unprobed, [])
-    }
-
+    errors = @take_needed_errors(turn.address)
     @queued.swap_remove(turn.address)
-    if trails.is_empty() and (not is_probe or @probing.is_empty()) {
+    if trails.is_empty() and errors.is_empty() {
       @pacer.skip(turn.host)
       continue
     }
 
+    if turn.address == @probe.address { @probe.start(errors) }
     for edit trail in trails { trail.note_request(@hurries.latest) }
     @fetching[turn.address] = trails
     return @pacer.start(turn.host, now) else panic("the pacer allows the turn that it proposed")
@@ -499,16 +490,20 @@ fn Checker.take_needed_trails(edit self, address: Str) -> List<Trail> {
   needed
 }
 
-// Drops the errors that wait for the probe but whose links need no check, and forgets the links.
-fn Checker.drop_needless_errors(edit self) {
+// Does the same for the errors that wait on this address, if it's the probe's.
+fn Checker.take_needed_errors(edit self, address: Str) -> List<HeldError> {
   claim @has_counted_losses(old self)
   claim every link: Link {
     not @sites.has_link(link) or @hurries.owed.get(link) == (old @hurries.owed).get(link)
   }
 
-  for error in take replace(edit @unprobed, []) {
-    if @needs_check(error.trail.link) { @unprobed.push(error) } else { @forget(error.trail.link) }
+  if address != @probe.address { return [] }
+  var needed = List<HeldError>()
+  for error in take @probe.take_waiting() {
+    if @needs_check(error.trail.link) { needed.push(error) } else { @forget(error.trail.link) }
   }
+
+  needed
 }
 
 fn Checker.begin_due_checks(edit self, now: Moment) {
@@ -531,13 +526,13 @@ fn Checker.enqueue(edit self, take trail: Trail) {
 fn Checker.hold(edit self, take error: HeldError) {
   proved require error.trail.began_after <= @hurries.latest
 
-  probe = copy @probe else panic("an error is held only if there's a probe")
+  probe = copy @probe.address else panic("an error is held only if there's a probe")
   if not @queued.has(probe) {
     @pacer.add(probe)
     @queued[probe] = []
   }
 
-  @unprobed.push(error)
+  @probe.hold(error)
 }
 
 // Returns the links whose checks turned out to be inconclusive, since the probe wasn't answered.
@@ -555,7 +550,7 @@ pub fn Checker.finish_request(edit self, address: Str, reply: Reply, now: Moment
   claim before History.record(_, outcome, at, policy) {
     policy == old @policy
       and ((last Trail.advance returned some(outcome) and at == now)
-        or (address == old @probe and any error in old @probing {
+        or (address == old @probe.address and any error in old @probe.under_way {
           at == error.at
             and outcome == if is_answered(reply) { :failed(error.failure) } else { :inconclusive }
         }))
@@ -563,10 +558,10 @@ pub fn Checker.finish_request(edit self, address: Str, reply: Reply, now: Moment
 
   // With a probe, a fetch error or a timeout counts only when the probe has just been answered.
   claim before History.record(_, outcome, at) {
-    if old @probe is some(probe) and outcome is :failed(:fetch_failed(_) | :timed_out) {
-      address == probe
-        and is_answered(reply)
-        and any error in old @probing { at == error.at and outcome == :failed(error.failure) }
+    if old @probe.address is some(probe) and outcome is :failed(:fetch_failed(_) | :timed_out) {
+      address == probe and is_answered(reply) and any error in old @probe.under_way {
+        at == error.at and outcome == :failed(error.failure)
+      }
     }
   }
 
@@ -594,12 +589,12 @@ pub fn Checker.finish_request(edit self, address: Str, reply: Reply, now: Moment
   claim before Checker.conclude(_, ended) {
     (any trail in (old @fetching)[address] {
       trail.link == ended.link and trail.began_after == ended.began_after
-    }) or any error in old @probing { error.trail == ended }
+    }) or any error in old @probe.under_way { error.trail == ended }
   }
 
   @pacer.finish(host_of(address), now, reply.pause)
   trails = @fetching.swap_remove(address) else panic("only a started request is finished")
-  probed = if address == @probe { replace(edit @probing, []) } else { [] }
+  probed = @probe.finish(address)
   is_online = reply.answer.is_from_a_host()
   for error in probed {
     invariant @has_counted_resets(old self)
@@ -607,7 +602,7 @@ pub fn Checker.finish_request(edit self, address: Str, reply: Reply, now: Moment
       @still_owes(link, old self) or (old self).can_pay(link, address)
     }
 
-    @conclude(error.trail, if is_online { :failed(error.failure) } else { :inconclusive }, error.at)
+    @conclude(error.trail, error.outcome(is_online), error.at)
   }
 
   for waiting in take trails {
@@ -618,7 +613,7 @@ pub fn Checker.finish_request(edit self, address: Str, reply: Reply, now: Moment
 
     var trail = waiting
     match trail.advance(reply.answer) {
-      some(:failed(failure)) if failure.may_be_ours() and @probe is not none =>
+      some(:failed(failure)) if @probe.must_confirm(failure) =>
         @hold(HeldError { trail, failure, at: now })
       some(outcome) => @conclude(trail, outcome, now)
       none => @enqueue(trail)
@@ -680,7 +675,7 @@ pub fn Checker.is_finished(self) -> Bool {
   @is_winding_down
     and @schedule.is_empty()
     and @fetching.is_empty()
-    and not @unprobed.any(error => @needs_check(error.trail.link))
+    and not @probe.waiting.any(error => @needs_check(error.trail.link))
     and not @queued.any((_, trails) => trails.any(trail => @needs_check(trail.link)))
 }
 

@@ -130,7 +130,7 @@ fn Checker.checks_of(self, wanted: Link) -> Int {
   booked = if @schedule.due_at(wanted) is none { 0 } else { 1 }
   booked
     + trails.count(trail => trail.link == wanted)
-    + (@unprobed + @probing).count(error => error.trail.link == wanted)
+    + (@probe.waiting + @probe.under_way).count(error => error.trail.link == wanted)
 }
 
 // The generated tests share what follows. Clients link to four spots.
