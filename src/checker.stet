@@ -33,7 +33,9 @@ pub type Checker {
   pub readonly hurries: Hurries = Hurries.new(),
   rechecks: Rechecks = Rechecks.new(),
   is_winding_down: Bool = false,
-  pub readonly resets: Int = 0,  // how many times a link, its failures or its 429s were dropped
+  // This goes up with each change that has to be saved before any page or report is: a hurry, a
+  // forgotten link, a new finding, or a check that clears a link's failures or 429s.
+  pub readonly revision: Int = 0,
 }
   // No host has two requests at once.
   claim every address, _ in @fetching {
@@ -62,6 +64,11 @@ pub type Checker {
   claim have_begun_by(@queued, @hurries.latest) and have_begun_by(@fetching, @hurries.latest)
   claim every error in @probe.waiting { error.trail.began_after <= @hurries.latest }
   claim every error in @probe.under_way { error.trail.began_after <= @hurries.latest }
+  // A revision never comes round again, and each hurry makes a new one.
+  claim every method {
+    @revision >= old @revision
+      and (@revision > old @revision or @hurries.latest == old @hurries.latest)
+  }
   // No finished request is ever forgotten, and the gap and the probe stay as they were set.
   claim every method {
     (old @pacer.visits).is_prefix_of(@pacer.visits)
@@ -114,20 +121,39 @@ pub spec fn Checker.has_cleared(self, earlier: Checker) -> Bool {
   }
 }
 
-// Whether `resets` has grown since `earlier`, unless all that was known then still stands.
-spec fn Checker.has_counted_losses(self, earlier: Checker) -> Bool {
-  @resets >= earlier.resets and every link, history in earlier.histories {
-    @resets > earlier.resets or @histories.get(link) == history
-  }
+pub spec fn Checker.has_same_findings(self, earlier: Checker) -> Bool {
+  every link: Link { @finding_of(link) == earlier.finding_of(link) }
 }
 
-// Whether `resets` has grown since `earlier` if any link was cleared or forgotten, and none is new.
-spec fn Checker.has_counted_resets(self, earlier: Checker) -> Bool {
-  @resets >= earlier.resets
-    and (every link, _ in earlier.histories { @resets > earlier.resets or @histories.has(link) })
+spec fn Checker.finding_of(self, link: Link) -> Finding? {
+  if @histories.get(link) is some(history) { history.finding(@policy) } else { none }
+}
+
+// Whether a new revision has been made since `earlier` if a link was forgotten, or its history
+// changed in any way. A link may be added, if it has no finding.
+spec fn Checker.has_noted_any_change(self, earlier: Checker) -> Bool {
+  @revision >= earlier.revision
+    and (every link, history in earlier.histories {
+      @revision > earlier.revision or @histories.get(link) == history
+    })
+    and every link, history in @histories {
+      @revision > earlier.revision
+        or earlier.histories.has(link)
+        or history.finding(@policy) is none
+    }
+}
+
+// Whether one has been made if a link was forgotten, was cleared or got another finding. So a
+// history may have had other checks without one. No link may be added.
+spec fn Checker.has_noted_urgent_changes(self, earlier: Checker) -> Bool {
+  @revision >= earlier.revision
+    and (every link, _ in earlier.histories {
+      @revision > earlier.revision or @histories.has(link)
+    })
     and every link, history in @histories {
       earlier.histories.get(link) is some(past)
-        and (@resets > earlier.resets or not history.has_cleared(past))
+        and (@revision > earlier.revision
+          or (not history.has_cleared(past) and history.finding(@policy) == past.finding(@policy)))
     }
 }
 
@@ -236,7 +262,7 @@ pub fn Checker.update_page(edit self, client: Client, address: Str, take page: P
   }
 
   // If what was known of a link is dropped, the caller can tell.
-  claim @has_counted_losses(old self)
+  claim @has_noted_any_change(old self)
 
   var missed = Set<Link>()
   if page is some(current) {
@@ -257,10 +283,10 @@ pub fn Checker.update_page(edit self, client: Client, address: Str, take page: P
 }
 
 fn Checker.book_new_links(edit self, client: Client, page: Page, now: Moment) {
-  claim @has_counted_losses(old self)
+  claim @has_noted_any_change(old self)
 
   for link in page.links {
-    invariant @has_counted_losses(old self)
+    invariant @has_noted_any_change(old self)
 
     if not @histories.has(link) and not @sites.is_dismissed(client, link) {
       @book(link, History.new(), now)
@@ -276,7 +302,7 @@ fn Checker.note_change(edit self, affected: [Link], now: Moment) {
     not @sites.is_set_aside(link) or (old @hurries.owed).get(link) == hurry
   }
 
-  claim @has_counted_losses(old self)
+  claim @has_noted_any_change(old self)
 
   @hurry(affected.filter(link => not @sites.is_set_aside(link)), now)
 
@@ -318,7 +344,7 @@ pub fn Checker.restore(edit self, client: Client, link: Link, now: Moment) {
   claim if not (old @sites).is_dismissed(client, link) { identical(self, old self) }
 
   // If what was known of a link is dropped, the caller can tell that what's saved is out of date.
-  claim @has_counted_losses(old self)
+  claim @has_noted_any_change(old self)
 
   if not @sites.is_dismissed(client, link) { return }
   @forget_if_idle(link)
@@ -366,6 +392,7 @@ fn Checker.hurry(edit self, hurried: [Link], now: Moment) {
   }
 
   @hurries.add(hurried)
+  @revision += 1
   for link in hurried {
     if @schedule.due_at(link) is some(at) and at > now { @schedule.book(link, now) }
   }
@@ -391,14 +418,14 @@ fn Checker.forget(edit self, link: Link) {
 
   // If a crash brought its history back after a fresh start, an old success would stand in for the
   // first check, and old failures could join up with new ones.
-  if @histories.swap_remove(link) is not none { @resets += 1 }
+  if @histories.swap_remove(link) is not none { @revision += 1 }
   @routes.remove(link)
   @hurries.forget(link)
 }
 
 // Forgets a link ahead of its turn, if it needs no check and has none waiting or under way.
 fn Checker.forget_if_idle(edit self, link: Link) {
-  claim @has_counted_losses(old self)
+  claim @has_noted_any_change(old self)
   claim @still_owes(link, old self)
   claim not @hurries.owed.has(link) or @hurries.owed.get(link) == (old @hurries.owed).get(link)
   claim every other: Link {
@@ -451,11 +478,11 @@ pub fn Checker.start_request(edit self, now: Moment) -> Text? {
   claim every link: Link { @still_owes(link, old self) }
 
   // If what was known of a link is dropped, the caller can tell.
-  claim @has_counted_losses(old self)
+  claim @has_noted_any_change(old self)
 
   @begin_due_checks(now)
   while @pacer.next_turn() is some(turn) and turn.at <= now {
-    invariant @has_counted_losses(old self)
+    invariant @has_noted_any_change(old self)
 
     var trails = @take_needed_trails(turn.address)
     errors = @take_needed_errors(turn.address)
@@ -477,7 +504,7 @@ pub fn Checker.start_request(edit self, now: Moment) -> Text? {
 // Takes the trails that wait on this address. Those whose links need no check are left out, and the
 // links are forgotten.
 fn Checker.take_needed_trails(edit self, address: Str) -> List<Trail> {
-  claim @has_counted_losses(old self)
+  claim @has_noted_any_change(old self)
   claim every link: Link {
     not @sites.has_link(link) or @hurries.owed.get(link) == (old @hurries.owed).get(link)
   }
@@ -492,7 +519,7 @@ fn Checker.take_needed_trails(edit self, address: Str) -> List<Trail> {
 
 // Does the same for the errors that wait on this address, if it's the probe's.
 fn Checker.take_needed_errors(edit self, address: Str) -> List<HeldError> {
-  claim @has_counted_losses(old self)
+  claim @has_noted_any_change(old self)
   claim every link: Link {
     not @sites.has_link(link) or @hurries.owed.get(link) == (old @hurries.owed).get(link)
   }
@@ -566,10 +593,10 @@ pub fn Checker.finish_request(edit self, address: Str, reply: Reply, now: Moment
   }
 
   // However a link's failures or 429s come to be cleared, the caller can tell.
-  claim if @has_cleared(old self) { @resets > old @resets }
+  claim if @has_cleared(old self) { @revision > old @revision }
 
-  // So it can if a link is forgotten.
-  claim every link, _ in old @histories { @histories.has(link) or @resets > old @resets }
+  // So it can if a link is forgotten, or gets another finding.
+  claim @has_noted_urgent_changes(old self)
 
   // A check that goes on remembers this hop and every earlier one, so it can't go round for ever.
   claim before Checker.enqueue(_, next) {
@@ -597,7 +624,7 @@ pub fn Checker.finish_request(edit self, address: Str, reply: Reply, now: Moment
   probed = @probe.finish(address)
   is_online = reply.answer.is_from_a_host()
   for error in probed {
-    invariant @has_counted_resets(old self)
+    invariant @has_noted_urgent_changes(old self)
     invariant every link: Link {
       @still_owes(link, old self) or (old self).can_pay(link, address)
     }
@@ -606,7 +633,7 @@ pub fn Checker.finish_request(edit self, address: Str, reply: Reply, now: Moment
   }
 
   for waiting in take trails {
-    invariant @has_counted_resets(old self)
+    invariant @has_noted_urgent_changes(old self)
     invariant every link: Link {
       @still_owes(link, old self) or (old self).can_pay(link, address)
     }
@@ -624,7 +651,7 @@ pub fn Checker.finish_request(edit self, address: Str, reply: Reply, now: Moment
 }
 
 fn Checker.conclude(edit self, trail: Trail, outcome: Outcome, ended_at: Moment) {
-  claim @has_counted_resets(old self)
+  claim @has_noted_urgent_changes(old self)
 
   // Only a check that began after a link's latest hurry pays for it. Otherwise another follows.
   claim every other: Link { other == trail.link or @still_owes(other, old self) }
@@ -641,10 +668,10 @@ fn Checker.conclude(edit self, trail: Trail, outcome: Outcome, ended_at: Moment)
   link = trail.link
   if not @needs_check(link) { return @forget(link) }
 
-  var history = @histories.get(link) else panic("a link that's being checked has a history")
-  if history.is_failing() and outcome is :works | :moved(_) { @resets += 1 }
-  if history.is_throttled() and outcome is :works | :moved(_) | :failed(_) { @resets += 1 }
+  past = @histories.get(link) else panic("a link that's being checked has a history")
+  var history = past
   history.record(outcome, ended_at, @policy, trail.redirects())
+  if history.is_urgent_after(past, @policy) { @revision += 1 }
   @rechecks.count(link, trail.began_after, outcome)
   @hurries.settle(link, trail.began_after)
   if not @needs_check(link) {

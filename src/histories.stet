@@ -126,7 +126,14 @@ pub fn History.finding(self, policy: Policy) -> Finding? {
 }
 
 pub fn History.is_failing(self) -> Bool { not @failed_at.is_empty() }
-pub fn History.is_throttled(self) -> Bool { @times_throttled > 0 }
+
+// Whether the checks since `past` mustn't be lost in a crash. A report may show the new finding,
+// and checking again wouldn't bring back a check that ended a run of failures or 429s.
+pub fn History.is_urgent_after(self, past: History, policy: Policy) -> Bool {
+  @finding(policy) != past.finding(policy)
+    or (past.is_failing() and not @is_failing())
+    or (past.times_throttled > 0 and @times_throttled <= 0)
+}
 
 // Whether the failures or the 429s that `past` had are gone.
 pub spec fn History.has_cleared(self, past: History) -> Bool {

@@ -8,7 +8,7 @@ import ./checker { Checker, Progress }
 import ./edits { BadLine, Command, Edit }
 import ./fetcher { CannotRun, Fetcher }
 import ./folders { Checkpoint, Folder }
-import ./histories { Finding, Policy }
+import ./histories { Policy }
 import ./links { Link }
 import ./pacing { Pacer }
 import ./rechecks { Tally }
@@ -19,7 +19,7 @@ import ./sites { Client, Sites }
 // Changes are gathered for this long, and then written together.
 const save_delay = 2s
 
-// A checkpoint is large, so checks that change no finding can wait this long. If a crash loses
+// A checkpoint is large, so checks that make no new revision can wait this long. If a crash loses
 // them, they're just made again.
 const checkpoint_delay = 1m
 
@@ -42,13 +42,12 @@ type Worker {
   began: MonotonicTime,
   save_at: Moment?,
   checkpoint_at: Moment? = none,
-  saved_findings: Map<Link, Finding>? = none,  // as of this run's last checkpoint
-  saved_hurry: Int = 0,                        // the checker's last, as of then too
-  saved_resets: Int = 0,                       // and its count of resets
+  saved_revision: Int? = none,  // the checker's, as of this run's last checkpoint
   edited_clients: Set<Client> = Set(),
   has_skipped_input: Bool = false,
   stopped_by: CannotRun? = none,
 }
+  claim if @saved_revision is some(saved) { saved <= @checker.revision }
 
 // Works until the input has ended and every link is decided. Returns false if any input was
 // skipped, or an answer was lost.
@@ -278,10 +277,16 @@ fn Worker.handle(edit self, take event: Event) {
     }
   }
 
-  // A reply that clears a link's failures or 429s is due on disk within two seconds.
-  claim if old event is :fetched(_, _) and @checker.has_cleared(old @checker) {
-    last Worker.now returned now and @checkpoint_at is some(at) and at <= now + 2s
+  // A hurry, a new finding or a reply that clears a link's failures or 429s puts the saved checks
+  // out of date.
+  claim if @checker.hurries.latest != old @checker.hurries.latest
+      or not @checker.has_same_findings(old @checker)
+      or (old event is :fetched(_, _) and @checker.has_cleared(old @checker)) {
+    @saved_revision != @checker.revision
   }
+
+  // A save is then due within two seconds, as it is after any event.
+  claim last Worker.now returned now and @save_at is some(at) and at <= now + 2s
 
   now = @now()
   match take event {
@@ -303,17 +308,13 @@ fn Worker.handle(edit self, take event: Event) {
     :input_skipped => @has_skipped_input = true
     :input_ended => @checker.wind_down(now)
     :fetched(address, reply) => {
-      resets = @checker.resets
       for link in @checker.finish_request(address, reply, now) {
         Log.line("couldn't check {link.text()}: the probe failed too, so we seem to be offline")
       }
 
-      // Checking again wouldn't bring back a host's pause, or a check that ended a run of bad ones.
-      is_urgent = reply.pause > 0s or @checker.resets > resets
-      bring_forward(
-        edit @checkpoint_at,
-        now + if is_urgent { save_delay } else { checkpoint_delay },
-      )
+      // Checking again wouldn't bring back a host's pause.
+      delay = if reply.pause > 0s { save_delay } else { checkpoint_delay }
+      bring_forward(edit @checkpoint_at, now + delay)
     }
     :cannot_fetch(cause) => @stopped_by = cause
   }
@@ -369,14 +370,17 @@ fn Worker.save(edit self, folder: Folder) {
       and identical(latest, found)
   }
 
-  // A page is never saved ahead of the checks that its change asked for.
-  claim before Folder.save_site(_, _, _) {
-    old @saved_hurry == old @checker.hurries.latest or Folder.save_checkpoint returned _
+  // Checks that are out of date are saved, and before any page, restore or report.
+  claim if succeeds and old @saved_revision != old @checker.revision {
+    Folder.save_checkpoint returned _
   }
 
-  // Nor is a page or a restore saved while the saved checks vouch for a link that's been forgotten.
   claim before Folder.save_site(_, _, _) {
-    old @saved_resets == old @checker.resets or Folder.save_checkpoint returned _
+    old @saved_revision == old @checker.revision or Folder.save_checkpoint returned _
+  }
+
+  claim before Folder.save_report(_, _, _) {
+    old @saved_revision == old @checker.revision or Folder.save_checkpoint returned _
   }
 
   // Nor is a report saved ahead of its client's pages and dismissals.
@@ -396,12 +400,7 @@ fn Worker.save(edit self, folder: Folder) {
     // The owed checks go before the pages, so that a crash can't keep a change and lose its checks.
     // So does a link's fresh start, so that a crash can't keep a restore and lose its check.
     // The findings and the pages go before the reports, so that a restart can't take one back.
-    if @saved_findings != findings
-        or @saved_hurry != @checker.hurries.latest
-        or @saved_resets != @checker.resets {
-      @save_checkpoint(folder)
-    }
-
+    if @saved_revision != @checker.revision { @save_checkpoint(folder) }
     @save_sites(folder)
     for client, site in @checker.sites.by_client {
       folder.save_report(client, reports.report(client, site, findings))
@@ -424,8 +423,6 @@ fn Worker.save_checkpoint(edit self, folder: Folder) {
   progress = @checker.progress(@now())
   checkpoint = Checkpoint { progress, worker_time: @now(), system_time: Clock.now() }
   tasks.uncanceled(forever, () => folder.save_checkpoint(checkpoint))
-  @saved_findings = @checker.findings()
-  @saved_hurry = @checker.hurries.latest
-  @saved_resets = @checker.resets
+  @saved_revision = @checker.revision
   @checkpoint_at = none
 }
