@@ -13,6 +13,7 @@ import ./routes { Routes }
 import ./schedules { Schedule }
 import ./sites { Client, Sites }
 import ./trails { Outcome, Trail }
+import ./version_1 { ProgressV1 }
 
 // A link that has a history has one check at most. That's booked in `schedule`, or its trail is in
 // `queued` or `fetching`, or its error is held for the probe. It has none only after `wind_down`,
@@ -170,26 +171,7 @@ pub data Progress {
 
 pub Progress is Bytes {
   version = 2
-  fn upgrade(take old: ProgressV1) -> Progress { old.respelled() }
-}
-
-// This is from before addresses were spelled as a browser sends them.
-data ProgressV1 {
-  histories: Map<Link, History> = Map(),
-  pauses: Map<Text, Moment> = Map(),
-  owed: Set<Link> = Set(),
-}
-
-pub ProgressV1 is Bytes
-
-// What was found at an address that no visitor asks for is dropped, so its link is checked afresh.
-fn ProgressV1.respelled(take self) -> Progress {
-  @histories.retain(
-    (link, history) => link.respelled() == link
-      and history.redirects.all(address => links.respelled(address) == address)
-  )
-  owed = Set.of(@owed.map(link => link.respelled()))
-  Progress { histories: @histories, pauses: @pauses, owed }
+  fn upgrade(take old: ProgressV1) -> Progress { old.upgraded() }
 }
 
 pub fn Checker.progress(self, now: Moment) -> Progress {

@@ -811,11 +811,6 @@ test "a change that comes before a dismissed link's first request leaves it owed
   expect bench.log() == "a/1@0"
 }
 
-test "a check that was owed to a link with raw braces is owed to the link as it's now spelled" {
-  saved = ProgressV1 { owed: Set.of([Link { address: `http://a/{1}` }]) }
-  expect saved.respelled().owed == Set.of([link("a/%7B1%7D")])
-}
-
 // What a visitor would find by following the link, on the web that these steps have made.
 fn model_finding(steps: [Step], start: Spot) -> Finding? {
   var at = start, moved_to: Spot? = none, has_detoured = false

@@ -1,15 +1,19 @@
 // Reads the links and the named anchors out of HTML.
+import bytes { Bytes }
 import html
 import ./links { Link }
 
 // What a page links to, each once. `malformed` has the hrefs that aren't addresses, as written.
-// `anchors` is none in a page that was saved before they were kept.
 pub data Page {
   links: Set<Link> = Set(),
   malformed: Set<Text> = Set(),
+  // This is none only in a page from a folder of version 1: either it was saved before anchors were
+  // kept, or two saved pages were merged into it. Its next version then counts as a change.
   anchors: Set<Text>? = none,
-  has_older_address: Bool = false,  // It was saved by a version that could add needless escapes.
+  is_from_version_1: Bool = false,
 }
+
+pub Page is Bytes { is_from_version_1 as "has_older_address" }
 
 // Whether going from one version of a page to the next may mend or break a link to it. None is a
 // page that isn't there.

@@ -15,8 +15,8 @@ data Line is Json {
   restore: Text? = none,
 }
 
-// `page` is none if the page was deleted. An older version may have saved it as `older_address`.
-pub data Edit { client: Client, address: Text, page: Page?, older_address: Text? = none }
+// `page` is none if the page was deleted, and `written` is its address as the line gave it.
+pub data Edit { client: Client, address: Text, written: Text, page: Page? }
 
 // What the operator asks for, about the links of a client that has already been heard from.
 pub type Command = recheck(Recheck) | dismiss(Client, Link) | restore(Client, Link)
@@ -72,12 +72,7 @@ fn edit_of(line: Line) -> Edit {
   }
 
   page = line.html.map(html => documents.read_page(link.address, html))
-  Edit {
-    client: line.client,
-    address: link.address,
-    page,
-    older_address: links.older_address(written),
-  }
+  Edit { client: line.client, address: link.address, written, page }
 }
 
 fn selection_of(written: Str) -> Selection? {

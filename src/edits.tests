@@ -1,12 +1,21 @@
 test "a line gives a page's links, under one spelling of its address" {
   page = Page { links: Set.of([Link { address: "https://a.example/x" }]), anchors: Set() }
   expect parse(`{"client":"ann","page":"HTTPS://A.example#top","html":"<a href=x>","editor":"bob"}`)
-    == :edited(Edit { client: "ann", address: "https://a.example/", page })
+    == :edited(Edit {
+      client: "ann",
+      address: "https://a.example/",
+      written: "HTTPS://A.example#top",
+      page,
+    })
 }
 
 test "a page can be deleted" {
-  expect parse(`{"client":"ann","page":"https://a.example/","deleted":true}`)
-    == :edited(Edit { client: "ann", address: "https://a.example/", page: none })
+  expect parse(`{"client":"ann","page":"https://a.example/","deleted":true}`) == :edited(Edit {
+    client: "ann",
+    address: "https://a.example/",
+    written: "https://a.example/",
+    page: none,
+  })
 }
 
 test "a recheck names the listed links, all of them, or an address" {

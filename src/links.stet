@@ -29,6 +29,11 @@ pub fn parse(written: Str) -> Link? {
   normalized("about:blank", try with_ascii_host(tidied(written)))
 }
 
+// Whether a whole address has a character that isn't fit for one, such as a space or a bare %.
+pub fn needs_repair(written: Str) -> Bool {
+  with_ascii_host(tidied(written)) is some(reference) and url.parse(reference) is none
+}
+
 // Resolves an href or a Location against the address of the document that it came from.
 pub fn resolve(base: Str, written: Str) -> Resolved {
   reference = tidied(written)
@@ -134,10 +139,12 @@ fn normalized(base: Str, reference: Str) -> Link? {
 const query_bytes = ascii_set_where(c => c is '!'..='~' and c is not '"' | '<' | '>' | '\\' | '`')
 const path_bytes = ascii_set_where(c => query_bytes.has(c) and c is not '^' | '{' | '|' | '}')
 
+pub fn escaped_path(path: Str) -> Text { path.percent_encode(path_bytes) }
+
 // The path, with the escapes that only a path needs, and the query.
 fn target_of(absolute: Str) -> Text? {
   parts = try Url.raw_parts(absolute)
-  path = if parts.path.is_empty() { "/" } else { parts.path.percent_encode(path_bytes) }
+  path = if parts.path.is_empty() { "/" } else { escaped_path(parts.path) }
   if parts.query is some(query) { "{path}?{query}" } else { path }
 }
 
@@ -147,19 +154,4 @@ fn anchor_after(address: Str, fragment: Str?) -> Text? {
   anchor = fragment else return ""
   if url.parse(address) is not none { return copy anchor }
   copy (try url.repair("#{anchor}"))[1..]
-}
-
-// Brings a saved address up to date. Older versions didn't always escape a path's ^, {, | and }.
-pub fn respelled(address: Str) -> Text {
-  path_end = address.find_or_end('?')
-  address[..path_end].percent_encode(path_bytes) + address[path_end..]
-}
-
-pub fn Link.respelled(self) -> Link { Link { ..self, address: respelled(@address) } }
-
-// Older versions repaired all of an address if any of it was unfit, which could add needless
-// escapes. Returns what they made of such a one.
-pub fn older_address(written: Str) -> Text? {
-  if url.parse(try with_ascii_host(tidied(written))) is not none { return none }
-  url.repair((try parse(written)).address)
 }

@@ -118,13 +118,6 @@ test "an anchor is kept as it's written, unless something in the href is unfit f
   expect resolved("#5% é").cut('#').1 == "5%25%20%C3%A9"
 }
 
-test "an address had needless escapes only if something in it was unfit" {
-  expect older_address("http://a.example/5%") == "http://a.example/5%25"
-  expect older_address(`http://a.example/{a} b?{c}%`) == "http://a.example/%7Ba%7D%20b?%7Bc%7D%"
-  expect older_address("http://a.example/?a|b#é") == "http://a.example/?a%7Cb"
-  expect older_address(`http://a.example/{a}?{c}%`) is none
-}
-
 test "only web addresses are links" {
   expect resolved(each("mailto:a b", "JavaScript:go(\"x\")", "ftp://a.example/")) == "other scheme"
   expect resolved(each("file:///etc/passwd", " FILE:menu.pdf", "htt0://a.example/")) == "malformed"

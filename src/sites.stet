@@ -2,6 +2,7 @@
 import bytes { Bytes }
 import ./documents { Page }
 import ./links { Link }
+import ./version_1 { SiteV1 }
 
 const name_bytes = ascii_set_where(c => c is 'a'..='z' | '0'..='9' | '-' | '_' | '.')
 
@@ -16,30 +17,8 @@ pub data Site { pages: Map<Text, Page> = Map(), dismissed: Set<Link> = Set() }
 pub Site is Bytes {
   is_saved = true
   version = 2
-
-  fn upgrade(take old: SiteV1) -> Site {
-    var pages = Map<Text, Page>()
-    for address, page in old.pages {
-      linked = Set.of(page.links.map(link => link.respelled()))
-      respelled = Page { ..page, links: linked, has_older_address: true }
-      if edit pages.get(links.respelled(address)) is some(twin) {
-        // Nothing says which is the later, so it has the links of both until it's sent again.
-        twin.links.add_all(respelled.links)
-        twin.malformed.add_all(respelled.malformed)
-        twin.anchors = none
-      } else {
-        pages[links.respelled(address)] = respelled
-      }
-    }
-
-    Site { pages, dismissed: Set.of(old.dismissed.map(link => link.respelled())) }
-  }
+  fn upgrade(take old: SiteV1) -> Site { old.upgraded() }
 }
-
-// This is from before addresses were spelled as a browser sends them.
-data SiteV1 { pages: Map<Text, Page> = Map(), dismissed: Set<Link> = Set() }
-
-pub SiteV1 is Bytes
 
 pub fn Site.wanted_links(self) -> Set<Link> {
   var found = Set<Link>()

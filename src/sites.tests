@@ -41,20 +41,3 @@ test "a client's name is a plain file name" {
   expect Client.of(each("acme", "a.example", "b_2-c")) is not none
   expect Client.of(each("", ".", "..", "a/b", "Acme", "a b", "é", "a".repeat(201))) is none
 }
-
-test "two saved spellings of a page become one page, which has the links of both" {
-  spellings = [(`https://x.example/{a}?{b}`, 1), (`https://x.example/%7Ba%7D?{b}`, 2)]
-  var pages = Map<Text, Page>()
-  for (address, number) in if each(false, true) {
-    spellings.reversed()
-  } else {
-    copy spellings[..]
-  } {
-    pages[address] = Page { links: Set.of([link(number)]), anchors: Set() }
-  }
-
-  site = bytes.try_decode<Site>(bytes.encode(SiteV1 { pages })) else panic("it's an older site")
-  expect site.pages.keys() == [`https://x.example/%7Ba%7D?{b}`]
-  page = site.pages.values()[0]
-  expect page.links == Set.of([link(1), link(2)]) and page.anchors is none
-}

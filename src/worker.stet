@@ -15,6 +15,7 @@ import ./rechecks { Tally }
 import ./replies { Reply }
 import ./reports
 import ./sites { Client, Sites }
+import ./version_1
 
 // Changes are gathered for this long, and then written together.
 const save_delay = 2s
@@ -290,17 +291,7 @@ fn Worker.handle(edit self, take event: Event) {
 
   now = @now()
   match take event {
-    :edited(change) => {
-      @edited_clients.add(change.client)
-      @checker.update_page(change.client, change.address, change.page, now)
-
-      // A copy that's saved under another spelling would keep its links on the report for good.
-      if change.older_address is some(older)
-          and older != change.address
-          and @checker.sites.page(change.client, older)?.has_older_address == true {
-        @checker.update_page(change.client, older, none, now)
-      }
-    }
+    :edited(change) => @apply(change, now)
     :command(command, line_number) => @carry_out(command, now) catch e {
       log_skipped(line_number, e.reason)
       @has_skipped_input = true
@@ -320,6 +311,12 @@ fn Worker.handle(edit self, take event: Event) {
   }
 
   bring_forward(edit @save_at, now + save_delay)
+}
+
+fn Worker.apply(edit self, take change: Edit, now: Moment) {
+  @edited_clients.add(change.client)
+  @checker.update_page(change.client, change.address, change.page, now)
+  version_1.remove_copy(edit @checker, change.client, change.address, change.written, now)
 }
 
 fn Worker.carry_out(edit self, command: Command, now: Moment) {

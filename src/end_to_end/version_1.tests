@@ -1,4 +1,4 @@
-// Folders that earlier builds wrote.
+// Carrying on from the folders that earlier builds wrote.
 import codec
 import server/scenarios { CommandResult, move_clock, run_command, wait, write_file }
 import ../main { usual, with_tool }
@@ -70,7 +70,21 @@ const folder_with_raw_braces = SavedFolder {
     """,
 }
 
-test "in an older folder, a page's next version is a change, and redirects are learned"
+// The first build of version 2 made this from the folder above, when Ann deleted her /{a}.
+const upgraded_folder = SavedFolder {
+  saved_at: Moment.from_ms(1_799_342_194_000),
+  checks: """
+    tEJHYINLAE6F2MkeB6VVAH5kBoQAACsLw6ez/AJkgjkFWYhXaHR0cDovL2Fubi5leGFtcGxlL2dvbmVAhxMA5WFTZb6H
+    JZ8TyL/0waTNGZQBHtfoVBh9ZAbgAGAA6wHX6FQYfWQGAII5BVmIVmh0dHA6Ly9hbm4uZXhhbXBsZS9vbGRAhxMA5WFT
+    Zb6HJZ8TyL/04ODgAGAAQGBgHgWlVQB+ZAY=
+    """,
+  pages: """
+    +P10MoMAAC8+/GUCYldodHRwOi8vYW5uLmV4YW1wbGUvNSUyNYQTFFZNJHNQt2ABYYI5BVmIV2h0dHA6Ly9hbm4uZXhh
+    bXBsZS9nb25lQGBhgjkFWYhYJmh0dHA6Ly9hbm4uZXhhbXBsZS9kb2NzLyU3QjFBMkIlN0QucGRmQA==
+    """,
+}
+
+test "in a folder without anchors, a page's next version is a change, and redirects are learned"
     with scenarios {
   (faq, help) = ("http://ann.example/faq", "http://ann.example/help")
   Web.serve(faq, html(""))
@@ -126,9 +140,10 @@ test "a page that was saved with needless escapes is replaced when it's next sen
     (deletion("ann", "5%"), Set()),
     (page("ann", "5%", ["/gone"]), Set.of([("http://ann.example/gone", copy exact)])),
   )
+  folder = each(folder_with_raw_braces, upgraded_folder)
   arguments = "{usual} --failures 1"
   with_tool(() => {
-    folder_with_raw_braces.put_in_place()
+    folder.put_in_place()
     expect run_command(arguments, input: deletion("ann", `{a}`)) == CommandResult {}
     expect run_command(arguments, input: line) == CommandResult {}
     expect listed_mentions("ann") == expected
