@@ -106,52 +106,59 @@ fn tidied(written: Str) -> Text {
   joined[..path_end].replace("\\", "/") + joined[path_end..]
 }
 
-// Percent escapes and a host's final dot stay as they are. Some servers redirect from one spelling
-// of those to the other, which would look like a loop if the two were merged.
+// Resolves a reference, and gives each part of the result its one spelling. Percent escapes and a
+// host's final dot stay as they are. Some servers redirect from one spelling of those to the other,
+// which would look like a loop if the two were merged.
 fn normalized(base: Str, reference: Str) -> Link? {
-  absolute = try url.resolve(base, reference)
-  parts = try url.parse(absolute)
-  scheme = try parts.normalized_scheme()
-  if not is_web_scheme(scheme) or parts.normalized_host() is none { return none }
+  // Refuse what no escape can mend, such as a control character or a space in the host.
+  is_fit = url.parse(reference) is not none
+  if not is_fit and not can_be_repaired(reference) { return none }
 
-  default_port: u16 = if scheme == "http" { 80 } else { 443 }
+  // Escape here, and resolve without changing a byte. url.resolve would escape more than a browser
+  // does, and what it escapes in one part depends on what it finds in the others.
+  (location, fragment) = reference.cut('#')
+  absolute = try url.resolve_as_written(base, location.percent_encode(query_bytes))
+  parts = try Url.raw_parts(absolute)
+  address = (try origin_of(parts)) + target_of(parts)
+
+  // An anchor is escaped only if the link is unfit as it stands. A bare % in the path makes it so
+  // even if that came from the base, or the link wouldn't read back as a report spells it.
+  anchor = fragment else return Link { address }
+  if is_fit and url.parse(address) is not none { return Link { address, anchor } }
+  Link { address, anchor: (try url.repair("#{anchor}"))[1..] }
+}
+
+// url.repair would trim any space that's left at the start, as in "https: a".
+fn can_be_repaired(reference: Str) -> Bool {
+  reference == reference.trim() and url.repair(reference) is not none
+}
+
+// The scheme and the host in lower case, with any user, and the port unless it's the default.
+// Returns none unless those are a web address's.
+fn origin_of(parts: UrlParts) -> Text? {
+  scheme = (try parts.scheme).lower_ascii()
+  if not is_web_scheme(scheme) { return none }
+  default_port = if scheme == "http" { 80 } else { 443 }
+  host = (try parts.host).lower_ascii()
   origin = url.Parts {
     raw_scheme: scheme,
     userinfo: parts.userinfo,
-    raw_host: parts.raw_host,
-    port: if parts.port == default_port { none } else { parts.port },
+    raw_host: host,
+    port: if parts.port is some(port) and port != default_port { u16(port) } else { none },
     path: "",
   }
 
-  // What url.resolve escapes in one place depends on what it finds in the others.
-  sent = if absolute.has('%') {
-    try url.resolve_as_written(base, reference.cut('#').0.percent_encode(query_bytes))
-  } else {
-    copy absolute
-  }
-
-  address = (try origin.text()) + (try target_of(sent))
-  anchor = try anchor_after(address, parts.fragment)
-  Link { address, anchor }
+  if origin.normalized_host() is none { none } else { origin.text() }
 }
 
-// A browser sends these as they're written, and escapes any other byte. A % is never escaped.
-const query_bytes = ascii_set_where(c => c is '!'..='~' and c is not '"' | '<' | '>' | '\\' | '`')
-const path_bytes = ascii_set_where(c => query_bytes.has(c) and c is not '^' | '{' | '|' | '}')
-
-pub fn escaped_path(path: Str) -> Text { path.percent_encode(path_bytes) }
-
 // The path, with the escapes that only a path needs, and the query.
-fn target_of(absolute: Str) -> Text? {
-  parts = try Url.raw_parts(absolute)
+fn target_of(parts: UrlParts) -> Text {
   path = if parts.path.is_empty() { "/" } else { escaped_path(parts.path) }
   if parts.query is some(query) { "{path}?{query}" } else { path }
 }
 
-// An anchor is escaped in an href whose path has a bare %. So it has to be when that path comes
-// from the base too, or the link wouldn't read back as a report spells it.
-fn anchor_after(address: Str, fragment: Str?) -> Text? {
-  anchor = fragment else return ""
-  if url.parse(address) is not none { return copy anchor }
-  copy (try url.repair("#{anchor}"))[1..]
-}
+pub fn escaped_path(path: Str) -> Text { path.percent_encode(path_bytes) }
+
+// A browser sends these as they're written, and escapes any other byte. A % is never escaped.
+const query_bytes = ascii_set_where(c => c is '!'..='~' and c is not '"' | '<' | '>' | '\\' | '`')
+const path_bytes = ascii_set_where(c => query_bytes.has(c) and c is not '^' | '{' | '|' | '}')
