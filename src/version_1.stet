@@ -61,6 +61,8 @@ fn respelled_links(saved: Set<Link>) -> Set<Link> {
 // Call this after a line for the page at `address`, which it spelled as `written`. If version 1
 // saved that page with needless escapes, the copy would keep its links on the report for good.
 pub fn remove_copy(edit checker: Checker, client: Client, address: Str, written: Str, now: Moment) {
+  claim checker.has_same_findings(old checker) or checker.revision > old checker.revision
+
   saved_as = over_escaped(written) else return
   if saved_as != address and checker.sites.page(client, saved_as)?.is_from_version_1 == true {
     checker.update_page(client, saved_as, none, now)

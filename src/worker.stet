@@ -278,11 +278,12 @@ fn Worker.handle(edit self, take event: Event) {
     }
   }
 
-  // A hurry, a new finding or a reply that clears a link's failures or 429s puts the saved checks
-  // out of date.
-  claim if @checker.hurries.latest != old @checker.hurries.latest
-      or not @checker.has_same_findings(old @checker)
-      or (old event is :fetched(_, _) and @checker.has_cleared(old @checker)) {
+  // A hurry puts the saved checks out of date. So do a new finding, and a reply that clears a
+  // link's failures or 429s.
+  claim @checker.hurries.latest == old @checker.hurries.latest
+    or @saved_revision != @checker.revision
+  claim @checker.has_same_findings(old @checker) or @saved_revision != @checker.revision
+  claim if old event is :fetched(_, _) and @checker.has_cleared(old @checker) {
     @saved_revision != @checker.revision
   }
 
@@ -314,6 +315,8 @@ fn Worker.handle(edit self, take event: Event) {
 }
 
 fn Worker.apply(edit self, take change: Edit, now: Moment) {
+  claim @checker.has_same_findings(old @checker) or @checker.revision > old @checker.revision
+
   @edited_clients.add(change.client)
   @checker.update_page(change.client, change.address, change.page, now)
   version_1.remove_copy(edit @checker, change.client, change.address, change.written, now)

@@ -27,6 +27,10 @@ pub fn Checker.restore(edit self, client: Client, link: Link, now: Moment) {
 
 // Gives a link that's wanted again any hurry that it missed while it was set aside.
 fn Checker.catch_up(edit self, link: Link, now: Moment) {
+  claim every other: Link {
+    @sites.wants(other) or @hurries.owed.get(other) == (old @hurries.owed).get(other)
+  }
+
   if not @hurries.was_missed(link) or not @sites.wants(link) { return }
   @hurries.clear_missed(link)
   @hurry([link], now)

@@ -48,6 +48,7 @@ pub fn Checker.update_page(edit self, client: Client, address: Str, take page: P
 
   // If what was known of a link is dropped, the caller can tell.
   claim @has_noted_any_change(old self)
+  claim @has_same_findings(old self) or @revision > old @revision
 
   var missed = Set<Link>()
   if page is some(current) {

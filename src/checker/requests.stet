@@ -80,6 +80,12 @@ pub fn Checker.start_request(edit self, now: Moment) -> Text? {
 // Takes the trails that wait on this address. Those whose links need no check are left out, and the
 // links are forgotten.
 fn Checker.take_needed_trails(edit self, address: Str) -> List<Trail> {
+  claim every trail in result {
+    trail.current.address == address
+      and trail.began_after <= @hurries.latest
+      and (@sites.wants(trail.link) or (@hurries.owes(trail.link) and @sites.has_link(trail.link)))
+  }
+
   claim @has_noted_any_change(old self)
   claim every link: Link {
     not @sites.has_link(link) or @hurries.owed.get(link) == (old @hurries.owed).get(link)
@@ -95,6 +101,13 @@ fn Checker.take_needed_trails(edit self, address: Str) -> List<Trail> {
 
 // Does the same for the errors that wait on this address, if it's the probe's.
 fn Checker.take_needed_errors(edit self, address: Str) -> List<HeldError> {
+  claim every error in result {
+    address == @probe.address
+      and error.trail.began_after <= @hurries.latest
+      and (@sites.wants(error.trail.link) or @hurries.owes(error.trail.link))
+  }
+
+  claim if address == @probe.address { @probe.waiting.is_empty() }
   claim @has_noted_any_change(old self)
   claim every link: Link {
     not @sites.has_link(link) or @hurries.owed.get(link) == (old @hurries.owed).get(link)
@@ -103,6 +116,8 @@ fn Checker.take_needed_errors(edit self, address: Str) -> List<HeldError> {
   if address != @probe.address { return [] }
   var needed = List<HeldError>()
   for error in take @probe.take_waiting() {
+    invariant every held in needed { held.trail.began_after <= @hurries.latest }
+
     if @needs_check(error.trail.link) { needed.push(error) } else { @forget(error.trail.link) }
   }
 
