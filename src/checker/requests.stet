@@ -11,6 +11,11 @@ spec fn Checker.can_pay(self, link: Link, address: Str) -> Bool {
       }))
 }
 
+// Whether a client wants the link, or it's on a page and is owed a check.
+spec fn Checker.may_ask_for(self, link: Link) -> Bool {
+  @sites.wants(link) or (@hurries.owed.has(link) and @sites.has_link(link))
+}
+
 spec fn is_answered(reply: Reply) -> Bool {
   reply.answer is not :inconclusive | :failed(:fetch_failed(_) | :timed_out)
 }
@@ -83,7 +88,7 @@ fn Checker.take_needed_trails(edit self, address: Str) -> List<Trail> {
   claim every trail in result {
     trail.current.address == address
       and trail.began_after <= @hurries.latest
-      and (@sites.wants(trail.link) or (@hurries.owes(trail.link) and @sites.has_link(trail.link)))
+      and @may_ask_for(trail.link)
   }
 
   claim @has_noted_any_change(old self)
@@ -93,6 +98,12 @@ fn Checker.take_needed_trails(edit self, address: Str) -> List<Trail> {
 
   var needed = List<Trail>()
   for trail in take replace(edit @queued[address], []) {
+    invariant every kept in needed {
+      kept.current.address == address
+        and kept.began_after <= @hurries.latest
+        and @may_ask_for(kept.link)
+    }
+
     if @needs_check(trail.link) { needed.push(trail) } else { @forget(trail.link) }
   }
 
@@ -104,7 +115,7 @@ fn Checker.take_needed_errors(edit self, address: Str) -> List<HeldError> {
   claim every error in result {
     address == @probe.address
       and error.trail.began_after <= @hurries.latest
-      and (@sites.wants(error.trail.link) or @hurries.owes(error.trail.link))
+      and @may_ask_for(error.trail.link)
   }
 
   claim if address == @probe.address { @probe.waiting.is_empty() }
@@ -116,7 +127,9 @@ fn Checker.take_needed_errors(edit self, address: Str) -> List<HeldError> {
   if address != @probe.address { return [] }
   var needed = List<HeldError>()
   for error in take @probe.take_waiting() {
-    invariant every held in needed { held.trail.began_after <= @hurries.latest }
+    invariant every kept in needed {
+      kept.trail.began_after <= @hurries.latest and @may_ask_for(kept.trail.link)
+    }
 
     if @needs_check(error.trail.link) { needed.push(error) } else { @forget(error.trail.link) }
   }
