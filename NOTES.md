@@ -74,16 +74,18 @@
   It's tried three times, a retry delay apart unless it's hurried, and then at each regular recheck.
 - The three 429s that get a link listed don't depend on `--failures`, needn't be a retry delay apart, and
   may come from any hop. One from a fetch command that was killed, or owned up to trouble, doesn't count.
-- The probe is asked only when errors are waiting, and one request serves them all. Any status but 407
-  or 511 is an answer, unless its command is killed or exits with 75, 126 or 127. Its redirects aren't
-  followed. A failure's time is that of the error, and not of the probe's answer.
+- The probe is asked only when errors are waiting, and one request settles all that came before it began.
+  Any status but 407 or 511 is an answer, unless its command is killed or exits with 75, 126 or 127. Without
+  an answer, those checks are inconclusive. The probe's redirects aren't followed. A failure's time is that
+  of the error, and not of the probe's answer.
 - With a proxy, fetch-with-curl passes on an error only if the proxy answers as it should for a host
   that doesn't exist. So behind one that allows only listed hosts, a dead host is inconclusive.
 
 ### Lines, hurries and answers
 - A `page`, `html`, `recheck`, `dismiss` or `restore` that's null is taken to be absent.
 - A `recheck`, `dismiss` or `restore` is a bad line if it has another of those, `page`, `html` or
-  `"deleted":true`, or if its client has never sent a page or a deletion.
+  `"deleted":true`, if its value isn't one that README.md gives, or if its client has never sent a page or
+  a deletion.
 - A link leads to its own address, ignoring anchors, and to any that its latest success or failure, or a
   check under way, was redirected to. A 21st redirect isn't followed, so it doesn't count.
 - A hurried link is owed a check whose first request is sent after the line. One that's still waiting to
