@@ -122,6 +122,7 @@ test "only web addresses are links" {
   expect resolved(each("mailto:a b", "JavaScript:go(\"x\")", "ftp://a.example/")) == "other scheme"
   expect resolved(each("file:///etc/passwd", " FILE:menu.pdf", "htt0://a.example/")) == "malformed"
   expect resolved(each("http://", "http://a b/", "https://a.example:99999/")) == "malformed"
+  expect resolved(each("https: a", "/a\u{1}b", "//a b@a.example/")) == "malformed"
   expect parse(each("", "#a", "/a", "//a.example/", "ftp://a.example/")) is none
 }
 

@@ -383,7 +383,7 @@ fn Worker.save(edit self, folder: Folder) {
     old @saved_revision == old @checker.revision or Folder.save_checkpoint returned _
   }
 
-  // Nor is a report saved ahead of its client's pages and dismissals.
+  // A report is never saved ahead of its client's pages and dismissals.
   claim before Folder.save_report(_, client, _) {
     not (old @edited_clients).has(client) or Folder.save_site(_, client) returned _
   }
