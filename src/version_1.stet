@@ -61,6 +61,12 @@ fn respelled_links(saved: Set<Link>) -> Set<Link> {
 // Call this after a line for the page at `address`, which it spelled as `written`. If version 1
 // saved that page with needless escapes, the copy would keep its links on the report for good.
 pub fn remove_copy(edit checker: Checker, client: Client, address: Str, written: Str, now: Moment) {
+  // The page that the line sent stays, and so does every finding unless there's a new revision.
+  claim if (old checker).sites.by_client.get(client) is some(site) {
+    checker.sites.by_client.has(client)
+      and checker.sites.by_client[client].pages.get(address) == site.pages.get(address)
+  }
+
   claim checker.has_same_findings(old checker) or checker.revision > old checker.revision
 
   saved_as = over_escaped(written) else return

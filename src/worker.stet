@@ -315,6 +315,8 @@ fn Worker.handle(edit self, take event: Event) {
 }
 
 fn Worker.apply(edit self, take change: Edit, now: Moment) {
+  claim @checker.sites.by_client.has(old change.client)
+    and @checker.sites.by_client[old change.client].pages.get(old change.address) == old change.page
   claim @checker.has_same_findings(old @checker) or @checker.revision > old @checker.revision
 
   @edited_clients.add(change.client)
